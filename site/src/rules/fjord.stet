@@ -1,0 +1,51 @@
+// What stands where in the fjord, and how much of it a lens takes in.
+import ./compass { Spot, boat, degree, sweep_between }
+
+// The glacier is due north of the boat.
+pub const glacier_bearing = 0
+
+// The lens takes in this much on each side of where it points.
+pub const half_view = 35 * degree
+
+// The towers run from west to east. A larger one takes longer to fall, in milliseconds.
+pub table Tower | title: Str    | bearing: Int | width: Int | height: Int | fall_time: Int {
+  needle        | "Needle"      | -2850        | 7          | 43          | 2200
+  bishop        | "Bishop"      | -2150        | 11         | 39          | 2800
+  organ         | "Organ"       | -1250        | 14         | 46          | 3600
+  cathedral     | "Cathedral"   | 0            | 21         | 57          | 4200
+  dowager       | "Dowager"     | 1200         | 13         | 43          | 3300
+  wardrobe      | "Wardrobe"    | 2100         | 12         | 33          | 2600
+  olaf          | "Little Olaf" | 2850         | 9          | 21          | 2000
+}
+
+// Every tower stands this far from the boat, and falls straight toward it.
+pub const tower_distance = 92
+
+// Whether any of the tower is in the picture, when the camera points this way.
+pub fn Tower.is_in_view(self, heading: Int) -> Bool {
+  // At the towers' distance, half a meter spans about 0.3 degrees.
+  half_width = @width * 30
+  sweep_between(heading, @bearing).abs() <= half_view + half_width
+}
+
+// Something that a pebble can draw his eye to. Its charm is how long he first looks at it.
+pub table Lure | title: Str | spot: Spot                     | charm: Int {
+  gull         | "Gull"     | Spot { east: -36, north: 2 }   | 6000
+  bell         | "Bell"     | Spot { east: -23, north: -27 } | 6000
+  seal         | "Seal"     | Spot { east: 27, north: -19 }  | 7000
+}
+
+const lure_reach = 14
+
+pub fn lure_near(spot: Spot) -> Lure? {
+  Lure.all.first_where(lure => lure.spot.distance_to(spot) <= lure_reach)
+}
+
+// The fjord's walls are this far east and west of the boat.
+pub const half_breadth = 85
+
+// Whether a spot is open water, as opposed to the shore, the ice or the far sea.
+pub fn is_water(spot: Spot) -> Bool {
+  reach = if spot.north > 0 { tower_distance } else { 3 * tower_distance }
+  spot.east.abs() < half_breadth and boat.distance_to(spot) < reach
+}

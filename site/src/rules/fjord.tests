@@ -1,0 +1,23 @@
+test "facing the glacier, he has every tower in the picture" {
+  expect Tower.all.all(tower => tower.is_in_view(glacier_bearing))
+}
+
+test "facing any lure, he has none" (lure: Lure, tower: Tower) {
+  expect not tower.is_in_view(lure.spot.bearing())
+}
+
+test "as he pans east, the western towers leave the picture first" {
+  expect Tower.all.filter(tower => tower.is_in_view(50 * degree)) == [:dowager, :wardrobe, :olaf]
+}
+
+test "a pebble has to land near a lure to count for it" {
+  expect lure_near(Spot { east: 27, north: -5 }) == Lure.seal
+  expect lure_near(Spot { east: 27, north: -4 }) is none
+}
+
+test "the shore and the ice aren't water" {
+  expect Lure.all.all(lure => is_water(lure.spot))
+  expect is_water(Spot { east: 0, north: -150 })
+  expect not is_water(Spot { east: -90, north: -10 })
+  expect not is_water(Spot { east: 0, north: 100 })
+}
