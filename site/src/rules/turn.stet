@@ -1,0 +1,30 @@
+// A swing of the camera. Where it points at any time is the sum of all its turns so far.
+import ./fjord { Lure }
+
+// Every turn is signaled for this long before it starts.
+pub const notice = 1000
+
+// What he turns to look at.
+pub type Subject = glacier | lure(Lure) | ripple
+
+// Either he pans on purpose, or a wave spins his boat with him in it.
+pub type Cause = pan(Subject) | spin
+
+pub type TurnTime = Int where 1 <= it <= 5000
+
+pub data Turn { start: Int, duration: TurnTime, sweep: Int, cause: Cause }
+
+pub fn Turn.end(self) -> Int { @start + @duration }
+
+// How far it has got by this time. It starts and stops gently.
+pub fn Turn.swept(self, time: Int) -> Int {
+  if time <= @start { return 0 }
+  if time >= @end() { return @sweep }
+  thousandths = (time - @start) * 1000 / @duration
+  @sweep * (thousandths * thousandths * (3000 - 2 * thousandths)) / 1_000_000_000
+}
+
+// Whether the player is being shown this turn, as a warning or because it's under way.
+pub fn Turn.is_signaled(self, time: Int) -> Bool { @start - notice <= time < @end() }
+
+pub fn heading(turns: [Turn], time: Int) -> Int { turns.sum(turn => turn.swept(time)) }
