@@ -8,6 +8,12 @@ pub const full_turn = 360 * degree
 
 pub type Meters = Int where -1000 <= it <= 1000
 
+// An angle to turn through, which is negative if it's counterclockwise.
+pub type Sweep = Int where -full_turn <= it <= full_turn
+
+// The time since the afternoon began. Its limit of 30,000 years keeps sums from overflowing.
+pub type Time = Int where 0 <= it <= 1_000_000_000_000_000
+
 // A place on the water, measured from the boat.
 pub data Spot { east: Meters, north: Meters }
 
@@ -21,10 +27,10 @@ pub fn Spot.distance_to(self, other: Spot) -> Int {
   integer.length(other.east - @east, other.north - @north)
 }
 
-// The shorter way round from one bearing to another. It's negative if that's counterclockwise.
-pub fn sweep_between(from: Int, to: Int) -> Int {
+// The shorter way round from one bearing to another.
+pub fn sweep_between(from: Int, to: Int) -> Sweep {
   claim -half_turn <= result < half_turn
   claim (from + result - to) % full_turn == 0
 
-  (to - from + half_turn).floor_mod(full_turn) - half_turn
+  (to % full_turn - from % full_turn + half_turn).floor_mod(full_turn) - half_turn
 }

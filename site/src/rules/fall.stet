@@ -1,6 +1,6 @@
 // A tower's fall, and the wave that it raises.
 import extra/space/integer
-import ./compass { Spot, full_turn }
+import ./compass { Spot, Time, full_turn }
 import ./fjord { Tower, tower_distance }
 
 // A wave takes this many milliseconds to travel a meter.
@@ -9,7 +9,7 @@ pub const wave_pace = 32
 // It has died away by the time that it has gone this many meters.
 pub const wave_range = 140
 
-pub data Fall { tower: Tower, start: Int }
+pub data Fall { tower: Tower, start: Time }
 
 // When the last of the tower goes under, and its wave sets out.
 pub fn Fall.end(self) -> Int { @start + @tower.fall_time }

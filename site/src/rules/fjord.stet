@@ -21,11 +21,12 @@ pub table Tower | title: Str    | bearing: Int | width: Int | height: Int | fall
 // Every tower stands this far from the boat, and falls straight toward it.
 pub const tower_distance = 92
 
+// This is an angle. At the towers' distance, half a meter spans about 0.3 degrees.
+pub fn Tower.half_width(self) -> Int { @width * 30 }
+
 // Whether any of the tower is in the picture, when the camera points this way.
 pub fn Tower.is_in_view(self, heading: Int) -> Bool {
-  // At the towers' distance, half a meter spans about 0.3 degrees.
-  half_width = @width * 30
-  sweep_between(heading, @bearing).abs() <= half_view + half_width
+  sweep_between(heading, @bearing).abs() <= half_view + @half_width()
 }
 
 // Something that a pebble can draw his eye to. Its charm is how long he first looks at it.

@@ -1,4 +1,5 @@
 // A swing of the camera. Where it points at any time is the sum of all its turns so far.
+import ./compass { Sweep, Time }
 import ./fjord { Lure }
 
 // Every turn is signaled for this long before it starts.
@@ -12,7 +13,7 @@ pub type Cause = pan(Subject) | spin
 
 pub type TurnTime = Int where 1 <= it <= 5000
 
-pub data Turn { start: Int, duration: TurnTime, sweep: Int, cause: Cause }
+pub data Turn { start: Time, duration: TurnTime, sweep: Sweep, cause: Cause }
 
 pub fn Turn.end(self) -> Int { @start + @duration }
 

@@ -1,0 +1,143 @@
+// The record of an afternoon. It only ever grows, and both the game and the premiere are drawn from
+// its stills, so the two can't disagree about what happened.
+import ./compass { Spot, Sweep, Time, boat, full_turn }
+import ./fall { Fall }
+import ./fjord { Tower, half_view }
+import ./pebble { Pebble }
+import ./turn { Subject, Turn, TurnTime, heading, notice }
+
+pub const spin_time = 2600
+
+// One instant of the afternoon, with all that's needed to draw it.
+pub data Still {
+  time: Int,
+  heading: Int,
+  boat_heading: Int,
+  falls: List<Fall>,
+  pebbles: List<Pebble>,
+}
+
+// The first instant at which a fall was on film.
+pub data Sighting { fall: Fall, time: Int }
+
+pub type Afternoon {
+  pub readonly now: Time = 0,
+  pub readonly turns: List<Turn> = [],
+  pub readonly falls: List<Fall> = [],
+  pub readonly pebbles: List<Pebble> = [],
+  pub readonly sightings: List<Sighting> = [],
+}
+  claim every fall in @falls { fall.start <= @now }
+  // No tower falls twice, and no two fall at once.
+  claim every later in 0..@falls.size {
+    every earlier in 0..later {
+      @falls[earlier].tower != @falls[later].tower and @falls[earlier].end() <= @falls[later].start
+    }
+  }
+  // The boat never starts to spin except as a wave arrives.
+  claim every turn in @turns {
+    if turn.cause == :spin {
+      any fall in @falls { turn.start == fall.arrival(boat) }
+    }
+  }
+  // He's never credited with a fall that isn't on the film.
+  claim every sighting in @sightings {
+    @falls.has(sighting.fall)
+      and 0 <= sighting.time < @now
+      and is_filmed(@turns, sighting.fall, sighting.time)
+  }
+  // He's credited with every fall that is, from its first instant there.
+  claim every fall in @falls {
+    every time in 0..@now {
+      if is_filmed(@turns, fall, time) {
+        any sighting in @sightings { sighting.fall == fall and sighting.time <= time }
+      }
+    }
+  }
+  // Nothing changes a still that's in the past.
+  claim every method {
+    every time in 0..old @now { identical(@still(time), (old self).still(time)) }
+  }
+  // Nothing changes where the camera will point during the next second, either.
+  claim every method {
+    every time in 0..=old @now + 1000 { heading(@turns, time) == heading(old @turns, time) }
+  }
+
+spec fn is_filmed(turns: [Turn], fall: Fall, time: Int) -> Bool {
+  off_center = (turns.sum(turn => turn.swept(time)) - fall.tower.bearing).floor_mod(full_turn)
+  reach = half_view + fall.tower.half_width()
+  fall.start <= time < fall.end() and (off_center <= reach or off_center >= full_turn - reach)
+}
+
+pub fn Afternoon.new() -> Afternoon { Afternoon {} }
+
+pub fn Afternoon.still(self, time: Int) -> Still {
+  Still {
+    time,
+    heading: heading(@turns, time),
+    boat_heading: @turns.sum(turn => if turn.cause == :spin { turn.swept(time) } else { 0 }),
+    falls: @falls.filter(fall => fall.start <= time),
+    pebbles: @pebbles.filter(pebble => pebble.start <= time),
+  }
+}
+
+pub fn Afternoon.is_standing(self, tower: Tower) -> Bool { @falls.all(fall => fall.tower != tower) }
+
+pub fn Afternoon.was_caught(self, tower: Tower) -> Bool {
+  @sightings.any(sighting => sighting.fall.tower == tower)
+}
+
+pub fn Afternoon.is_ice_falling(self) -> Bool { @falls.any(fall => @now < fall.end()) }
+
+// The turns that the player has to be shown now.
+pub fn Afternoon.signals(self) -> List<Turn> {
+  // If there are none, the camera will keep still for a whole second.
+  claim if result.is_empty() {
+    every time in @now..=@now + 1000 { heading(@turns, time) == heading(@turns, @now) }
+  }
+
+  @turns.filter(turn => turn.is_signaled(@now))
+}
+
+// Exposes one millisecond of film.
+pub fn Afternoon.tick(edit self) {
+  claim @now == old @now + 1
+
+  if @falls.last() is some(fall) and fall.is_under_way(@now) {
+    is_in_view = fall.tower.is_in_view(heading(@turns, @now))
+    if is_in_view and @sightings.all(sighting => sighting.fall != fall) {
+      @sightings.push(Sighting { fall, time: @now })
+    }
+  }
+
+  @now += 1
+}
+
+// Tips a tower, unless it has gone already or another is still falling.
+pub fn Afternoon.tip(edit self, tower: Tower) -> Bool {
+  claim result == ((old self).is_standing(tower) and not (old self).is_ice_falling())
+  claim if result { @falls == old @falls + [Fall { tower, start: @now }] }
+  claim if not result { identical(self, old self) }
+
+  if not @is_standing(tower) or @is_ice_falling() { return false }
+  fall = Fall { tower, start: @now }
+  sweep = if tower.bearing > 0 { -full_turn } else { full_turn }
+  @turns.push(Turn { start: fall.arrival(boat), duration: spin_time, sweep, cause: :spin })
+  @falls.push(fall)
+  true
+}
+
+pub fn Afternoon.flick(edit self, target: Spot) { @pebbles.push(Pebble { target, start: @now }) }
+
+// Schedules a pan. However soon he wants it, the player gets full notice.
+pub fn Afternoon.pan(
+  edit self,
+  to: Subject,
+  sweep: Sweep,
+  duration: TurnTime,
+  wanted: Int,
+) -> Turn {
+  turn = Turn { start: max(wanted, @now + notice), duration, sweep, cause: :pan(to) }
+  @turns.push(turn)
+  turn
+}
