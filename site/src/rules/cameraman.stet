@@ -1,0 +1,95 @@
+// The cameraman's mind. He can only ask the afternoon for a pan, so whatever he gets up to here,
+// the player is warned.
+import ./afternoon { Afternoon, spin_time }
+import ./compass { Spot, boat, degree, sweep_between }
+import ./fall { Fall }
+import ./fjord { glacier_bearing, lure_near }
+import ./turn { Subject, notice }
+
+// He holds each shot for at least this long, even if another pebble has landed.
+pub const shortest_shot = 700
+
+const ripple_charm = 2600
+const least_patience = 1600
+const lost_to_repetition = 1000
+const lost_to_suspicion = 350
+const feint_time = 1100
+const lingers_after_spin = 1700
+
+// In a feint he glances at a pebble, whips back to the glacier, and only then takes a proper look.
+type Feint = unplanned | planned | under_way(Spot)
+
+pub type Cameraman {
+  // What he faces, or will once his pans are over.
+  pub readonly subject: Subject = :glacier,
+  // When he'll start to turn back, if that isn't the glacier.
+  pub readonly bored_at: Int = 0,
+  // How many times he has found the glacier smaller than he left it.
+  pub readonly suspicion: Int = 0,
+  aim: Int = glacier_bearing,
+  settled_at: Int = 0,
+  past_subjects: List<Subject> = [],
+  feint: Feint = :unplanned,
+  has_lingered: Bool = false,
+}
+
+pub fn Cameraman.new() -> Cameraman { Cameraman {} }
+
+pub fn Cameraman.is_feinting(self) -> Bool { @feint is :under_way(_) }
+
+// How long he would give this subject, if he took a proper look at it now.
+pub fn Cameraman.patience(self, subject: Subject) -> Int {
+  charm = if subject is :lure(lure) { lure.charm } else { ripple_charm }
+  repeats = @past_subjects.count(past => past == subject)
+  max(least_patience, charm - repeats * lost_to_repetition - @suspicion * lost_to_suspicion)
+}
+
+pub fn Cameraman.hear_pebble(edit self, edit afternoon: Afternoon, target: Spot) {
+  match lure_near(target) {
+    some(lure) => @turn_to(edit afternoon, :lure(lure), lure.spot.bearing())
+    none => @turn_to(edit afternoon, :ripple, target.bearing())
+  }
+
+  shot_start = max(afternoon.now, @settled_at)
+  if @feint == :planned {
+    @feint = :under_way(target)
+    @bored_at = shot_start + feint_time
+  } else {
+    @feint = :unplanned
+    @bored_at = max(@bored_at, shot_start + @patience(@subject))
+    @past_subjects.push(@subject)
+  }
+}
+
+// A lure that sees a tower go is startled, and he takes that for a pose. So he keeps filming it
+// until the wave has passed, though only once in a shot.
+pub fn Cameraman.miss_fall(edit self, fall: Fall) {
+  if @subject is not :lure(_) or @has_lingered or @is_feinting() { return }
+  @has_lingered = true
+  @bored_at = max(@bored_at, fall.arrival(boat) + spin_time + lingers_after_spin)
+}
+
+pub fn Cameraman.grow_suspicious(edit self) {
+  @suspicion += 1
+  if @suspicion is 3 | 5 { @feint = :planned }
+}
+
+pub fn Cameraman.think(edit self, edit afternoon: Afternoon) {
+  if @subject != :glacier {
+    if afternoon.now >= @bored_at - notice { @turn_to(edit afternoon, :glacier, glacier_bearing) }
+  } else if @feint is :under_way(target) and afternoon.now >= @settled_at {
+    @hear_pebble(edit afternoon, target)
+  }
+}
+
+fn Cameraman.turn_to(edit self, edit afternoon: Afternoon, subject: Subject, bearing: Int) {
+  @subject = subject
+  sweep = sweep_between(@aim, bearing)
+  if sweep == 0 { return }
+
+  duration = 500 + 5 * sweep.abs() / degree
+  @settled_at = afternoon.pan(subject, sweep, duration, @settled_at + shortest_shot).end()
+  @aim = bearing
+  @bored_at = 0
+  @has_lingered = false
+}
