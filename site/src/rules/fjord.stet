@@ -18,6 +18,10 @@ pub table Tower | title: Str    | bearing: Int | width: Int | height: Int | fall
   olaf          | "Little Olaf" | 2850         | 9          | 21          | 2000
 }
 
+pub fn Tower.full_title(self) -> Text {
+  if self == :olaf { @title } else { "The {@title}" }
+}
+
 // Every tower stands this far from the boat, and falls straight toward it.
 pub const tower_distance = 92
 

@@ -1,0 +1,43 @@
+// Ways of playing a whole afternoon, for the tests to share.
+import ./fjord { Lure, Tower }
+import ./intertitle { Intertitle }
+import ./shoot { Shoot }
+
+pub fn begun() -> Shoot {
+  var shoot = Shoot()
+  shoot.dismiss_card()
+  shoot
+}
+
+pub fn read_next_card(edit shoot: Shoot) -> Intertitle {
+  for _ in 0..600 {
+    shoot.advance(100)
+    card = shoot.card else continue
+    shoot.dismiss_card()
+    return card
+  }
+
+  panic("no card came within a minute")
+}
+
+// Flicks a pebble, and waits until he has settled on it in earnest.
+pub fn distract(edit shoot: Shoot, lure: Lure) {
+  shoot.flick(lure.spot)
+  shoot.advance(1000)
+  while shoot.cameraman.is_feinting() or not shoot.afternoon.signals().is_empty() {
+    shoot.advance(50)
+  }
+}
+
+// Drops every tower behind his back, largest first, except those that it poses with.
+pub fn play(posed: [Tower]) -> (Shoot, List<Intertitle>) {
+  var shoot = begun(), cards = List<Intertitle>()
+  for tower in Tower.all.sorted_by(it => -it.fall_time) {
+    freshest = Lure.all.max_by(lure => shoot.cameraman.patience(:lure(lure))) else panic("no lures")
+    if not posed.has(tower) { distract(edit shoot, freshest) }
+    shoot.tip(tower)
+    cards.push(read_next_card(edit shoot))
+  }
+
+  (shoot, cards)
+}

@@ -1,0 +1,101 @@
+// The game itself: the glacier's moves, the cameraman's answers, and the cards between them.
+import ./afternoon { Afternoon, spin_time }
+import ./cameraman { Cameraman, shortest_shot }
+import ./compass { Spot, boat, sweep_between }
+import ./fjord { Tower, glacier_bearing, is_water }
+import ./intertitle { Intertitle }
+
+pub type Shoot {
+  pub readonly afternoon: Afternoon = Afternoon(),
+  pub readonly cameraman: Cameraman = Cameraman(),
+  // The afternoon stands still while a card is up, so that nothing happens out of sight behind it.
+  pub readonly card: Intertitle? = Intertitle.arrival,
+  card_age: Int = 0,
+  // How many falls he knows of, from seeing them or from counting the towers.
+  falls_noticed: Int = 0,
+}
+
+const card_time = 3400
+
+pub fn Shoot.new() -> Shoot { Shoot {} }
+
+pub fn Shoot.is_over(self) -> Bool { @falls_noticed == Tower.all.size and @card is none }
+
+pub fn Shoot.dismiss_card(edit self) {
+  @card = none
+  @card_age = 0
+}
+
+pub fn Shoot.can_tip(self, tower: Tower) -> Bool {
+  @card is none and @afternoon.is_standing(tower) and not @afternoon.is_ice_falling()
+}
+
+pub fn Shoot.tip(edit self, tower: Tower) {
+  if @can_tip(tower) { _ = @afternoon.tip(tower) }
+}
+
+// There's one pebble at a time. The next is ready once he has begun to turn for the last.
+pub fn Shoot.can_flick(self) -> Bool {
+  now = @afternoon.now
+  is_pebble_flying = @afternoon.pebbles.any(pebble => now <= pebble.landing())
+  is_look_owed = @afternoon.turns.any(turn => {
+    turn.cause is :pan(subject) and subject != :glacier and now < turn.start
+  })
+
+  @afternoon.falls.size < Tower.all.size and not is_pebble_flying and not is_look_owed
+}
+
+pub fn Shoot.flick(edit self, target: Spot) {
+  if not @can_flick() or not is_water(target) { return }
+  @dismiss_card()
+  @afternoon.flick(target)
+}
+
+// Time passes a millisecond at a time, so the frame rate makes no difference to what he catches.
+pub fn Shoot.advance(edit self, milliseconds: Int) {
+  for _ in 0..milliseconds {
+    if @card is not none {
+      @card_age += 1
+      if @card_age >= card_time { @dismiss_card() }
+    } else if not @is_over() {
+      @tick()
+    }
+  }
+}
+
+fn Shoot.tick(edit self) {
+  now = @afternoon.now
+  if @afternoon.pebbles.last() is some(pebble) and pebble.landing() == now {
+    @cameraman.hear_pebble(edit @afternoon, pebble.target)
+  }
+
+  if @afternoon.falls.last() is some(fall) and fall.end() == now {
+    if not @afternoon.was_caught(fall.tower) { @cameraman.miss_fall(fall) }
+  }
+
+  @cameraman.think(edit @afternoon)
+  @afternoon.tick()
+  if @falls_noticed < @afternoon.falls.size and @has_a_good_look() { @take_stock() }
+}
+
+// Whether he has been facing the glacier for a moment, with the last wave behind him.
+fn Shoot.has_a_good_look(self) -> Bool {
+  now = @afternoon.now
+  @afternoon.falls.all(fall => now >= fall.arrival(boat) + spin_time)
+    and @afternoon.turns.all(turn => now <= turn.start or now >= turn.end() + shortest_shot)
+    and sweep_between(@afternoon.still(now).heading, glacier_bearing) == 0
+}
+
+fn Shoot.take_stock(edit self) {
+  news = @afternoon.falls[@falls_noticed..].map(fall => fall.tower)
+  had = Tower.all.size - @falls_noticed
+  @falls_noticed = @afternoon.falls.size
+  if news.last_where(tower => @afternoon.was_caught(tower)) is some(tower) {
+    @card = Intertitle.caught(tower, @afternoon.sightings.size)
+  } else if @falls_noticed == Tower.all.size {
+    @card = Intertitle.nothing_left
+  } else {
+    @cameraman.grow_suspicious()
+    @card = Intertitle.missed(@cameraman.suspicion, had)
+  }
+}

@@ -1,0 +1,78 @@
+import ./fjord { Lure }
+import ./players { begun, distract, play, read_next_card }
+
+test "a careful glacier gets all seven past him, and his suspicion grows with each" {
+  (shoot, cards) = play([])
+  expect shoot.is_over() and shoot.afternoon.sightings == []
+  expect cards == [
+    :missed(1, 7), :missed(2, 6), :missed(3, 5), :missed(4, 4), :missed(5, 3), :missed(6, 2),
+    :nothing_left,
+  ]
+  expect cards[0].lines().1 == "He could have sworn there were seven."
+}
+
+test "a tower that he catches delights him, and doesn't make him suspicious" {
+  (_, cards) = play([:cathedral, :olaf])
+  expect cards[..2] == [:caught(:cathedral, 1), :missed(1, 6)]
+  expect cards[6] == :caught(:olaf, 2)
+}
+
+test "two towers in one look earn one card" {
+  var shoot = begun()
+  distract(edit shoot, :seal)
+  shoot.tip(:olaf)
+  shoot.advance(2000)
+  shoot.tip(:needle)
+  expect read_next_card(edit shoot) == :missed(1, 7)
+  shoot.advance(10000)
+  expect shoot.card is none
+}
+
+test "nothing happens behind a card" {
+  var shoot = Shoot()
+  shoot.tip(:olaf)
+  shoot.advance(3399)
+  expect shoot.afternoon.now == 0 and shoot.afternoon.falls == [] and shoot.card is not none
+  shoot.advance(101)
+  expect shoot.afternoon.now == 100 and shoot.card is none
+}
+
+test "pebbles go one at a time, and only into the water" {
+  var shoot = begun()
+  shoot.flick(Spot { east: 200, north: 0 })
+  shoot.flick(Lure.seal.spot)
+  shoot.advance(1899)
+  shoot.flick(Lure.bell.spot)
+  shoot.advance(1)
+  shoot.flick(Lure.gull.spot)
+  expect shoot.afternoon.pebbles.map(pebble => pebble.target) == [Lure.seal.spot, Lure.gull.spot]
+}
+
+type Move = tip(Tower) | lure(Lure) | flick(east: i8, north: i8) | wait(u8)
+
+fn Shoot.make(edit self, move: Move) {
+  match move {
+    :tip(tower) => @tip(tower)
+    :lure(lure) => @flick(lure.spot)
+    :flick(east, north) => @flick(Spot { east, north })
+    :wait(steps) => @advance(15 * Int(steps))
+  }
+}
+
+test "however the glacier fools about, he comes back to it, and the afternoon can end" (
+  moves: [Move; 16],
+) {
+  set_time_limit(120s)
+  var shoot = begun()
+  for move in moves { shoot.make(move) }
+  shoot.advance(30000)
+  expect shoot.cameraman.subject == :glacier or shoot.is_over()
+
+  for tower in Tower.all {
+    if not shoot.afternoon.is_standing(tower) { continue }
+    shoot.tip(tower)
+    expect read_next_card(edit shoot) is :caught(_, _)
+  }
+
+  expect shoot.is_over()
+}
