@@ -1,0 +1,85 @@
+// Turns solids into the flat, shaded shapes that one camera sees, ready to be painted.
+import ./camera { Camera, Pixel }
+import ./curves { mix, progress }
+import ./mesh { Mesh, normal }
+import ./place { Place, Point, point }
+
+// `tint` is none for a gray shape. Otherwise it's the number of the hand-tinted thing that it's
+// from.
+pub data Shape { outline: List<Pixel>, depth: F64, tone: F64, opacity: F64, tint: Int? }
+
+pub type Sketch {
+  pub readonly camera: Camera,
+  // These lie on the sea or the sky, so every solid covers them. They're painted in this order.
+  pub readonly flats: List<Shape> = [],
+  pub readonly solids: List<Shape> = [],
+}
+
+const nearest_depth = 1.0
+const toward_light = point(-0.62, 0.62, -0.48)
+const haze_tone = 0.8
+
+pub fn Sketch.new(camera: Camera) -> Sketch { Sketch { camera } }
+
+// Adds the facets that face the camera, as far as they're above the water.
+pub fn Sketch.add(edit self, mesh: Mesh, place: Place, tint: Int? = none, light: F64 = 1.0) {
+  for facet in mesh.facets {
+    corners = facet.corners.map(corner => place.locate(corner))
+    facing = normal(corners)
+    if facing.dot(@camera.place.origin - corners[0]) <= 0 { continue }
+    tone = facet.tone * light * (0.7 + 0.34 * facing.dot(toward_light))
+    dry = clipped(corners, corner => corner.y)
+    if @shape_of(dry, tone, 1, tint) is some(shape) { @solids.push(shape) }
+  }
+}
+
+pub fn Sketch.add_flat(edit self, take corners: List<Point>, tone: F64, opacity: F64) {
+  if @shape_of(corners, tone, opacity, none) is some(shape) { @flats.push(Shape { ..shape, tone }) }
+}
+
+// Puts the solids in the order to paint them in, which is from the farthest to the nearest.
+pub fn Sketch.finish(edit self) { @solids.sort_with((a, b) => a.depth > b.depth) }
+
+// The tint of the nearest solid at a pixel.
+pub fn Sketch.tint_at(self, target: Pixel) -> Int? {
+  (try @solids.last_where(shape => shape.covers(target))).tint
+}
+
+// This is none if the shape is out of the picture.
+fn Sketch.shape_of(self, take corners: List<Point>, tone: F64, opacity: F64, tint: Int?) -> Shape? {
+  in_front = clipped(corners, corner => @camera.depth(corner) - nearest_depth)
+  outline = in_front.map(corner => @camera.project(corner))
+  if outline.all(it => it.x < 0) or outline.all(it => it.x > @camera.size.x) { return none }
+  if outline.all(it => it.y < 0) or outline.all(it => it.y > @camera.size.y) { return none }
+
+  var total = point(0, 0, 0)
+  for corner in in_front { total += corner }
+  depth = (total / F64(in_front.size) - @camera.place.origin).length()
+  haze = 0.85 * progress(depth, 130, 800)
+  Shape { outline, depth, tone: mix(tone, haze_tone, haze), opacity, tint }
+}
+
+// The part of a polygon where `clearance` isn't negative.
+fn clipped(take corners: List<Point>, clearance: fn(Point) -> F64) -> List<Point> {
+  if corners.all(corner => clearance(corner) >= 0) { return corners }
+  var kept = List<Point>()
+  for index, from in corners {
+    to = corners[(index + 1) % corners.size]
+    (here, there) = (clearance(from), clearance(to))
+    if here >= 0 { kept.push(from) }
+    if (here >= 0) != (there >= 0) { kept.push(from.mix(to, here / (here - there))) }
+  }
+
+  kept
+}
+
+// Every shape is convex, so a pixel is inside if it's on the same side of each edge.
+fn Shape.covers(self, target: Pixel) -> Bool {
+  var on_left = 0
+  for index, from in @outline {
+    to = @outline[(index + 1) % @outline.size]
+    if (to - from).cross(target - from) > 0 { on_left += 1 }
+  }
+
+  on_left == 0 or on_left == @outline.size
+}
