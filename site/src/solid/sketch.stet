@@ -33,6 +33,16 @@ pub fn Sketch.add(edit self, mesh: Mesh, place: Place, tint: Int? = none, light:
   }
 }
 
+// Adds the mesh's faint, untinted image in the water.
+pub fn Sketch.add_reflection(edit self, mesh: Mesh, place: Place) {
+  for facet in mesh.facets {
+    corners = facet.corners.map(corner => place.locate(corner) * point(1, -1, 1))
+    facing = normal(corners)
+    if facing.dot(@camera.place.origin - corners[0]) >= 0 { continue }
+    @add_flat(clipped(corners, corner => -corner.y), 1, 0.1 - 0.06 * facing.dot(toward_light))
+  }
+}
+
 pub fn Sketch.add_flat(edit self, take corners: List<Point>, tone: F64, opacity: F64) {
   if @shape_of(corners, tone, opacity, none) is some(shape) { @flats.push(Shape { ..shape, tone }) }
 }

@@ -1,0 +1,67 @@
+// Paints a sketch on a canvas.
+import browser
+import ../solid/camera { Camera, Pixel }
+import ../solid/curves { mix, progress }
+import ../solid/sketch { Shape, Sketch }
+
+pub type Pen = CanvasRenderingContext2D
+
+const grays = List.filled_by(256, level => color(level, level, level))
+const blues = List.filled_by(256, level => hand_tinted(F64(level) / 255))
+
+pub fn gray(tone: F64) -> Str { grays[level_of(tone)] }
+
+fn level_of(tone: F64) -> Int { (tone * 255).to_int_clamped(0, 255) }
+
+fn color(red: Int, green: Int, blue: Int) -> Text { "#{red.hex(2)}{green.hex(2)}{blue.hex(2)}" }
+
+fn hand_tinted(tone: F64) -> Text {
+  light = progress(tone, 0.25, 1)
+  color(
+    level_of(mix(0.07, 0.8, light * light)),
+    level_of(mix(0.3, 0.95, light)),
+    level_of(mix(0.6, 1.06, light)),
+  )
+}
+
+pub fn paint(pen: Pen, sketch: Sketch) {
+  paint_sky_and_sea(pen, sketch.camera)
+  for shape in sketch.flats {
+    pen.global_alpha = shape.opacity
+    pen.fill_style = gray(shape.tone)
+    trace_outline(pen, shape.outline)
+    pen.fill()
+  }
+
+  pen.global_alpha = 1
+  pen.line_width = 0.8
+  pen.line_join = :bevel
+  for shape in sketch.solids { paint_solid(pen, shape) }
+}
+
+// The stroke covers the hairline gaps that a canvas leaves between neighboring fills.
+fn paint_solid(pen: Pen, shape: Shape) {
+  ink: Str = if shape.tint is none { gray(shape.tone) } else { blues[level_of(shape.tone)] }
+  pen.fill_style = ink
+  pen.stroke_style = ink
+  trace_outline(pen, shape.outline)
+  pen.fill()
+  pen.stroke()
+}
+
+pub fn trace_outline(pen: Pen, outline: [Pixel]) {
+  pen.begin_path()
+  for corner in outline { pen.line_to(corner.x, corner.y) }
+  pen.close_path()
+}
+
+fn paint_sky_and_sea(pen: Pen, camera: Camera) {
+  (horizon, reach) = (camera.horizon(), camera.focal_length * 0.6)
+  wash = pen.create_linear_gradient(0, horizon - reach, 0, horizon + reach)
+  for stop in [(0.0, 0.35), (0.499, 0.86), (0.501, 0.7), (0.64, 0.44), (1.0, 0.27)] {
+    wash.add_color_stop(stop.0, gray(stop.1))
+  }
+
+  pen.fill_style = wash
+  pen.fill_rect(0, 0, camera.size.x, camera.size.y)
+}

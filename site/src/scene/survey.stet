@@ -1,0 +1,7 @@
+// Carries the rules' whole numbers over into the scene.
+import ../rules/compass { Spot, degree }
+import ../solid/place { Place, at }
+
+pub fn radians(bearing: Int) -> F64 { (F64(bearing) / F64(degree)).to_radians() }
+
+pub fn place_of(spot: Spot) -> Place { at(F64(spot.east), 0, F64(spot.north)) }
