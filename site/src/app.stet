@@ -7,8 +7,7 @@ import ./solid/camera { pixel }
 
 fn draw(canvas: HTMLCanvasElement) {
   pen = canvas.get_context("2d") else return
-  still = Shoot().afternoon.still(0)
-  picture.paint(pen, world.from_outside(still, Orbit().camera(pixel(1280, 680)), none))
+  picture.paint(pen, world.from_outside(Shoot(), Orbit().camera(pixel(1280, 680))))
 }
 
 view Page() {

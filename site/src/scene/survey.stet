@@ -1,7 +1,12 @@
 // Carries the rules' whole numbers over into the scene.
 import ../rules/compass { Spot, degree }
-import ../solid/place { Place, at }
+import ../solid/place { Place, Point, at, point }
 
 pub fn radians(bearing: Int) -> F64 { (F64(bearing) / F64(degree)).to_radians() }
 
 pub fn place_of(spot: Spot) -> Place { at(F64(spot.east), 0, F64(spot.north)) }
+
+// A point on the water, by its bearing in radians.
+pub fn from_boat(bearing: F64, distance: F64) -> Point {
+  point(bearing.sin() * distance, 0, bearing.cos() * distance)
+}

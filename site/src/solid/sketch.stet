@@ -84,7 +84,7 @@ fn clipped(take corners: List<Point>, clearance: fn(Point) -> F64) -> List<Point
 }
 
 // Every shape is convex, so a pixel is inside if it's on the same side of each edge.
-fn Shape.covers(self, target: Pixel) -> Bool {
+pub fn Shape.covers(self, target: Pixel) -> Bool {
   var on_left = 0
   for index, from in @outline {
     to = @outline[(index + 1) % @outline.size]

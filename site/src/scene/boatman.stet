@@ -1,0 +1,59 @@
+// Poses the boat, and Mr. Pym in it.
+import ../rules/afternoon { Still }
+import ../solid/curves { in_seconds }
+import ../solid/mesh { rod }
+import ../solid/place { Place, point }
+import ../solid/sketch { Sketch }
+import ./pym
+import ./survey { radians }
+
+// At rest, the boat lies nearly side on to the glacier.
+const broadside = 1.0
+
+// What shows on his face. `glance` is how far his head has turned ahead of his camera, in radians.
+pub data Mood { suspicion: Int = 0, glance: F64 = 0.0 }
+
+pub fn deck(still: Still) -> Place { Place {}.turned(broadside + radians(still.boat_heading)) }
+
+fn tripod(still: Still) -> Place {
+  deck(still).turned(radians(still.heading - still.boat_heading) - broadside)
+}
+
+fn feet(still: Still) -> Place { tripod(still).moved(pym.feet.x, pym.feet.y, pym.feet.z) }
+
+// Where his hat belongs.
+pub fn crown(still: Still) -> Place {
+  feet(still).moved(0, pym.neck_height + 1.25, -0.2).tipped(-0.18)
+}
+
+pub fn draw(edit sketch: Sketch, still: Still, mood: Mood) {
+  sketch.add(pym.boat, deck(still))
+  sketch.add(pym.movie_camera, tripod(still))
+  sketch.add(pym.body, feet(still))
+  sketch.add(pym.hat, crown(still))
+  draw_face(edit sketch, feet(still).moved(0, pym.neck_height, 0).turned(mood.glance), mood)
+  draw_cranking_arm(edit sketch, tripod(still), in_seconds(still.time) * 11)
+}
+
+// The more he suspects, the narrower his eyes and the steeper his brows.
+fn draw_face(edit sketch: Sketch, head: Place, mood: Mood) {
+  doubt = F64(mood.suspicion) / 6
+  sketch.add(pym.head, head)
+  for side in [-1.0, 1.0] {
+    socket = head.moved(side * 0.65, 0.3, 1.6)
+    sketch.add(pym.eye, socket.stretched(1 + 0.4 * doubt, 1.2 - 0.8 * doubt, 1))
+    sketch.add(
+      pym.brow,
+      socket.moved(0, 0.62 - 0.3 * doubt, 0.1).rolled(side * (0.25 - 0.8 * doubt)),
+    )
+  }
+}
+
+fn draw_cranking_arm(edit sketch: Sketch, place: Place, angle: F64) {
+  hand = pym.crank + point(0.5, 0.9 * angle.cos(), 0.9 * angle.sin())
+  shoulder = pym.feet + point(1.3, 7, 0)
+  elbow = shoulder.mix(hand, 0.5) + point(1.3, -0.9, -0.8)
+  sketch.add(rod(shoulder, elbow, 0.42, 0.17), place)
+  sketch.add(rod(elbow, hand, 0.4, 0.17), place)
+  sketch.add(pym.mitten, place.moved(hand.x, hand.y, hand.z))
+}

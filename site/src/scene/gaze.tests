@@ -1,0 +1,35 @@
+import math { pi }
+import ../rules/compass { degree }
+import ../solid/camera { Camera, pixel }
+import ../solid/place { at }
+
+const overhead = Camera {
+  place: at(0, 100, 0).tipped(pi / 2),
+  size: pixel(400, 400),
+  center: pixel(200, 200),
+  focal_length: 100,
+}
+
+fn is_marked(afternoon: Afternoon, degrees: Int, distance: F64) -> Bool {
+  var sketch = Sketch(overhead)
+  draw(edit sketch, afternoon)
+  sketch.flats.any(
+    shape => shape.covers(overhead.project(from_boat(radians(degrees * degree), distance)))
+  )
+}
+
+test "the beam covers just what the lens takes in, and an arrow leads where it's going" {
+  var afternoon = Afternoon()
+  expect [-37, -33, 33, 37].map(it => is_marked(afternoon, it, 60)) == [false, true, true, false]
+  expect not is_marked(afternoon, 91, 18) and glance(afternoon) == 0
+
+  _ = afternoon.pan(:ripple, 120 * degree, 1000, 0)
+  expect is_marked(afternoon, 91, 18) and not is_marked(afternoon, -91, 18)
+  for _ in 0..500 { afternoon.tick() }
+  expect glance(afternoon) > 1
+
+  for _ in 0..1500 { afternoon.tick() }
+  expect [0, 83, 87, 153, 157].map(it => is_marked(afternoon, it, 60))
+    == [false, false, true, true, false]
+  expect not is_marked(afternoon, 60, 18)
+}
