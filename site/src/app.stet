@@ -1,21 +1,21 @@
-import browser
-import ./paint/picture
-import ./rules/shoot { Shoot }
-import ./scene/orbit { Orbit }
-import ./scene/world
-import ./solid/camera { pixel }
-
-fn draw(canvas: HTMLCanvasElement) {
-  pen = canvas.get_context("2d") else return
-  picture.paint(pen, world.from_outside(Shoot(), Orbit().camera(pixel(1280, 680))))
-}
+// A silent comedy, in which a glacier drops its towers only when the cameraman looks away.
+import ./show
+import ./views/cards { Card, Title }
+import ./views/controls { Controls }
+import ./views/stage { Stage }
 
 view Page() {
-  <canvas
-    width="1280"
-    height="680"
-    role="img"
-    aria-label="The fjord"
-    on.mount={draw(element)}
-  ></canvas>
+  <main class="dark act-{show.act.name}">
+    <div class="picture">
+      <Stage/>
+      if show.act == :title {
+        <Title/>
+      } else if show.shoot.card is some(card) {
+        <Card card={card}/>
+      }
+    </div>
+    if show.act == :afternoon {
+      <footer><Controls/></footer>
+    }
+  </main>
 }

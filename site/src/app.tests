@@ -1,6 +1,37 @@
-import test_tabs { css, open_tab }
+import test_tabs { becomes_true, css, open_tab, wait }
+import ./visitor { start_afternoon, tower_notes }
 
-test "the sea is gray" with test_tabs {
-  sea = open_tab("/").color_at(css("canvas"), 640, 650)
-  expect sea.a == 255 and sea.r == sea.b
+with test_tabs
+
+test "the picture opens on its title, and a card that goes by itself" {
+  tab = open_tab("/")
+  tab.set_frame_rate(4)
+  expect tab.texts(css("h1")) == ["The Glacier Won’t Pose"]
+  tab.click("Roll the picture")
+  expect tab.is_visible("You are the ice.")
+  wait(4s)
+  expect not tab.is_visible("You are the ice.")
+  expect tab.texts(css(".lures small")) == ["buys 6.0 s", "buys 6.0 s", "buys 7.0 s"]
+  expect tab.count(css(".in_shot")) == 7
+}
+
+test "a tower that goes while he films the seal is unseen, and makes him suspicious" {
+  tab = start_afternoon()
+  expect tower_notes(tab)[3] == "in shot, takes 4.2 s"
+  tab.click(css("#seal"))
+  wait(3500ms)
+  expect tower_notes(tab)[3] == "takes 4.2 s"
+  tab.click(css("#cathedral"))
+  tab.click(css("#olaf"))
+  expect tower_notes(tab)[3..] == ["falling…", "takes 3.3 s", "takes 2.6 s", "takes 2.0 s"]
+  expect becomes_true(15s, () => tab.is_visible("He could have sworn there were seven."))
+  expect tower_notes(tab)[3] == "unseen"
+  expect tab.texts(css(".lures small")) == ["buys 5.7 s", "buys 5.7 s", "buys 5.7 s"]
+}
+
+test "a tower that goes in front of him is filmed" {
+  tab = start_afternoon()
+  tab.double_click(css("#olaf"))
+  expect becomes_true(9s, () => tab.is_visible("“Little Olaf! I got it! I GOT it!”"))
+  expect tower_notes(tab)[6] == "filmed!"
 }

@@ -1,0 +1,70 @@
+// The glacier's moves, as buttons.
+import icons { Icon }
+import ../rules/afternoon { Afternoon }
+import ../rules/fjord { Lure, Tower }
+import ../rules/turn { heading }
+import ../show
+import ../solid/curves { in_seconds }
+
+// These buttons are often unusable for a moment. `disabled` would drop the keyboard's focus each
+// time, so they have `aria-disabled`, and the shoot itself refuses the move.
+pub view Controls() {
+  <fieldset class="lures">
+    <legend>"Flick a pebble at the…"</legend>
+    for lure in Lure.all { <LureButton lure={lure}/> }
+  </fieldset>
+  <fieldset class="towers">
+    <legend>"…then tip a tower"</legend>
+    for tower in Tower.all { <TowerButton tower={tower}/> }
+  </fieldset>
+}
+
+view LureButton(lure: Lure) {
+  live patience = show.shoot.cameraman.patience(:lure(lure))
+  live can_flick = show.shoot.can_flick()
+
+  <button id={lure.name} aria-disabled={not @can_flick} on.click={show.flick(lure.spot)}>
+    <span>{lure.title}</span>
+    <small>"buys {in_seconds(@patience).to_fixed(1)} s"</small>
+  </button>
+}
+
+type Standing = in_shot | out_of_shot | falling | filmed | unseen
+
+fn standing_of(tower: Tower, afternoon: Afternoon) -> Standing {
+  fall = afternoon.falls.first_where(it => it.tower == tower) else {
+    return if tower.is_in_view(heading(afternoon.turns, afternoon.now)) {
+      :in_shot
+    } else {
+      :out_of_shot
+    }
+  }
+
+  if afternoon.was_caught(tower) { return :filmed }
+  if fall.is_under_way(afternoon.now) { :falling } else { :unseen }
+}
+
+view TowerButton(tower: Tower) {
+  live standing = standing_of(tower, show.shoot.afternoon)
+  live can_tip = show.shoot.can_tip(tower)
+
+  <button
+    id={tower.name}
+    class={@standing.name}
+    aria-disabled={not @can_tip}
+    on.click={show.tip(tower)}
+  >
+    <span>{tower.title}</span>
+    <small>
+      if @standing == :in_shot {
+        <Icon name={icons.eye}/> <span class="sr-only">"in shot, "</span>
+      }
+      match @standing {
+        :in_shot | :out_of_shot => "takes {in_seconds(tower.fall_time).to_fixed(1)} s"
+        :falling => "falling…"
+        :filmed => "filmed!"
+        :unseen => "unseen"
+      }
+    </small>
+  </button>
+}

@@ -1,0 +1,21 @@
+// The picture of the fjord.
+import browser
+import ../paint/picture { Pen }
+import ../paint/screen
+import ../scene/orbit { Orbit }
+import ../scene/world
+import ../show
+import ../solid/camera { Pixel }
+
+pub view Stage() {
+  <canvas
+    class="stage"
+    role="img"
+    aria-label="The fjord"
+    on.mount={await screen.animate(element, (pen, size, _) => paint(pen, size))}
+  ></canvas>
+}
+
+fn paint(pen: Pen, size: Pixel) {
+  picture.paint(pen, world.from_outside(show.shoot, Orbit().camera(size)))
+}
