@@ -25,6 +25,7 @@ main {
   user-select: none;
 }
 
+main :is(h1, h2, p) { margin: 0 }
 .picture { position: relative; overflow: hidden }
 canvas { position: absolute; inset: 0; width: 100%; height: 100% }
 
@@ -113,6 +114,19 @@ footer small svg { width: 0.95em; height: 0.95em }
 .towers :is(.out_of_shot, .falling) { border-color: var(--tint); background: var(--tint); color: var(--night) }
 .towers .unseen { border-style: dashed }
 .towers .filmed { background: var(--silver); color: var(--night) }
+
+.lookout { display: flex; flex: 1 0 20rem; align-items: center; gap: 0.6rem }
+.lookout svg { flex: none; width: 5rem }
+.lookout .face { fill: #232323; stroke: var(--pewter) }
+.lookout .gaze { fill: var(--silver) }
+.lookout .goal { fill: none; stroke: white; stroke-width: 2; stroke-dasharray: 4 3 }
+.lookout .tower { fill: #2f97dc }
+.lookout text { fill: white; font-size: 19px; font-weight: 700; text-anchor: middle; mix-blend-mode: difference }
+.lookout p { padding: 0 0.35rem; white-space: nowrap }
+.lookout [role="status"] { font-size: 1.2rem; font-weight: 700 }
+.lookout [role="timer"] { font-style: italic; font-variant-numeric: tabular-nums lining-nums }
+.alarmed [role="timer"] { background: var(--silver); color: var(--night) }
+.alarmed .face { stroke: white; stroke-width: 4 }
 
 @media (max-aspect-ratio: 1) {
   .title { top: auto; bottom: 0; left: 0; translate: none; width: 100%; gap: 0.7rem }

@@ -2,6 +2,7 @@
 import ./show
 import ./views/cards { Card, Title }
 import ./views/controls { Controls }
+import ./views/dial { Lookout }
 import ./views/stage { Stage }
 
 view Page() {
@@ -15,7 +16,7 @@ view Page() {
       }
     </div>
     if show.act == :afternoon {
-      <footer><Controls/></footer>
+      <footer><Lookout/><Controls/></footer>
     }
   </main>
 }

@@ -35,3 +35,17 @@ test "a tower that goes in front of him is filmed" {
   expect becomes_true(9s, () => tab.is_visible("“Little Olaf! I got it! I GOT it!”"))
   expect tower_notes(tab)[6] == "filmed!"
 }
+
+test "the dial shows where he looks, and where he's about to, before he moves" {
+  tab = start_afternoon()
+  expect tab.texts(css(".lookout p")) == ["He is filming you.", "Only a pebble will move him."]
+  tab.click(css("#seal"))
+  wait(1500ms)
+  expect tab.count(css(".alarmed")) == 1
+  expect tab.attribute(css(".gaze"), "transform") == "rotate(0)"
+  expect tab.attribute(css(".goal"), "transform") == "rotate(125)"
+  wait(2s)
+  expect tab.count(css(".alarmed")) == 0 and tab.count(css(".goal")) == 0
+  expect tab.attribute(css(".gaze"), "transform") == "rotate(125)"
+  expect tab.is_visible("He is filming the seal.")
+}

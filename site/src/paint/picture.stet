@@ -1,5 +1,6 @@
 // Paints a sketch on a canvas.
 import browser
+import math { tau }
 import ../solid/camera { Camera, Pixel }
 import ../solid/curves { mix, progress }
 import ../solid/sketch { Shape, Sketch }
@@ -53,6 +54,24 @@ pub fn trace_outline(pen: Pen, outline: [Pixel]) {
   pen.begin_path()
   for corner in outline { pen.line_to(corner.x, corner.y) }
   pen.close_path()
+}
+
+pub fn trace_circle(pen: Pen, center: Pixel, radius: F64) {
+  pen.begin_path()
+  pen.arc(center.x, center.y, radius, 0, tau)
+}
+
+// Writes in white with a dark edge, which can be read over anything.
+pub fn letter(pen: Pen, words: Str, center: Pixel, height: F64) {
+  pen.font = "italic bold {height.round()}px Palatino, Georgia, 'Liberation Serif', serif"
+  pen.text_align = :center
+  pen.text_baseline = :middle
+  pen.line_join = :round
+  pen.line_width = height / 5
+  pen.stroke_style = gray(0.04)
+  pen.stroke_text(words, center.x, center.y)
+  pen.fill_style = gray(1)
+  pen.fill_text(words, center.x, center.y)
 }
 
 fn paint_sky_and_sea(pen: Pen, camera: Camera) {

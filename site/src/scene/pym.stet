@@ -7,7 +7,7 @@ pub const lens_height = 8.0
 
 // He stands behind the tripod and a little to its left, so that the glacier can see his face.
 pub const feet = point(-1.5, 0.8, -2.3)
-pub const neck_height = 9.6
+pub const neck_height = 10.1
 pub const crank = point(1.1, lens_height, -0.2)
 
 pub const boat = joined([hull(), oar(-1), oar(1), block(2.6, 2.6, 2, 0.8).placed(at(0, 0.9, 6))])

@@ -1,8 +1,10 @@
 // The whole fjord at one instant. The player's view and the cameraman's both come from here.
+import math { pi }
 import ../rules/afternoon { Still }
 import ../rules/fjord { Tower }
 import ../rules/shoot { Shoot }
-import ../solid/camera { Camera }
+import ../solid/camera { Camera, pixel }
+import ../solid/place { at }
 import ../solid/curves { in_seconds }
 import ../solid/sketch { Sketch }
 import ./boatman { Mood }
@@ -16,6 +18,17 @@ pub fn from_outside(shoot: Shoot, camera: Camera, lit: Tower? = none) -> Sketch 
   var sketch = Sketch(camera)
   draw_fjord(edit sketch, still, lit)
   gaze.draw(edit sketch, shoot.afternoon)
+  boatman.draw(edit sketch, still, mood_in(shoot))
+  sketch.finish()
+  sketch
+}
+
+// Just the boat, from the glacier's side, in a square picture.
+pub fn close_up(shoot: Shoot, width: F64) -> Sketch {
+  still = shoot.afternoon.still(shoot.afternoon.now)
+  size = pixel(width, width)
+  place = at(-0.8, 10.6, 0).turned(pi - 0.42).tipped(0.12).moved(0, 0, -40)
+  var sketch = Sketch(Camera { place, size, center: size / 2, focal_length: width * 2.6 })
   boatman.draw(edit sketch, still, mood_in(shoot))
   sketch.finish()
   sketch

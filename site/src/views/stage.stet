@@ -2,6 +2,7 @@
 import browser
 import ../paint/picture { Pen }
 import ../paint/screen
+import ../paint/signs
 import ../scene/orbit { Orbit }
 import ../scene/world
 import ../show
@@ -17,5 +18,10 @@ pub view Stage() {
 }
 
 fn paint(pen: Pen, size: Pixel) {
-  picture.paint(pen, world.from_outside(show.shoot, Orbit().camera(size)))
+  camera = Orbit().camera(size)
+  picture.paint(pen, world.from_outside(show.shoot, camera))
+  if show.act == :afternoon {
+    signs.paint_close_up(pen, show.shoot, size)
+    signs.paint_alarm(pen, show.shoot.afternoon, camera)
+  }
 }

@@ -1,0 +1,44 @@
+// What's painted over the player's view: the close-up of Mr. Pym, and the alarm over his head.
+import browser
+import math { tau }
+import ../rules/afternoon { Afternoon }
+import ../rules/shoot { Shoot }
+import ../scene/gaze
+import ../scene/world
+import ../solid/camera { Camera, Pixel, pixel }
+import ../solid/place { point }
+import ./picture { Pen, gray, trace_circle }
+
+// An iris shot of him as the glacier sees him. If you can see his face, he can see you.
+pub fn paint_close_up(pen: Pen, shoot: Shoot, size: Pixel) {
+  radius = min(size.x * 0.17, size.y * 0.19)
+  pen.save()
+  pen.translate(16, 16)
+  trace_circle(pen, pixel(radius, radius), radius)
+  for ring in [(12.0, 0.04), (4.0, 0.9)] {
+    pen.line_width = ring.0
+    pen.stroke_style = gray(ring.1)
+    pen.stroke()
+  }
+
+  pen.clip()
+  picture.paint(pen, world.close_up(shoot, 2 * radius))
+  pen.restore()
+}
+
+// An exclamation mark, in a ring that closes as the turn comes.
+pub fn paint_alarm(pen: Pen, afternoon: Afternoon, camera: Camera) {
+  turn =
+    afternoon.signals().filter(it => it.start > afternoon.now).min_by(it => it.start) else return
+  center = camera.project(point(0, 16, 0)) - pixel(0, 26)
+  trace_circle(pen, center, 24)
+  pen.fill_style = gray(0.04)
+  pen.fill()
+
+  pen.begin_path()
+  pen.arc(center.x, center.y, 19, -tau / 4, tau * (gaze.readiness(turn, afternoon.now) - 0.25))
+  pen.line_width = 4
+  pen.stroke_style = gray(1)
+  pen.stroke()
+  picture.letter(pen, "!", center, 28)
+}

@@ -1,0 +1,48 @@
+// A map of his gaze, and the same in words. Nothing ever covers these, wherever the player circles.
+import ../rules/compass { degree }
+import ../rules/fjord { Lure, Tower, half_view }
+import ../rules/lookout
+import ../rules/turn { heading }
+import ../scene/survey { from_boat, radians }
+import ../show
+
+const rim = from_boat(radians(half_view), 48)
+const wedge = "M 0 0 L {-rim.x} {-rim.z} A 48 48 0 0 1 {rim.x} {-rim.z} Z"
+
+pub view Lookout() {
+  live facing = heading(show.shoot.afternoon.turns, show.shoot.afternoon.now)
+  live now = show.shoot.afternoon.now
+  live signals = show.shoot.afternoon.signals()
+
+  <div class="lookout" class.alarmed={@signals.any(turn => turn.start > @now)}>
+    <svg viewBox="-50 -50 100 100" aria-hidden="true">
+      <circle class="face" r="48"/>
+      <path class="gaze" d={wedge} transform="rotate({@facing / degree})"/>
+      for index, turn in @signals key index {
+        goal = @facing + turn.sweep - turn.swept(@now)
+        <path class="goal" d={wedge} transform="rotate({goal / degree})"/>
+      }
+      <Landmarks/>
+    </svg>
+    <div>
+      <p role="status">{lookout.what_he_is_doing(show.shoot.afternoon)}</p>
+      <p role="timer">{lookout.what_comes_next(show.shoot)}</p>
+    </div>
+  </div>
+}
+
+view Landmarks() {
+  live standing = Tower.all.filter(tower => show.shoot.afternoon.is_standing(tower))
+
+  for tower in @standing {
+    <path
+      class="tower"
+      d="M -3 -34 L 0 -47 L 3 -34 Z"
+      transform="rotate({tower.bearing / degree})"
+    />
+  }
+  for lure in Lure.all {
+    mark = from_boat(radians(lure.spot.bearing()), 33)
+    <text x={mark.x} y={6 - mark.z}>{lure.title.first_bytes(1)}</text>
+  }
+}
