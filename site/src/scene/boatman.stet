@@ -6,6 +6,9 @@ import ../solid/place { Place, point }
 import ../solid/sketch { Sketch }
 import ./pym
 import ./survey { radians }
+import ./water { afloat }
+import ../rules/compass { boat }
+import ../rules/fall { hits }
 
 // At rest, the boat lies nearly side on to the glacier.
 const broadside = 1.0
@@ -13,7 +16,9 @@ const broadside = 1.0
 // What shows on his face. `glance` is how far his head has turned ahead of his camera, in radians.
 pub data Mood { suspicion: Int = 0, glance: F64 = 0.0 }
 
-pub fn deck(still: Still) -> Place { Place {}.turned(broadside + radians(still.boat_heading)) }
+pub fn deck(still: Still) -> Place {
+  afloat(boat, hits(still.falls, boat, still.time)).turned(broadside + radians(still.boat_heading))
+}
 
 fn tripod(still: Still) -> Place {
   deck(still).turned(radians(still.heading - still.boat_heading) - broadside)

@@ -11,6 +11,7 @@ import ./boatman { Mood }
 import ./gaze
 import ./land
 import ./towers
+import ./water
 
 // `lit` is the tower that the pointer is on.
 pub fn from_outside(shoot: Shoot, camera: Camera, lit: Tower? = none) -> Sketch {
@@ -41,4 +42,5 @@ fn mood_in(shoot: Shoot) -> Mood {
 fn draw_fjord(edit sketch: Sketch, still: Still, lit: Tower?) {
   land.draw(edit sketch, in_seconds(still.time))
   towers.draw(edit sketch, still, lit)
+  water.draw(edit sketch, still)
 }
