@@ -61,8 +61,8 @@ pub fn Cameraman.hear_pebble(edit self, edit afternoon: Afternoon, target: Spot)
   }
 }
 
-// A lure that sees a tower go is startled, and he takes that for a pose. So he keeps filming it
-// until the wave has passed, though only once in a shot.
+// He takes a crash behind him for thunder, and wants to film how the lure takes it. That keeps him
+// there until the wave has passed, though only once in a shot.
 pub fn Cameraman.miss_fall(edit self, fall: Fall) {
   if @subject is not :lure(_) or @has_lingered or @is_feinting() { return }
   @has_lingered = true

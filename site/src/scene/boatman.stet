@@ -2,7 +2,7 @@
 import ../rules/afternoon { Still }
 import ../solid/curves { in_seconds }
 import ../solid/mesh { rod }
-import ../solid/place { Place, point }
+import ../solid/place { Place, at, point }
 import ../solid/sketch { Sketch }
 import ./pym
 import ./survey { radians }
@@ -20,8 +20,9 @@ pub fn deck(still: Still) -> Place {
   afloat(boat, hits(still.falls, boat, still.time)).turned(broadside + radians(still.boat_heading))
 }
 
-fn tripod(still: Still) -> Place {
-  deck(still).turned(radians(still.heading - still.boat_heading) - broadside)
+// However the boat rocks, he keeps his camera level.
+pub fn tripod(still: Still) -> Place {
+  at(0, deck(still).origin.y, 0).turned(radians(still.heading))
 }
 
 fn feet(still: Still) -> Place { tripod(still).moved(pym.feet.x, pym.feet.y, pym.feet.z) }
@@ -35,7 +36,6 @@ pub fn draw(edit sketch: Sketch, still: Still, mood: Mood) {
   sketch.add(pym.boat, deck(still))
   sketch.add(pym.movie_camera, tripod(still))
   sketch.add(pym.body, feet(still))
-  sketch.add(pym.hat, crown(still))
   draw_face(edit sketch, head(still).turned(mood.glance), mood)
   draw_cranking_arm(edit sketch, tripod(still), in_seconds(still.time) * 11)
 }

@@ -11,6 +11,8 @@ import ./boatman { Mood }
 import ./gaze
 import ./land
 import ./towers
+import ./gags
+import ./lures
 import ./water
 
 // `lit` is the tower that the pointer is on.
@@ -28,9 +30,14 @@ pub fn from_outside(shoot: Shoot, camera: Camera, lit: Tower? = none) -> Sketch 
 pub fn close_up(shoot: Shoot, width: F64) -> Sketch {
   still = shoot.afternoon.still(shoot.afternoon.now)
   size = pixel(width, width)
-  place = at(-0.8, 10.6, 0).turned(pi - 0.42).tipped(0.12).moved(0, 0, -40)
-  var sketch = Sketch(Camera { place, size, center: size / 2, focal_length: width * 2.6 })
+  place = at(-0.8, 10.8 + 0.7 * boatman.deck(still).origin.y, 0)
+    .turned(pi - 0.42)
+    .tipped(0.12)
+    .moved(0, 0, -40)
+  var sketch = Sketch(Camera { place, size, center: size / 2, focal_length: width * 2.45 })
   boatman.draw(edit sketch, still, mood_in(shoot))
+  gags.draw_hats(edit sketch, still)
+  gags.draw_lunch(edit sketch, still)
   sketch.finish()
   sketch
 }
@@ -43,4 +50,9 @@ fn draw_fjord(edit sketch: Sketch, still: Still, lit: Tower?) {
   land.draw(edit sketch, in_seconds(still.time))
   towers.draw(edit sketch, still, lit)
   water.draw(edit sketch, still)
+  lures.draw_seal(edit sketch, still)
+  lures.draw_bell(edit sketch, still)
+  lures.draw_gull(edit sketch, still, gags.courses_eaten(still))
+  gags.draw_hats(edit sketch, still)
+  gags.draw_lunch(edit sketch, still)
 }
