@@ -28,6 +28,13 @@ main {
 main :is(h1, h2, p) { margin: 0 }
 .picture { position: relative; overflow: hidden }
 canvas { position: absolute; inset: 0; width: 100%; height: 100% }
+.stage { cursor: grab; touch-action: none }
+.stage.aimed { cursor: pointer }
+.corner { position: absolute; top: 0.75rem; right: 0.75rem; display: flex; gap: 4px; font-size: 0.9rem }
+
+dialog { border: 4px double var(--pewter); background: var(--night); color: var(--silver); font-size: 1.05rem }
+dialog h2 { font-size: 1.8rem; font-style: italic }
+dialog li { margin-bottom: 0.5rem }
 
 button {
   height: auto;

@@ -3,10 +3,11 @@ import ./show
 import ./views/cards { Card, Title }
 import ./views/controls { Controls }
 import ./views/dial { Lookout }
+import ./views/keys { Help }
 import ./views/stage { Stage }
 
 view Page() {
-  <main class="dark act-{show.act.name}">
+  <main class="dark act-{show.act.name}" on.keydown={keys.press(event)}>
     <div class="picture">
       <Stage/>
       if show.act == :title {
@@ -14,9 +15,13 @@ view Page() {
       } else if show.shoot.card is some(card) {
         <Card card={card}/>
       }
+      <div class="corner">
+        <button on.click={show.set_help_open(true)}>"How to play"</button>
+      </div>
     </div>
     if show.act == :afternoon {
       <footer><Lookout/><Controls/></footer>
     }
+    if show.is_help_open { <Help/> }
   </main>
 }

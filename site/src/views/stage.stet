@@ -1,27 +1,69 @@
-// The picture of the fjord.
+// The picture of the fjord, which the player circles and clicks on.
 import browser
+import extra/gestures
 import ../paint/picture { Pen }
 import ../paint/screen
 import ../paint/signs
+import ../scene/aim { Target, target_at }
 import ../scene/orbit { Orbit }
 import ../scene/world
 import ../show
-import ../solid/camera { Pixel }
+import ../solid/camera { Pixel, pixel }
+
+var orbit = Orbit()
+
+pub fn circle(across: F64, down: F64, scale: F64 = 1.0) { @orbit.follow(across, down, scale) }
 
 pub view Stage() {
+  var pointers = gestures.Pointers()
+
+  // Where the mouse is resting, and what was there in the last frame.
+  var mouse: Pixel? = none
+  var hovered: Target? = none
+
+  fn paint(pen: Pen, size: Pixel) {
+    camera = @orbit.camera(size)
+    lit = if @hovered is some(:tower(tower)) { some(tower) } else { none }
+    sketch = world.from_outside(show.shoot, camera, lit: lit)
+    picture.paint(pen, sketch)
+    if show.act != :afternoon { return }
+
+    signs.paint_close_up(pen, show.shoot, size)
+    signs.paint_alarm(pen, show.shoot.afternoon, camera)
+    @hovered = if @mouse is some(mouse) { target_at(sketch, mouse) } else { none }
+    if @mouse is some(mouse) and @hovered is some(target) {
+      picture.letter(pen, target.label(), mouse + pixel(0, 36), 19)
+    }
+  }
+
+  fn move(event: PointerEvent) {
+    @mouse = if event.touch { none } else { pixel(event.x, event.y) }
+    motion = @pointers.move(event) else return
+    @mouse = none
+    circle(motion.dx, motion.dy, scale: motion.scale)
+  }
+
+  fn click(event: PointerEvent) {
+    if show.act != :afternoon { return }
+    sketch = world.from_outside(show.shoot, @orbit.camera(pixel(event.width, event.height)))
+    match target_at(sketch, pixel(event.x, event.y)) {
+      some(:tower(tower)) => show.tip(tower)
+      some(:water(spot)) => show.flick(spot)
+      none => return
+    }
+  }
+
   <canvas
     class="stage"
+    class.aimed={@hovered is not none}
     role="img"
     aria-label="The fjord"
     on.mount={await screen.animate(element, (pen, size, _) => paint(pen, size))}
+    on.pointerdown={if event.button == 0 { @pointers.press(event) }}
+    on.pointermove={move(event)}
+    on.pointerup={if @pointers.lift(event) { click(event) }}
+    on.pointercancel={@pointers.cancel(event)}
+    on.pointerleave={@mouse = none}
+    on.wheel.prevent={circle(0, 0, scale: gestures.wheel(event, always_zooms: true).scale)}
   ></canvas>
-}
-
-fn paint(pen: Pen, size: Pixel) {
-  camera = Orbit().camera(size)
-  picture.paint(pen, world.from_outside(show.shoot, camera))
-  if show.act == :afternoon {
-    signs.paint_close_up(pen, show.shoot, size)
-    signs.paint_alarm(pen, show.shoot.afternoon, camera)
-  }
 }

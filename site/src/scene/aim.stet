@@ -1,0 +1,36 @@
+// Works out what the player is pointing at.
+import ../rules/compass { Spot }
+import ../rules/fjord { Lure, Tower, is_water, lure_near }
+import ../solid/camera { Camera, Pixel }
+import ../solid/sketch { Sketch }
+import ./survey { place_of, spot_under }
+
+pub type Target = tower(Tower) | water(Spot)
+
+pub fn target_at(sketch: Sketch, pointer: Pixel) -> Target? {
+  if sketch.tint_at(pointer) is some(number) { return Target.tower(Tower.all[number]) }
+  if Lure.all.first_where(lure => is_over(lure, sketch.camera, pointer)) is some(lure) {
+    return Target.water(lure.spot)
+  }
+
+  spot = spot_under(try sketch.camera.sea_at(pointer))
+  if is_water(spot) { Target.water(spot) } else { none }
+}
+
+// A lure stands well out of the water, so a click on its head mustn't land far behind it.
+fn is_over(lure: Lure, camera: Camera, pointer: Pixel) -> Bool {
+  middle = place_of(lure.spot).moved(0, 7, 0).origin
+  (camera.project(middle) - pointer).length() < 9 * camera.focal_length / camera.depth(middle)
+}
+
+// Says what a click would do.
+pub fn Target.label(self) -> Text {
+  match self {
+    :tower(tower) => tower.full_title()
+    :water(spot) => if lure_near(spot) is some(lure) {
+      "Flick at the {lure.name}"
+    } else {
+      "Flick a pebble"
+    }
+  }
+}

@@ -1,0 +1,35 @@
+import ../rules/shoot { Shoot }
+import ../solid/camera { pixel }
+import ../solid/place { Point, point }
+import ./orbit { Orbit }
+import ./towers
+import ./world
+
+fn pointing_at(place: Point) -> Target? {
+  camera = Orbit().camera(pixel(1280, 700))
+  target_at(world.from_outside(Shoot(), camera), camera.project(place))
+}
+
+test "each tower, each lure and the open water can be pointed at, but not the sky" {
+  for tower in Tower.all {
+    expect pointing_at(towers.foot(tower).moved(0, 15, 0).origin) == Target.tower(tower)
+  }
+
+  for lure in Lure.all {
+    expect pointing_at(place_of(lure.spot).moved(0, 8, 0).origin) == Target.water(lure.spot)
+  }
+
+  expect pointing_at(point(50, 0, 20)) == Target.water(Spot { east: 50, north: 20 })
+  expect pointing_at(point(-60, 80, 100)) is none
+}
+
+test "wherever the player circles to, the boat is in the picture" (drags: List<(i16, i8, u8)>) {
+  var orbit = Orbit()
+  for drag in drags {
+    orbit.follow(F64(drag.0), 5 * F64(drag.1), F64(drag.2) / 100)
+  }
+
+  size = each(pixel(1280, 700), pixel(390, 520))
+  boat = orbit.camera(size).project(point(0, 6, 0))
+  expect 0 < boat.x < size.x and 0 < boat.y < size.y
+}

@@ -1,0 +1,58 @@
+// The keyboard, and the help that lists it.
+import widgets/dialog
+import widgets/shortcuts { Command }
+import ../rules/fjord { Lure, Tower }
+import ../show
+import ./stage
+
+type Order = flick(Lure) | tip(Tower) | circle(across: F64, down: F64)
+
+const commands = Lure.all.map(flick_command) + Tower.all.map(tip_command) + [
+  Command { id: Order.circle(25, 0), label: "Circle left", keys: "left" },
+  Command { id: Order.circle(-25, 0), label: "Circle right", keys: "right" },
+  Command { id: Order.circle(0, 20), label: "Climb", keys: "up" },
+  Command { id: Order.circle(0, -20), label: "Descend", keys: "down" },
+]
+
+fn flick_command(lure: Lure) -> Command<Order> {
+  Command { id: :flick(lure), label: "Flick at the {lure.name}", keys: lure.name.first_bytes(1) }
+}
+
+fn tip_command(tower: Tower) -> Command<Order> {
+  Command { id: :tip(tower), label: tower.full_title(), keys: "{Int(tower) + 1}" }
+}
+
+var listener = shortcuts.Listener()
+
+pub fn press(event: KeyEvent) {
+  if show.act != :afternoon { return }
+  match @listener.press(event, commands) {
+    some(:flick(lure)) => show.flick(lure.spot)
+    some(:tip(tower)) => show.tip(tower)
+    some(:circle(across, down)) => stage.circle(across, down)
+    none => return
+  }
+}
+
+pub view Help() {
+  <dialog.Dialog aria-label="How to play" on.close={show.set_help_open(false)}>
+    <h2>"How not to pose"</h2>
+    <ol>
+      <li>
+        "Click the seal, the gull, the bell or the water, to flick a pebble there. He will turn to look."
+      </li>
+      <li>
+        "Once the pale beam of his lens has left a tower, click that tower. It has to be under water before he turns back."
+      </li>
+      <li>
+        "Watch for the “!”, which comes a second before every turn. Your own wave spins him too."
+      </li>
+      <li>
+        "He tires of each lure, so vary them, and drop the big towers early. Or pose, and make his name."
+      </li>
+    </ol>
+    <p>"Drag to circle the fjord. Scroll or pinch to zoom."</p>
+    <details><summary>"Keys"</summary><shortcuts.Sheet commands={commands}/></details>
+    <button class="ticket" autofocus on.click={show.set_help_open(false)}>"Carry on"</button>
+  </dialog.Dialog>
+}

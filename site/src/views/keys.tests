@@ -1,0 +1,31 @@
+import test_tabs { css, wait }
+import ../visitor { start_afternoon, tower_notes }
+
+with test_tabs
+
+test "the keys flick pebbles and tip towers" {
+  tab = start_afternoon()
+  tab.press("b")
+  wait(3500ms)
+  expect tab.is_visible("He is filming the bell.")
+  tab.press("1")
+  expect tower_notes(tab)[..2] == ["falling…", "takes 2.8 s"]
+}
+
+test "the afternoon waits while the help is open, or the tab is hidden" {
+  tab = start_afternoon()
+  tab.press("g")
+  wait(3500ms)
+  before = tab.texts(css(".lookout p"))
+  tab.click("How to play")
+  tab.press("1")
+  wait(8s)
+  tab.press("escape")
+  expect tab.texts(css(".lookout p")) == before and tab.count(css(".out_of_shot")) == 7
+
+  tab.hide()
+  wait(1m)
+  tab.show()
+  wait(500ms)
+  expect tab.is_visible("He is filming the gull.") and tab.texts(css(".lookout p")) != before
+}
