@@ -1,6 +1,7 @@
 // The picture of the fjord, which the player circles and clicks on.
 import browser
 import extra/gestures
+import ../paint/film
 import ../paint/picture { Pen }
 import ../paint/screen
 import ../paint/signs
@@ -21,11 +22,12 @@ pub view Stage() {
   var mouse: Pixel? = none
   var hovered: Target? = none
 
-  fn paint(pen: Pen, size: Pixel) {
+  fn paint(pen: Pen, size: Pixel, seconds: F64) {
     camera = @orbit.camera(size)
     lit = if @hovered is some(:tower(tower)) { some(tower) } else { none }
     sketch = world.from_outside(show.shoot, camera, lit: lit)
     picture.paint(pen, sketch)
+    film.age(pen, size, seconds)
     if show.act != :afternoon { return }
 
     signs.paint_close_up(pen, show.shoot, size)
@@ -58,7 +60,7 @@ pub view Stage() {
     class.aimed={@hovered is not none}
     role="img"
     aria-label="The fjord"
-    on.mount={await screen.animate(element, (pen, size, _) => paint(pen, size))}
+    on.mount={await screen.animate(element, (pen, size, seconds) => paint(pen, size, seconds))}
     on.pointerdown={if event.button == 0 { @pointers.press(event) }}
     on.pointermove={move(event)}
     on.pointerup={if @pointers.lift(event) { click(event) }}

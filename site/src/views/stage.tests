@@ -49,3 +49,20 @@ test "a touch that's interrupted does nothing, and the next one works" {
   wait(500ms)
   expect tower_notes(tab)[5] == "filmed!"
 }
+
+fn shades_of_sky(tab: BrowserTab) -> Int {
+  var shades = Set<Int>()
+  for _ in 0..6 {
+    wait(250ms)
+    shades.add(tab.color_at(stage, 560, 20).r)
+  }
+
+  shades.size
+}
+
+test "the picture flickers, except for someone who has asked for less motion" {
+  tab = start_afternoon()
+  expect shades_of_sky(tab) > 2
+  tab.set_reduced_motion(true)
+  expect shades_of_sky(tab) == 1
+}
