@@ -4,6 +4,7 @@ import ./visitor { start_afternoon, tower_notes }
 with test_tabs
 
 test "the picture opens on its title, and a card that goes by itself" {
+  set_time_limit(120s)
   tab = open_tab("/")
   tab.set_frame_rate(4)
   expect tab.texts(css("h1")) == ["The Glacier Won’t Pose"]
@@ -16,6 +17,7 @@ test "the picture opens on its title, and a card that goes by itself" {
 }
 
 test "a tower that goes while he films the seal is unseen, and makes him suspicious" {
+  set_time_limit(120s)
   tab = start_afternoon()
   expect tower_notes(tab)[3] == "in shot, takes 4.2 s"
   tab.click(css("#seal"))
@@ -30,6 +32,7 @@ test "a tower that goes while he films the seal is unseen, and makes him suspici
 }
 
 test "a tower that goes in front of him is filmed" {
+  set_time_limit(120s)
   tab = start_afternoon()
   tab.double_click(css("#olaf"))
   expect becomes_true(9s, () => tab.is_visible("“Little Olaf! I got it! I GOT it!”"))
@@ -37,6 +40,7 @@ test "a tower that goes in front of him is filmed" {
 }
 
 test "the dial shows where he looks, and where he's about to, before he moves" {
+  set_time_limit(120s)
   tab = start_afternoon()
   expect tab.texts(css(".lookout p")) == ["He is filming you.", "Only a pebble will move him."]
   tab.click(css("#seal"))

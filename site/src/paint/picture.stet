@@ -29,31 +29,34 @@ pub fn paint(pen: Pen, sketch: Sketch) {
   paint_sky_and_sea(pen, sketch.camera)
   for shape in sketch.flats {
     pen.global_alpha = shape.opacity
-    pen.fill_style = gray(shape.tone)
-    trace_outline(pen, shape.outline)
-    pen.fill()
+    fill_polygon(pen, shape.outline, shape.tone)
   }
 
   pen.global_alpha = 1
-  pen.line_width = 0.8
-  pen.line_join = :bevel
   for shape in sketch.solids { paint_solid(pen, shape) }
 }
 
-// The stroke covers the hairline gaps that a canvas leaves between neighboring fills.
+// A canvas leaves a hairline between neighboring fills, so each edge is pushed out by half a pixel.
+// That's much quicker than stroking it.
 fn paint_solid(pen: Pen, shape: Shape) {
   ink: Str = if shape.tint is none { gray(shape.tone) } else { blues[level_of(shape.tone)] }
   pen.fill_style = ink
-  pen.stroke_style = ink
-  trace_outline(pen, shape.outline)
+  pen.begin_path()
+  for index, from in shape.outline {
+    to = shape.outline[(index + 1) % shape.outline.size]
+    outward = (from - to).perpendicular().normalize_or_zero() * 0.5
+    pen.line_to(from.x + outward.x, from.y + outward.y)
+    pen.line_to(to.x + outward.x, to.y + outward.y)
+  }
+
   pen.fill()
-  pen.stroke()
 }
 
-pub fn trace_outline(pen: Pen, outline: [Pixel]) {
+pub fn fill_polygon(pen: Pen, outline: [Pixel], tone: F64) {
+  pen.fill_style = gray(tone)
   pen.begin_path()
   for corner in outline { pen.line_to(corner.x, corner.y) }
-  pen.close_path()
+  pen.fill()
 }
 
 pub fn trace_circle(pen: Pen, center: Pixel, radius: F64) {

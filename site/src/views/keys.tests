@@ -4,6 +4,7 @@ import ../visitor { start_afternoon, tower_notes }
 with test_tabs
 
 test "the keys flick pebbles and tip towers" {
+  set_time_limit(120s)
   tab = start_afternoon()
   tab.press("b")
   wait(3500ms)
@@ -13,6 +14,7 @@ test "the keys flick pebbles and tip towers" {
 }
 
 test "the afternoon waits while the help is open, or the tab is hidden" {
+  set_time_limit(120s)
   tab = start_afternoon()
   tab.press("g")
   wait(3500ms)

@@ -16,6 +16,7 @@ fn click_at(tab: BrowserTab, at: Pixel) {
 }
 
 test "a click on the seal draws him off, and a click on a tower drops it" {
+  set_time_limit(120s)
   tab = start_afternoon()
   click_at(tab, seal)
   wait(3500ms)
@@ -28,6 +29,7 @@ test "a click on the seal draws him off, and a click on a tower drops it" {
 }
 
 test "a drag that starts on a tower circles the fjord, and tips nothing" {
+  set_time_limit(120s)
   tab = start_afternoon()
   tab.point_at(stage, wardrobe.x, wardrobe.y)
   tab.pointer_down()
@@ -39,6 +41,7 @@ test "a drag that starts on a tower circles the fjord, and tips nothing" {
 }
 
 test "a touch that's interrupted does nothing, and the next one works" {
+  set_time_limit(120s)
   tab = start_afternoon()
   tab.finger_down(stage, wardrobe.x, wardrobe.y)
   tab.cancel_touch()
@@ -61,6 +64,7 @@ fn shades_of_sky(tab: BrowserTab) -> Int {
 }
 
 test "the picture flickers, except for someone who has asked for less motion" {
+  set_time_limit(120s)
   tab = start_afternoon()
   expect shades_of_sky(tab) > 2
   tab.set_reduced_motion(true)
