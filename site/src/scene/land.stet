@@ -24,12 +24,23 @@ fn sea_corner(x: F64, z: F64) -> Point { point(x * 23 - 103.5, 0, z * 19 - 205) 
 
 // The western wall is side -1, and the eastern is side 1.
 fn wall(side: Int) -> Mesh {
-  rock = sheet(5, 21, 0.36, (column, row) => {
+  rock = sheet(5, 21, if side > 0 { 0.25 } else { 0.34 }, (column, row) => {
     corner = wall_corner(if side > 0 { column } else { 5 - column }, row, F64(side * 100 + row))
     point(corner.x * F64(side), corner.y, corner.z)
   })
 
-  with_snow(rock.roughened(5), 60)
+  joined([with_snow(rock.roughened(5), 60), stranded_ice(F64(side))])
+}
+
+// Lumps of old ice lie along the foot of a wall, and show where the water ends.
+fn stranded_ice(side: F64) -> Mesh {
+  joined(List.filled_by(16, number => {
+    seed = side * 40 + F64(number)
+    place = at(side * (F64(half_breadth) + 1), 0, 72 - 17 * F64(number) + 5 * jitter(seed))
+    lathe([(0, 1), (0.7, 0.6), (1, 0)], 4, 0.9)
+      .roughened(0.2)
+      .placed(place.stretched(4, 2 + 3 * noise(seed + 0.5), 9).turned(seed))
+  }))
 }
 
 fn wall_corner(tier: Int, row: Int, seed: F64) -> Point {

@@ -18,7 +18,13 @@ pub fn Orbit.camera(self, size: Pixel) -> Camera {
   // It climbs as it leaves the mouth of the fjord, to see over the cliffs and then the towers.
   climb = progress(@angle.cos(), 0.9, -1)
   tilt = min(@tilt + 0.42 * climb, 1.2)
-  place = at(0, 12, 14).turned(@angle).tipped(tilt).moved(0, 0, -122 - 50 * climb)
-  focal_length = @zoom * min(size.y * (1.36 - 0.45 * climb), size.x * 1.08)
-  Camera { place, size, center: pixel(size.x / 2, size.y * (0.55 - 0.2 * climb)), focal_length }
+  place =
+    at(0, 12, 14 + 20 * climb.sqrt()).turned(@angle).tipped(tilt).moved(0, 0, -122 - 50 * climb)
+  focal_length = @zoom * min(size.y * (1.36 - 0.45 * climb), size.x * (1.08 - 0.25 * climb.sqrt()))
+  Camera {
+    place,
+    size,
+    center: pixel(size.x / 2, size.y * (0.55 - 0.12 * climb * climb)),
+    focal_length,
+  }
 }
