@@ -25,8 +25,8 @@ pub fn Tower.full_title(self) -> Text {
 // Every tower stands this far from the boat, and falls straight toward it.
 pub const tower_distance = 92
 
-// This is an angle. At the towers' distance, half a meter spans about 0.3 degrees.
-pub fn Tower.half_width(self) -> Int { @width * 30 }
+// Standing or falling, a tower reaches this angle to each side of its bearing.
+pub fn Tower.half_width(self) -> Int { @width * 39 }
 
 // Whether any of the tower is in the picture, when the camera points this way.
 pub fn Tower.is_in_view(self, heading: Int) -> Bool {

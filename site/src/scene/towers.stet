@@ -2,9 +2,9 @@
 import math { pi }
 import ../rules/afternoon { Still }
 import ../rules/fjord { Tower, tower_distance }
-import ../solid/curves { progress }
-import ../solid/mesh { Mesh, joined, lathe }
-import ../solid/place { Place, Point, at, point }
+import ../solid/curves { in_seconds, noise, progress }
+import ../solid/mesh { Mesh, ball, joined, lathe }
+import ../solid/place { Place, at }
 import ../solid/sketch { Sketch }
 import ./survey { radians }
 
@@ -14,34 +14,71 @@ const meshes = Tower.all.map(tower => carved(tower))
 // How far each has to sink, once it's lying down, for the last of it to go under.
 const girths = meshes.map(mesh => top_of(mesh.placed(Place {}.tipped(final_lean))))
 
+const standing = Tower.all.map(tower => kept_in_lane(meshes[Int(tower)], tower))
+const chip = ball(1.3, 0.95, sides: 4)
+
 pub fn draw(edit sketch: Sketch, still: Still, lit: Tower?) {
   for tower in Tower.all {
-    part = part_fallen(still, tower)
-    if part >= 1 { continue }
-    light = if lit == tower { 1.22 } else { 1.0 }
-    place = toppled(tower, part)
-    sketch.add(meshes[Int(tower)], place, tint: Int(tower), light: light)
-    sketch.add_reflection(meshes[Int(tower)], place)
+    match still.falls.first_where(it => it.tower == tower) {
+      none => add(edit sketch, standing[Int(tower)], tower, if lit == tower { 1.22 } else { 1.0 })
+      some(fall) if fall.is_under_way(still.time) => {
+        part = progress(F64(still.time), F64(fall.start), F64(fall.end()))
+        add(edit sketch, falling(tower, part), tower, 1.12)
+      }
+      else => continue
+    }
   }
 }
 
+fn add(edit sketch: Sketch, mesh: Mesh, tower: Tower, light: F64) {
+  sketch.add(mesh, foot(tower), tint: Int(tower), light: light)
+  sketch.add_reflection(mesh, foot(tower))
+}
+
+// Where a tower stands, facing the boat.
 pub fn foot(tower: Tower) -> Place {
   Place {}.turned(radians(tower.bearing)).moved(0, 0, F64(tower_distance)).turned(pi)
 }
 
-pub fn summit(tower: Tower) -> Point { foot(tower).locate(point(0, F64(tower.height), 0)) }
-
-fn part_fallen(still: Still, tower: Tower) -> F64 {
-  fall = still.falls.first_where(it => it.tower == tower) else return 0
-  progress(F64(still.time), F64(fall.start), F64(fall.end()))
+fn falling(tower: Tower, part: F64) -> Mesh {
+  slab = meshes[Int(tower)].placed(toppled(tower, part))
+  kept_in_lane(joined([slab, shower(tower, part)]), tower)
 }
 
-// It lurches at once, so that even a glimpse of its first moments shows a fall.
-pub fn toppled(tower: Tower, part: F64) -> Place {
+fn toppled(tower: Tower, part: F64) -> Place {
   lurch = 0.09 * progress(part, 0, 0.05).sqrt()
   shudder = 0.02 * (part * 70).sin() * (1 - progress(part, 0, 0.5))
-  lean = lurch + (final_lean - 0.09) * part.pow(2.3)
-  foot(tower).moved(0, -girths[Int(tower)] * part.powi(7), 0).tipped(lean).rolled(shudder)
+  lean = lurch + shudder + (final_lean - 0.09) * part.pow(2.3)
+  at(0, -girths[Int(tower)] * part.powi(10), 0).tipped(lean)
+}
+
+// Chips rain down across the tower's whole width from first to last, so that the least glimpse of a
+// fall shows falling ice.
+fn shower(tower: Tower, part: F64) -> Mesh {
+  joined(List.filled_by(9, number => {
+    seed = F64(number)
+    drop = (part * in_seconds(tower.fall_time) + noise(seed)).floor_mod(1)
+    height = 1.5 + F64(tower.height) * (0.75 - 0.6 * part) * (1 - drop * drop)
+    chip.placed(
+      at((seed / 4 - 1) * (half_lane(tower) - 0.5), height, 9 + 8 * drop).tipped(drop * 6)
+    )
+  }))
+}
+
+fn half_lane(tower: Tower) -> F64 { F64(tower_distance) * radians(tower.half_width()).tan() }
+
+// A slab that fell toward the lens would loom wider, and could stray into a picture that the rules
+// say it's out of. So it narrows as it nears the boat, and always spans the angle that they give
+// it.
+fn kept_in_lane(take mesh: Mesh, tower: Tower) -> Mesh {
+  limit = half_lane(tower)
+  for edit facet in mesh.facets {
+    for edit corner in facet.corners {
+      corner.x = corner.x.clamp(-limit, limit) * (1 - corner.z / F64(tower_distance))
+    }
+  }
+
+  mesh
 }
 
 fn top_of(mesh: Mesh) -> F64 {

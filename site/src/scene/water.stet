@@ -73,14 +73,14 @@ fn cross_section(center: Point, radius: F64, height: F64, segment: Int) -> List<
   })
 }
 
-// The spray goes up along the length of the tower, as its face slaps the water.
+// The spray goes up along the length of the tower, as it goes under.
 fn draw_splash(edit sketch: Sketch, fall: Fall, time: Int) {
-  age = in_seconds(time - fall.end()) + 0.25
+  age = in_seconds(time - fall.end())
   if age <= 0 or age >= 2 { return }
   (foot, length, width) = (towers.foot(fall.tower), F64(fall.tower.height), F64(fall.tower.width))
   for number in 0..16 {
     seed = F64(number)
-    part = progress(age, 0.2 * noise(seed + 50), 1.3 + 0.7 * noise(seed))
+    part = progress(age, 0.1 * noise(seed + 50), 1.3 + 0.7 * noise(seed))
     if part <= 0 or part >= 1 { continue }
     side = jitter(seed + 90)
     base = foot.moved(side * width * 0.7, 0, length * seed / 18).rolled(side * (0.2 + 0.5 * part))

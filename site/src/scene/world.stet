@@ -1,15 +1,17 @@
 // The whole fjord at one instant. The player's view and the cameraman's both come from here.
 import math { pi }
 import ../rules/afternoon { Still }
-import ../rules/fjord { Tower }
+import ../rules/fjord { Tower, half_view }
 import ../rules/shoot { Shoot }
-import ../solid/camera { Camera, pixel }
+import ../solid/camera { Camera, Pixel, pixel }
 import ../solid/place { at }
 import ../solid/curves { in_seconds }
 import ../solid/sketch { Sketch }
 import ./boatman { Mood }
 import ./gaze
 import ./land
+import ./pym
+import ./survey { radians }
 import ./towers
 import ./gags
 import ./lures
@@ -22,6 +24,22 @@ pub fn from_outside(shoot: Shoot, camera: Camera, lit: Tower? = none) -> Sketch 
   draw_fjord(edit sketch, still, lit)
   gaze.draw(edit sketch, shoot.afternoon)
   boatman.draw(edit sketch, still, mood_in(shoot))
+  sketch.finish()
+  sketch
+}
+
+// What his camera saw. The lens is shifted up rather than tilted, to take in the spires, so the
+// picture's sides are exactly the edges of the beam that the player was shown.
+pub fn through_lens(still: Still, size: Pixel) -> Sketch {
+  var sketch = Sketch(Camera {
+    place: boatman.tripod(still).moved(0, pym.lens_height, 0),
+    size,
+    center: pixel(size.x / 2, size.y * 0.58),
+    focal_length: size.x / 2 / radians(half_view).tan(),
+  })
+
+  draw_fjord(edit sketch, still, none)
+  sketch.add(pym.boat, boatman.deck(still))
   sketch.finish()
   sketch
 }

@@ -1,5 +1,7 @@
 import ../rules/afternoon { Afternoon }
 import ../rules/compass { Spot, boat }
+import ../rules/fall { Fall }
+import ../rules/players { play }
 import ../rules/fjord { Lure }
 import ./orbit { Orbit }
 
@@ -45,4 +47,44 @@ test "the gull gets its first course 1.9 seconds after the wave reaches the boat
   var afternoon = Afternoon()
   expect afternoon.tip(:cathedral)
   expect [8147, 8148].map(time => gags.courses_eaten(afternoon.still(time))) == [0, 1]
+}
+
+fn towers_on_screen(still: Still) -> List<Tower> {
+  shapes = through_lens(still, pixel(800, 600)).solids
+  Tower.all.filter(tower => shapes.any(shape => shape.tint == Int(tower)))
+}
+
+test "a falling tower is on the screen when the rules say so, to a hundredth of a degree" {
+  set_time_limit(120s)
+  for tower in Tower.all {
+    for side in [-1, 1] {
+      edge = tower.bearing + side * (half_view + tower.half_width())
+      expect tower.is_in_view(edge) and not tower.is_in_view(edge + side)
+      for percent in [0, 10, 25, 50, 75, 90, 97, 100] {
+        time = (tower.fall_time - 1) * percent / 100
+        still = Still {
+          ..Afternoon().still(time),
+          heading: edge - side,
+          falls: [Fall { tower, start: 0 }],
+        }
+
+        expect towers_on_screen(still).has(tower)
+        expect not towers_on_screen(Still { ..still, heading: edge + side }).has(tower)
+      }
+    }
+  }
+}
+
+test "in a careful glacier's film nothing falls, but it's smaller each time he turns round" {
+  set_time_limit(120s)
+  film = play([]).0.afternoon
+  for fall in film.falls {
+    for time in fall.start..fall.end() by 100 { expect towers_on_screen(film.still(time)) == [] }
+  }
+
+  returns = film.turns.filter(turn => turn.cause == :pan(:glacier))
+
+  // He sees the same number twice when he feints.
+  expect returns.map(turn => towers_on_screen(film.still(turn.end())).size)
+    == [6, 5, 4, 4, 3, 2, 2, 1, 0]
 }
