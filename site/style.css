@@ -26,7 +26,7 @@ main {
 }
 
 main :is(h1, h2, p) { margin: 0 }
-.picture { position: relative; overflow: hidden }
+.picture { position: relative; overflow: hidden; container-type: size }
 canvas { position: absolute; inset: 0; width: 100%; height: 100% }
 .stage { cursor: grab; touch-action: none }
 .stage.aimed { cursor: pointer }
@@ -134,6 +134,51 @@ footer small svg { width: 0.95em; height: 0.95em }
 .lookout [role="timer"] { font-style: italic; font-variant-numeric: tabular-nums lining-nums }
 .alarmed [role="timer"] { background: var(--silver); color: var(--night) }
 .alarmed .face { stroke: white; stroke-width: 4 }
+
+/* The premiere */
+
+.screen {
+  inset: 40% auto auto 50%;
+  translate: -50% -50%;
+  width: min(92cqw, 98cqh);
+  height: min(69cqw, 73.5cqh);
+  box-shadow: 0 0 0 5px black, 0 0 5rem rgb(255 255 255 / 0.22);
+}
+
+.caption { flex: 1 0 100%; align-content: center; min-height: 2.8rem; font-size: clamp(1.05rem, 3vw, 1.6rem); font-style: italic; line-height: 1.2; text-align: center }
+.caption.ovation { color: var(--tint); font-weight: 700 }
+.projector { display: flex; align-items: center; gap: 0.75rem; width: min(48rem, 100%); margin-inline: auto; font-size: 0.9rem }
+.projector button { flex: none; min-width: 6.6rem }
+.projector input { flex: 1; min-width: 0; accent-color: var(--silver) }
+
+.newsstand { position: absolute; inset: 0; display: grid; padding: 1rem; overflow: hidden auto; background: rgb(0 0 0 / 0.55) }
+.newsstand article {
+  display: grid;
+  gap: 0.8rem;
+  width: min(36rem, 100%);
+  margin: auto;
+  padding: 1.4rem clamp(1rem, 4vw, 2.2rem) 1.8rem;
+  rotate: -1.5deg;
+  background: #e2e2e2;
+  box-shadow: 0 1rem 3rem black;
+  color: var(--night);
+  font-size: clamp(1rem, 2.4vmin, 1.2rem);
+  text-align: center;
+  animation: hot-off-the-press 0.7s ease-out;
+}
+.masthead { border-bottom: 4px double; font-size: 1.4em; font-style: italic; font-weight: 700 }
+.newsstand h2 { font-size: clamp(1.8rem, 6.5vmin, 3.2rem); font-variant: small-caps; font-weight: 700; line-height: 1 }
+.score { padding: 0.2rem; border-block: 1px solid; font-weight: 700 }
+.highlights { display: flex; flex-wrap: wrap; justify-content: center; gap: 4px; font-size: 0.95rem }
+.highlights button { border-color: var(--night); background: var(--tint); color: var(--night) }
+.again { justify-self: center; padding: 0.6rem 1.5rem; font-weight: 700 }
+.newsstand button:focus-visible { outline-color: var(--night) }
+
+@keyframes hot-off-the-press { from { rotate: -540deg; scale: 0 } }
+
+@media (prefers-reduced-motion: reduce) {
+  .newsstand article { animation: none }
+}
 
 @media (max-aspect-ratio: 1) {
   .title { top: auto; bottom: 0; left: 0; translate: none; width: 100%; gap: 0.7rem }

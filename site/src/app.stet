@@ -4,12 +4,13 @@ import ./views/cards { Card, Title }
 import ./views/controls { Controls }
 import ./views/dial { Lookout }
 import ./views/keys { Help }
+import ./views/premiere { Premiere, ProjectorControls }
 import ./views/stage { Stage }
 
 view Page() {
   <main class="dark act-{show.act.name}" on.keydown={keys.press(event)}>
     <div class="picture">
-      <Stage/>
+      if show.act == :premiere { <Premiere/> } else { <Stage/> }
       if show.act == :title {
         <Title/>
       } else if show.shoot.card is some(card) {
@@ -19,9 +20,8 @@ view Page() {
         <button on.click={show.set_help_open(true)}>"How to play"</button>
       </div>
     </div>
-    if show.act == :afternoon {
-      <footer><Lookout/><Controls/></footer>
-    }
+    if show.act == :afternoon { <footer><Lookout/><Controls/></footer> }
+    if show.act == :premiere { <footer><ProjectorControls/></footer> }
     if show.is_help_open { <Help/> }
   </main>
 }

@@ -1,13 +1,18 @@
 // The state of the page, and everything that the player can do to it.
+import ./premiere/projector { Projector }
 import ./rules/compass { Spot }
 import ./rules/fjord { Tower }
 import ./rules/shoot { Shoot }
 
-pub type Act = title | afternoon
+pub type Act = title | afternoon | premiere
 
 pub var act = Act.title
 pub var shoot = Shoot()
+pub var projector = Projector()
+pub var is_film_paused = false
 pub var is_help_open = false
+
+pub live has_film_ended = @projector.has_finished(@shoot.afternoon)
 
 // A hidden tab gets no frames, so a longer gap than this many milliseconds counts as this one.
 const longest_frame = 250
@@ -23,6 +28,17 @@ pub fn flick(target: Spot) { @shoot.flick(target) }
 
 pub fn dismiss_card() { @shoot.dismiss_card() }
 
+pub fn wind_to(time: Int) { @projector.wind_to(@shoot.afternoon, time) }
+
+pub fn play_from(time: Int) {
+  wind_to(time)
+  @is_film_paused = false
+}
+
+pub fn play_or_pause() {
+  if @has_film_ended { play_from(0) } else { @is_film_paused = not @is_film_paused }
+}
+
 pub fn set_help_open(is_open: Bool) { @is_help_open = is_open }
 
 task keep_time {
@@ -31,9 +47,22 @@ task keep_time {
   var last_frame = (await Window.next_frame()).to_int_clamped()
   loop {
     now = (await Window.next_frame()).to_int_clamped()
-    advance(min(now - last_frame, longest_frame))
+    advance((now - last_frame).clamp(0, longest_frame))
     last_frame = now
   }
 }
 
-fn advance(milliseconds: Int) { @shoot.advance(milliseconds) }
+fn advance(milliseconds: Size) {
+  if @act == :afternoon {
+    @shoot.advance(milliseconds)
+    if @shoot.is_over() { open_premiere() }
+  } else if not @is_film_paused {
+    @projector.run(@shoot.afternoon, milliseconds)
+  }
+}
+
+fn open_premiere() {
+  @projector = Projector()
+  @is_film_paused = false
+  @act = :premiere
+}

@@ -23,6 +23,10 @@ pub fn courses_eaten(still: Still) -> Int {
   waves_at_boat(still).count(hit => hit.age >= lunch_flight)
 }
 
+pub fn has_seal_got_hat(still: Still) -> Bool {
+  waves_at_boat(still).count(hit => hit.age >= hat_flight) >= hat_thief
+}
+
 pub fn draw_hats(edit sketch: Sketch, still: Still) {
   waves = waves_at_boat(still)
   crown = boatman.crown(still)

@@ -1,0 +1,71 @@
+// What the audience makes of the film, as it runs and in the next day's paper.
+import ../rules/afternoon { Afternoon, Sighting, Still }
+import ../rules/fall { hits }
+import ../rules/fjord { Lure, Tower }
+import ../rules/intertitle { in_words }
+import ../rules/lookout { movement_at, subject_at }
+import ../scene/gags
+
+const applause_after_fall = 3000
+
+// The sighting that they're applauding at this point in the film.
+pub fn applauded(film: Afternoon, time: Int) -> Sighting? {
+  // They applaud for as long as a fall that he caught lasts, and never before he has caught one.
+  claim every it in film.sightings {
+    if it.time <= time < it.fall.end() { result is not none }
+  }
+
+  claim if result is some(it) { film.sightings.has(it) and it.time <= time }
+
+  film.sightings.last_where(it => it.time <= time < it.fall.end() + applause_after_fall)
+}
+
+pub fn caption(film: Afternoon, time: Int) -> Text {
+  if applauded(film, time) is some(it) {
+    return "{it.fall.tower.full_title()} falls! Wild applause!"
+  }
+
+  match movement_at(film, time) {
+    some(:spin) => "The horizon goes by. No reason is given."
+    some(:pan(_)) => "…"
+    none => match subject_at(film, time) {
+      :glacier => glacier_caption(film.still(time))
+      :lure(lure) => lure_caption(lure, film.still(time))
+      :ripple => "Some water."
+    }
+  }
+}
+
+fn glacier_caption(still: Still) -> Text {
+  if still.falls.any(fall => still.time < fall.end() + 1500) { return "A splash. Only the splash." }
+  match Tower.all.size - still.falls.size {
+    7 => "The glacier. Any moment now."
+    6 => "The glacier again. Was it not larger?"
+    1 => "The glacier, in the singular."
+    0 => "A fine view of where the glacier was."
+    left => "The glacier, with its {in_words(left)} famous towers."
+  }
+}
+
+fn lure_caption(lure: Lure, still: Still) -> Text {
+  waves = hits(still.falls, lure.spot, still.time).size
+  match lure {
+    :seal if gags.has_seal_got_hat(still) => "The seal, in what appears to be Mr. Pym’s hat."
+    :seal if waves > 0 => "The seal, inexplicably drenched."
+    :seal => "A dry seal, on placid water."
+    :gull if gags.courses_eaten(still) > 3 => "The gull. It is no longer thought to fly."
+    :gull if gags.courses_eaten(still) > 0 => "The gull, unaccountably stouter."
+    :gull => "A thin gull."
+    :bell if waves > 0 => "The bell. It has seen things."
+    :bell => "A bell. Somebody coughs."
+  }
+}
+
+// The newspaper's headline, and its verdict.
+pub table review(towers_filmed: Int) -> (Str, Str) {
+  0     => ("Nothing Happens", "Mr. Pym’s glacier does not move, yet there is less of it in every shot. The seal is superb. The glacier, asked to comment, looked smug.")
+  1     => ("One Glorious Moment", "An evening of damp wildlife, redeemed by a single falling tower. The glacier was seen to wince.")
+  2..=3 => ("Ice Falls, at Intervals", "Mr. Pym is often facing the wrong way, but when he is not, hats are thrown. The glacier left early.")
+  4..=6 => ("Pym Triumphant", "Tower upon tower! Two aldermen fainted. The glacier is said to be consulting its solicitors.")
+  else  => ("A Star Is Calved", "All seven towers, straight into the lens. The glacier insists that it was not posing, and has signed for three more pictures.")
+}

@@ -1,0 +1,42 @@
+import ../rules/players { begun, distract, play }
+
+fn captions_of(film: Afternoon) -> List<Text> {
+  var captions = List<Text>()
+  for time in 0..film.now by 100 {
+    words = caption(film, time)
+    if words != "…" and captions.last() != words { captions.push(words) }
+  }
+
+  captions
+}
+
+test "a careful glacier's film has a drenched seal, less and less ice, and no applause" {
+  captions = captions_of(play([]).0.afternoon)
+  expect captions[..6] == [
+    "The glacier. Any moment now.",
+    "A dry seal, on placid water.",
+    "The horizon goes by. No reason is given.",
+    "The seal, inexplicably drenched.",
+    "The glacier again. Was it not larger?",
+    "The gull, unaccountably stouter.",
+  ]
+  expect captions.has("The glacier, with its five famous towers.")
+  expect captions.has("The seal, in what appears to be Mr. Pym’s hat.")
+  expect captions.last() == "A fine view of where the glacier was."
+  expect not captions.any(words => words.contains("applause"))
+}
+
+test "each tower that he caught gets its applause" {
+  captions = captions_of(play([:organ, :olaf]).0.afternoon)
+  expect captions.filter(words => words.contains("applause"))
+    == ["The Organ falls! Wild applause!", "Little Olaf falls! Wild applause!"]
+}
+
+test "if he's only just too late, he gets the splash" {
+  var shoot = begun()
+  distract(edit shoot, :seal)
+  shoot.advance(5300)
+  shoot.tip(:olaf)
+  shoot.advance(3000)
+  expect captions_of(shoot.afternoon).last() == "A splash. Only the splash."
+}

@@ -1,0 +1,100 @@
+// The premiere: the screen, the projector's controls, and the review.
+import browser
+import ../paint/film
+import ../paint/picture { Pen, gray }
+import ../paint/screen
+import ../premiere/commentary { applauded, caption, review }
+import ../rules/fjord { Tower }
+import ../scene/world
+import ../show
+import ../solid/camera { Pixel, pixel }
+
+pub view Premiere() {
+  <canvas
+    class="screen"
+    role="img"
+    aria-label="Mr. Pym’s film"
+    on.mount={await screen.animate(element, (pen, size, seconds) => project(pen, size, seconds))}
+  ></canvas>
+  if show.has_film_ended { <Review/> }
+}
+
+fn project(pen: Pen, size: Pixel, seconds: F64) {
+  if show.projector.is_on_title() {
+    paint_title(pen, size)
+  } else {
+    picture.paint(pen, world.through_lens(show.shoot.afternoon.still(show.projector.time), size))
+  }
+
+  film.age(pen, size, seconds)
+}
+
+fn paint_title(pen: Pen, size: Pixel) {
+  pen.fill_style = gray(0.16)
+  pen.fill_rect(0, 0, size.x, size.y)
+  picture.letter(pen, "Mr. Pym presents", size * pixel(0.5, 0.33), size.x / 26)
+  picture.letter(pen, "The Fury of the Ice", size * pixel(0.5, 0.48), size.x / 11)
+  picture.letter(pen, "Nothing has been left out", size * pixel(0.5, 0.64), size.x / 26)
+}
+
+pub view ProjectorControls() {
+  live afternoon = show.shoot.afternoon
+  live time = Int(show.projector.time)
+
+  <p
+    class="caption"
+    class.ovation={applauded(@afternoon, @time) is not none and not show.projector.is_on_title()}
+    role="status"
+  >
+    if show.projector.is_on_title() {
+      "That winter, the premiere. You have taken an aisle seat."
+    } else {
+      {caption(@afternoon, @time)}
+    }
+  </p>
+  <div class="projector">
+    <button autofocus on.click={show.play_or_pause()}>
+      if show.has_film_ended {
+        "Watch again"
+      } else if show.is_film_paused {
+        "Play"
+      } else {
+        "Pause"
+      }
+    </button>
+    <input
+      type="range"
+      aria-label="Wind the film"
+      min="0"
+      max="200"
+      value={@time * 200 / max(@afternoon.now, 1)}
+      on.input={show.wind_to((value * @afternoon.now).ceil_div(200))}
+    />
+    <button disabled={show.has_film_ended} on.click={show.wind_to(@afternoon.now)}>
+      "Skip to the review"
+    </button>
+  </div>
+}
+
+view Review() {
+  live sightings = show.shoot.afternoon.sightings
+
+  (headline, verdict) = review(@sightings.size)
+
+  <div class="newsstand">
+    <article>
+      <p class="masthead">"The Evening Fjord"</p>
+      <h2>{headline}</h2>
+      <p class="score">"{@sightings.size} of {Tower.all.size} towers caught on film"</p>
+      <p>{verdict}</p>
+      <div class="highlights">
+        for sighting in @sightings key sighting.time {
+          <button on.click={show.play_from(sighting.time - 1000)}>
+            "▸ {sighting.fall.tower.title}"
+          </button>
+        }
+      </div>
+      <button class="again" on.click={show.begin()}>"Another afternoon"</button>
+    </article>
+  </div>
+}

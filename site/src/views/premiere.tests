@@ -1,0 +1,63 @@
+import test_tabs { BrowserTab, becomes_true, css, wait }
+import ../visitor { is_blue, start_afternoon, tower_notes }
+
+with test_tabs
+
+// The Cathedral goes behind his back, and the rest in front of him, from west to east.
+fn reach_premiere() -> BrowserTab {
+  tab = start_afternoon()
+  tab.resize(390, 700)
+  tab.press("s")
+  wait(3500ms)
+  tab.press("4")
+  expect becomes_true(15s, () => tab.is_visible("Go on"))
+  tab.click("Go on")
+  for tower in Tower.all.filter(it => it != :cathedral) {
+    tab.press("{Int(tower) + 1}")
+    wait(Duration.from_ms(tower.fall_time + 300))
+  }
+
+  expect becomes_true(15s, () => tab.is_visible(css(".screen")))
+  tab
+}
+
+// Whether the screen is blue just above the waterline, at the Needle and at the Cathedral.
+fn blue_on_screen(tab: BrowserTab) -> List<Bool> {
+  box = tab.bounding_box(css(".screen"))
+  [0.11, 0.5].map(
+    across => is_blue(tab.color_at(css(".screen"), box.width * across, box.height * 0.55))
+  )
+}
+
+fn captions(tab: BrowserTab) -> List<Text> { tab.texts(css(".caption")) }
+
+test "the premiere shows the afternoon through his lens, and then the review" {
+  set_time_limit(300s)
+  tab = reach_premiere()
+  expect captions(tab) == ["That winter, the premiere. You have taken an aisle seat."]
+  expect not tab.overflows_horizontally(css("html"))
+  expect becomes_true(5s, () => captions(tab) == ["The glacier. Any moment now."])
+  expect blue_on_screen(tab) == [true, true]
+  expect becomes_true(12s, () => captions(tab) == ["The seal, inexplicably drenched."])
+  tab.click("Pause")
+  wait(3s)
+  expect blue_on_screen(tab) == [false, false]
+  tab.click("Play")
+  expect becomes_true(5s, () => captions(tab) == ["The Needle falls! Wild applause!"])
+  expect blue_on_screen(tab) == [true, false]
+
+  tab.click("Skip to the review")
+  expect tab.texts(css("article h2, .score")) == ["Pym Triumphant", "6 of 7 towers caught on film"]
+  expect tab.texts(css(".highlights"))
+    == ["▸ Needle ▸ Bishop ▸ Organ ▸ Dowager ▸ Wardrobe ▸ Little Olaf"]
+  tab.click("▸ Dowager")
+  expect becomes_true(3s, () => captions(tab) == ["The Dowager falls! Wild applause!"])
+
+  tab.type("Wind the film", "200")
+  tab.click("Watch again")
+  expect captions(tab) == ["The glacier. Any moment now."]
+  tab.click("Pause")
+  tab.click("Skip to the review")
+  tab.click("Another afternoon")
+  expect tab.is_visible("You are the ice.") and tab.count(css(".in_shot")) == 7
+}
