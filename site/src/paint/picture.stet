@@ -38,7 +38,7 @@ pub fn paint(pen: Pen, sketch: Sketch) {
 
 // A canvas leaves a hairline between neighboring fills, so each edge is pushed out by half a pixel.
 // That's much quicker than stroking it.
-fn paint_solid(pen: Pen, shape: Shape) {
+pub fn paint_solid(pen: Pen, shape: Shape) {
   ink: Str = if shape.tint is none { gray(shape.tone) } else { blues[level_of(shape.tone)] }
   pen.fill_style = ink
   pen.begin_path()

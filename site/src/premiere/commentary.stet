@@ -6,7 +6,7 @@ import ../rules/intertitle { in_words }
 import ../rules/lookout { movement_at, subject_at }
 import ../scene/gags
 
-const applause_after_fall = 3000
+pub const applause_after_fall = 3000
 
 // The sighting that they're applauding at this point in the film.
 pub fn applauded(film: Afternoon, time: Int) -> Sighting? {

@@ -30,7 +30,7 @@ fn feet(still: Still) -> Place { tripod(still).moved(pym.feet.x, pym.feet.y, pym
 fn head(still: Still) -> Place { feet(still).moved(0, pym.neck_height, 0).scaled(1.25) }
 
 // Where his hat belongs.
-pub fn crown(still: Still) -> Place { head(still).moved(0, 1.25, -0.2).tipped(-0.18) }
+pub fn crown(still: Still) -> Place { head(still).moved(0, 1.35, -0.2).tipped(-0.18) }
 
 pub fn draw(edit sketch: Sketch, still: Still, mood: Mood) {
   sketch.add(pym.boat, deck(still))
@@ -41,9 +41,9 @@ pub fn draw(edit sketch: Sketch, still: Still, mood: Mood) {
 }
 
 // The more he suspects, the narrower his eyes and the steeper his brows.
-fn draw_face(edit sketch: Sketch, place: Place, mood: Mood) {
+pub fn draw_face(edit sketch: Sketch, place: Place, mood: Mood) {
   doubt = F64(mood.suspicion) / 6
-  sketch.add(pym.head, place, light: 1.2)
+  sketch.add(pym.head, place, light: 1.08)
   for side in [-1.0, 1.0] {
     socket = place.moved(side * 0.65, 0.3, 1.6)
     sketch.add(pym.eye, socket.stretched(1 + 0.4 * doubt, 1.2 - 0.8 * doubt, 1))

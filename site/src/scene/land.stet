@@ -24,7 +24,7 @@ fn sea_corner(x: F64, z: F64) -> Point { point(x * 23 - 103.5, 0, z * 19 - 205) 
 
 // The western wall is side -1, and the eastern is side 1.
 fn wall(side: Int) -> Mesh {
-  rock = sheet(5, 21, if side > 0 { 0.25 } else { 0.34 }, (column, row) => {
+  rock = sheet(5, 21, if side > 0 { 0.47 } else { 0.36 }, (column, row) => {
     corner = wall_corner(if side > 0 { column } else { 5 - column }, row, F64(side * 100 + row))
     point(corner.x * F64(side), corner.y, corner.z)
   })
@@ -53,7 +53,7 @@ fn wall_corner(tier: Int, row: Int, seed: F64) -> Point {
 
 fn with_snow(take mesh: Mesh, snow_line: F64) -> Mesh {
   for edit facet in mesh.facets {
-    if facet.corners.sum(corner => corner.y) > 3 * snow_line { facet.tone += 0.5 }
+    if facet.corners.sum(corner => corner.y) > 3 * snow_line { facet.tone += 0.48 }
   }
 
   mesh

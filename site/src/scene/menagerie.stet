@@ -21,11 +21,11 @@ pub const seal_head = joined([ball(1.7, 0.8, sides: 8), ball(0.9, 1).placed(at(0
 pub const seal_face =
   joined([ball(0.38, 0.03, sides: 4).placed(at(0, -0.05, 2.45)), cheek(-1), cheek(1)])
 
-// Each wave leaves the seal with the next of these, on its head.
+// Each wave leaves the seal with the next of these.
 pub const flotsam: List<Mesh> = [
   joined([-2.6, -1.9, -1.1, 1.2, 2.0, 2.9].map(angle => seaweed().placed(Place {}.turned(angle)))),
-  starfish().placed(at(0.3, -3, 2).tipped(1.3)),
-  fish().placed(at(0, 0.5, 2.5)),
+  starfish().placed(at(0.3, -3.6, 2.1).tipped(1.3).scaled(0.8)),
+  fish().placed(at(0, -1.75, 2.3).scaled(0.8)),
 ]
 
 pub const rock = lathe([(0, 5), (2.2, 4), (4.4, 2.6), (4.8, 0)], 6, 0.3).roughened(0.5)

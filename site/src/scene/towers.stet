@@ -9,13 +9,15 @@ import ../solid/sketch { Sketch }
 import ./survey { radians }
 
 const final_lean = 1.62
+const final_twist = 0.6
 const meshes = Tower.all.map(tower => carved(tower))
 
 // How far each has to sink, once it's lying down, for the last of it to go under.
-const girths = meshes.map(mesh => top_of(mesh.placed(Place {}.tipped(final_lean))))
+const girths =
+  meshes.map(mesh => top_of(mesh.placed(Place {}.tipped(final_lean).turned(final_twist))))
 
 const standing = Tower.all.map(tower => kept_in_lane(meshes[Int(tower)], tower))
-const chip = ball(1.3, 0.95, sides: 4)
+const chip = ball(1.6, 1.0, sides: 4)
 
 pub fn draw(edit sketch: Sketch, still: Still, lit: Tower?) {
   for tower in Tower.all {
@@ -49,7 +51,7 @@ fn toppled(tower: Tower, part: F64) -> Place {
   lurch = 0.09 * progress(part, 0, 0.05).sqrt()
   shudder = 0.02 * (part * 70).sin() * (1 - progress(part, 0, 0.5))
   lean = lurch + shudder + (final_lean - 0.09) * part.pow(2.3)
-  at(0, -girths[Int(tower)] * part.powi(10), 0).tipped(lean)
+  at(0, -girths[Int(tower)] * part.powi(10), 0).tipped(lean).turned(final_twist * part)
 }
 
 // Chips rain down across the tower's whole width from first to last, so that the least glimpse of a

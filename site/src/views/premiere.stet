@@ -3,11 +3,19 @@ import browser
 import ../paint/film
 import ../paint/picture { Pen, gray }
 import ../paint/screen
-import ../premiere/commentary { applauded, caption, review }
+import ../paint/hall
+import ../premiere/audience { Reaction, reaction }
+import ../premiere/commentary { caption, review }
 import ../rules/fjord { Tower }
 import ../scene/world
 import ../show
 import ../solid/camera { Pixel, pixel }
+
+live mood = if show.projector.is_on_title() {
+  Reaction {}
+} else {
+  reaction(show.shoot.afternoon, show.projector.time)
+}
 
 pub view Premiere() {
   <canvas
@@ -16,8 +24,16 @@ pub view Premiere() {
     aria-label="Mr. Pym’s film"
     on.mount={await screen.animate(element, (pen, size, seconds) => project(pen, size, seconds))}
   ></canvas>
+  <canvas
+    class="hall"
+    role="img"
+    aria-label="The audience"
+    on.mount={await screen.animate(element, (pen, size, seconds) => paint_hall(pen, size, seconds))}
+  ></canvas>
   if show.has_film_ended { <Review/> }
 }
+
+fn paint_hall(pen: Pen, size: Pixel, seconds: F64) { hall.paint(pen, size, @mood, seconds) }
 
 fn project(pen: Pen, size: Pixel, seconds: F64) {
   if show.projector.is_on_title() {
@@ -41,13 +57,9 @@ pub view ProjectorControls() {
   live afternoon = show.shoot.afternoon
   live time = Int(show.projector.time)
 
-  <p
-    class="caption"
-    class.ovation={applauded(@afternoon, @time) is not none and not show.projector.is_on_title()}
-    role="status"
-  >
+  <p class="caption" class.ovation={@mood.applause > 0} role="status">
     if show.projector.is_on_title() {
-      "That winter, the premiere. You have taken an aisle seat."
+      "That winter, the premiere. You attend, in disguise."
     } else {
       {caption(@afternoon, @time)}
     }

@@ -34,7 +34,7 @@ fn captions(tab: BrowserTab) -> List<Text> { tab.texts(css(".caption")) }
 test "the premiere shows the afternoon through his lens, and then the review" {
   set_time_limit(300s)
   tab = reach_premiere()
-  expect captions(tab) == ["That winter, the premiere. You have taken an aisle seat."]
+  expect captions(tab) == ["That winter, the premiere. You attend, in disguise."]
   expect not tab.overflows_horizontally(css("html"))
   expect becomes_true(5s, () => captions(tab) == ["The glacier. Any moment now."])
   expect blue_on_screen(tab) == [true, true]

@@ -1,0 +1,54 @@
+// Paints the picture house, on a clear canvas that lies over the screen.
+import browser
+import ../premiere/audience { Reaction, screen_size, sketch_house }
+import ../solid/camera { Pixel, pixel }
+import ../solid/curves { arch, noise }
+import ./picture { Pen, fill_polygon }
+
+const cheers: List<Text> = ["Bravo!", "Encore!", "Hurrah!", "Good heavens!", "Bravo!", "Again!"]
+
+pub fn paint(pen: Pen, size: Pixel, mood: Reaction, seconds: F64) {
+  pen.clear_rect(0, 0, size.x, size.y)
+  for side in [-1.0, 1.0] { paint_curtain(pen, size, side) }
+  for shape in sketch_house(size, mood, seconds).solids { picture.paint_solid(pen, shape) }
+
+  for number, cheer in cheers {
+    if mood.applause > 0 {
+      paint_remark(pen, size, cheer, F64(number), seconds * 0.8)
+    } else if mood.boredom > 0.3 + 0.6 * noise(F64(number)) {
+      paint_remark(pen, size, "z z z", F64(number), seconds * 0.25)
+    }
+  }
+}
+
+// The folds are darker the further they are from the screen.
+fn paint_curtain(pen: Pen, size: Pixel, side: F64) {
+  screen = screen_size(size)
+  (edge, width) = (size.x / 2 + side * screen.x * 0.52, side * screen.x / 22)
+  hem = size.y * 0.4 + screen.y * 0.6
+  for fold in 0..16 {
+    (near, far) = (edge + width * F64(fold), edge + width * F64(fold + 1))
+    glow = 0.2 * (1 - F64(fold) / 16)
+    fill_polygon(
+      pen,
+      [pixel(near, 0), pixel(far, 0), pixel(far, hem), pixel(near, hem)],
+      0.04 + glow * 0.45,
+    )
+    fill_polygon(
+      pen,
+      [pixel(near, 0), pixel(near + width * 0.7, hem), pixel(near, hem)],
+      0.04 + glow,
+    )
+  }
+}
+
+// Words drift up from the stalls, and fade.
+fn paint_remark(pen: Pen, size: Pixel, words: Str, number: F64, clock: F64) {
+  screen = screen_size(size)
+  rise = (clock + number * 0.382).floor_mod(1)
+  across = min(size.x * 0.16, screen.x * 0.22) * (number - 2.5)
+  pen.global_alpha = min(2 * arch(rise), 1.0)
+  center = pixel(size.x / 2 + across, size.y * 0.4 + screen.y * (0.7 - 0.16 * rise))
+  picture.letter(pen, words, center, 8 + screen.x / 32)
+  pen.global_alpha = 1
+}

@@ -1,0 +1,146 @@
+// The audience, who nod off through the film unless a tower falls.
+import math { pi }
+import ../rules/afternoon { Afternoon }
+import ../scene/boatman { Mood }
+import ../scene/menagerie
+import ../scene/pym
+import ../solid/camera { Camera, Pixel, pixel }
+import ../solid/curves { arch, jitter, noise, progress }
+import ../solid/mesh { Mesh, ball, drum, joined, lathe, rod }
+import ../solid/place { Place, at, point }
+import ../solid/sketch { Sketch }
+import ./commentary { applauded, applause_after_fall }
+
+// Both are from 0 to 1.
+pub data Reaction { applause: F64 = 0.0, boredom: F64 = 0.0 }
+
+pub fn reaction(film: Afternoon, time: Int) -> Reaction {
+  if applauded(film, time) is some(sighting) {
+    time_left = sighting.fall.end() + applause_after_fall - time
+    return Reaction { applause: progress(F64(time_left), 0, 700) }
+  }
+
+  last_thrill = film.sightings.last_where(it => it.time <= time)?.time else 0
+  Reaction { boredom: progress(F64(time - last_thrill), 8000, 60000) }
+}
+
+const screen_distance = 70.0
+const screen_width = 48.0
+const eye_height = 60.0
+
+const shoulders =
+  lathe([(-7, 3), (-2.8, 3), (-1.5, 0.8)], 6, 0.2).placed(Place {}.stretched(1, 1, 0.55))
+
+const head = ball(1.6, 0.42)
+
+const arm = joined([
+  rod(point(0, 0, 0), point(0, 5, 0), 0.45, 0.3),
+  pym.mitten.placed(at(0, 5.3, 0).scaled(1.4)),
+])
+
+const top_hat = joined([drum(0.2, 2.2, 7, 0.26), drum(2.6, 1.3, 7, 0.22).placed(at(0, 0.2, 0))])
+
+const bonnet = joined([
+  lathe([(0, 0), (0, 2.8), (0.4, 1.4), (1.3, 1.2), (1.5, 0)], 7, 0.4),
+  lathe([(0, 0), (1.8, 0.6), (2.9, 0)], 4, 0.75).placed(at(0.8, 0.6, -1.4).rolled(0.6)),
+])
+
+const hats: List<Mesh> = [top_hat, bonnet, pym.hat]
+
+const glacier = lathe([(-12, 7), (-2, 6.5), (5, 5.6), (10, 3.8), (13, 0)], 6, 0.9).roughened(0.9)
+
+// This matches where style.css puts the screen.
+pub fn screen_size(hall: Pixel) -> Pixel { pixel(1, 0.75) * min(hall.x * 0.92, hall.y * 0.98) }
+
+pub fn sketch_house(size: Pixel, mood: Reaction, seconds: F64) -> Sketch {
+  focal_length = screen_size(size).x * screen_distance / screen_width
+  var sketch = Sketch(Camera {
+    place: at(0, eye_height, 0),
+    size,
+    center: size * pixel(0.5, 0.4),
+    focal_length,
+  })
+
+  for row in 0..6 {
+    if sketch.camera.project(seat(row, 0).origin).y > size.y + focal_length / 30 { break }
+    draw_row(edit sketch, row, mood, seconds)
+  }
+
+  // On a narrow screen the aisle is out of sight, so you sit further back.
+  draw_glacier(edit sketch, if size.x > size.y { seat(0, 5) } else { seat(4, 2) }, mood)
+  draw_pym(edit sketch, mood, seconds)
+  sketch.finish()
+  sketch
+}
+
+fn draw_row(edit sketch: Sketch, row: Int, mood: Reaction, seconds: F64) {
+  for number in -7..=7 {
+    match (row, number) {
+      (0, -2) => draw_seal(edit sketch, seat(row, number), seconds)
+      (0, 1) => draw_gull(edit sketch, seat(row, number), seconds)
+      (0, 4..=6) => continue
+      else => draw_patron(edit sketch, seat(row, number), F64(row * 20 + number), mood, seconds)
+    }
+  }
+}
+
+// Where someone's head is. The front row is 0, and its hats just clear the screen.
+fn seat(row: Int, number: Int) -> Place {
+  distance = 60 - 7 * F64(row)
+  drop = distance * (23.2 + 5.2 * F64(row)) / screen_distance
+  at((F64(number) + 0.5 * F64(row % 2)) * 5.8, eye_height - drop, distance)
+}
+
+fn draw_patron(edit sketch: Sketch, chair: Place, seed: F64, mood: Reaction, seconds: F64) {
+  beat = seconds * (1.6 + noise(seed)) + seed
+  sleep = progress(mood.boredom, 0.9 * noise(seed + 0.3), 0.9 * noise(seed + 0.3) + 0.06)
+  body = chair.moved(0, mood.applause * 1.6 * arch(beat.floor_mod(1)) - 0.6 * sleep, 0)
+  slump = sleep * jitter(seed + 0.6).sign() * (0.7 + 0.07 * beat.sin())
+  neck = body.moved(0, -1.5, 0).rolled(slump).moved(0, 1.5, 0)
+  toss = progress(beat.floor_mod(8), 0, 2.6)
+  hat = neck.moved(0, 1 + mood.applause * 14 * arch(toss), 0)
+    .rolled(mood.applause * (toss * 2 * pi).sin())
+
+  light = 1 + 0.3 * mood.applause
+  sketch.add(shoulders, body, light: light)
+  sketch.add(head, neck, light: light)
+  sketch.add(hats[(noise(seed + 0.9) * 3).to_int_clamped(0, 2)], hat, light: light)
+  if mood.applause == 0 { return }
+  for side in [-1.0, 1.0] {
+    clap = side * (0.3 * (beat * 9).sin() - 0.1)
+    sketch.add(arm, body.moved(side * 2.4, -2.6, 0.8).rolled(clap).scaled(mood.applause * 1.2))
+  }
+}
+
+fn draw_seal(edit sketch: Sketch, chair: Place, seconds: F64) {
+  face = chair.moved(0, 1, 0).turned(1.9 + 0.4 * (seconds * 0.7).sin())
+  sketch.add(shoulders, chair.moved(0, 1.4, 0).stretched(0.75, 1, 1), light: 2.4)
+  sketch.add(menagerie.seal_head, face, light: 0.6)
+  sketch.add(menagerie.seal_face, face)
+}
+
+fn draw_gull(edit sketch: Sketch, chair: Place, seconds: F64) {
+  sketch.add(menagerie.gull_body, chair.moved(0, -2.4, 0).stretched(1.9, 2, 1), light: 0.75)
+  sketch.add(
+    menagerie.gull_head,
+    chair.moved(0, 1.7, 0).turned(-1.7 + 0.4 * jitter(seconds.floor())),
+  )
+}
+
+// You sink in your seat when they applaud.
+fn draw_glacier(edit sketch: Sketch, chair: Place, mood: Reaction) {
+  body = chair.moved(0, -6 * mood.applause, 0)
+  sketch.add(glacier, body)
+  sketch.add(top_hat, body.moved(-0.9, 12.4, -1.6).rolled(0.2), light: 1.6)
+}
+
+// He stands by the screen, and either bows or wilts.
+fn draw_pym(edit sketch: Sketch, mood: Reaction, seconds: F64) {
+  bow = mood.applause * 0.5 * arch(seconds.floor_mod(1))
+  feet = at(-30, eye_height - 21, 66).turned(2.4).scaled(1.35).tipped(bow)
+  face = feet.moved(0, pym.neck_height, 0).tipped(0.45 * mood.boredom).scaled(1.25)
+  sketch.add(pym.body, feet, light: 1.5)
+  sketch.add(arm, feet.moved(1.3, 7, 0).rolled(2.8 - 2.2 * mood.applause).scaled(0.7))
+  boatman.draw_face(edit sketch, face, Mood {})
+  sketch.add(pym.hat, face.moved(0, 1.4 + 4 * bow, -0.2).tipped(-0.18), light: 1.8)
+}
