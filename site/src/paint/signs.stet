@@ -1,8 +1,9 @@
-// What's painted over the player's view: the close-up of Mr. Pym, and the alarm over his head.
+// What's painted over the player's view: a close-up of Mr. Pym, his alarm, and a few words.
 import browser
 import math { tau }
 import ../rules/afternoon { Afternoon }
 import ../rules/shoot { Shoot }
+import ../scene/exclamations
 import ../scene/gaze
 import ../scene/world
 import ../solid/camera { Camera, Pixel, pixel }
@@ -41,4 +42,13 @@ pub fn paint_alarm(pen: Pen, afternoon: Afternoon, camera: Camera) {
   pen.stroke_style = gray(1)
   pen.stroke()
   picture.letter(pen, "!", center, 28)
+}
+
+pub fn paint_exclamations(pen: Pen, shoot: Shoot, camera: Camera) {
+  height = (camera.size.x / 24).clamp(17, 28)
+  for it in exclamations.all(shoot) {
+    if camera.depth(it.above) > 1 {
+      picture.letter(pen, it.words, camera.project(it.above), height)
+    }
+  }
 }

@@ -31,6 +31,7 @@ pub view Stage() {
     if show.act != :afternoon { return }
 
     signs.paint_close_up(pen, show.shoot, size)
+    signs.paint_exclamations(pen, show.shoot, camera)
     signs.paint_alarm(pen, show.shoot.afternoon, camera)
     @hovered = if @mouse is some(mouse) { target_at(sketch, mouse) } else { none }
     if @mouse is some(mouse) and @hovered is some(target) {

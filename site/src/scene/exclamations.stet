@@ -1,0 +1,58 @@
+// Words that hang in the player's view: the noises of a silent picture, and hints for the first
+// tower.
+import ../rules/compass { Spot }
+import ../rules/fjord { Lure, Tower, lure_near }
+import ../rules/shoot { Shoot }
+import ../solid/place { Point }
+import ./survey { place_of }
+import ./towers
+
+pub data Exclamation { words: Text, above: Point }
+
+const lifetime = 1100
+
+table noise_of(lure: Lure?) -> Str {
+  some(:seal) => "Arf!"
+  some(:gull) => "Awk!"
+  some(:bell) => "Dong!"
+  none        => "plip"
+}
+
+pub fn all(shoot: Shoot) -> List<Exclamation> {
+  afternoon = shoot.afternoon
+  var found = List<Exclamation>()
+  if afternoon.pebbles.last() is some(pebble) and is_fresh(pebble.landing(), afternoon.now) {
+    lure = lure_near(pebble.target)
+    above = if lure is some(it) { over(it.spot, 15) } else { over(pebble.target, 9) }
+    found.push(Exclamation { words: noise_of(lure), above })
+  }
+
+  if afternoon.falls.last() is some(fall) {
+    if is_fresh(fall.end(), afternoon.now) and not afternoon.was_caught(fall.tower) {
+      found.push(Exclamation { words: "Unseen!", above: over(fall.splash(), 48) })
+    } else if afternoon.now < fall.end() + lifetime and afternoon.was_caught(fall.tower) {
+      found.push(Exclamation { words: "Caught on film!", above: over(fall.splash(), 48) })
+    }
+  } else if hint(shoot) is some(words) {
+    found.push(words)
+  }
+
+  found
+}
+
+fn hint(shoot: Shoot) -> Exclamation? {
+  heading = shoot.afternoon.still(shoot.afternoon.now).heading
+  if shoot.cameraman.subject != :glacier and Tower.all.all(tower => not tower.is_in_view(heading)) {
+    return Exclamation {
+      words: "Now! Click a tower",
+      above: towers.foot(:cathedral).moved(0, 26, 0).origin,
+    }
+  }
+
+  if not shoot.can_flick() or not shoot.afternoon.signals().is_empty() { return none }
+  Exclamation { words: "Click the seal", above: over(Lure.seal.spot, 13) }
+}
+
+fn is_fresh(time: Int, now: Int) -> Bool { time <= now < time + lifetime }
+
+fn over(spot: Spot, height: F64) -> Point { place_of(spot).moved(0, height, 0).origin }

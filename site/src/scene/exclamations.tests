@@ -1,0 +1,23 @@
+import ../rules/players { begun, read_next_card }
+
+fn words_after(edit shoot: Shoot, milliseconds: Int) -> List<Text> {
+  shoot.advance(milliseconds)
+  all(shoot).map(it => it.words)
+}
+
+test "hints lead the player through the first tower, and then stop" {
+  var shoot = begun()
+  expect words_after(edit shoot, 0) == ["Click the seal"]
+  shoot.flick(Lure.seal.spot)
+  expect words_after(edit shoot, 500) == []
+  expect words_after(edit shoot, 500) == ["Arf!"]
+  expect words_after(edit shoot, 1100) == []
+  expect words_after(edit shoot, 900) == ["Now! Click a tower"]
+  shoot.tip(:olaf)
+  expect words_after(edit shoot, 1999) == []
+  expect words_after(edit shoot, 1) == ["Unseen!"]
+  _ = read_next_card(edit shoot)
+  expect words_after(edit shoot, 0) == []
+  shoot.tip(:needle)
+  expect words_after(edit shoot, 1) == ["Caught on film!"]
+}
