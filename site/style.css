@@ -180,6 +180,22 @@ footer small svg { width: 0.95em; height: 0.95em }
   .newsstand article { animation: none }
 }
 
+/* Small screens */
+
+@media (max-width: 44rem), (max-height: 30rem) {
+  footer { gap: 0.25rem 0.6rem; padding: 0.4rem 0.5rem; font-size: 0.9rem; line-height: 1.25 }
+  footer fieldset button { flex-basis: 4.6rem; padding-block: 0.25rem }
+  footer small { font-size: 0.72rem }
+  .lookout svg { width: 3.2rem }
+  .lookout [role="status"] { font-size: 1rem }
+}
+
+@media (max-height: 30rem) {
+  .title { gap: 0.5rem; padding-block: 2.2rem }
+  .title h1 { font-size: 1.8rem }
+  .towers legend { position: absolute; opacity: 0; pointer-events: none }
+}
+
 @media (max-aspect-ratio: 1) {
   .title { top: auto; bottom: 0; left: 0; translate: none; width: 100%; gap: 0.7rem }
   .title h1 { font-size: 1.9rem }

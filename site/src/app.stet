@@ -1,4 +1,6 @@
 // A silent comedy, in which a glacier drops its towers only when the cameraman looks away.
+import icons { Icon }
+import ./music/piano
 import ./show
 import ./views/cards { Card, Title }
 import ./views/controls { Controls }
@@ -17,6 +19,9 @@ view Page() {
         <Card card={card}/>
       }
       <div class="corner">
+        <button aria-label="Piano" aria-pressed={piano.is_on} on.click={piano.toggle()}>
+          <Icon name={if piano.is_on { icons.volume_2 } else { icons.volume_x }}/>
+        </button>
         <button on.click={show.set_help_open(true)}>"How to play"</button>
       </div>
     </div>

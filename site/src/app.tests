@@ -53,3 +53,28 @@ test "the dial shows where he looks, and where he's about to, before he moves" {
   expect tab.attribute(css(".gaze"), "transform") == "rotate(125)"
   expect tab.is_visible("He is filming the seal.")
 }
+
+test "the piano can be turned off, and on again" {
+  set_time_limit(120s)
+  tab = start_afternoon()
+  tab.click("Piano")
+  expect tab.attribute("Piano", "aria-pressed") == "false"
+  tab.click("Piano")
+  wait(1s)
+  expect tab.attribute("Piano", "aria-pressed") == "true"
+}
+
+test "on a phone, upright or sideways, the picture and every control fit" {
+  set_time_limit(120s)
+  tab = start_afternoon()
+  (width, height) = each((360, 700), (800, 360))
+  tab.resize(width, height)
+  expect not tab.overflows_horizontally(css("html, footer button"))
+  expect tab.bounding_box(css(".stage")).height > F64(height) / 2
+  expect tab.bounding_boxes(css("button")).all(box => box.y + box.height <= F64(height))
+}
+
+test "random clicks and keys don't break it" {
+  set_time_limit(300s)
+  start_afternoon().run_random_steps(30)
+}

@@ -1,4 +1,5 @@
 // The state of the page, and everything that the player can do to it.
+import ./premiere/audience { Reaction, reaction }
 import ./premiere/projector { Projector }
 import ./rules/compass { Spot }
 import ./rules/fjord { Tower }
@@ -13,6 +14,19 @@ pub var is_film_paused = false
 pub var is_help_open = false
 
 pub live has_film_ended = @projector.has_finished(@shoot.afternoon)
+
+pub live house = if @projector.is_on_title() {
+  Reaction {}
+} else {
+  reaction(@shoot.afternoon, @projector.time)
+}
+
+// Whether time is passing, in the fjord or on the screen.
+pub live is_rolling = not @is_help_open and match @act {
+  :title => false
+  :afternoon => true
+  :premiere => not @is_film_paused and not @has_film_ended
+}
 
 // A hidden tab gets no frames, so a longer gap than this many milliseconds counts as this one.
 const longest_frame = 250
@@ -42,7 +56,7 @@ pub fn play_or_pause() {
 pub fn set_help_open(is_open: Bool) { @is_help_open = is_open }
 
 task keep_time {
-  run while @act != :title and not @is_help_open
+  run while @is_rolling
 
   var last_frame = (await Window.next_frame()).to_int_clamped()
   loop {
@@ -56,7 +70,7 @@ fn advance(milliseconds: Size) {
   if @act == :afternoon {
     @shoot.advance(milliseconds)
     if @shoot.is_over() { open_premiere() }
-  } else if not @is_film_paused {
+  } else {
     @projector.run(@shoot.afternoon, milliseconds)
   }
 }

@@ -4,18 +4,11 @@ import ../paint/film
 import ../paint/picture { Pen, gray }
 import ../paint/screen
 import ../paint/hall
-import ../premiere/audience { Reaction, reaction }
 import ../premiere/commentary { caption, review }
 import ../rules/fjord { Tower }
 import ../scene/world
 import ../show
 import ../solid/camera { Pixel, pixel }
-
-live mood = if show.projector.is_on_title() {
-  Reaction {}
-} else {
-  reaction(show.shoot.afternoon, show.projector.time)
-}
 
 pub view Premiere() {
   <canvas
@@ -33,7 +26,7 @@ pub view Premiere() {
   if show.has_film_ended { <Review/> }
 }
 
-fn paint_hall(pen: Pen, size: Pixel, seconds: F64) { hall.paint(pen, size, @mood, seconds) }
+fn paint_hall(pen: Pen, size: Pixel, seconds: F64) { hall.paint(pen, size, show.house, seconds) }
 
 fn project(pen: Pen, size: Pixel, seconds: F64) {
   if show.projector.is_on_title() {
@@ -57,7 +50,7 @@ pub view ProjectorControls() {
   live afternoon = show.shoot.afternoon
   live time = Int(show.projector.time)
 
-  <p class="caption" class.ovation={@mood.applause > 0} role="status">
+  <p class="caption" class.ovation={show.house.applause > 0} role="status">
     if show.projector.is_on_title() {
       "That winter, the premiere. You attend, in disguise."
     } else {
