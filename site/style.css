@@ -32,8 +32,9 @@ canvas { position: absolute; inset: 0; width: 100%; height: 100% }
 .stage.aimed { cursor: pointer }
 .corner { position: absolute; top: 0.75rem; right: 0.75rem; display: flex; gap: 4px; font-size: 0.9rem }
 
-dialog { border: 4px double var(--pewter); background: var(--night); color: var(--silver); font-size: 1.05rem }
+dialog { width: min(42rem, 94vw); max-width: none; border: 4px double var(--pewter); background: var(--night); color: var(--silver); font-size: 1.05rem }
 dialog h2 { font-size: 1.8rem; font-style: italic }
+dialog .shortcuts { display: block; columns: 14rem; font-size: 0.95rem }
 dialog li { margin-bottom: 0.5rem }
 
 button {

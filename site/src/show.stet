@@ -8,7 +8,7 @@ import ./rules/shoot { Shoot }
 pub type Act = title | afternoon | premiere
 
 pub var act = Act.title
-pub var shoot = Shoot()
+pub var shoot = rehearsal()
 pub var projector = Projector()
 pub var is_film_paused = false
 pub var is_help_open = false
@@ -22,14 +22,18 @@ pub live house = if @projector.is_on_title() {
 }
 
 // Whether time is passing, in the fjord or on the screen.
-pub live is_rolling = not @is_help_open and match @act {
-  :title => false
-  :afternoon => true
-  :premiere => not @is_film_paused and not @has_film_ended
-}
+pub live is_rolling =
+  not @is_help_open and not (@act == :premiere and (@is_film_paused or @has_film_ended))
 
 // A hidden tab gets no frames, so a longer gap than this many milliseconds counts as this one.
 const longest_frame = 250
+
+// This runs behind the title, so that the fjord is alive from the first.
+fn rehearsal() -> Shoot {
+  var idle = Shoot()
+  idle.dismiss_card()
+  idle
+}
 
 pub fn begin() {
   @shoot = Shoot()
@@ -67,7 +71,7 @@ task keep_time {
 }
 
 fn advance(milliseconds: Size) {
-  if @act == :afternoon {
+  if @act != :premiere {
     @shoot.advance(milliseconds)
     if @shoot.is_over() { open_premiere() }
   } else {

@@ -15,7 +15,7 @@ pub fn toggle() { @is_on = not @is_on }
 
 // The pianist waits for the title to go, since a browser allows no sound until it has had a click.
 task play {
-  run while @is_on and show.is_rolling
+  run while @is_on and show.is_rolling and show.act != :title
 
   if @audio is none and window.supports("AudioContext") { @audio = AudioContext() }
   context = @audio else return

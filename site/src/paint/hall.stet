@@ -5,7 +5,7 @@ import ../solid/camera { Pixel, pixel }
 import ../solid/curves { arch, noise }
 import ./picture { Pen, fill_polygon }
 
-const cheers: List<Text> = ["Bravo!", "Encore!", "Hurrah!", "Good heavens!", "Bravo!", "Again!"]
+const cheers: List<Text> = ["Bravo!", "Encore!", "Hurrah!", "Gosh!", "Bravo!", "Again!"]
 
 pub fn paint(pen: Pen, size: Pixel, mood: Reaction, seconds: F64) {
   pen.clear_rect(0, 0, size.x, size.y)

@@ -45,7 +45,7 @@ pub fn paint_alarm(pen: Pen, afternoon: Afternoon, camera: Camera) {
 }
 
 pub fn paint_exclamations(pen: Pen, shoot: Shoot, camera: Camera) {
-  height = (camera.size.x / 24).clamp(17, 28)
+  height = (camera.focal_length / 28).clamp(16, 28)
   for it in exclamations.all(shoot) {
     if camera.depth(it.above) > 1 {
       picture.letter(pen, it.words, camera.project(it.above), height)

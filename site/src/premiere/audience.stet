@@ -66,19 +66,24 @@ pub fn sketch_house(size: Pixel, mood: Reaction, seconds: F64) -> Sketch {
     draw_row(edit sketch, row, mood, seconds)
   }
 
-  // On a narrow screen the aisle is out of sight, so you sit further back.
-  draw_glacier(edit sketch, if size.x > size.y { seat(0, 5) } else { seat(4, 2) }, mood)
   draw_pym(edit sketch, mood, seconds)
   sketch.finish()
   sketch
 }
 
 fn draw_row(edit sketch: Sketch, row: Int, mood: Reaction, seconds: F64) {
+  // You take up three seats. On a narrow screen the aisle is out of sight, so you squeeze in.
+  is_wide = sketch.camera.size.x > 1.3 * sketch.camera.size.y
+  (your_row, your_seat, your_size) = if is_wide { (0, 5, 1.0) } else { (2, 2, 0.55) }
+  if row == your_row {
+    draw_glacier(edit sketch, seat(row, your_seat).scaled(your_size), mood)
+  }
+
   for number in -7..=7 {
+    if row == your_row and (number - your_seat).abs() <= 1 { continue }
     match (row, number) {
       (0, -2) => draw_seal(edit sketch, seat(row, number), seconds)
       (0, 1) => draw_gull(edit sketch, seat(row, number), seconds)
-      (0, 4..=6) => continue
       else => draw_patron(edit sketch, seat(row, number), F64(row * 20 + number), mood, seconds)
     }
   }

@@ -40,3 +40,13 @@ test "if he's only just too late, he gets the splash" {
   shoot.advance(3000)
   expect captions_of(shoot.afternoon).last() == "A splash. Only the splash."
 }
+
+test "the headline depends on how many towers he filmed" {
+  expect [0, 1, 3, 4, 7].map(count => review(count).0) == [
+    "Nothing Happens",
+    "One Glorious Moment",
+    "Ice Falls, at Intervals",
+    "Pym Triumphant",
+    "A Star Is Calved",
+  ]
+}

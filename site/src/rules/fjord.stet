@@ -1,5 +1,5 @@
 // What stands where in the fjord, and how much of it a lens takes in.
-import ./compass { Spot, boat, degree, sweep_between }
+import ./compass { Spot, degree, sweep_between }
 
 // The glacier is due north of the boat.
 pub const glacier_bearing = 0
@@ -51,6 +51,5 @@ pub const half_breadth = 85
 
 // Whether a spot is open water, as opposed to the shore, the ice or the far sea.
 pub fn is_water(spot: Spot) -> Bool {
-  reach = if spot.north > 0 { tower_distance } else { 3 * tower_distance }
-  spot.east.abs() < half_breadth and boat.distance_to(spot) < reach
+  spot.east.abs() < half_breadth and -3 * tower_distance < spot.north < tower_distance
 }

@@ -18,6 +18,7 @@ test "a pebble has to land near a lure to count for it" {
 test "the shore and the ice aren't water" {
   expect Lure.all.all(lure => is_water(lure.spot))
   expect is_water(Spot { east: 0, north: -150 })
+  expect is_water(Spot { east: 75, north: 75 })
   expect not is_water(Spot { east: -90, north: -10 })
   expect not is_water(Spot { east: 0, north: 100 })
 }

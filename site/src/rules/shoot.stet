@@ -11,6 +11,7 @@ pub type Shoot {
   // The afternoon stands still while a card is up, so that nothing happens out of sight behind it.
   pub readonly card: Intertitle? = Intertitle.arrival,
   card_age: Int = 0,
+  last_card_at: Int = 0,
   // How many falls he knows of, from seeing them or from counting the towers.
   falls_noticed: Int = 0,
 }
@@ -25,6 +26,8 @@ pub fn Shoot.dismiss_card(edit self) {
   @card = none
   @card_age = 0
 }
+
+pub fn Shoot.has_card_just_gone(self) -> Bool { @afternoon.now < @last_card_at + 500 }
 
 pub fn Shoot.can_tip(self, tower: Tower) -> Bool {
   @card is none and @afternoon.is_standing(tower) and not @afternoon.is_ice_falling()
@@ -90,6 +93,7 @@ fn Shoot.take_stock(edit self) {
   news = @afternoon.falls[@falls_noticed..].map(fall => fall.tower)
   had = Tower.all.size - @falls_noticed
   @falls_noticed = @afternoon.falls.size
+  @last_card_at = @afternoon.now
   if news.last_where(tower => @afternoon.was_caught(tower)) is some(tower) {
     @card = Intertitle.caught(tower, @afternoon.sightings.size)
   } else if @falls_noticed == Tower.all.size {

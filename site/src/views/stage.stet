@@ -50,7 +50,8 @@ pub view Stage() {
     if show.act != :afternoon { return }
     sketch = world.from_outside(show.shoot, @orbit.camera(pixel(event.width, event.height)))
     match target_at(sketch, pixel(event.x, event.y)) {
-      some(:tower(tower)) => show.tip(tower)
+      // The cards cover the towers, and a click that was meant for one mustn't cost the other.
+      some(:tower(tower)) => if not show.shoot.has_card_just_gone() { show.tip(tower) }
       some(:water(spot)) => show.flick(spot)
       none => return
     }
