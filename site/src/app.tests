@@ -27,7 +27,7 @@ test "a tower that goes while he films the seal is unseen, and makes him suspici
   tab.click(css("#olaf"))
   expect tower_notes(tab)[3..] == ["falling…", "takes 3.3 s", "takes 2.6 s", "takes 2.0 s"]
   expect becomes_true(15s, () => tab.is_visible("He could have sworn there were seven."))
-  expect tower_notes(tab)[3] == "unseen"
+  expect tower_notes(tab)[3] == "unseen" and tab.count(css(".lookout .tower")) == 6
   expect tab.texts(css(".lures small")) == ["buys 5.7 s", "buys 5.7 s", "buys 5.7 s"]
 }
 

@@ -43,10 +43,19 @@ test "each prop looks as if no tower had fallen until the wave reaches it, and t
   }
 }
 
+fn is_between(sketch: Sketch, left: F64, right: F64) -> Bool {
+  corners = sketch.solids.flat_map(shape => shape.outline)
+  not corners.is_empty() and corners.all(corner => left < corner.x < right)
+}
+
 test "the gull gets its first course 1.9 seconds after the wave reaches the boat" {
   var afternoon = Afternoon()
   expect afternoon.tip(:cathedral)
   expect [8147, 8148].map(time => gags.courses_eaten(afternoon.still(time))) == [0, 1]
+
+  // By then it has crossed the picture, from the boat's bow to the gull.
+  expect is_between(sketch_of(:lunch, afternoon.still(6248)), 620, 690)
+  expect is_between(sketch_of(:lunch, afternoon.still(8147)), 330, 420)
 }
 
 fn towers_on_screen(still: Still) -> List<Tower> {

@@ -29,6 +29,14 @@ fn blue_on_screen(tab: BrowserTab) -> List<Bool> {
   )
 }
 
+// Whether the glacier's white bulk shows above the seats, as opposed to having sunk out of sight.
+fn is_glacier_sitting_up(tab: BrowserTab) -> Bool {
+  hall = tab.bounding_box(css(".hall"))
+  [0.0, 5.0, 10.0].all(
+    down => tab.color_at(css(".hall"), 322, hall.height * 0.4 + 190 + down).r > 170
+  )
+}
+
 fn captions(tab: BrowserTab) -> List<Text> { tab.texts(css(".caption")) }
 
 test "the premiere shows the afternoon through his lens, and then the review" {
@@ -37,14 +45,15 @@ test "the premiere shows the afternoon through his lens, and then the review" {
   expect captions(tab) == ["That winter, the premiere. You attend, in disguise."]
   expect not tab.overflows_horizontally(css("html"))
   expect becomes_true(5s, () => captions(tab) == ["The glacier. Any moment now."])
-  expect blue_on_screen(tab) == [true, true]
+  expect blue_on_screen(tab) == [true, true] and is_glacier_sitting_up(tab)
   expect becomes_true(12s, () => captions(tab) == ["The seal, inexplicably drenched."])
   tab.click("Pause")
   wait(3s)
   expect blue_on_screen(tab) == [false, false]
   tab.click("Play")
   expect becomes_true(5s, () => captions(tab) == ["The Needle falls! Wild applause!"])
-  expect blue_on_screen(tab) == [true, false]
+  wait(250ms)  // A canvas may be painted one frame after the words change.
+  expect blue_on_screen(tab) == [true, false] and not is_glacier_sitting_up(tab)
 
   tab.click("Skip to the review")
   expect tab.texts(css("article h2, .score")) == ["Pym Triumphant", "6 of 7 towers caught on film"]
