@@ -1,5 +1,5 @@
 import ./fjord { Lure, Tower }
-import ./players { begun, distract, read_next_card }
+import ./players { about_to_feint, begun, distract, read_next_card }
 
 fn report_after(edit shoot: Shoot, milliseconds: Int) -> Text {
   shoot.advance(milliseconds)
@@ -29,4 +29,26 @@ test "it sees through a feint" {
 
   shoot.flick(Lure.seal.spot)
   expect report_after(edit shoot, 2025) == "He is turning to the seal. A feint! Back in 2.1 s"
+}
+
+test "as he swings back in a feint, it counts down to his second look" {
+  var shoot = about_to_feint()
+  shoot.flick(Lure.seal.spot)
+  expect report_after(edit shoot, 3500) == "He is filming the seal. A feint! Back in 0.7 s"
+  expect report_after(edit shoot, 624) == "He is filming the seal. A feint! Back in 0.1 s"
+  expect report_after(edit shoot, 1) == "He is turning to you. Turns to the seal in 2.2 s"
+  expect report_after(edit shoot, 375) == "He is turning to you. Turns to the seal in 1.8 s"
+  expect report_after(edit shoot, 500) == "He is turning to you. Turns to the seal in 1.3 s"
+  expect report_after(edit shoot, 500) == "He is filming you. Turns to the seal in 0.8 s"
+  expect report_after(edit shoot, 2000) == "He is filming the seal. Turns to you in 4.9 s"
+}
+
+// Little Olaf's wave reaches the boat 4,592 ms after he's tipped, and the second look is at 6,250.
+test "a spin takes the line from his second look only if it comes sooner" {
+  (tipped, next) = each((1000, "The wave spins him in 1.1 s"), (2000, "Turns to the seal in 1.8 s"))
+  var shoot = about_to_feint()
+  shoot.flick(Lure.seal.spot)
+  shoot.advance(tipped)
+  shoot.tip(:olaf)
+  expect report_after(edit shoot, 4500 - tipped) == "He is turning to you. {next}"
 }

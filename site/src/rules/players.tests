@@ -29,6 +29,18 @@ pub fn distract(edit shoot: Shoot, lure: Lure) {
   }
 }
 
+// Gets three towers past him, and reads "A cunning plan!".
+pub fn about_to_feint() -> Shoot {
+  var shoot = begun()
+  for (lure, tower) in [(Lure.seal, Tower.cathedral), (:gull, :organ), (:bell, :dowager)] {
+    distract(edit shoot, lure)
+    shoot.tip(tower)
+    _ = read_next_card(edit shoot)
+  }
+
+  shoot
+}
+
 // Drops every tower behind his back, largest first, except those that it poses with.
 pub fn play(posed: [Tower]) -> (Shoot, List<Intertitle>) {
   var shoot = begun(), cards = List<Intertitle>()
