@@ -4,6 +4,7 @@ import ./cameraman { Cameraman, shortest_shot }
 import ./compass { Spot, boat, sweep_between }
 import ./fjord { Tower, glacier_bearing, is_water }
 import ./intertitle { Intertitle }
+import ./lookout { what_comes_next }
 
 pub type Shoot {
   pub readonly afternoon: Afternoon = Afternoon(),
@@ -56,7 +57,22 @@ pub fn Shoot.flick(edit self, target: Spot) {
 
 // Time passes a millisecond at a time, so the frame rate makes no difference to what he catches.
 pub fn Shoot.advance(edit self, milliseconds: Int) {
+  // Once the page has said that he'll stay put, no new turn starts, however long the player waits,
+  // unless a pebble lands.
+  spec began = old @afternoon.now
+  spec was_said_to_stay = what_comes_next(old self) == "Only a pebble will move him."
+  claim if was_said_to_stay and not has_pebble_landed_since(@afternoon, began) {
+    every turn in @afternoon.turns { turn.start <= began }
+  }
+
   for _ in 0..milliseconds {
+    invariant @afternoon.now >= began
+    invariant if was_said_to_stay and not has_pebble_landed_since(@afternoon, began) {
+      @cameraman.subject == :glacier
+        and not @cameraman.is_feinting()
+        and every turn in @afternoon.turns { turn.start <= began }
+    }
+
     if @card is not none {
       @card_age += 1
       if @card_age >= card_time { @dismiss_card() }
@@ -64,6 +80,10 @@ pub fn Shoot.advance(edit self, milliseconds: Int) {
       @tick()
     }
   }
+}
+
+spec fn has_pebble_landed_since(afternoon: Afternoon, time: Int) -> Bool {
+  any pebble in afternoon.pebbles { time <= pebble.landing() < afternoon.now }
 }
 
 fn Shoot.tick(edit self) {
