@@ -37,6 +37,13 @@ pub fn Cameraman.new() -> Cameraman { Cameraman {} }
 
 pub fn Cameraman.is_feinting(self) -> Bool { @feint is :under_way(_) }
 
+// The next pan that he has in mind but hasn't yet asked for: when it will start, and to what.
+pub fn Cameraman.intention(self, now: Int) -> (Int, Subject)? {
+  if @subject != :glacier { return (@bored_at, Subject.glacier) }
+  :under_way(target) = @feint else return none
+  (max(now, @settled_at) + notice, sight_at(target).0)
+}
+
 // How long he would give this subject, if he took a proper look at it now.
 pub fn Cameraman.patience(self, subject: Subject) -> Int {
   charm = if subject is :lure(lure) { lure.charm } else { ripple_charm }
@@ -44,11 +51,17 @@ pub fn Cameraman.patience(self, subject: Subject) -> Int {
   max(least_patience, charm - repeats * lost_to_repetition - @suspicion * lost_to_suspicion)
 }
 
-pub fn Cameraman.hear_pebble(edit self, edit afternoon: Afternoon, target: Spot) {
+// What a pebble at this spot makes him look at, and its bearing.
+fn sight_at(target: Spot) -> (Subject, Int) {
   match lure_near(target) {
-    some(lure) => @turn_to(edit afternoon, :lure(lure), lure.spot.bearing())
-    none => @turn_to(edit afternoon, :ripple, target.bearing())
+    some(lure) => (:lure(lure), lure.spot.bearing())
+    none => (:ripple, target.bearing())
   }
+}
+
+pub fn Cameraman.hear_pebble(edit self, edit afternoon: Afternoon, target: Spot) {
+  (subject, bearing) = sight_at(target)
+  @turn_to(edit afternoon, subject, bearing)
 
   shot_start = max(afternoon.now, @settled_at)
   if @feint == :planned {

@@ -41,7 +41,7 @@ pub fn what_comes_next(shoot: Shoot) -> Text {
   var coming = shoot.afternoon.turns
     .filter(turn => turn.start > now)
     .map(turn => (Int(turn.start), turn.cause))
-  if man.subject != :glacier { coming.push((man.bored_at, :pan(:glacier))) }
+  if man.intention(now) is some((time, subject)) { coming.push((time, :pan(subject))) }
   (start, cause) = coming.min_by(it => it.0) else return "Only a pebble will move him."
 
   tenths = (start - now).ceil_div(100)

@@ -1,3 +1,4 @@
+import ./compass { Spot }
 import ./fjord { Lure, Tower }
 import ./players { about_to_feint, begun, distract, read_next_card }
 
@@ -51,4 +52,13 @@ test "a spin takes the line from his second look only if it comes sooner" {
   shoot.advance(tipped)
   shoot.tip(:olaf)
   expect report_after(edit shoot, 4500 - tipped) == "He is turning to you. {next}"
+}
+
+test "he can feint at a ripple, and another pebble takes the place of his second look" {
+  var shoot = about_to_feint()
+  shoot.flick(Spot { east: 0, north: -70 })
+  expect report_after(edit shoot, 4400) == "He is turning to you. Turns to a ripple in 2.4 s"
+  shoot.flick(Lure.gull.spot)
+  expect report_after(edit shoot, 1000) == "He is turning to you. Turns to the gull in 1.1 s"
+  expect report_after(edit shoot, 3000) == "He is filming the gull. Turns to you in 3.0 s"
 }
