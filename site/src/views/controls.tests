@@ -1,0 +1,37 @@
+import test_tabs { BrowserTab, becomes_true, css, wait }
+import ../visitor { start_afternoon }
+
+// Gets three towers past him, and reads "A cunning plan!".
+fn reach_feint() -> BrowserTab {
+  tab = start_afternoon()
+  tab.resize(360, 700)
+  for (lure, tower) in [("s", "4"), ("g", "3"), ("b", "5")] {
+    tab.press(lure)
+    wait(3500ms)
+    tab.press(tower)
+    expect becomes_true(15s, () => tab.is_visible("Go on"))
+    tab.click("Go on")
+  }
+
+  tab
+}
+
+fn report_after(tab: BrowserTab, time: Duration) -> Text {
+  wait(time)
+  tab.texts(css(".lookout p")).join(" ")
+}
+
+test "the buttons warn of a feint, and the countdown follows him through it" with test_tabs {
+  set_time_limit(300s)
+  tab = reach_feint()
+  expect tab.texts(css(".lures button"))
+    == ["Gull feint, then 4.0 s", "Bell feint, then 4.0 s", "Seal feint, then 5.0 s"]
+
+  tab.click(css("#seal"))
+  expect report_after(tab, 3500ms) == "He is filming the seal. A feint! Back in 0.7 s"
+  expect report_after(tab, 1s) == "He is turning to you. Turns to the seal in 1.8 s"
+  expect report_after(tab, 500ms) == "He is turning to you. Turns to the seal in 1.3 s"
+  expect report_after(tab, 500ms) == "He is filming you. Turns to the seal in 0.8 s"
+  expect report_after(tab, 2s) == "He is filming the seal. Turns to you in 4.9 s"
+  expect tab.texts(css(".lures small")) == ["buys 4.0 s", "buys 4.0 s", "buys 4.0 s"]
+}
