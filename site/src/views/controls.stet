@@ -2,6 +2,7 @@
 import icons { Icon }
 import ../rules/afternoon { Afternoon }
 import ../rules/fjord { Lure, Tower }
+import ../rules/shoot { Shoot }
 import ../rules/turn { heading }
 import ../show
 import ../solid/curves { in_seconds }
@@ -19,13 +20,16 @@ pub view Controls() {
   </fieldset>
 }
 
+fn what_it_buys(lure: Lure, shoot: Shoot) -> Text {
+  "buys {in_seconds(shoot.cameraman.patience(:lure(lure))).to_fixed(1)} s"
+}
+
 view LureButton(lure: Lure) {
-  live patience = show.shoot.cameraman.patience(:lure(lure))
   live can_flick = show.shoot.can_flick()
 
   <button id={lure.name} aria-disabled={not @can_flick} on.click={show.flick(lure.spot)}>
     <span>{lure.title}</span>
-    <small>"buys {in_seconds(@patience).to_fixed(1)} s"</small>
+    <small>{what_it_buys(lure, show.shoot)}</small>
   </button>
 }
 

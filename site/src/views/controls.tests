@@ -1,4 +1,5 @@
 import test_tabs { BrowserTab, becomes_true, css, wait }
+import ../rules/players { begun, distract }
 import ../visitor { start_afternoon }
 
 // Gets three towers past him, and reads "A cunning plan!".
@@ -34,4 +35,38 @@ test "the buttons warn of a feint, and the countdown follows him through it" wit
   expect report_after(tab, 500ms) == "He is filming you. Turns to the seal in 0.8 s"
   expect report_after(tab, 2s) == "He is filming the seal. Turns to you in 4.9 s"
   expect tab.texts(css(".lures small")) == ["buys 4.0 s", "buys 4.0 s", "buys 4.0 s"]
+}
+
+// Flicks a pebble, and measures on the film how long he holds each look that it brings.
+fn looks_bought(lure: Lure, take shoot: Shoot) -> List<Int> {
+  flicked_at = shoot.afternoon.now
+  shoot.flick(lure.spot)
+  shoot.advance(25000)
+  pans = shoot.afternoon.turns.filter(turn => turn.start > flicked_at and turn.cause != :spin)
+  var looks = List<Int>()
+  for index, pan in pans {
+    if pan.cause == :pan(:lure(lure)) { looks.push(pans[index + 1].start - pan.end()) }
+  }
+
+  looks
+}
+
+test "all afternoon, a button warns of a feint just when a flick would bring one" {
+  set_time_limit(300s)
+  var shoot = begun()
+  for tower in Tower.all.sorted_by(it => -it.fall_time)[..6] {
+    lures = Lure.all.sorted_by(it => -shoot.cameraman.patience(:lure(it)))
+    distract(edit shoot, lures[0])
+    shoot.tip(tower)
+    while shoot.card is none {
+      shoot.advance(400)
+      words = what_it_buys(lures[1], shoot)
+      match looks_bought(lures[1], shoot) {
+        [_, second] => expect words == "feint, then {in_seconds(second).to_fixed(1)} s"
+        looks => expect looks.size == 1 and words.starts_with("buys ")
+      }
+    }
+  }
+
+  expect shoot.cameraman.suspicion == 6
 }
