@@ -116,7 +116,7 @@ footer legend { margin-bottom: 0.25rem; padding: 0 }
 footer fieldset button { flex: 1 1 4.9rem; flex-direction: column; gap: 0; padding: 0.4rem 0.1rem; white-space: nowrap }
 footer small { display: flex; align-items: center; gap: 0.2em; color: inherit; font-size: 0.8rem; font-style: italic }
 footer small svg { width: 0.95em; height: 0.95em }
-.lures { flex: 3 1 15.5rem }
+.lures { flex: 3 1 18rem }
 .towers { flex: 7 1 36rem }
 .towers .in_shot { border-color: #3d6680; color: var(--tint) }
 .towers :is(.out_of_shot, .falling) { border-color: var(--tint); background: var(--tint); color: var(--night) }

@@ -35,6 +35,8 @@ pub type Cameraman {
 
 pub fn Cameraman.new() -> Cameraman { Cameraman {} }
 
+pub fn Cameraman.is_planning_feint(self) -> Bool { @feint == :planned }
+
 pub fn Cameraman.is_feinting(self) -> Bool { @feint is :under_way(_) }
 
 // The next pan that he has in mind but hasn't yet asked for: when it will start, and to what.
@@ -64,7 +66,7 @@ pub fn Cameraman.hear_pebble(edit self, edit afternoon: Afternoon, target: Spot)
   @turn_to(edit afternoon, subject, bearing)
 
   shot_start = max(afternoon.now, @settled_at)
-  if @feint == :planned {
+  if @is_planning_feint() {
     @feint = :under_way(target)
     @bored_at = shot_start + feint_time
   } else {

@@ -5,6 +5,7 @@ import ./compass { Spot, boat, sweep_between }
 import ./fjord { Tower, glacier_bearing, is_water }
 import ./intertitle { Intertitle }
 import ./lookout { what_comes_next }
+import ./pebble { flight_time }
 
 pub type Shoot {
   pub readonly afternoon: Afternoon = Afternoon(),
@@ -55,6 +56,24 @@ pub fn Shoot.flick(edit self, target: Spot) {
   @afternoon.flick(target)
 }
 
+// The cameraman as the next pebble will find him, whether it's in the air or is flicked now. He may
+// count the towers before it lands.
+pub fn Shoot.cameraman_at_next_pebble(self) -> Cameraman {
+  now = @afternoon.now
+  flying = @afternoon.pebbles.last_where(pebble => now <= pebble.landing())
+
+  // His last chance to count is as it lands, or as he turns away if that's sooner.
+  var last_chance: Int = (flying?.start else now) + flight_time
+  for turn in @afternoon.turns {
+    if now < turn.start < last_chance { last_chance = turn.start }
+  }
+
+  if not @notices_a_fall_at(last_chance) { return @cameraman }
+  var later = copy self
+  later.take_stock()
+  later.cameraman
+}
+
 // Time passes a millisecond at a time, so the frame rate makes no difference to what he catches.
 pub fn Shoot.advance(edit self, milliseconds: Int) {
   // Once the page has said that he'll stay put, no new turn starts, however long the player waits,
@@ -98,15 +117,16 @@ fn Shoot.tick(edit self) {
 
   @cameraman.think(edit @afternoon)
   @afternoon.tick()
-  if @falls_noticed < @afternoon.falls.size and @has_a_good_look() { @take_stock() }
+  if @notices_a_fall_at(@afternoon.now) { @take_stock() }
 }
 
-// Whether he has been facing the glacier for a moment, with the last wave behind him.
-fn Shoot.has_a_good_look(self) -> Bool {
-  now = @afternoon.now
-  @afternoon.falls.all(fall => now >= fall.arrival(boat) + spin_time)
-    and @afternoon.turns.all(turn => now <= turn.start or now >= turn.end() + shortest_shot)
-    and sweep_between(@afternoon.still(now).heading, glacier_bearing) == 0
+// He takes in a fall once he has been facing the glacier for a moment, with the last wave behind
+// him.
+fn Shoot.notices_a_fall_at(self, time: Int) -> Bool {
+  @falls_noticed < @afternoon.falls.size
+    and @afternoon.falls.all(fall => time >= fall.arrival(boat) + spin_time)
+    and @afternoon.turns.all(turn => time <= turn.start or time >= turn.end() + shortest_shot)
+    and sweep_between(@afternoon.still(time).heading, glacier_bearing) == 0
 }
 
 fn Shoot.take_stock(edit self) {

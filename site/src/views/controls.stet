@@ -21,7 +21,12 @@ pub view Controls() {
 }
 
 fn what_it_buys(lure: Lure, shoot: Shoot) -> Text {
-  "buys {in_seconds(shoot.cameraman.patience(:lure(lure))).to_fixed(1)} s"
+  later = shoot.cameraman_at_next_pebble()
+  if later.is_planning_feint() {
+    "feint, then {in_seconds(later.patience(:lure(lure))).to_fixed(1)} s"
+  } else {
+    "buys {in_seconds(shoot.cameraman.patience(:lure(lure))).to_fixed(1)} s"
+  }
 }
 
 view LureButton(lure: Lure) {

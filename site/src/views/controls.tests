@@ -1,5 +1,5 @@
 import test_tabs { BrowserTab, becomes_true, css, wait }
-import ../rules/players { begun, distract }
+import ../rules/players { about_to_feint, begun, distract, read_next_card }
 import ../visitor { start_afternoon }
 
 // Gets three towers past him, and reads "A cunning plan!".
@@ -27,6 +27,13 @@ test "the buttons warn of a feint, and the countdown follows him through it" wit
   tab = reach_feint()
   expect tab.texts(css(".lures button"))
     == ["Gull feint, then 4.0 s", "Bell feint, then 4.0 s", "Seal feint, then 5.0 s"]
+
+  for (width, height) in [(1280, 800), (800, 360), (360, 700)] {
+    tab.resize(width, height)
+    expect not tab.overflows_horizontally(css("html, footer button"))
+    expect tab.bounding_box(css(".stage")).height > F64(height) / 2
+    expect tab.bounding_box(css("#seal small")).width + 8 < tab.bounding_box(css("#seal")).width
+  }
 
   tab.click(css("#seal"))
   expect report_after(tab, 3500ms) == "He is filming the seal. A feint! Back in 0.7 s"
@@ -69,4 +76,35 @@ test "all afternoon, a button warns of a feint just when a flick would bring one
   }
 
   expect shoot.cameraman.suspicion == 6
+}
+
+test "the warning stays until the pebble that brings the feint has landed" {
+  var shoot = about_to_feint()
+  shoot.flick(Lure.seal.spot)
+  shoot.advance(900)
+  expect what_it_buys(:seal, shoot) == "feint, then 5.0 s"
+  shoot.advance(1)
+  expect what_it_buys(:seal, shoot) == "buys 5.0 s" and shoot.cameraman.is_feinting()
+}
+
+test "if a pebble beats the card that announces his plan, the warning is for the pebble after" {
+  var shoot = begun()
+  for (lure, tower) in [(Lure.seal, Tower.cathedral), (:gull, :organ), (:bell, :dowager)] {
+    distract(edit shoot, lure)
+    shoot.tip(tower)
+    if tower != :dowager { _ = read_next_card(edit shoot) }
+  }
+
+  // The pebble lands just as he gets back to the glacier, 700 ms before he counts the towers.
+  while shoot.cameraman.subject != :glacier { shoot.advance(1) }
+  shoot.advance(1300)
+  shoot.flick(Lure.seal.spot)
+  for since in 0..1700 by 50 {
+    expect what_it_buys(:gull, shoot)
+      == if since <= 900 { "buys 4.3 s" } else { "feint, then 4.0 s" }
+    expect not shoot.cameraman.is_feinting()
+    shoot.advance(50)
+  }
+
+  expect shoot.cameraman.is_planning_feint()
 }
