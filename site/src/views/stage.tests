@@ -1,4 +1,4 @@
-import test_tabs { BrowserTab, css, open_tab, wait }
+import test_tabs { BrowserTab, TestColor, css, open_tab, wait }
 import ../visitor { is_blue, start_afternoon, tower_notes }
 
 with test_tabs
@@ -53,6 +53,61 @@ test "a touch that's interrupted does nothing, and the next one works" {
   tab.finger_up()
   wait(500ms)
   expect tower_notes(tab)[5] == "filmed!"
+}
+
+// From here, the Bishop stands behind Mr. Pym's portrait, and shows below it.
+fn circle_behind_portrait() -> BrowserTab {
+  tab = start_afternoon()
+  for _ in 0..10 { tab.press("left") }
+  wait(1s)
+  tab
+}
+
+const on_portrait = pixel(140, 240)
+const below_portrait = pixel(140, 450)
+
+// While a tower falls or a pebble flies, some of the buttons are unusable.
+fn is_move_under_way(tab: BrowserTab) -> Bool { tab.count(css("footer [aria-disabled=true]")) > 0 }
+
+test "a click on the close-up doesn't tip the tower that it hides" {
+  set_time_limit(120s)
+  tab = circle_behind_portrait()
+  click_at(tab, on_portrait)
+  wait(500ms)
+  expect tab.count(css(".in_shot")) == 7 and not is_move_under_way(tab)
+  click_at(tab, below_portrait)
+  wait(500ms)
+  expect tab.count(css(".in_shot")) == 6 and is_move_under_way(tab)
+}
+
+// A strip of the picture that crosses the place for the pointer's label, and the ice below it.
+fn colors_under_portrait(tab: BrowserTab) -> List<TestColor> {
+  wait(750ms)
+  List.filled_by(20, step => tab.color_at(stage, 140, 288 + F64(step * step) / 2))
+}
+
+test "pointing at the close-up lights and names nothing" {
+  set_time_limit(120s)
+  tab = circle_behind_portrait()
+  tab.set_reduced_motion(true)
+  tab.point_at(stage, 640, 5)
+  unlit = colors_under_portrait(tab)
+  tab.point_at(stage, on_portrait.x, on_portrait.y + 20)
+  expect colors_under_portrait(tab) == unlit and tab.count(css(".aimed")) == 0
+  tab.point_at(stage, below_portrait.x, below_portrait.y)
+  expect colors_under_portrait(tab) != unlit and tab.count(css(".aimed")) == 1
+}
+
+test "a drag that starts on the close-up circles the fjord" {
+  set_time_limit(120s)
+  tab = circle_behind_portrait()
+  expect not is_blue(tab.color_at(stage, wardrobe.x, wardrobe.y))
+  tab.point_at(stage, 270, 150)
+  tab.pointer_down()
+  tab.point_at(stage, 20, 150)
+  tab.pointer_up()
+  wait(500ms)
+  expect is_blue(tab.color_at(stage, wardrobe.x, wardrobe.y)) and not is_move_under_way(tab)
 }
 
 fn shades_of_sky(tab: BrowserTab) -> Int {
