@@ -110,6 +110,38 @@ test "a drag that starts on the close-up circles the fjord" {
   expect is_blue(tab.color_at(stage, wardrobe.x, wardrobe.y)) and not is_move_under_way(tab)
 }
 
+// A hand can slip by a pixel or two in what's still a click.
+fn click_and_tap(tab: BrowserTab, at: Pixel, slip: Pixel) {
+  tab.point_at(stage, at.x, at.y)
+  tab.pointer_down()
+  tab.point_at(stage, at.x + slip.x, at.y + slip.y)
+  tab.pointer_up()
+  tab.finger_down(stage, at.x, at.y)
+  tab.finger_up()
+}
+
+test "no click or tap on the close-up makes a move, in any window and from any side" {
+  set_time_limit(300s)
+  tab = start_afternoon()
+  (width, height) = each((1280, 800), (360, 700), (800, 360))
+  tab.resize(width, height)
+  wait(1s)
+  box = tab.bounding_box(stage)
+  radius = min(box.width * 0.17, box.height * 0.19)
+  center = pixel(16 + radius, 16 + radius)
+  for step in 0..14 {
+    for key in ["left", "left", "left", "up"] { tab.press(key) }
+    outward = pixel((F64(step) * 2.4).cos(), (F64(step) * 2.4).sin())
+    click_and_tap(tab, center + outward * (radius * F64(step) / 14), pixel(0, 0))
+
+    // Its black rim hides things too.
+    rim = center + outward * (radius + 4)
+    expect tab.color_at(stage, rim.x, rim.y).b < 20
+    click_and_tap(tab, rim, outward * 2.9)
+    expect not is_move_under_way(tab)
+  }
+}
+
 fn shades_of_sky(tab: BrowserTab) -> Int {
   var shades = Set<Int>()
   for _ in 0..6 {
