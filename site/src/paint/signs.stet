@@ -5,6 +5,7 @@ import ../rules/afternoon { Afternoon }
 import ../rules/shoot { Shoot }
 import ../scene/exclamations
 import ../scene/gaze
+import ../scene/iris { Iris, rim_width }
 import ../scene/world
 import ../solid/camera { Camera, Pixel, pixel }
 import ../solid/place { point }
@@ -12,11 +13,11 @@ import ./picture { Pen, gray, trace_circle }
 
 // An iris shot of him as the glacier sees him. If you can see his face, he can see you.
 pub fn paint_close_up(pen: Pen, shoot: Shoot, size: Pixel) {
-  radius = min(size.x * 0.17, size.y * 0.19)
+  Iris { center, radius } = Iris(size)
   pen.save()
-  pen.translate(16, 16)
+  pen.translate(center.x - radius, center.y - radius)
   trace_circle(pen, pixel(radius, radius), radius)
-  for ring in [(12.0, 0.04), (4.0, 0.9)] {
+  for ring in [(2 * rim_width, 0.04), (4.0, 0.9)] {
     pen.line_width = ring.0
     pen.stroke_style = gray(ring.1)
     pen.stroke()

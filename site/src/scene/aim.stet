@@ -3,11 +3,13 @@ import ../rules/compass { Spot }
 import ../rules/fjord { Lure, Tower, is_water, lure_near }
 import ../solid/camera { Camera, Pixel }
 import ../solid/sketch { Sketch }
+import ./iris { Iris }
 import ./survey { place_of, spot_under }
 
 pub type Target = tower(Tower) | water(Spot)
 
 pub fn target_at(sketch: Sketch, pointer: Pixel) -> Target? {
+  if Iris(sketch.camera.size).covers(pointer) { return none }
   if sketch.tint_at(pointer) is some(number) { return Target.tower(Tower.all[number]) }
   if Lure.all.first_where(lure => is_over(lure, sketch.camera, pointer)) is some(lure) {
     return Target.water(lure.spot)

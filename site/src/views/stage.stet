@@ -6,6 +6,7 @@ import ../paint/picture { Pen }
 import ../paint/screen
 import ../paint/signs
 import ../scene/aim { Target, target_at }
+import ../scene/iris { Iris }
 import ../scene/orbit { Orbit }
 import ../scene/world
 import ../show
@@ -17,6 +18,9 @@ pub fn circle(across: F64, down: F64, scale: F64 = 1.0) { @orbit.follow(across, 
 
 pub view Stage() {
   var pointers = gestures.Pointers()
+
+  // A click may slip a few pixels, and so lift outside the close-up that it began on.
+  var was_close_up_pressed = false
 
   // Where the mouse is resting, and what was there in the last frame.
   var mouse: Pixel? = none
@@ -39,6 +43,11 @@ pub view Stage() {
     }
   }
 
+  fn press(event: PointerEvent) {
+    @pointers.press(event)
+    @was_close_up_pressed = Iris(pixel(event.width, event.height)).covers(pixel(event.x, event.y))
+  }
+
   fn move(event: PointerEvent) {
     @mouse = if event.touch { none } else { pixel(event.x, event.y) }
     motion = @pointers.move(event) else return
@@ -47,7 +56,7 @@ pub view Stage() {
   }
 
   fn click(event: PointerEvent) {
-    if show.act != :afternoon { return }
+    if show.act != :afternoon or @was_close_up_pressed { return }
     sketch = world.from_outside(show.shoot, @orbit.camera(pixel(event.width, event.height)))
     match target_at(sketch, pixel(event.x, event.y)) {
       // The cards cover the towers, and a click that was meant for one mustn't cost the other.
@@ -63,7 +72,7 @@ pub view Stage() {
     role="img"
     aria-label="The fjord"
     on.mount={await screen.animate(element, (pen, size, seconds) => paint(pen, size, seconds))}
-    on.pointerdown={if event.button == 0 { @pointers.press(event) }}
+    on.pointerdown={if event.button == 0 { press(event) }}
     on.pointermove={move(event)}
     on.pointerup={if @pointers.lift(event) { click(event) }}
     on.pointercancel={@pointers.cancel(event)}
