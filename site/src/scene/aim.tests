@@ -33,3 +33,21 @@ test "wherever the player circles to, the boat is in the picture" (drags: List<(
   boat = orbit.camera(size).project(point(0, 6, 0))
   expect 0 < boat.x < size.x and 0 < boat.y < size.y
 }
+
+test "nothing can be pointed at through the close-up, in any window and from any side" (
+  drag: (u8, u8),
+  window: (u8, u8),
+) {
+  set_time_limit(120s)
+  var orbit = Orbit()
+  orbit.follow(5 * F64(drag.0), F64(drag.1), 1)
+  size = pixel(200 + 10 * F64(window.0), 150 + 6 * F64(window.1))
+  sketch = world.from_outside(Shoot(), orbit.camera(size))
+  Iris { center, radius } = Iris(size)
+
+  // These points spiral out from its middle to its edge.
+  for step in 0..=30 {
+    (angle, reach) = (F64(step) * 2.4, radius * F64(step) / 30)
+    expect target_at(sketch, center + pixel(angle.cos(), angle.sin()) * reach) is none
+  }
+}

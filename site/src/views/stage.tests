@@ -98,29 +98,23 @@ test "pointing at the close-up lights and names nothing" {
   expect colors_under_portrait(tab) != unlit and tab.count(css(".aimed")) == 1
 }
 
+fn drag(tab: BrowserTab, from: Pixel, offset: Pixel) {
+  tab.point_at(stage, from.x, from.y)
+  tab.pointer_down()
+  tab.point_at(stage, from.x + offset.x, from.y + offset.y)
+  tab.pointer_up()
+}
+
 test "a drag that starts on the close-up circles the fjord" {
   set_time_limit(120s)
   tab = circle_behind_portrait()
   expect not is_blue(tab.color_at(stage, wardrobe.x, wardrobe.y))
-  tab.point_at(stage, 270, 150)
-  tab.pointer_down()
-  tab.point_at(stage, 20, 150)
-  tab.pointer_up()
+  drag(tab, pixel(270, 150), pixel(-250, 0))
   wait(500ms)
   expect is_blue(tab.color_at(stage, wardrobe.x, wardrobe.y)) and not is_move_under_way(tab)
 }
 
-// A hand can slip by a pixel or two in what's still a click.
-fn click_and_tap(tab: BrowserTab, at: Pixel, slip: Pixel) {
-  tab.point_at(stage, at.x, at.y)
-  tab.pointer_down()
-  tab.point_at(stage, at.x + slip.x, at.y + slip.y)
-  tab.pointer_up()
-  tab.finger_down(stage, at.x, at.y)
-  tab.finger_up()
-}
-
-test "no click or tap on the close-up makes a move, in any window and from any side" {
+test "no click or tap on the close-up makes a move, on a desk or a phone" {
   set_time_limit(300s)
   tab = start_afternoon()
   (width, height) = each((1280, 800), (360, 700), (800, 360))
@@ -129,15 +123,18 @@ test "no click or tap on the close-up makes a move, in any window and from any s
   box = tab.bounding_box(stage)
   radius = min(box.width * 0.17, box.height * 0.19)
   center = pixel(16 + radius, 16 + radius)
-  for step in 0..14 {
-    for key in ["left", "left", "left", "up"] { tab.press(key) }
-    outward = pixel((F64(step) * 2.4).cos(), (F64(step) * 2.4).sin())
-    click_and_tap(tab, center + outward * (radius * F64(step) / 14), pixel(0, 0))
+  for outward in [pixel(0.6, 0.8), pixel(0, 1), pixel(1, 0)] {
+    drag(tab, center, pixel(250, 30))
+    click_at(tab, center)
 
     // Its black rim hides things too.
     rim = center + outward * (radius + 4)
     expect tab.color_at(stage, rim.x, rim.y).b < 20
-    click_and_tap(tab, rim, outward * 2.9)
+    tab.finger_down(stage, rim.x, rim.y)
+    tab.finger_up()
+
+    // A hand can slip this far in what's still a click.
+    drag(tab, rim, outward * 2.9)
     expect not is_move_under_way(tab)
   }
 }
