@@ -1,3 +1,4 @@
+import ../rules/compass { Spot }
 import ../rules/players { begun, distract, play }
 
 fn captions_of(film: Afternoon) -> List<Text> {
@@ -39,6 +40,20 @@ test "if he's only just too late, he gets the splash" {
   shoot.tip(:olaf)
   shoot.advance(3000)
   expect captions_of(shoot.afternoon).last() == "A splash. Only the splash."
+}
+
+test "a ripple's caption names the glacier if that's in the picture" {
+  var near = begun(), far = begun()
+  near.flick(Spot { east: 3, north: 60 })
+  near.advance(3500)
+  near.tip(:olaf)
+  near.advance(9000)
+  expect caption(near.afternoon, 3000) == "Some water, and the glacier beyond."
+  expect caption(near.afternoon, 3500) == "Little Olaf falls! Wild applause!"
+
+  far.flick(Spot { east: 0, north: -70 })
+  far.advance(9000)
+  expect caption(far.afternoon, 4000) == "Some water."
 }
 
 test "the headline depends on how many towers he filmed" {

@@ -62,3 +62,11 @@ test "he can feint at a ripple, and another pebble takes the place of his second
   expect report_after(edit shoot, 1000) == "He is turning to you. Turns to the gull in 1.1 s"
   expect report_after(edit shoot, 3000) == "He is filming the gull. Turns to you in 3.0 s"
 }
+
+test "a ripple in front of the glacier is no cover, and one behind him is" {
+  var near = begun(), far = begun()
+  near.flick(Spot { east: 3, north: 60 })
+  expect report_after(edit near, 3000) == "He is filming a ripple, and you. Turns to you in 2.1 s"
+  far.flick(Spot { east: 0, north: -70 })
+  expect report_after(edit far, 4000) == "He is filming a ripple. Turns to you in 1.9 s"
+}
