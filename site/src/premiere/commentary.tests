@@ -1,5 +1,9 @@
+import extra/space/integer
 import ../rules/compass { Spot }
+import ../rules/lookout { what_he_is_doing }
 import ../rules/players { begun, distract, play }
+import ../scene/world
+import ../solid/camera { pixel }
 
 fn captions_of(film: Afternoon) -> List<Text> {
   var captions = List<Text>()
@@ -54,6 +58,37 @@ test "a ripple's caption names the glacier if that's in the picture" {
   far.flick(Spot { east: 0, north: -70 })
   far.advance(9000)
   expect caption(far.afternoon, 4000) == "Some water."
+}
+
+test "whichever way a ripple lies, the words name the glacier just when there's blue on the screen" {
+  set_time_limit(120s)
+  (north, east) = integer.from_polar(60, 5 + 10 * each(0..36), 360)
+  var shoot = begun(), said = List<(Int, Text)>()
+
+  // Pebbles keep drawing him to the ripple, while the towers go from the outside in.
+  for tower in [Tower.olaf, :needle, :wardrobe, :bishop] {
+    for second in 0..13 {
+      shoot.flick(Spot { east, north })
+      if second == 4 { shoot.tip(tower) }
+      shoot.advance(1000)
+      words = what_he_is_doing(shoot.afternoon)
+      if words.starts_with("He is filming a ripple") { said.push((shoot.afternoon.now, words)) }
+    }
+  }
+
+  film = shoot.afternoon
+  expect said.size >= 4 and film.falls.size == 4
+  for (time, words) in said {
+    screen = world.through_lens(film.still(time), pixel(800, 600))
+    expected = if screen.solids.any(shape => shape.tint is not none) {
+      ("He is filming a ripple, and you.", "Some water, and the glacier beyond.")
+    } else {
+      ("He is filming a ripple.", "Some water.")
+    }
+
+    expect words == expected.0
+    if applauded(film, time) is none { expect caption(film, time) == expected.1 }
+  }
 }
 
 test "the headline depends on how many towers he filmed" {
