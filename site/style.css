@@ -131,7 +131,7 @@ footer small svg { width: 0.95em; height: 0.95em }
 .lookout .tower { fill: #2f97dc }
 .lookout text { fill: white; font-size: 19px; font-weight: 700; text-anchor: middle; mix-blend-mode: difference }
 .lookout p { padding: 0 0.35rem; white-space: nowrap }
-.lookout [role="status"] { font-size: 1.2rem; font-weight: 700 }
+.lookout [role="status"] { font-size: 1.2rem; font-weight: 700; line-height: 1.25; white-space: normal; text-wrap: balance }
 .lookout [role="timer"] { font-style: italic; font-variant-numeric: tabular-nums lining-nums }
 .alarmed [role="timer"] { background: var(--silver); color: var(--night) }
 .alarmed .face { stroke: white; stroke-width: 4 }

@@ -31,6 +31,7 @@ pub fn caption(film: Afternoon, time: Int) -> Text {
     none => match subject_at(film, time) {
       :glacier => glacier_caption(film.still(time))
       :lure(lure) => lure_caption(lure, film.still(time))
+      :ripple if film.still(time).shows_a_tower() => "Some water, and the glacier beyond."
       :ripple => "Some water."
     }
   }

@@ -17,6 +17,14 @@ pub data Still {
   pebbles: List<Pebble>,
 }
 
+// Whether any tower is in the picture, standing or falling.
+pub fn Still.shows_a_tower(self) -> Bool {
+  Tower.all.any(tower => {
+    is_under = @falls.any(fall => fall.tower == tower and fall.end() <= @time)
+    tower.is_in_view(@heading) and not is_under
+  })
+}
+
 // The first instant at which a fall was on film.
 pub data Sighting { fall: Fall, time: Int }
 

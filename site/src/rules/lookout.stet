@@ -27,11 +27,13 @@ pub fn movement_at(afternoon: Afternoon, time: Int) -> Cause? {
 }
 
 pub fn what_he_is_doing(afternoon: Afternoon) -> Text {
-  subject = in_words(subject_at(afternoon, afternoon.now))
+  subject = subject_at(afternoon, afternoon.now)
   match movement_at(afternoon, afternoon.now) {
     some(:spin) => "He is going round!"
-    some(:pan(_)) => "He is turning to {subject}."
-    none => "He is filming {subject}."
+    some(:pan(_)) => "He is turning to {in_words(subject)}."
+    none if subject == :ripple and afternoon.still(afternoon.now).shows_a_tower() =>
+      "He is filming a ripple, and you."
+    none => "He is filming {in_words(subject)}."
   }
 }
 

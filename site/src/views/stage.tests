@@ -1,4 +1,5 @@
 import test_tabs { BrowserTab, TestColor, css, open_tab, wait }
+import ../solid/place { point }
 import ../visitor { is_blue, start_afternoon, tower_notes }
 
 with test_tabs
@@ -137,6 +138,21 @@ test "no click or tap on the close-up makes a move, on a desk or a phone" {
     drag(tab, rim, outward * 2.9)
     expect not is_move_under_way(tab)
   }
+}
+
+test "a click on the water before the glacier leaves it in his picture, and the page says so" {
+  set_time_limit(120s)
+  tab = start_afternoon()
+  (width, height) = each((1280, 800), (360, 700))
+  tab.resize(width, height)
+  (box, buttons) = (tab.bounding_box(stage), tab.bounding_boxes(css("button")))
+  click_at(tab, Orbit().camera(pixel(box.width, box.height)).project(point(3, 0, 60)))
+  wait(3s)
+  expect tab.is_visible("He is filming a ripple, and you.")
+
+  // The longer line fits, and moves no button from under the player's hand.
+  expect not tab.overflows_horizontally(css("html, .lookout"))
+  expect tab.bounding_boxes(css("button")) == buttons
 }
 
 fn shades_of_sky(tab: BrowserTab) -> Int {
