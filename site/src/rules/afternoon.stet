@@ -70,6 +70,11 @@ pub type Afternoon {
   claim every method {
     every time in 0..=old @now + 1000 { heading(@turns, time) == heading(old @turns, time) }
   }
+  // A turn is never called off or altered, and a new one is at least a second away.
+  claim every method {
+    @turns.starts_with(old @turns)
+      and every turn in @turns[(old @turns).size..] { turn.start >= @now + 1000 }
+  }
 
 spec fn is_filmed(turns: [Turn], fall: Fall, time: Int) -> Bool {
   off_center = (turns.sum(turn => turn.swept(time)) - fall.tower.bearing).floor_mod(full_turn)
@@ -99,6 +104,14 @@ pub fn Afternoon.is_ice_falling(self) -> Bool { @falls.any(fall => @now < fall.e
 
 // The turns that the player has to be shown now.
 pub fn Afternoon.signals(self) -> List<Turn> {
+  // A turn is signaled from a second before it starts until it's over, and at no other time.
+  claim result == @turns.filter(turn => turn.start - 1000 <= @now < turn.start + turn.duration)
+
+  // Between them, they account for all that the camera will do in the next second.
+  claim every time in @now..=@now + 1000 {
+    heading(@turns, time) - heading(@turns, @now) == heading(result, time) - heading(result, @now)
+  }
+
   // If there are none, the camera will keep still for a whole second.
   claim if result.is_empty() {
     every time in @now..=@now + 1000 { heading(@turns, time) == heading(@turns, @now) }

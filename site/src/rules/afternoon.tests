@@ -61,3 +61,15 @@ test "a pan that he wants at once still waits for its warning" {
   turn = afternoon.pan(:glacier, -180 * degree, 1000, 0)
   expect turn.start == 3000 and afternoon.signals() == [turn]
 }
+
+test "turns that overlap are each signaled, and each signal goes when its turn is over" {
+  var afternoon = Afternoon()
+  expect afternoon.tip(:olaf)  // His wave spins the boat from 4,592 to 7,192 ms.
+  _ = afternoon.pan(:ripple, 90 * degree, 1000, 5000)
+  signaled = [3591, 3592, 3999, 4000, 5999, 6000, 7191, 7192].map(time => {
+    afternoon.run_to(time)
+    afternoon.signals().map(turn => if turn.cause == :spin { "spin" } else { "pan" }).join(" ")
+  })
+
+  expect signaled == ["", "spin", "spin", "spin pan", "spin pan", "spin", "spin", ""]
+}

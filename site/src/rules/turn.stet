@@ -19,9 +19,20 @@ pub fn Turn.end(self) -> Int { @start + @duration }
 
 // How far it has got by this time. It starts and stops gently.
 pub fn Turn.swept(self, time: Int) -> Int {
+  claim if time <= @start { result == 0 }
+  claim if time >= @start + @duration { result == @sweep }
+
+  // It never swings the wrong way, or past the goal that was signaled.
+  claim min(0, @sweep) <= result <= max(0, @sweep)
+
   if time <= @start { return 0 }
   if time >= @end() { return @sweep }
   thousandths = (time - @start) * 1000 / @duration
+  prove 0 <= thousandths < 1000
+  prove 0 <= thousandths * thousandths * (3000 - 2 * thousandths) <= 1_000_000_000 by {
+    prove (1000 - thousandths) * (1000 - thousandths) * (1000 + 2 * thousandths) >= 0
+  }
+
   @sweep * (thousandths * thousandths * (3000 - 2 * thousandths)) / 1_000_000_000
 }
 
