@@ -48,6 +48,12 @@ pub type Afternoon {
       any fall in @falls { turn.start == fall.arrival(boat) }
     }
   }
+  // Every wave spins it, just once, and all the way round.
+  claim @turns.filter(turn => turn.cause == :spin).map(turn => Int(turn.start))
+    == @falls.map(fall => fall.arrival(boat))
+  claim every turn in @turns {
+    if turn.cause == :spin { turn.sweep.abs() == full_turn and turn.duration == spin_time }
+  }
   // He's never credited with a fall that isn't on the film.
   claim every sighting in @sightings {
     @falls.has(sighting.fall)
@@ -85,6 +91,21 @@ spec fn is_filmed(turns: [Turn], fall: Fall, time: Int) -> Bool {
 pub fn Afternoon.new() -> Afternoon { Afternoon {} }
 
 pub fn Afternoon.still(self, time: Int) -> Still {
+  // It has the heading that the sightings are judged by, and whatever had set out by then.
+  claim result.time == time and result.heading == @turns.sum(turn => turn.swept(time))
+  claim every fall: Fall {
+    result.falls.has(fall) == (@falls.has(fall) and fall.start <= time)
+  }
+
+  claim every pebble: Pebble {
+    result.pebbles.has(pebble) == (@pebbles.has(pebble) and pebble.start <= time)
+  }
+
+  // The boat lies as it did at first, unless a wave has just reached it.
+  claim if @falls.all(fall => not (0 < time - fall.arrival(boat) < spin_time)) {
+    result.boat_heading % full_turn == 0
+  }
+
   Still {
     time,
     heading: heading(@turns, time),

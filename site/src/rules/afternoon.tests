@@ -73,3 +73,12 @@ test "turns that overlap are each signaled, and each signal goes when its turn i
 
   expect signaled == ["", "spin", "spin", "spin pan", "spin pan", "spin", "spin", ""]
 }
+
+test "a wave turns the boat away from its own side, and a pan doesn't turn the boat" {
+  (tower, halfway) = each((Tower.needle, 180 * degree), (Tower.olaf, -180 * degree))
+  var afternoon = looking_away()
+  expect afternoon.tip(tower)
+  arrival = afternoon.falls[0].arrival(boat)
+  expect [0, 1300, 2600].map(age => afternoon.still(arrival + age).boat_heading)
+    == [0, halfway, 2 * halfway]
+}

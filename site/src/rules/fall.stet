@@ -23,7 +23,11 @@ pub fn Fall.splash(self) -> Spot {
 }
 
 // When the wave gets to a spot.
-pub fn Fall.arrival(self, spot: Spot) -> Int { @end() + @splash().distance_to(spot) * wave_pace }
+pub fn Fall.arrival(self, spot: Spot) -> Int {
+  claim every time: Int { has_spread_to(self, spot, time) == (time >= result) }
+
+  @end() + @splash().distance_to(spot) * wave_pace
+}
 
 // A wave that reached something `age` milliseconds ago.
 pub data Hit { tower: Tower, age: Int }
@@ -32,6 +36,11 @@ pub data Hit { tower: Tower, age: Int }
 pub fn hits(falls: [Fall], spot: Spot, time: Int) -> List<Hit> {
   claim result.size == falls.count(fall => has_spread_to(fall, spot, time))
   claim every hit in result { hit.age >= 0 }
+
+  // Each names its own tower and is as old as its own arrival, in the order that the towers fell.
+  claim result == falls
+    .filter(fall => has_spread_to(fall, spot, time))
+    .map(fall => Hit { tower: fall.tower, age: time - fall.arrival(spot) })
 
   // A tower that's still in the air hasn't moved anything.
   claim if falls.all(fall => time < fall.start + fall.tower.fall_time) { result.is_empty() }
