@@ -14,6 +14,14 @@ test "they wake and applaud the instant that a tower does" {
   expect reaction(film, start) == Reaction { applause: 1 }
 }
 
+test "their applause dies away, and is over three seconds after the tower is under" {
+  film = play([:cathedral]).0.afternoon
+  under = film.sightings[0].fall.end()
+  expect [0, 2300, 2650, 3000].map(after => reaction(film, under + after).applause)
+    == [1, 1, 0.5, 0]
+  for time in under + 3000..film.now by 100 { expect reaction(film, time).applause == 0 }
+}
+
 // The screen is 686 by 514 pixels, and its bottom edge is 537 from the top of the hall.
 fn is_anything_over_screen(mood: Reaction) -> Bool {
   corners = sketch_house(pixel(1280, 700), mood, 1).solids.flat_map(shape => shape.outline)

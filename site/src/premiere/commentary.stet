@@ -10,17 +10,33 @@ pub const applause_after_fall = 3000
 
 // The sighting that they're applauding at this point in the film.
 pub fn applauded(film: Afternoon, time: Int) -> Sighting? {
-  // They applaud for as long as a fall that he caught lasts, and never before he has caught one.
+  // While a tower that he caught is falling, the applause is for that tower.
   claim every it in film.sightings {
-    if it.time <= time < it.fall.end() { result is not none }
+    if it.time <= time < it.fall.end() { result == it }
   }
 
-  claim if result is some(it) { film.sightings.has(it) and it.time <= time }
+  // It never comes before he has caught the tower, and ends three seconds after that's under.
+  claim (result is not none) == any it in film.sightings { it.time <= time < it.fall.end() + 3000 }
+  claim if result is some(it) {
+    film.sightings.has(it) and it.time <= time < it.fall.end() + 3000
+  }
+
+  // Once he has caught a later tower, it never goes back to an earlier one.
+  claim if result is some(it) {
+    every other in film.sightings { not (it.time < other.time <= time) }
+  }
 
   film.sightings.last_where(it => it.time <= time < it.fall.end() + applause_after_fall)
 }
 
 pub fn caption(film: Afternoon, time: Int) -> Text {
+  // It names the tower that's falling on the screen.
+  claim every it in film.sightings {
+    if it.time <= time < it.fall.end() {
+      result == "{it.fall.tower.full_title()} falls! Wild applause!"
+    }
+  }
+
   if applauded(film, time) is some(it) {
     return "{it.fall.tower.full_title()} falls! Wild applause!"
   }

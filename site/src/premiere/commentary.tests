@@ -37,6 +37,21 @@ test "each tower that he caught gets its applause" {
     == ["The Organ falls! Wild applause!", "Little Olaf falls! Wild applause!"]
 }
 
+test "the applause passes to a tower that falls on the heels of another, and then ends" {
+  var shoot = begun()
+  shoot.tip(:olaf)
+  shoot.advance(2000)
+  shoot.tip(:needle)
+  shoot.advance(9000)
+  expect [1999, 2000, 4500, 7199, 7200].map(time => caption(shoot.afternoon, time)) == [
+    "Little Olaf falls! Wild applause!",
+    "The Needle falls! Wild applause!",
+    "The Needle falls! Wild applause!",
+    "The Needle falls! Wild applause!",
+    "The horizon goes by. No reason is given.",
+  ]
+}
+
 test "if he's only just too late, he gets the splash" {
   var shoot = begun()
   distract(edit shoot, :seal)

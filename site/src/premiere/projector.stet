@@ -22,6 +22,8 @@ pub fn Projector.is_on_title(self) -> Bool { @title_left > 0 }
 pub fn Projector.has_finished(self, film: Afternoon) -> Bool { @time >= film.now }
 
 pub fn Projector.wind_to(edit self, film: Afternoon, time: Int) {
+  claim @time <= film.now and if 0 <= time <= film.now { @time == time }
+
   @time = time.clamp(0, film.now)
   @title_left = 0
 }
@@ -30,6 +32,9 @@ pub fn Projector.run(edit self, film: Afternoon, milliseconds: Size) {
   // The film only goes forward, and doesn't jam.
   claim @time >= old @time
   claim if milliseconds > 0 and old @title_left <= 0 and old @time < film.now { @time > old @time }
+
+  // It never runs off the end of the film.
+  claim @time <= max(old @time, film.now)
 
   // However brief a sighting was, and however slow the screen is, it gets a frame of its own.
   claim every sighting in film.sightings { not (old @time < sighting.time < @time) }

@@ -68,6 +68,10 @@ pub type Afternoon {
       }
     }
   }
+  // He's credited with each just once, in the order that they fell.
+  claim every later in 0..@sightings.size {
+    every earlier in 0..later { @sightings[earlier].fall.end() <= @sightings[later].fall.start }
+  }
   // Nothing changes a still that's in the past.
   claim every method {
     every time in 0..old @now { identical(@still(time), (old self).still(time)) }
