@@ -3,6 +3,7 @@ import ../rules/compass { Spot, boat }
 import ../rules/fall { Fall }
 import ../rules/players { play }
 import ../rules/fjord { Lure }
+import ../solid/sketch { Shape }
 import ./orbit { Orbit }
 
 table Prop | spot: Spot {
@@ -40,6 +41,80 @@ test "each prop looks as if no tower had fallen until the wave reaches it, and t
 
       expect is_undisturbed == [true, true, false]
     }
+  }
+}
+
+// The same afternoon with none of these towers tipped, then with the first, then the first two, and
+// so on. Each goes `pause` milliseconds after the last is under.
+fn tipped_in_turn(order: [Tower], pause: Int) -> List<Afternoon> {
+  var afternoon = Afternoon(), stages: List<Afternoon> = [Afternoon()]
+  for tower in order {
+    expect afternoon.tip(tower)
+    stages.push(afternoon)
+    for _ in 0..tower.fall_time + pause { afternoon.tick() }
+  }
+
+  stages
+}
+
+// Seven is prime, so these orders put every tower after every other, as each of the waves.
+fn order_from(first: Int, stride: Int) -> List<Tower> {
+  List.filled_by(7, step => Tower.all[(first + step * stride) % 7])
+}
+
+// A hat or a course can leave the boat, so these strips of the picture tell them apart.
+table Strip | left: F64 | right: F64 {
+  by_gull   | 0         | 520
+  by_boat   | 520       | 740
+  by_seal   | 740       | 1280
+}
+
+fn shapes_in(strip: Strip, prop: Prop, still: Still) -> List<Shape> {
+  sketch_of(prop, still).solids.filter(shape => strip.left <= shape.outline[0].x < strip.right)
+}
+
+test "each later wave leaves a prop as the earlier ones had it, until it gets there too" {
+  set_time_limit(120s)
+  stages = tipped_in_turn(order_from(each(0..7), each(1..7)), each(0, 5000))
+  for index, fall in stages[7].falls {
+    for prop in Prop.all {
+      arrival = fall.arrival(prop.spot)
+      is_undisturbed = [fall.end(), arrival - 1, arrival + 100].map(time => {
+        (before, after) = (stages[index].still(time), stages[index + 1].still(time))
+
+        // The Needle's wave can meet the last course beside the gull, on its way to the boat.
+        if prop == :lunch and time >= fall.arrival(Lure.gull.spot) {
+          return shapes_in(:by_boat, prop, before) == shapes_in(:by_boat, prop, after)
+        }
+
+        sketch_of(prop, before) == sketch_of(prop, after)
+      })
+
+      expect is_undisturbed == [true, true, false]
+    }
+  }
+}
+
+test "the fourth wave takes his hat to the seal, where it waits for each wave to reach the seal" {
+  set_time_limit(120s)
+  stages = tipped_in_turn(order_from(each(0..7), each(1..7)), each(0, 5000))
+  film = stages[7]
+  theft = film.falls[3].arrival(boat)
+  for time in 0..theft by 400 { expect shapes_in(:by_seal, :hat, film.still(time)) == [] }
+  expect shapes_in(:by_seal, :hat, film.still(theft)) == []
+  expect [1699, 1700].map(age => gags.has_seal_got_hat(film.still(theft + age))) == [false, true]
+  for strip in [Strip.by_boat, :by_seal] {
+    expect shapes_in(strip, :hat, film.still(theft + 1700)) != []
+  }
+
+  for index in 4..7 {
+    arrival = film.falls[index].arrival(Lure.seal.spot)
+    is_undisturbed = [arrival - 1, arrival + 100].map(time => {
+      shapes_in(:by_seal, :hat, stages[index].still(time))
+        == shapes_in(:by_seal, :hat, stages[index + 1].still(time))
+    })
+
+    expect is_undisturbed == [true, false]
   }
 }
 
