@@ -70,7 +70,9 @@ pub type Afternoon {
   }
   // He's credited with each just once, in the order that they fell.
   claim every later in 0..@sightings.size {
-    every earlier in 0..later { @sightings[earlier].fall.end() <= @sightings[later].fall.start }
+    every earlier in 0..later {
+      @sightings[earlier].fall.end() <= @sightings[later].fall.start
+    }
   }
   // Nothing changes a still that's in the past.
   claim every method {

@@ -40,11 +40,18 @@ pub fn Cameraman.is_planning_feint(self) -> Bool { @feint == :planned }
 pub fn Cameraman.is_feinting(self) -> Bool { @feint is :under_way(_) }
 
 // The next pan that he has in mind but hasn't yet asked for: when it will start, and to what.
+// After a pebble that lands dead ahead, he has nowhere to turn.
 pub fn Cameraman.intention(self, now: Int) -> (Int, Subject)? {
-  if @subject != :glacier { return (@bored_at, Subject.glacier) }
+  if @subject != :glacier {
+    return if @is_aimed_at(glacier_bearing) { none } else { (@bored_at, Subject.glacier) }
+  }
+
   :under_way(target) = @feint else return none
-  (max(now, @settled_at) + notice, sight_at(target).0)
+  (subject, bearing) = sight_at(target)
+  if @is_aimed_at(bearing) { none } else { (max(now, @settled_at) + notice, subject) }
 }
+
+fn Cameraman.is_aimed_at(self, bearing: Int) -> Bool { sweep_between(@aim, bearing) == 0 }
 
 // How long he would give this subject, if he took a proper look at it now.
 pub fn Cameraman.patience(self, subject: Subject) -> Int {

@@ -1,6 +1,6 @@
 import ./compass { Spot }
 import ./fjord { Lure, Tower }
-import ./players { about_to_feint, begun, distract, read_next_card }
+import ./players { Move, about_to_feint, begun, dead_ahead, distract, make, read_next_card }
 
 fn report_after(edit shoot: Shoot, milliseconds: Int) -> Text {
   shoot.advance(milliseconds)
@@ -69,4 +69,74 @@ test "a ripple in front of the glacier is no cover, and one behind him is" {
   expect report_after(edit near, 3000) == "He is filming a ripple, and you. Turns to you in 2.1 s"
   far.flick(Spot { east: 0, north: -70 })
   expect report_after(edit far, 4000) == "He is filming a ripple. Turns to you in 1.9 s"
+}
+
+test "a pebble dead ahead needs no turn there or back, so there's no countdown to one" {
+  var shoot = each(begun(), about_to_feint())
+  turns = copy shoot.afternoon.turns
+  shoot.flick(dead_ahead)
+  for _ in 0..80 {
+    expect report_after(edit shoot, 100) == "He is filming you. Only a pebble will move him."
+  }
+
+  expect shoot.afternoon.turns == turns
+}
+
+test "nor does he need a turn back, once a ripple dead ahead has drawn him from the seal" {
+  var shoot = begun()
+  distract(edit shoot, :seal)
+  shoot.flick(dead_ahead)
+  expect report_after(edit shoot, 1000) == "He is filming the seal. Turns to a ripple in 0.9 s"
+  expect report_after(edit shoot, 1000) == "He is turning to a ripple. Only a pebble will move him."
+}
+
+table cause_named(words: Str) -> Cause? {
+  "The wave spins him"              => Cause.spin
+  "Turns to you" or "A feint! Back" => Cause.pan(:glacier)
+  "Turns to the gull"               => Cause.pan(:lure(:gull))
+  "Turns to the bell"               => Cause.pan(:lure(:bell))
+  "Turns to the seal"               => Cause.pan(:lure(:seal))
+  "Turns to a ripple"               => Cause.pan(:ripple)
+  else                              => none
+}
+
+fn is_left_alone(film: Afternoon, from: Int, to: Int) -> Bool {
+  film.pebbles.all(pebble => not (from <= pebble.landing() < to))
+    and film.falls.all(fall => not (from <= fall.start < to) and not (from <= fall.end() < to))
+}
+
+// Holds the words that were on the page at `time` against what the finished film shows.
+fn expect_came_true(words: Str, time: Int, film: Afternoon) {
+  later = film.turns.filter(turn => turn.start > time)
+  first = later.map(turn => Int(turn.start)).min() else Int.max_value()
+  (name, some(count)) = words.cut_text(" in ") else {
+    expect words == "Only a pebble will move him."
+    if is_left_alone(film, time, first) { expect later == [] }
+    return
+  }
+
+  due = time + 100 * (count.replace(".", "").replace(" s", "").to_int() else panic("no number"))
+  if is_left_alone(film, time, min(first, due)) {
+    expect due - 100 < first <= due
+    expect later.any(turn => turn.start == first and cause_named(name) == turn.cause)
+  }
+}
+
+test "in any play, the countdown comes true unless a pebble or a tower comes first" (
+  is_wary: Bool,
+  moves: [(Move, u8); 12],
+) {
+  set_time_limit(120s)
+  var shoot = if is_wary { about_to_feint() } else { begun() }
+  var said = List<(Int, Text)>()
+  for (move, pause) in moves {
+    make(edit shoot, move)
+    for _ in 0..=10 + pause % 50 {
+      said.push((shoot.afternoon.now, what_comes_next(shoot)))
+      shoot.advance(97)
+    }
+  }
+
+  shoot.advance(30000)
+  for (time, words) in said { expect_came_true(words, time, shoot.afternoon) }
 }

@@ -1,4 +1,5 @@
 // Ways of playing a whole afternoon, for the tests to share.
+import ./compass { Spot }
 import ./fjord { Lure, Tower }
 import ./intertitle { Intertitle }
 import ./shoot { Shoot }
@@ -52,4 +53,19 @@ pub fn play(posed: [Tower]) -> (Shoot, List<Intertitle>) {
   }
 
   (shoot, cards)
+}
+
+// A pebble here lands on the very bearing of the glacier, which a random one seldom does.
+pub const dead_ahead = Spot { east: 0, north: 60 }
+
+pub type Move = tip(Tower) | lure(Lure) | flick(east: i8, north: i8) | flick_ahead | wait(u8)
+
+pub fn make(edit shoot: Shoot, move: Move) {
+  match move {
+    :tip(tower) => shoot.tip(tower)
+    :lure(lure) => shoot.flick(lure.spot)
+    :flick(east, north) => shoot.flick(Spot { east, north })
+    :flick_ahead => shoot.flick(dead_ahead)
+    :wait(steps) => shoot.advance(15 * Int(steps))
+  }
 }

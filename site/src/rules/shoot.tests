@@ -1,5 +1,5 @@
 import ./fjord { Lure }
-import ./players { begun, distract, play, read_next_card }
+import ./players { Move, begun, distract, make, play, read_next_card }
 
 test "a careful glacier gets all seven past him, and his suspicion grows with each" {
   (shoot, cards) = play([])
@@ -48,23 +48,12 @@ test "pebbles go one at a time, and only into the water" {
   expect shoot.afternoon.pebbles.map(pebble => pebble.target) == [Lure.seal.spot, Lure.gull.spot]
 }
 
-type Move = tip(Tower) | lure(Lure) | flick(east: i8, north: i8) | wait(u8)
-
-fn Shoot.make(edit self, move: Move) {
-  match move {
-    :tip(tower) => @tip(tower)
-    :lure(lure) => @flick(lure.spot)
-    :flick(east, north) => @flick(Spot { east, north })
-    :wait(steps) => @advance(15 * Int(steps))
-  }
-}
-
 test "however the glacier fools about, he comes back to it, and the afternoon can end" (
   moves: [Move; 16],
 ) {
   set_time_limit(120s)
   var shoot = begun()
-  for move in moves { shoot.make(move) }
+  for move in moves { make(edit shoot, move) }
   shoot.advance(30000)
   expect shoot.cameraman.subject == :glacier or shoot.is_over()
 
