@@ -53,6 +53,20 @@ pub fn Cameraman.intention(self, now: Int) -> (Int, Subject)? {
 
 fn Cameraman.is_aimed_at(self, bearing: Int) -> Bool { sweep_between(@aim, bearing) == 0 }
 
+// Nothing holds up the pan that he has in mind: there's time to signal it, and to finish his shot.
+pub spec fn Cameraman.is_on_schedule(self, afternoon: Afternoon) -> Bool {
+  if @subject != :glacier {
+    afternoon.now + notice <= @bored_at
+      and @settled_at + shortest_shot <= @bored_at
+      and if @feint is :under_way(target) { @is_aimed_at(sight_at(target).1) }
+  } else {
+    @is_aimed_at(glacier_bearing)
+      and if @feint is :under_way(target) and not @is_aimed_at(sight_at(target).1) {
+        afternoon.now <= @settled_at and any turn in afternoon.turns { turn.end() == @settled_at }
+      }
+  }
+}
+
 // How long he would give this subject, if he took a proper look at it now.
 pub fn Cameraman.patience(self, subject: Subject) -> Int {
   charm = if subject is :lure(lure) { lure.charm } else { ripple_charm }

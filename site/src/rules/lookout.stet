@@ -1,5 +1,6 @@
 // Says in words where he's looking, and what he'll do next.
 import ./afternoon { Afternoon }
+import ./countdown { is_staying_put, next_turn }
 import ./shoot { Shoot }
 import ./turn { Cause, Subject }
 
@@ -37,20 +38,16 @@ pub fn what_he_is_doing(afternoon: Afternoon) -> Text {
   }
 }
 
-// Counts down to his next turn, which may be well before it's signaled in the picture.
+// Counts down to his next turn.
 pub fn what_comes_next(shoot: Shoot) -> Text {
-  (man, now) = (shoot.cameraman, shoot.afternoon.now)
-  var coming = shoot.afternoon.turns
-    .filter(turn => turn.start > now)
-    .map(turn => (Int(turn.start), turn.cause))
-  if man.intention(now) is some((time, subject)) { coming.push((time, :pan(subject))) }
-  (start, cause) = coming.min_by(it => it.0) else return "Only a pebble will move him."
+  claim (result == "Only a pebble will move him.") == is_staying_put(shoot)
 
-  tenths = (start - now).ceil_div(100)
-  countdown = "{tenths / 10}.{tenths % 10} s"
-  match cause {
-    :spin => "The wave spins him in {countdown}"
-    :pan(:glacier) if man.is_feinting() => "A feint! Back in {countdown}"
-    :pan(subject) => "Turns to {in_words(subject)} in {countdown}"
+  cue = next_turn(shoot) else return "Only a pebble will move him."
+  tenths = (cue.start - shoot.afternoon.now).ceil_div(100)
+  time_left = "{tenths / 10}.{tenths % 10} s"
+  match cue.cause {
+    :spin => "The wave spins him in {time_left}"
+    :pan(:glacier) if shoot.cameraman.is_feinting() => "A feint! Back in {time_left}"
+    :pan(subject) => "Turns to {in_words(subject)} in {time_left}"
   }
 }

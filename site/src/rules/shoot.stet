@@ -2,6 +2,7 @@
 import ./afternoon { Afternoon, spin_time }
 import ./cameraman { Cameraman, shortest_shot }
 import ./compass { Spot, boat, sweep_between }
+import ./countdown { Cue, has_kept_to, is_next, is_staying_put, was_quiet_before }
 import ./fjord { Tower, glacier_bearing, is_water }
 import ./intertitle { Intertitle }
 import ./lookout { what_comes_next }
@@ -17,6 +18,18 @@ pub type Shoot {
   // How many falls he knows of, from seeing them or from counting the towers.
   falls_noticed: Int = 0,
 }
+  claim @cameraman.is_on_schedule(@afternoon)
+  // The turn that the page counts down to starts when it says, and none starts sooner, unless a
+  // pebble lands first, or a tower is tipped or goes under.
+  claim every pub method {
+    every cue: Cue {
+      if is_next(old self, cue)
+          and @afternoon.falls == old @afternoon.falls
+          and was_quiet_before(@afternoon, cue, old @afternoon.now) {
+        has_kept_to(self, cue, old @afternoon.now)
+      }
+    }
+  }
 
 const card_time = 3400
 
@@ -87,9 +100,13 @@ pub fn Shoot.advance(edit self, milliseconds: Int) {
   for _ in 0..milliseconds {
     invariant @afternoon.now >= began
     invariant if was_said_to_stay and not has_pebble_landed_since(@afternoon, began) {
-      @cameraman.subject == :glacier
-        and not @cameraman.is_feinting()
-        and every turn in @afternoon.turns { turn.start <= began }
+      is_staying_put(self) and every turn in @afternoon.turns { turn.start <= began }
+    }
+
+    invariant every cue: Cue {
+      if is_next(old self, cue) and was_quiet_before(@afternoon, cue, began) {
+        has_kept_to(self, cue, began)
+      }
     }
 
     if @card is not none {
@@ -106,6 +123,21 @@ spec fn has_pebble_landed_since(afternoon: Afternoon, time: Int) -> Bool {
 }
 
 fn Shoot.tick(edit self) {
+  spec began = old @afternoon.now
+  claim @afternoon.now == began + 1
+  claim @afternoon.falls == old @afternoon.falls and @afternoon.pebbles == old @afternoon.pebbles
+  claim every turn in old @afternoon.turns { @afternoon.turns.has(turn) }
+  claim every turn in @afternoon.turns { (old @afternoon.turns).has(turn) or turn.start > began }
+  claim if is_staying_put(old self) and not has_pebble_landed_since(@afternoon, began) {
+    is_staying_put(self) and @afternoon.turns == old @afternoon.turns
+  }
+
+  claim every cue: Cue {
+    if is_next(old self, cue) and was_quiet_before(@afternoon, cue, began) {
+      has_kept_to(self, cue, began)
+    }
+  }
+
   now = @afternoon.now
   if @afternoon.pebbles.last() is some(pebble) and pebble.landing() == now {
     @cameraman.hear_pebble(edit @afternoon, pebble.target)
