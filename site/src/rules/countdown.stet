@@ -28,16 +28,20 @@ pub spec fn is_staying_put(shoot: Shoot) -> Bool {
     and every turn in shoot.afternoon.turns { turn.start <= shoot.afternoon.now }
 }
 
-// This turn is on the record or in his mind, and neither has an earlier one that's still to start.
+// Neither the record nor his mind has a turn that starts after now and before this time.
+pub spec fn is_clear_until(shoot: Shoot, time: Int) -> Bool {
+  has_no_turn_between(shoot.afternoon, shoot.afternoon.now, time)
+    and if shoot.cameraman.intention(shoot.afternoon.now) is some((start, _)) { start >= time }
+}
+
+// This turn is on the record or in his mind, and is the first that's still to start.
 pub spec fn is_next(shoot: Shoot, cue: Cue) -> Bool {
   now = shoot.afternoon.now
-  is_coming = match shoot.cameraman.intention(now) {
-    some((start, subject)) => start >= cue.start
-      and (is_recorded(shoot.afternoon, cue) or (start == cue.start and cue.cause == :pan(subject)))
-    none => is_recorded(shoot.afternoon, cue)
-  }
-
-  now < cue.start and is_coming and has_no_turn_between(shoot.afternoon, now, cue.start)
+  is_intended =
+    cue.cause is :pan(subject) and shoot.cameraman.intention(now) == (cue.start, subject)
+  now < cue.start
+    and is_clear_until(shoot, cue.start)
+    and (is_intended or is_recorded(shoot.afternoon, cue))
 }
 
 // Nothing has come before the turn that was next at `began`. It's still next, or it started on

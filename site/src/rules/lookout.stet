@@ -42,6 +42,13 @@ pub fn what_he_is_doing(afternoon: Afternoon) -> Text {
 pub fn what_comes_next(shoot: Shoot) -> Text {
   claim (result == "Only a pebble will move him.") == is_staying_put(shoot)
 
+  // It names the turn, and gives the time left, rounded up to a tenth of a second.
+  claim if next_turn(shoot) is some(next) {
+    shown = (next.start - shoot.afternoon.now + 99) / 100
+    result
+      == "{announcement(next.cause, shoot.cameraman.is_feinting())} in {shown / 10}.{shown % 10} s"
+  }
+
   cue = next_turn(shoot) else return "Only a pebble will move him."
   tenths = (cue.start - shoot.afternoon.now).ceil_div(100)
   time_left = "{tenths / 10}.{tenths % 10} s"
@@ -49,5 +56,16 @@ pub fn what_comes_next(shoot: Shoot) -> Text {
     :spin => "The wave spins him in {time_left}"
     :pan(:glacier) if shoot.cameraman.is_feinting() => "A feint! Back in {time_left}"
     :pan(subject) => "Turns to {in_words(subject)} in {time_left}"
+  }
+}
+
+spec fn announcement(cause: Cause, is_feinting: Bool) -> Str {
+  match cause {
+    :spin => "The wave spins him"
+    :pan(:glacier) => if is_feinting { "A feint! Back" } else { "Turns to you" }
+    :pan(:lure(:gull)) => "Turns to the gull"
+    :pan(:lure(:bell)) => "Turns to the bell"
+    :pan(:lure(:seal)) => "Turns to the seal"
+    :pan(:ripple) => "Turns to a ripple"
   }
 }

@@ -2,7 +2,9 @@
 import ./afternoon { Afternoon, spin_time }
 import ./cameraman { Cameraman, shortest_shot }
 import ./compass { Spot, boat, sweep_between }
-import ./countdown { Cue, has_kept_to, is_next, is_staying_put, was_quiet_before }
+import ./countdown {
+  Cue, has_kept_to, has_no_turn_between, is_clear_until, is_next, is_staying_put, was_quiet_before,
+}
 import ./fjord { Tower, glacier_bearing, is_water }
 import ./intertitle { Intertitle }
 import ./lookout { what_comes_next }
@@ -27,6 +29,21 @@ pub type Shoot {
           and @afternoon.falls == old @afternoon.falls
           and was_quiet_before(@afternoon, cue, old @afternoon.now) {
         has_kept_to(self, cue, old @afternoon.now)
+      }
+    }
+  }
+  // If it counts down to none, there's none until a pebble lands or a tower is tipped.
+  claim every pub method except [tip] {
+    if is_staying_put(old self) and not has_pebble_landed_since(@afternoon, old @afternoon.now) {
+      is_staying_put(self) and @afternoon.turns == old @afternoon.turns
+    }
+  }
+  // A tower that goes under may hold him for longer, but never brings a turn forward.
+  claim every pub method except [tip] {
+    every time: Int {
+      if is_clear_until(old self, time)
+          and not has_pebble_landed_since(@afternoon, old @afternoon.now) {
+        is_clear_until(self, time) and has_no_turn_between(@afternoon, old @afternoon.now, time)
       }
     }
   }
@@ -109,6 +126,12 @@ pub fn Shoot.advance(edit self, milliseconds: Int) {
       }
     }
 
+    invariant every time: Int {
+      if is_clear_until(old self, time) and not has_pebble_landed_since(@afternoon, began) {
+        is_clear_until(self, time) and has_no_turn_between(@afternoon, began, time)
+      }
+    }
+
     if @card is not none {
       @card_age += 1
       if @card_age >= card_time { @dismiss_card() }
@@ -135,6 +158,12 @@ fn Shoot.tick(edit self) {
   claim every cue: Cue {
     if is_next(old self, cue) and was_quiet_before(@afternoon, cue, began) {
       has_kept_to(self, cue, began)
+    }
+  }
+
+  claim every time: Int {
+    if is_clear_until(old self, time) and not has_pebble_landed_since(@afternoon, began) {
+      is_clear_until(self, time) and has_no_turn_between(@afternoon, began, time)
     }
   }
 
