@@ -36,6 +36,7 @@ pub type Afternoon {
   pub readonly sightings: List<Sighting> = [],
 }
   claim every fall in @falls { fall.start <= @now }
+  claim every pebble in @pebbles { pebble.start <= @now }
   // No tower falls twice, and no two fall at once.
   claim every later in 0..@falls.size {
     every earlier in 0..later {

@@ -5,10 +5,11 @@ import ./compass { Spot, boat, sweep_between }
 import ./countdown {
   Cue, has_kept_to, has_no_turn_between, is_clear_until, is_next, is_staying_put, was_quiet_before,
 }
+import ./fall { Fall }
 import ./fjord { Tower, glacier_bearing, is_water }
 import ./intertitle { Intertitle }
 import ./lookout { what_comes_next }
-import ./pebble { flight_time }
+import ./pebble { Pebble, flight_time }
 
 pub type Shoot {
   pub readonly afternoon: Afternoon = Afternoon(),
@@ -20,6 +21,17 @@ pub type Shoot {
   // How many falls he knows of, from seeing them or from counting the towers.
   falls_noticed: Int = 0,
 }
+  // He only knows of falls that are over.
+  claim 0 <= @falls_noticed <= @afternoon.falls.size
+  claim every fall in @afternoon.falls[..@falls_noticed] { fall.end() <= @afternoon.now }
+  // Once it's over, it stays over, and nothing changes the film.
+  claim every pub method {
+    if (old self).is_over() { @is_over() and identical(@afternoon, old @afternoon) }
+  }
+  // Only the player tips a tower or flicks a pebble, and no move takes any time.
+  claim every pub method except [tip] { @afternoon.falls == old @afternoon.falls }
+  claim every pub method except [flick] { @afternoon.pebbles == old @afternoon.pebbles }
+  claim every pub method except [advance] { @afternoon.now == old @afternoon.now }
   claim @cameraman.is_on_schedule(@afternoon)
   // The turn that the page counts down to starts when it says, and none starts sooner, unless a
   // pebble lands first, or a tower is tipped or goes under.
@@ -52,7 +64,17 @@ const card_time = 3400
 
 pub fn Shoot.new() -> Shoot { Shoot {} }
 
-pub fn Shoot.is_over(self) -> Bool { @falls_noticed == Tower.all.size and @card is none }
+pub fn Shoot.is_over(self) -> Bool {
+  // The film never ends while a tower is standing or falling.
+  claim if result {
+    every tower: Tower { not @afternoon.is_standing(tower) }
+  }
+
+  claim if result { not @afternoon.is_ice_falling() }
+
+  proof pigeonhole(@afternoon.falls, fall => fall.tower, Tower.all)
+  @falls_noticed == Tower.all.size and @card is none
+}
 
 pub fn Shoot.dismiss_card(edit self) {
   @card = none
@@ -66,6 +88,12 @@ pub fn Shoot.can_tip(self, tower: Tower) -> Bool {
 }
 
 pub fn Shoot.tip(edit self, tower: Tower) {
+  claim if (old self).can_tip(tower) {
+    @afternoon.falls == old @afternoon.falls + [Fall { tower, start: @afternoon.now }]
+  } else {
+    identical(self, old self)
+  }
+
   if @can_tip(tower) { _ = @afternoon.tip(tower) }
 }
 
@@ -81,6 +109,12 @@ pub fn Shoot.can_flick(self) -> Bool {
 }
 
 pub fn Shoot.flick(edit self, target: Spot) {
+  claim if (old self).can_flick() and is_water(target) {
+    @afternoon.pebbles == old @afternoon.pebbles + [Pebble { target, start: @afternoon.now }]
+  } else {
+    identical(self, old self)
+  }
+
   if not @can_flick() or not is_water(target) { return }
   @dismiss_card()
   @afternoon.flick(target)
@@ -95,6 +129,8 @@ pub fn Shoot.cameraman_at_next_pebble(self) -> Cameraman {
   // His last chance to count is as it lands, or as he turns away if that's sooner.
   var last_chance: Int = (flying?.start else now) + flight_time
   for turn in @afternoon.turns {
+    invariant last_chance <= now + flight_time
+
     if now < turn.start < last_chance { last_chance = turn.start }
   }
 
@@ -114,8 +150,19 @@ pub fn Shoot.advance(edit self, milliseconds: Int) {
     every turn in @afternoon.turns { turn.start <= began }
   }
 
-  for _ in 0..milliseconds {
-    invariant @afternoon.now >= began
+  // The afternoon never runs ahead of the clock, and only a card or its end holds it up.
+  claim began <= @afternoon.now <= began + max(milliseconds, 0)
+  claim if old @card is none and @falls_noticed == old @falls_noticed and not @is_over() {
+    @afternoon.now == began + max(milliseconds, 0)
+  }
+
+  for passed in 0..milliseconds {
+    invariant began <= @afternoon.now <= began + passed
+    invariant @falls_noticed >= old @falls_noticed
+    invariant if old @card is none and @falls_noticed == old @falls_noticed {
+      @card is none and (@is_over() or @afternoon.now == began + passed)
+    }
+
     invariant if was_said_to_stay and not has_pebble_landed_since(@afternoon, began) {
       is_staying_put(self) and every turn in @afternoon.turns { turn.start <= began }
     }
@@ -147,7 +194,7 @@ spec fn has_pebble_landed_since(afternoon: Afternoon, time: Int) -> Bool {
 
 fn Shoot.tick(edit self) {
   spec began = old @afternoon.now
-  claim @afternoon.now == began + 1
+  claim @afternoon.now == began + 1 and @falls_noticed >= old @falls_noticed
   claim @afternoon.falls == old @afternoon.falls and @afternoon.pebbles == old @afternoon.pebbles
   claim every turn in old @afternoon.turns { @afternoon.turns.has(turn) }
   claim every turn in @afternoon.turns { (old @afternoon.turns).has(turn) or turn.start > began }
@@ -191,6 +238,8 @@ fn Shoot.notices_a_fall_at(self, time: Int) -> Bool {
 }
 
 fn Shoot.take_stock(edit self) {
+  proved require not @afternoon.is_ice_falling()
+
   news = @afternoon.falls[@falls_noticed..].map(fall => fall.tower)
   had = Tower.all.size - @falls_noticed
   @falls_noticed = @afternoon.falls.size
