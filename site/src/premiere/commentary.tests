@@ -1,7 +1,7 @@
 import extra/space/integer
-import ../rules/compass { Spot }
+import ../rules/compass { Spot, sweep_between }
 import ../rules/lookout { what_he_is_doing }
-import ../rules/players { begun, distract, play }
+import ../rules/players { Move, about_to_feint, begun, distract, make, play }
 import ../scene/world
 import ../solid/camera { pixel }
 
@@ -103,6 +103,27 @@ test "whichever way a ripple lies, the words name the glacier just when there's 
 
     expect words == expected.0
     if applauded(film, time) is none { expect caption(film, time) == expected.1 }
+  }
+}
+
+test "in any play, a caption names only what his lens points at" (
+  is_wary: Bool,
+  moves: [Move; 12],
+) {
+  set_time_limit(120s)
+  var shoot = if is_wary { about_to_feint() } else { begun() }
+  for move in moves {
+    make(edit shoot, move)
+    shoot.advance(2500)
+  }
+
+  film = shoot.afternoon
+  for time in 0..film.now by 150 {
+    (words, facing) = (caption(film, time), film.still(time).heading)
+    if words.starts_with("The glacier") { expect sweep_between(facing, 0) == 0 }
+    for lure in Lure.all {
+      if words.contains(lure.name) { expect sweep_between(facing, lure.spot.bearing()) == 0 }
+    }
   }
 }
 

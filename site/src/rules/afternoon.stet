@@ -4,7 +4,7 @@ import ./compass { Spot, Sweep, Time, boat, full_turn }
 import ./fall { Fall }
 import ./fjord { Tower, half_view }
 import ./pebble { Pebble }
-import ./turn { Subject, Turn, TurnTime, heading, notice }
+import ./turn { Subject, Turn, TurnTime, faces, heading, is_still, latest_subject, notice }
 
 pub const spin_time = 2600
 
@@ -54,6 +54,12 @@ pub type Afternoon {
     == @falls.map(fall => fall.arrival(boat))
   claim every turn in @turns {
     if turn.cause == :spin { turn.sweep.abs() == full_turn and turn.duration == spin_time }
+  }
+  // Whenever the camera is still, it points at what he's said to be filming.
+  claim every time: Int {
+    if is_still(@turns, time) {
+      faces(@turns.sum(turn => turn.swept(time)), latest_subject(@turns, time))
+    }
   }
   // He's never credited with a fall that isn't on the film.
   claim every sighting in @sightings {
@@ -178,6 +184,13 @@ pub fn Afternoon.tip(edit self, tower: Tower) -> Bool {
 
 pub fn Afternoon.flick(edit self, target: Spot) { @pebbles.push(Pebble { target, start: @now }) }
 
+// Where the camera will point once all the turns on the record are over.
+pub spec fn Afternoon.last_heading(self) -> Int { @turns.sum(turn => turn.sweep) }
+
+pub spec fn Afternoon.are_pans_over_by(self, time: Int) -> Bool {
+  every turn in @turns { turn.cause == :spin or turn.end() <= time }
+}
+
 // Schedules a pan. However soon he wants it, the player gets full notice.
 pub fn Afternoon.pan(
   edit self,
@@ -186,7 +199,29 @@ pub fn Afternoon.pan(
   duration: TurnTime,
   wanted: Int,
 ) -> Turn {
+  // It has to wait for his other pans, and end on its subject.
+  proved require @are_pans_over_by(max(wanted, @now + notice))
+  proved require faces(@last_heading() + sweep, to)
+
   turn = Turn { start: max(wanted, @now + notice), duration, sweep, cause: :pan(to) }
+  prove every time: Int {
+    if time >= turn.start and is_still(@turns, time) {
+      (@turns.sum(it => it.swept(time)) - @last_heading()) % full_turn == 0
+    }
+  } by {
+    spins_come_full_circle(@turns, time)
+  }
+
   @turns.push(turn)
   turn
+}
+
+// If all that's left to come is spins, the camera already points where it will end up.
+proof fn spins_come_full_circle(turns: [Turn], time: Int) {
+  require Int.min_value() <= time <= Int.max_value()
+  require every turn in turns {
+    turn.end() <= time or (time < turn.start and turn.sweep.abs() == full_turn)
+  }
+
+  claim (turns.sum(turn => turn.swept(time)) - turns.sum(turn => turn.sweep)) % full_turn == 0
 }

@@ -1,10 +1,10 @@
 // The cameraman's mind. He can only ask the afternoon for a pan, so whatever he gets up to here,
 // the player is warned.
 import ./afternoon { Afternoon, spin_time }
-import ./compass { Spot, boat, degree, sweep_between }
+import ./compass { Spot, boat, degree, full_turn, sweep_between }
 import ./fall { Fall }
 import ./fjord { glacier_bearing, lure_near }
-import ./turn { Subject, notice }
+import ./turn { Subject, faces, notice }
 
 // He holds each shot for at least this long, even if another pebble has landed.
 pub const shortest_shot = 700
@@ -67,6 +67,11 @@ pub spec fn Cameraman.is_on_schedule(self, afternoon: Afternoon) -> Bool {
   }
 }
 
+// The record agrees with him about where and when his pans end.
+pub spec fn Cameraman.knows_his_aim(self, afternoon: Afternoon) -> Bool {
+  (afternoon.last_heading() - @aim) % full_turn == 0 and afternoon.are_pans_over_by(@settled_at)
+}
+
 // How long he would give this subject, if he took a proper look at it now.
 pub fn Cameraman.patience(self, subject: Subject) -> Int {
   charm = if subject is :lure(lure) { lure.charm } else { ripple_charm }
@@ -83,6 +88,9 @@ fn sight_at(target: Spot) -> (Subject, Int) {
 }
 
 pub fn Cameraman.hear_pebble(edit self, edit afternoon: Afternoon, target: Spot) {
+  proved require @knows_his_aim(afternoon)
+  claim @knows_his_aim(afternoon)
+
   (subject, bearing) = sight_at(target)
   @turn_to(edit afternoon, subject, bearing)
 
@@ -111,6 +119,9 @@ pub fn Cameraman.grow_suspicious(edit self) {
 }
 
 pub fn Cameraman.think(edit self, edit afternoon: Afternoon) {
+  proved require @knows_his_aim(afternoon)
+  claim @knows_his_aim(afternoon)
+
   if @subject != :glacier {
     if afternoon.now >= @bored_at - notice { @turn_to(edit afternoon, :glacier, glacier_bearing) }
   } else if @feint is :under_way(target) and afternoon.now >= @settled_at {
@@ -119,6 +130,9 @@ pub fn Cameraman.think(edit self, edit afternoon: Afternoon) {
 }
 
 fn Cameraman.turn_to(edit self, edit afternoon: Afternoon, subject: Subject, bearing: Int) {
+  proved require @knows_his_aim(afternoon) and faces(bearing, subject)
+  claim @knows_his_aim(afternoon)
+
   @subject = subject
   sweep = sweep_between(@aim, bearing)
   if sweep == 0 { return }

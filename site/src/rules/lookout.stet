@@ -2,7 +2,8 @@
 import ./afternoon { Afternoon }
 import ./countdown { is_staying_put, next_turn }
 import ./shoot { Shoot }
-import ./turn { Cause, Subject }
+import ./turn { Cause, Subject, is_still, latest_subject }
+import ./fjord { Lure }
 
 fn in_words(subject: Subject) -> Text {
   match subject {
@@ -14,6 +15,8 @@ fn in_words(subject: Subject) -> Text {
 
 // The subject of the latest pan that had begun by this time.
 pub fn subject_at(afternoon: Afternoon, time: Int) -> Subject {
+  claim result == latest_subject(afternoon.turns, time)
+
   for turn in reverse afternoon.turns {
     if turn.cause is :pan(subject) and turn.start <= time { return subject }
   }
@@ -23,11 +26,28 @@ pub fn subject_at(afternoon: Afternoon, time: Int) -> Subject {
 
 // Why the camera is moving at this time, or none if it's still. A spin outweighs a pan.
 pub fn movement_at(afternoon: Afternoon, time: Int) -> Cause? {
+  claim (result is none) == is_still(afternoon.turns, time)
+  claim if result is some(cause) {
+    any turn in afternoon.turns { turn.cause == cause and turn.start <= time < turn.end() }
+  }
+
+  claim every turn in afternoon.turns {
+    if turn.cause == :spin and turn.start <= time < turn.end() { result == Cause.spin }
+  }
+
   under_way = afternoon.turns.filter(turn => turn.start <= time < turn.end())
   if under_way.any(turn => turn.cause == :spin) { Cause.spin } else { under_way.first()?.cause }
 }
 
 pub fn what_he_is_doing(afternoon: Afternoon) -> Text {
+  // He's said to film you or a lure just when the camera has come to rest on that.
+  spec is_at_rest = is_still(afternoon.turns, afternoon.now)
+  spec latest = latest_subject(afternoon.turns, afternoon.now)
+  claim (result == "He is filming you.") == (is_at_rest and latest == :glacier)
+  claim every lure: Lure {
+    (result == "He is filming the {lure.name}.") == (is_at_rest and latest == :lure(lure))
+  }
+
   subject = subject_at(afternoon, afternoon.now)
   match movement_at(afternoon, afternoon.now) {
     some(:spin) => "He is going round!"

@@ -33,6 +33,7 @@ pub type Shoot {
   claim every pub method except [flick] { @afternoon.pebbles == old @afternoon.pebbles }
   claim every pub method except [advance] { @afternoon.now == old @afternoon.now }
   claim @cameraman.is_on_schedule(@afternoon)
+  claim @cameraman.knows_his_aim(@afternoon)
   // The turn that the page counts down to starts when it says, and none starts sooner, unless a
   // pebble lands first, or a tower is tipped or goes under.
   claim every pub method {
@@ -214,6 +215,28 @@ fn Shoot.tick(edit self) {
     }
   }
 
+  @hear_splashes()
+  @cameraman.think(edit @afternoon)
+  @afternoon.tick()
+  if @notices_a_fall_at(@afternoon.now) { @take_stock() }
+}
+
+fn Shoot.hear_splashes(edit self) {
+  spec was = old @afternoon
+  spec began = was.now
+  claim @afternoon.now == began and @falls_noticed == old @falls_noticed and @card == old @card
+  claim @afternoon.falls == was.falls and @afternoon.pebbles == was.pebbles
+  claim every turn in was.turns { @afternoon.turns.has(turn) }
+  claim every turn in @afternoon.turns { was.turns.has(turn) or turn.start > began }
+  claim if was.pebbles.all(pebble => pebble.landing() != began) {
+    identical(@afternoon, was)
+      and is_staying_put(self) == is_staying_put(old self)
+      and (every time: Int {
+        if is_clear_until(old self, time) { is_clear_until(self, time) }
+      })
+      and if was.falls.all(fall => fall.end() != began) { identical(self, old self) }
+  }
+
   now = @afternoon.now
   if @afternoon.pebbles.last() is some(pebble) and pebble.landing() == now {
     @cameraman.hear_pebble(edit @afternoon, pebble.target)
@@ -222,10 +245,6 @@ fn Shoot.tick(edit self) {
   if @afternoon.falls.last() is some(fall) and fall.end() == now {
     if not @afternoon.was_caught(fall.tower) { @cameraman.miss_fall(fall) }
   }
-
-  @cameraman.think(edit @afternoon)
-  @afternoon.tick()
-  if @notices_a_fall_at(@afternoon.now) { @take_stock() }
 }
 
 // He takes in a fall once he has been facing the glacier for a moment, with the last wave behind

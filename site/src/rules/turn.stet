@@ -1,6 +1,6 @@
 // A swing of the camera. Where it points at any time is the sum of all its turns so far.
-import ./compass { Sweep, Time }
-import ./fjord { Lure }
+import ./compass { Sweep, Time, full_turn }
+import ./fjord { Lure, glacier_bearing }
 
 // Every turn is signaled for this long before it starts.
 pub const notice = 1000
@@ -40,3 +40,21 @@ pub fn Turn.swept(self, time: Int) -> Int {
 pub fn Turn.is_signaled(self, time: Int) -> Bool { @start - notice <= time < @end() }
 
 pub fn heading(turns: [Turn], time: Int) -> Int { turns.sum(turn => turn.swept(time)) }
+
+// Whether a lens with this heading points straight at the subject. A ripple may be anywhere.
+pub spec fn faces(heading: Int, subject: Subject) -> Bool {
+  match subject {
+    :glacier => (heading - glacier_bearing) % full_turn == 0
+    :lure(lure) => (heading - lure.spot.bearing()) % full_turn == 0
+    :ripple => true
+  }
+}
+
+pub spec fn is_still(turns: [Turn], time: Int) -> Bool {
+  every turn in turns { not (turn.start <= time < turn.end()) }
+}
+
+pub spec fn latest_subject(turns: [Turn], time: Int) -> Subject {
+  latest = turns.last_where(turn => turn.cause != :spin and turn.start <= time)
+  if latest?.cause is some(:pan(subject)) { subject } else { :glacier }
+}
