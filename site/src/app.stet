@@ -1,6 +1,8 @@
 // A silent comedy, in which a glacier drops its towers only when the cameraman looks away.
 import icons { Icon }
 import ./music/piano
+import ./rules/afternoon { Afternoon }
+import ./rules/shoot { Shoot }
 import ./show
 import ./views/cards { Card, Title }
 import ./views/controls { Controls }
@@ -8,6 +10,15 @@ import ./views/dial { Lookout }
 import ./views/keys { Help }
 import ./views/premiere { Premiere, ProjectorControls }
 import ./views/stage { Stage }
+
+// A finished film can't be changed, only replaced. Just two buttons start another: "Roll the
+// picture" and "Another afternoon".
+claim never uses Afternoon.new except [Shoot.new]
+claim never uses Shoot.new except [show.begin, show.rehearsal]
+claim never uses show.begin except [cards.Title, premiere.Review]
+
+// However slow the screen is, a second's warning lasts for several frames.
+claim before Shoot.advance(_, milliseconds) { milliseconds <= 250 }
 
 view Page() {
   <main class="dark act-{show.act.name}" on.keydown={keys.press(event)}>

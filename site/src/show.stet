@@ -7,11 +7,20 @@ import ./rules/shoot { Shoot }
 
 pub type Act = title | afternoon | premiere
 
-pub var act = Act.title
+var has_begun = false
 pub var shoot = rehearsal()
 pub var projector = Projector()
 pub var is_film_paused = false
 pub var is_help_open = false
+
+// The premiere is on just when the shoot is over, and a Shoot that's over never changes its film.
+pub live act = if @shoot.is_over() {
+  Act.premiere
+} else if @has_begun {
+  :afternoon
+} else {
+  :title
+}
 
 pub live has_film_ended = @projector.has_finished(@shoot.afternoon)
 
@@ -25,6 +34,13 @@ pub live house = if @projector.is_on_title() {
 pub live is_rolling =
   not @is_help_open and not (@act == :premiere and (@is_film_paused or @has_film_ended))
 
+// No move is made behind the title.
+tested claim @has_begun
+  or (@shoot.afternoon.falls.is_empty() and @shoot.afternoon.pebbles.is_empty())
+
+// The projector has this afternoon's film in it, and never shows an instant past its end.
+tested claim if @act == :premiere { @projector.time <= @shoot.afternoon.now }
+
 // A hidden tab gets no frames, so a longer gap than this many milliseconds counts as this one.
 const longest_frame = 250
 
@@ -37,7 +53,7 @@ fn rehearsal() -> Shoot {
 
 pub fn begin() {
   @shoot = Shoot()
-  @act = :afternoon
+  @has_begun = true
 }
 
 pub fn tip(tower: Tower) { @shoot.tip(tower) }
@@ -82,5 +98,4 @@ fn advance(milliseconds: Size) {
 fn open_premiere() {
   @projector = Projector()
   @is_film_paused = false
-  @act = :premiere
 }

@@ -1,9 +1,9 @@
 // Says in words where he's looking, and what he'll do next.
 import ./afternoon { Afternoon }
 import ./countdown { is_staying_put, next_turn }
+import ./fjord { Lure }
 import ./shoot { Shoot }
 import ./turn { Cause, Subject, is_still, latest_subject }
-import ./fjord { Lure }
 
 fn in_words(subject: Subject) -> Text {
   match subject {

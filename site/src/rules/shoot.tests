@@ -65,3 +65,10 @@ test "however the glacier fools about, he comes back to it, and the afternoon ca
 
   expect shoot.is_over()
 }
+
+test "no move changes the film once it's over" (moves: [Move; 8]) {
+  var shoot = play([:olaf]).0
+  film = copy shoot.afternoon
+  for move in moves { make(edit shoot, move) }
+  expect shoot.is_over() and shoot.afternoon == film
+}

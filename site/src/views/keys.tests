@@ -1,5 +1,5 @@
-import test_tabs { css, wait }
-import ../visitor { start_afternoon, tower_notes }
+import test_tabs { css, open_tab, wait }
+import ../visitor { is_blue, start_afternoon, tower_notes }
 
 with test_tabs
 
@@ -30,4 +30,16 @@ test "the afternoon waits while the help is open, or the tab is hidden" {
   tab.show()
   wait(500ms)
   expect tab.is_visible("He is filming the gull.") and tab.texts(css(".lookout p")) != before
+}
+
+test "the keys do nothing behind the title" {
+  set_time_limit(120s)
+  tab = open_tab("/")
+  tab.set_frame_rate(4)
+  tab.set_reduced_motion(true)
+  wait(500ms)
+  spire = tab.color_at(css(".stage"), 720, 200)
+  for key in ["s", "4"] { tab.press(key) }
+  wait(5s)
+  expect is_blue(spire) and tab.color_at(css(".stage"), 720, 200) == spire
 }

@@ -5,6 +5,7 @@ import ../paint/picture { Pen, gray }
 import ../paint/screen
 import ../paint/hall
 import ../premiere/commentary { caption, review }
+import ../rules/afternoon { Afternoon }
 import ../rules/fjord { Tower }
 import ../scene/world
 import ../show
@@ -29,6 +30,13 @@ pub view Premiere() {
 fn paint_hall(pen: Pen, size: Pixel, seconds: F64) { hall.paint(pen, size, show.house, seconds) }
 
 fn project(pen: Pen, size: Pixel, seconds: F64) {
+  // The screen is drawn from a still that hasn't been retouched, and never from the player's view.
+  claim before world.through_lens(shown, _) {
+    last Afternoon.still returned taken and identical(taken, shown)
+  }
+
+  claim never uses world.from_outside
+
   if show.projector.is_on_title() {
     paint_title(pen, size)
   } else {

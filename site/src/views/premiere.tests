@@ -48,6 +48,7 @@ test "the premiere shows the afternoon through his lens, and then the review" {
   expect blue_on_screen(tab) == [true, true] and is_glacier_sitting_up(tab)
   expect becomes_true(12s, () => captions(tab) == ["The seal, inexplicably drenched."])
   tab.click("Pause")
+  for key in ["s", "4"] { tab.press(key) }  // It's too late for these.
   wait(3s)
   expect blue_on_screen(tab) == [false, false]
   tab.click("Play")

@@ -5,6 +5,7 @@ import ../paint/film
 import ../paint/picture { Pen }
 import ../paint/screen
 import ../paint/signs
+import ../rules/shoot { Shoot }
 import ../scene/aim { Target, target_at }
 import ../scene/iris { Iris }
 import ../scene/orbit { Orbit }
@@ -17,6 +18,10 @@ var orbit = Orbit()
 pub fn circle(across: F64, down: F64, scale: F64 = 1.0) { @orbit.follow(across, down, scale) }
 
 pub view Stage() {
+  // Only a click makes a move here. Pressing, dragging, pointing and scrolling don't.
+  claim never uses Shoot.tip except [click]
+  claim never uses Shoot.flick except [click]
+
   var pointers = gestures.Pointers()
 
   // A click may slip a few pixels, and so lift outside the close-up that it began on.
@@ -56,6 +61,17 @@ pub view Stage() {
   }
 
   fn click(event: PointerEvent) {
+    // It only moves what was found under the pointer, and nothing if it began on the close-up.
+    claim before show.tip(tower) {
+      last target_at returned found and found == Target.tower(tower)
+    }
+
+    claim before show.flick(spot) {
+      last target_at returned found and found == Target.water(spot)
+    }
+
+    claim if old @was_close_up_pressed { show.tip never called and show.flick never called }
+
     if show.act != :afternoon or @was_close_up_pressed { return }
     sketch = world.from_outside(show.shoot, @orbit.camera(pixel(event.width, event.height)))
     match target_at(sketch, pixel(event.x, event.y)) {
