@@ -32,6 +32,7 @@ pub type Shoot {
   claim every pub method except [tip] { @afternoon.falls == old @afternoon.falls }
   claim every pub method except [flick] { @afternoon.pebbles == old @afternoon.pebbles }
   claim every pub method except [advance] { @afternoon.now == old @afternoon.now }
+  // His mind keeps in step with the record.
   claim @cameraman.is_on_schedule(@afternoon)
   claim @cameraman.knows_his_aim(@afternoon)
   // The turn that the page counts down to starts when it says, and none starts sooner, unless a
@@ -193,6 +194,7 @@ spec fn has_pebble_landed_since(afternoon: Afternoon, time: Int) -> Bool {
   any pebble in afternoon.pebbles { time <= pebble.landing() < afternoon.now }
 }
 
+// Its claims are one millisecond's share of those on the countdown.
 fn Shoot.tick(edit self) {
   spec began = old @afternoon.now
   claim @afternoon.now == began + 1 and @falls_noticed >= old @falls_noticed
@@ -228,6 +230,8 @@ fn Shoot.hear_splashes(edit self) {
   claim @afternoon.falls == was.falls and @afternoon.pebbles == was.pebbles
   claim every turn in was.turns { @afternoon.turns.has(turn) }
   claim every turn in @afternoon.turns { was.turns.has(turn) or turn.start > began }
+
+  // With no pebble, the most that can happen is that he puts off a pan.
   claim if was.pebbles.all(pebble => pebble.landing() != began) {
     identical(@afternoon, was)
       and is_staying_put(self) == is_staying_put(old self)

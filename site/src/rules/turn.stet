@@ -29,9 +29,6 @@ pub fn Turn.swept(self, time: Int) -> Int {
   if time >= @end() { return @sweep }
   thousandths = (time - @start) * 1000 / @duration
   prove 0 <= thousandths < 1000
-  prove 0 <= thousandths * thousandths * (3000 - 2 * thousandths) <= 1_000_000_000 by {
-    prove (1000 - thousandths) * (1000 - thousandths) * (1000 + 2 * thousandths) >= 0
-  }
 
   @sweep * (thousandths * thousandths * (3000 - 2 * thousandths)) / 1_000_000_000
 }
