@@ -11,8 +11,7 @@ import ./views/keys { Help }
 import ./views/premiere { Premiere, ProjectorControls }
 import ./views/stage { Stage }
 
-// A finished film can't be changed, only replaced. Just two buttons start another: "Roll the
-// picture" and "Another afternoon".
+// A finished film can't be changed, only replaced. Only the title and the review begin another.
 claim never uses Afternoon.new except [Shoot.new]
 claim never uses Shoot.new except [show.begin, show.rehearsal]
 claim never uses show.begin except [cards.Title, premiere.Review]
