@@ -71,3 +71,125 @@ test "the premiere shows the afternoon through his lens, and then the review" {
   tab.click("Another afternoon")
   expect tab.is_visible("You are the ice.") and tab.count(css(".in_shot")) == 7
 }
+
+// The ways in which an intertitle can go.
+type Dismissal = go_on | click_card | run_out
+
+fn dismiss(tab: BrowserTab, how: Dismissal) {
+  match how {
+    :go_on => tab.click("Go on")
+    :click_card => tab.click(css(".intertitle h2"))
+    :run_out => expect becomes_true(4s, () => not tab.is_visible("Go on"))
+  }
+}
+
+// A small window is quicker to paint.
+fn start_small() -> BrowserTab {
+  tab = start_afternoon()
+  tab.resize(390, 700)
+  tab
+}
+
+// Tips the towers in front of him, from west to east, with an intertitle after each.
+fn pose_with_all(tab: BrowserTab, delay: Duration = 0s, last_card: Dismissal = :go_on) {
+  wait(delay)
+  for number in 1..=7 {
+    tab.press("{number}")
+    expect becomes_true(15s, () => tab.is_visible("Go on"))
+    dismiss(tab, if number == 7 { last_card } else { :go_on })
+  }
+}
+
+fn start_another(tab: BrowserTab) {
+  tab.click("Skip to the review")
+  tab.click("Another afternoon")
+  tab.click("Go on")
+}
+
+const title_caption = "That winter, the premiere. You attend, in disguise."
+
+fn expect_title(tab: BrowserTab) {
+  expect captions(tab) == [title_caption] and tab.value("Wind the film") == "0"
+  expect tab.texts(css(".projector button")) == ["Pause", "Skip to the review"]
+  expect tab.count(css("article")) == 0 and blue_on_screen(tab) == [false, false]
+}
+
+// The title stays for four seconds, and then the film runs by itself from its first instant.
+fn expect_proper_opening(tab: BrowserTab) {
+  expect_title(tab)
+  wait(3750ms)
+  expect_title(tab)
+  wait(250ms)
+  expect captions(tab) != [title_caption] and tab.value("Wind the film") == "0"
+  wait(1s)
+  expect tab.value("Wind the film") != "0" and blue_on_screen(tab) == [true, true]
+}
+
+// The ovations from now until the review, in order.
+fn ovations_until_review(tab: BrowserTab) -> List<Text> {
+  var ovations = List<Text>()
+  for _ in 0..400 {
+    if tab.is_visible(css("article")) { break }
+    for words in tab.texts(css(".ovation")) {
+      if ovations.last() != words { ovations.push(words) }
+    }
+
+    wait(500ms)
+  }
+
+  ovations
+}
+
+test "the second and third premieres open as the first does" {
+  set_time_limit(300s)
+  tab = start_small()
+  for last_card in [Dismissal.go_on, :go_on, :click_card] {
+    pose_with_all(tab, last_card: last_card)
+    expect_proper_opening(tab)
+    start_another(tab)
+  }
+}
+
+test "a longer second afternoon is shown from its start, with every tower before the review" {
+  set_time_limit(300s)
+  tab = start_small()
+  pose_with_all(tab)
+  start_another(tab)
+  pose_with_all(tab, delay: 20s)
+  expect_proper_opening(tab)
+  expect captions(tab) == ["The glacier. Any moment now."]
+  expect ovations_until_review(tab)
+    == [
+      "The Needle", "The Bishop", "The Organ", "The Cathedral", "The Dowager", "The Wardrobe",
+      "Little Olaf",
+    ].map(tower => "{tower} falls! Wild applause!")
+  expect tab.texts(css(".score")) == ["7 of 7 towers caught on film"]
+}
+
+test "a shorter second afternoon gets its premiere" {
+  set_time_limit(300s)
+  tab = start_small()
+  pose_with_all(tab, delay: 20s)
+  start_another(tab)
+  pose_with_all(tab)
+  expect_proper_opening(tab)
+}
+
+test "a pause at one premiere doesn't hold up the next" {
+  set_time_limit(300s)
+  tab = start_small()
+  pose_with_all(tab)
+  tab.click("Pause")
+  start_another(tab)
+  pose_with_all(tab, delay: 20s)
+  expect_proper_opening(tab)
+}
+
+test "a second premiere opens properly when its last intertitle runs out" {
+  set_time_limit(300s)
+  tab = start_small()
+  pose_with_all(tab)
+  start_another(tab)
+  pose_with_all(tab, last_card: :run_out)
+  expect_proper_opening(tab)
+}
