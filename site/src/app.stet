@@ -1,6 +1,7 @@
 // A silent comedy, in which a glacier drops its towers only when the cameraman looks away.
 import icons { Icon }
 import ./music/piano
+import ./premiere/projector { Projector }
 import ./rules/afternoon { Afternoon }
 import ./rules/shoot { Shoot }
 import ./show
@@ -15,6 +16,10 @@ import ./views/stage { Stage }
 claim never uses Afternoon.new except [Shoot.new]
 claim never uses Shoot.new except [show.begin, show.rehearsal]
 claim never uses show.begin except [cards.Title, premiere.Review]
+
+// Only the premiere's own controls wind or pause the film.
+claim never uses Projector.wind_to except [premiere.ProjectorControls, premiere.Review]
+claim never uses show.play_or_pause except [premiere.ProjectorControls]
 
 // However slow the screen is, a second's warning lasts for several frames.
 claim before Shoot.advance(_, milliseconds) { milliseconds <= 250 }

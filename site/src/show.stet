@@ -41,6 +41,10 @@ tested claim @has_begun
 // The projector has this afternoon's film in it, and never shows an instant past its end.
 tested claim if @act == :premiere { @projector.time <= @shoot.afternoon.now }
 
+// A click can end the shoot as well as the clock, so the projector is always ready for that: on its
+// title, at the first instant, and unpaused.
+tested claim if @act != :premiere { @projector == Projector() and not @is_film_paused }
+
 // A hidden tab gets no frames, so a longer gap than this many milliseconds counts as this one.
 const longest_frame = 250
 

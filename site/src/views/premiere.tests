@@ -1,3 +1,4 @@
+import random
 import test_tabs { BrowserTab, becomes_true, css, wait }
 import ../visitor { is_blue, start_afternoon, tower_notes }
 
@@ -192,4 +193,70 @@ test "a second premiere opens properly when its last intertitle runs out" {
   start_another(tab)
   pose_with_all(tab, last_card: :run_out)
   expect_proper_opening(tab)
+}
+
+// Each tower follows the last so closely that there's no intertitle until they're all gone.
+fn hurry_to_premiere(tab: BrowserTab, last_card: Dismissal) {
+  for tower in Tower.all {
+    tab.press("{Int(tower) + 1}")
+    wait(Duration.from_ms((tower.fall_time / 250 + 1) * 250))
+  }
+
+  expect becomes_true(30s, () => tab.is_visible("Go on"))
+  dismiss(tab, last_card)
+}
+
+// Works the projector at random, and ends at the review, with the film paused or not.
+fn meddle(tab: BrowserTab, seed: u64, ends_paused: Bool) {
+  var dice = random.new(seed)
+  for _ in 0..6 {
+    match dice.below(4) {
+      0 => tab.click(css(".projector button:first-child"))
+      1 => tab.type("Wind the film", "{dice.below(201)}")
+      2 => wait(250ms * dice.below(20))
+      else => {
+        tab.type("Wind the film", "200")
+        tab.click("▸ Little Olaf")
+      }
+    }
+  }
+
+  tab.type("Wind the film", "199")
+  if tab.is_visible("Play") { tab.click("Play") }
+  if ends_paused {
+    tab.click("Pause")
+    tab.click("Skip to the review")
+  }
+
+  expect becomes_true(2s, () => tab.is_visible("Another afternoon"))
+}
+
+// The words, the winder and the picture, twice a second, through the title and the first falls.
+fn opening_of_premiere(tab: BrowserTab) -> List<(Text, Text, List<Bool>)> {
+  var seen = List<(Text, Text, List<Bool>)>()
+  for _ in 0..20 {
+    seen.push((tab.screen(), tab.value("Wind the film"), blue_on_screen(tab)))
+    wait(500ms)
+  }
+
+  seen
+}
+
+test "whatever came before, and however the last card goes, a premiere opens as on a fresh page" {
+  set_time_limit(300s)
+  last_card = each(Dismissal.all)
+  fresh = start_small()
+  hurry_to_premiere(fresh, :run_out)
+  expect_title(fresh)
+  expected = opening_of_premiere(fresh)
+  fresh.close()
+
+  tab = reach_premiere()
+  for round, ends_paused in [true, false] {
+    meddle(tab, u64(2 * Int(last_card) + round), ends_paused)
+    tab.click("Another afternoon")
+    tab.click("Go on")
+    hurry_to_premiere(tab, last_card)
+    expect opening_of_premiere(tab) == expected
+  }
 }
