@@ -57,6 +57,8 @@ fn rehearsal() -> Shoot {
 
 pub fn begin() {
   @shoot = Shoot()
+  @projector = Projector()
+  @is_film_paused = false
   @has_begun = true
 }
 
@@ -93,13 +95,7 @@ task keep_time {
 fn advance(milliseconds: Size) {
   if @act != :premiere {
     @shoot.advance(milliseconds)
-    if @shoot.is_over() { open_premiere() }
   } else {
     @projector.run(@shoot.afternoon, milliseconds)
   }
-}
-
-fn open_premiere() {
-  @projector = Projector()
-  @is_film_paused = false
 }

@@ -229,6 +229,7 @@ fn meddle(tab: BrowserTab, seed: u64, ends_paused: Bool) {
   }
 
   expect becomes_true(2s, () => tab.is_visible("Another afternoon"))
+  wait(1s)  // A click would miss while the paper is still spinning in.
 }
 
 // The words, the winder and the picture, twice a second, through the title and the first falls.
