@@ -108,3 +108,12 @@ test "if a pebble beats the card that announces his plan, the warning is for the
 
   expect shoot.cameraman.is_planning_feint()
 }
+
+test "a look is 0.35 s shorter than the button said, if he finds a tower missing on the way to it" {
+  var shoot = begun()
+  distract(edit shoot, :seal)
+  shoot.tip(:cathedral)
+  while shoot.cameraman_at_next_pebble().suspicion == 0 { shoot.advance(50) }
+  expect what_it_buys(:gull, shoot) == "buys 6.0 s"
+  expect looks_bought(:gull, shoot) == [5650]
+}
