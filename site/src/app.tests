@@ -54,6 +54,17 @@ test "the dial shows where he looks, and where he's about to, before he moves" {
   expect tab.is_visible("He is filming the seal.")
 }
 
+test "while a wave spins him, the dial still marks the seal that he's turning to" {
+  set_time_limit(120s)
+  tab = start_afternoon()
+  tab.click(css("#olaf"))
+  wait(4500ms)
+  tab.click(css("#seal"))
+  wait(1250ms)
+  expect tab.texts(css(".lookout p")) == ["He is going round!", "Turns to the seal in 0.7 s"]
+  expect tab.count(css(".goal")) == 2 and tab.count(css(".goal[transform='rotate(125)']")) == 2
+}
+
 test "the piano can be turned off, and on again" {
   set_time_limit(120s)
   tab = start_afternoon()

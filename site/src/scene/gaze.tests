@@ -33,3 +33,14 @@ test "the beam covers just what the lens takes in, and an arrow leads where it's
     == [false, false, true, true, false]
   expect not is_marked(afternoon, 60, 18)
 }
+
+test "while a wave spins him, the dashed lines still mark where his pan will end" {
+  var afternoon = Afternoon()
+  expect afternoon.tip(:olaf)  // His wave spins the boat from 4,592 to 7,192 ms.
+  _ = afternoon.pan(:ripple, 120 * degree, 1000, 6400)
+  for _ in 0..5750 { afternoon.tick() }
+  expect [85, 120, 155].map(it => is_marked(afternoon, it, 56)) == [true, false, true]
+
+  // The head of an arrow, which is wider than its shaft, points there too.
+  expect [90, 102].map(it => is_marked(afternoon, it, 21)) == [false, true]
+}
