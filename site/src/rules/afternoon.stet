@@ -154,6 +154,19 @@ pub fn Afternoon.signals(self) -> List<Turn> {
   @turns.filter(turn => turn.is_signaled(@now))
 }
 
+// The heading that a turn's signal marks: where it leaves his lens, once the boat has stopped.
+pub fn Afternoon.goal(self, turn: Turn) -> Int {
+  // Whatever else is turning him, a pan's mark is on what he's turning to.
+  claim if @turns.has(turn) and turn.cause is :pan(subject) { faces(result, subject) }
+
+  // If the camera is at rest when a turn ends, it rests on that turn's mark.
+  claim if @turns.has(turn) and is_still(@turns, turn.end()) {
+    (heading(@turns, turn.end()) - result) % full_turn == 0
+  }
+
+  heading(@turns, @now) + turn.sweep - turn.swept(@now)
+}
+
 // Exposes one millisecond of film.
 pub fn Afternoon.tick(edit self) {
   claim @now == old @now + 1

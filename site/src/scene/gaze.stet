@@ -15,7 +15,7 @@ pub fn draw(edit sketch: Sketch, afternoon: Afternoon) {
   facing = radians(heading(afternoon.turns, now))
   draw_beam(edit sketch, facing)
   for turn in afternoon.signals() {
-    goal = facing + radians(turn.sweep - turn.swept(now))
+    goal = radians(afternoon.goal(turn))
     draw_arrow(edit sketch, facing, goal, readiness(turn, now))
     if turn.cause != :spin { draw_dashed_edges(edit sketch, goal) }
   }

@@ -19,7 +19,7 @@ pub view Lookout() {
       <circle class="face" r="48"/>
       <path class="gaze" d={wedge} transform="rotate({@facing / degree})"/>
       for index, turn in @signals key index {
-        goal = @facing + turn.sweep - turn.swept(@now)
+        goal = show.shoot.afternoon.goal(turn)
         <path class="goal" d={wedge} transform="rotate({goal / degree})"/>
       }
       <Landmarks/>
