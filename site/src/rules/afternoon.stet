@@ -61,6 +61,10 @@ pub type Afternoon {
       faces(@turns.sum(turn => turn.swept(time)), latest_subject(@turns, time))
     }
   }
+  // Each pan ends on its subject, even if a spin hides that.
+  claim every turn in @turns {
+    if turn.cause is :pan(subject) { faces(aim_by(@turns, turn.end()), subject) }
+  }
   // He's never credited with a fall that isn't on the film.
   claim every sighting in @sightings {
     @falls.has(sighting.fall)
@@ -94,6 +98,8 @@ pub type Afternoon {
     @turns.starts_with(old @turns)
       and every turn in @turns[(old @turns).size..] { turn.start >= @now + 1000 }
   }
+
+spec fn aim_by(turns: [Turn], time: Int) -> Int { turns.sum(turn => turn.change_of_aim(time)) }
 
 spec fn is_filmed(turns: [Turn], fall: Fall, time: Int) -> Bool {
   off_center = (turns.sum(turn => turn.swept(time)) - fall.tower.bearing).floor_mod(full_turn)
@@ -164,7 +170,8 @@ pub fn Afternoon.goal(self, turn: Turn) -> Int {
     (heading(@turns, turn.end()) - result) % full_turn == 0
   }
 
-  heading(@turns, @now) + turn.sweep - turn.swept(@now)
+  proof only_pans_change_his_aim(@turns, turn.end())
+  @turns.sum(it => it.change_of_aim(turn.end()))
 }
 
 // Exposes one millisecond of film.
@@ -225,6 +232,7 @@ pub fn Afternoon.pan(
     spins_come_full_circle(@turns, time)
   }
 
+  proof only_pans_change_his_aim(@turns, turn.end())
   @turns.push(turn)
   turn
 }
@@ -237,4 +245,17 @@ proof fn spins_come_full_circle(turns: [Turn], time: Int) {
   }
 
   claim (turns.sum(turn => turn.swept(time)) - turns.sum(turn => turn.sweep)) % full_turn == 0
+}
+
+// Between turns, and once they're all over, the camera points where his pans have left it.
+proof fn only_pans_change_his_aim(turns: [Turn], time: Int) {
+  require Int.min_value() <= time <= Int.max_value()
+  require every turn in turns { turn.cause != :spin or turn.sweep.abs() == full_turn }
+  claim if is_still(turns, time) {
+    (turns.sum(turn => turn.swept(time)) - aim_by(turns, time)) % full_turn == 0
+  }
+
+  claim if turns.all(turn => turn.cause == :spin or turn.start < time) {
+    (turns.sum(turn => turn.sweep) - aim_by(turns, time)) % full_turn == 0
+  }
 }

@@ -33,6 +33,11 @@ pub fn Turn.swept(self, time: Int) -> Int {
   @sweep * (thousandths * thousandths * (3000 - 2 * thousandths)) / 1_000_000_000
 }
 
+// What it adds to his heading for good, if it starts before this time. A spin only brings him back.
+pub fn Turn.change_of_aim(self, time: Int) -> Int {
+  if @cause != :spin and @start < time { @sweep } else { 0 }
+}
+
 // Whether the player is being shown this turn, as a warning or because it's under way.
 pub fn Turn.is_signaled(self, time: Int) -> Bool { @start - notice <= time < @end() }
 

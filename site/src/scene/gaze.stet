@@ -15,9 +15,14 @@ pub fn draw(edit sketch: Sketch, afternoon: Afternoon) {
   facing = radians(heading(afternoon.turns, now))
   draw_beam(edit sketch, facing)
   for turn in afternoon.signals() {
-    goal = radians(afternoon.goal(turn))
-    draw_arrow(edit sketch, facing, goal, readiness(turn, now))
-    if turn.cause != :spin { draw_dashed_edges(edit sketch, goal) }
+    still_to_go = radians(turn.sweep - turn.swept(now))
+    if turn.cause == :spin {
+      draw_arrow(edit sketch, facing, facing + still_to_go, readiness(turn, now))
+    } else {
+      goal = radians(afternoon.goal(turn))
+      draw_arrow(edit sketch, goal - still_to_go, goal, readiness(turn, now))
+      draw_dashed_edges(edit sketch, goal)
+    }
   }
 }
 
