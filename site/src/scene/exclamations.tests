@@ -21,3 +21,9 @@ test "hints lead the player through the first tower, and then stop" {
   shoot.tip(:needle)
   expect words_after(edit shoot, 1) == ["Caught on film!"]
 }
+
+test "the hint doesn't urge a tower when he's about to turn back" {
+  var shoot = begun()
+  shoot.flick(Lure.seal.spot)
+  expect words_after(edit shoot, 9000) == []  // He turns back at 10,025 ms.
+}
