@@ -1,4 +1,4 @@
-import ../rules/players { begun, read_next_card }
+import ../rules/players { Move, begun, make, read_next_card }
 
 fn words_after(edit shoot: Shoot, milliseconds: Int) -> List<Text> {
   shoot.advance(milliseconds)
@@ -26,4 +26,20 @@ test "the hint doesn't urge a tower when he's about to turn back" {
   var shoot = begun()
   shoot.flick(Lure.seal.spot)
   expect words_after(edit shoot, 9000) == []  // He turns back at 10,025 ms.
+}
+
+test "after any pebbles, any tower that's tipped on the hint goes unseen" (moves: [(Move, u8); 3]) {
+  set_time_limit(120s)
+  var shoot = begun()
+  for (move, pause) in moves {
+    if move is not :tip(_) { make(edit shoot, move) }
+    for _ in 0..=pause % 8 {
+      if not words_after(edit shoot, 700 + Int(pause)).has("Now! Click a tower") { continue }
+      for tower in Tower.all {
+        var obedient = copy shoot
+        obedient.tip(tower)
+        expect words_after(edit obedient, tower.fall_time).has("Unseen!")
+      }
+    }
+  }
 }
