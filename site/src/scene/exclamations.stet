@@ -1,6 +1,7 @@
 // Words that hang in the player's view: the noises of a silent picture, and hints for the first
 // tower.
 import ../rules/compass { Spot }
+import ../rules/countdown { next_turn }
 import ../rules/fjord { Lure, Tower, lure_near }
 import ../rules/shoot { Shoot }
 import ../solid/place { Point }
@@ -40,17 +41,17 @@ pub fn all(shoot: Shoot) -> List<Exclamation> {
   found
 }
 
+// There's none until he has settled, with no pebble on its way to move him.
 fn hint(shoot: Shoot) -> Exclamation? {
-  heading = shoot.afternoon.still(shoot.afternoon.now).heading
-  if shoot.cameraman.subject != :glacier and Tower.all.all(tower => not tower.is_in_view(heading)) {
-    return Exclamation {
-      words: "Now! Click a tower",
-      above: towers.foot(:cathedral).moved(0, 26, 0).origin,
-    }
+  now = shoot.afternoon.now
+  if not shoot.can_flick() or not shoot.afternoon.signals().is_empty() { return none }
+  if shoot.afternoon.still(now).shows_a_tower() {
+    return Exclamation { words: "Click the seal", above: over(Lure.seal.spot, 13) }
   }
 
-  if not shoot.can_flick() or not shoot.afternoon.signals().is_empty() { return none }
-  Exclamation { words: "Click the seal", above: over(Lure.seal.spot, 13) }
+  time_left = (try next_turn(shoot)).start - now
+  if Tower.all.any(tower => tower.fall_time > time_left) { return none }
+  Exclamation { words: "Now! Click a tower", above: towers.foot(:cathedral).moved(0, 26, 0).origin }
 }
 
 fn is_fresh(time: Int, now: Int) -> Bool { time <= now < time + lifetime }

@@ -12,7 +12,7 @@ test "hints lead the player through the first tower, and then stop" {
   expect words_after(edit shoot, 500) == []
   expect words_after(edit shoot, 500) == ["Arf!"]
   expect words_after(edit shoot, 1100) == []
-  expect words_after(edit shoot, 900) == ["Now! Click a tower"]
+  expect words_after(edit shoot, 925) == ["Now! Click a tower"]
   shoot.tip(:olaf)
   expect words_after(edit shoot, 1999) == []
   expect words_after(edit shoot, 1) == ["Unseen!"]
@@ -25,7 +25,11 @@ test "hints lead the player through the first tower, and then stop" {
 test "the hint doesn't urge a tower when he's about to turn back" {
   var shoot = begun()
   shoot.flick(Lure.seal.spot)
-  expect words_after(edit shoot, 9000) == []  // He turns back at 10,025 ms.
+
+  // He turns back at 10,025 ms, and the Cathedral takes 4,200.
+  expect words_after(edit shoot, 5825) == ["Now! Click a tower"]
+  expect words_after(edit shoot, 1) == []
+  expect words_after(edit shoot, 3174) == []
 }
 
 test "after any pebbles, any tower that's tipped on the hint goes unseen" (moves: [(Move, u8); 3]) {
