@@ -184,6 +184,16 @@ test "a second click on a card doesn't go through and tip the tower behind it" {
   expect not tab.is_visible("Go on") and tab.count(css(".in_shot")) == 7
 }
 
+test "a double click on Go on doesn't flick a pebble into the water behind it" {
+  set_time_limit(120s)
+  tab = open_tab("/")
+  tab.set_frame_rate(4)
+  tab.click("Roll the picture")
+  tab.double_click("Go on")
+  wait(1500ms)
+  expect tab.texts(css(".lookout p")) == ["He is filming you.", "Only a pebble will move him."]
+}
+
 test "outside the towers, the picture is pure gray" {
   set_time_limit(120s)
   tab = start_afternoon()
