@@ -72,6 +72,10 @@ pub view Stage() {
 
     claim if old @was_close_up_pressed { show.tip never called and show.flick never called }
 
+    // Nor does a click that may have been meant for a card.
+    claim before show.tip(_) { last Shoot.has_card_just_gone returned false }
+    claim before show.flick(_) { last Shoot.has_card_just_gone returned false }
+
     if show.act != :afternoon or @was_close_up_pressed { return }
     sketch = world.from_outside(show.shoot, @orbit.camera(pixel(event.width, event.height)))
     match target_at(sketch, pixel(event.x, event.y)) {
