@@ -72,15 +72,14 @@ pub view Stage() {
 
     claim if old @was_close_up_pressed { show.tip never called and show.flick never called }
 
-    // Nor does a click that may have been meant for a card.
+    // A click that may have been meant for a card makes no move either.
     claim before show.tip(_) { last Shoot.has_card_just_gone returned false }
     claim before show.flick(_) { last Shoot.has_card_just_gone returned false }
 
-    if show.act != :afternoon or @was_close_up_pressed { return }
+    if show.act != :afternoon or @was_close_up_pressed or show.shoot.has_card_just_gone() { return }
     sketch = world.from_outside(show.shoot, @orbit.camera(pixel(event.width, event.height)))
     match target_at(sketch, pixel(event.x, event.y)) {
-      // The cards cover the towers, and a click that was meant for one mustn't cost the other.
-      some(:tower(tower)) => if not show.shoot.has_card_just_gone() { show.tip(tower) }
+      some(:tower(tower)) => show.tip(tower)
       some(:water(spot)) => show.flick(spot)
       none => return
     }

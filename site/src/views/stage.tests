@@ -19,6 +19,7 @@ fn click_at(tab: BrowserTab, at: Pixel) {
 test "a click on the seal draws him off, and a click on a tower drops it" {
   set_time_limit(120s)
   tab = start_afternoon()
+  wait(500ms)
   click_at(tab, seal)
   wait(3500ms)
   expect tab.is_visible("He is filming the seal.")
@@ -145,6 +146,7 @@ test "a click on the water before the glacier leaves it in his picture, and the 
   tab = start_afternoon()
   (width, height) = each((1280, 800), (360, 700))
   tab.resize(width, height)
+  wait(500ms)
   (box, buttons) = (tab.bounding_box(stage), tab.bounding_boxes(css("button")))
   click_at(tab, Orbit().camera(pixel(box.width, box.height)).project(point(3, 0, 60)))
   wait(3s)
