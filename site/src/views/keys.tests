@@ -13,6 +13,29 @@ test "the keys flick pebbles and tip towers" {
   expect tower_notes(tab)[..2] == ["falling…", "takes 2.8 s"]
 }
 
+test "W flicks at the open water, on whichever side of the boat the player has circled to" {
+  set_time_limit(120s)
+  tab = start_afternoon()
+  (presses, goal) = each((0, "rotate(162)"), (10, "rotate(-110)"))
+  for _ in 0..presses { tab.press("left") }
+  tab.press("w")
+  wait(1500ms)
+  expect tab.texts(css(".lookout p")) == ["He is filming you.", "Turns to a ripple in 0.4 s"]
+  expect tab.attribute(css(".goal"), "transform") == goal
+}
+
+test "minus and plus zoom out, and in again" {
+  set_time_limit(120s)
+  tab = start_afternoon()
+  is_spire_there = ["-", "+"].map(key => {
+    for _ in 0..3 { tab.press(key) }
+    wait(500ms)
+    is_blue(tab.color_at(css(".stage"), 716, 120))
+  })
+
+  expect is_spire_there == [false, true]
+}
+
 test "the afternoon waits while the help is open, or the tab is hidden" {
   set_time_limit(120s)
   tab = start_afternoon()
