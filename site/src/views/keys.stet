@@ -5,13 +5,13 @@ import ../rules/fjord { Lure, Tower }
 import ../show
 import ./stage
 
-type Order = flick(Lure) | tip(Tower) | circle(across: F64, down: F64)
+type Order = flick(Lure) | tip(Tower) | circle(across: F64, down: F64, scale: F64)
 
 const commands = Lure.all.map(flick_command) + Tower.all.map(tip_command) + [
-  Command { id: Order.circle(25, 0), label: "Circle left", keys: "left" },
-  Command { id: Order.circle(-25, 0), label: "Circle right", keys: "right" },
-  Command { id: Order.circle(0, 20), label: "Climb", keys: "up" },
-  Command { id: Order.circle(0, -20), label: "Descend", keys: "down" },
+  Command { id: Order.circle(25, 0, 1), label: "Circle left", keys: "left" },
+  Command { id: Order.circle(-25, 0, 1), label: "Circle right", keys: "right" },
+  Command { id: Order.circle(0, 20, 1), label: "Climb", keys: "up" },
+  Command { id: Order.circle(0, -20, 1), label: "Descend", keys: "down" },
 ]
 
 fn flick_command(lure: Lure) -> Command<Order> {
@@ -29,7 +29,7 @@ pub fn press(event: KeyEvent) {
   match @listener.press(event, commands) {
     some(:flick(lure)) => show.flick(lure.spot)
     some(:tip(tower)) => show.tip(tower)
-    some(:circle(across, down)) => stage.circle(across, down)
+    some(:circle(across, down, scale)) => stage.circle(across, down, scale: scale)
     none => return
   }
 }

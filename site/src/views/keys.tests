@@ -1,4 +1,5 @@
 import test_tabs { css, open_tab, wait }
+import ../scene/orbit { Orbit }
 import ../visitor { is_blue, start_afternoon, tower_notes }
 
 with test_tabs
@@ -34,6 +35,39 @@ test "minus and plus zoom out, and in again" {
   })
 
   expect is_spire_there == [false, true]
+}
+
+test "the keys in the help can turn him to everything that a click can" {
+  set_time_limit(120s)
+  tab = start_afternoon()
+  tab.resize(390, 700)
+  var subjects = List<Text>()
+  for command in commands.filter(it => it.id is not :tip(_) and it.id is not :circle(_, _, _)) {
+    tab.press(command.keys)
+    wait(3500ms)
+    subjects += tab.texts(css(".lookout [role=status]"))
+  }
+
+  expect subjects
+    == Lure.all.map(lure => "He is filming the {lure.name}.") + ["He is filming a ripple."]
+}
+
+fn view_after_holding(order: Order) -> Orbit {
+  var orbit = Orbit()
+  if order is :circle(across, down, scale) {
+    for _ in 0..20 { orbit.follow(across, down, scale) }
+  }
+
+  orbit
+}
+
+test "whichever way a drag or a pinch takes the view, a key takes it as far" {
+  for gesture in [
+    Order.circle(25, 0, 1), :circle(-25, 0, 1), :circle(0, 99, 1), :circle(0, -99, 1),
+    :circle(0, 0, 2), :circle(0, 0, 0.5),
+  ] {
+    expect commands.any(it => view_after_holding(it.id) == view_after_holding(gesture))
+  }
 }
 
 test "the afternoon waits while the help is open, or the tab is hidden" {
