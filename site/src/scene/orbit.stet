@@ -1,7 +1,9 @@
 // The player's point of view, which circles the boat.
+import ../rules/compass { Spot }
 import ../solid/camera { Camera, Pixel, pixel }
 import ../solid/curves { progress }
 import ../solid/place { at }
+import ./survey { from_boat, spot_under }
 
 pub type Orbit { pub readonly angle: F64 = -0.3, tilt: F64 = 0.22, zoom: F64 = 1.0 }
 
@@ -13,6 +15,9 @@ pub fn Orbit.follow(edit self, across: F64, down: F64, scale: F64) {
   @tilt = (@tilt + down * 0.004).clamp(0.16, 1.0)
   @zoom = (@zoom * scale).clamp(0.7, 1.6)
 }
+
+// The water on the player's side of the boat, too close in for any lure to take the credit.
+pub fn Orbit.near_water(self) -> Spot { spot_under(from_boat(@angle, -17)) }
 
 pub fn Orbit.camera(self, size: Pixel) -> Camera {
   // It climbs as it leaves the mouth of the fjord, to see over the cliffs and then the towers.

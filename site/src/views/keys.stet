@@ -5,14 +5,25 @@ import ../rules/fjord { Lure, Tower }
 import ../show
 import ./stage
 
-type Order = flick(Lure) | tip(Tower) | circle(across: F64, down: F64, scale: F64)
+type Order = flick(Lure) | flick_at_water | tip(Tower) | circle(across: F64, down: F64, scale: F64)
 
-const commands = Lure.all.map(flick_command) + Tower.all.map(tip_command) + [
+const commands = Lure.all.map(flick_command)
+  + [Command { id: Order.flick_at_water, label: "Flick at the near water", keys: "w" }]
+  + Tower.all.map(tip_command)
+  + view_commands
+
+const view_commands: List<Command<Order>> = [
   Command { id: Order.circle(25, 0, 1), label: "Circle left", keys: "left" },
   Command { id: Order.circle(-25, 0, 1), label: "Circle right", keys: "right" },
   Command { id: Order.circle(0, 20, 1), label: "Climb", keys: "up" },
   Command { id: Order.circle(0, -20, 1), label: "Descend", keys: "down" },
+  Command { id: Order.circle(0, 0, 1.1), label: "Zoom in", keys: "plus" },
+  Command { id: Order.circle(0, 0, 1 / 1.1), label: "Zoom out", keys: "-" },
 ]
+
+// On many keyboards + needs Shift, which makes it another shortcut. The help needn't list both.
+const heard_commands = commands
+  + commands.filter(it => it.keys == "plus").map(it => Command { ..it, keys: "shift+plus" })
 
 fn flick_command(lure: Lure) -> Command<Order> {
   Command { id: :flick(lure), label: "Flick at the {lure.name}", keys: lure.name.first_bytes(1) }
@@ -26,8 +37,9 @@ var listener = shortcuts.Listener()
 
 pub fn press(event: KeyEvent) {
   if show.act != :afternoon { return }
-  match @listener.press(event, commands) {
+  match @listener.press(event, heard_commands) {
     some(:flick(lure)) => show.flick(lure.spot)
+    some(:flick_at_water) => show.flick(stage.orbit.near_water())
     some(:tip(tower)) => show.tip(tower)
     some(:circle(across, down, scale)) => stage.circle(across, down, scale: scale)
     none => return

@@ -13,7 +13,7 @@ import ../scene/world
 import ../show
 import ../solid/camera { Pixel, pixel }
 
-var orbit = Orbit()
+pub var orbit = Orbit()
 
 pub fn circle(across: F64, down: F64, scale: F64 = 1.0) { @orbit.follow(across, down, scale) }
 
