@@ -85,6 +85,14 @@ test "on a phone, upright or sideways, the picture and every control fit" {
   expect tab.bounding_boxes(css("button")).all(box => box.y + box.height <= F64(height))
 }
 
+test "on a small phone held sideways, the corner's buttons leave an intertitle's words clear" {
+  set_time_limit(120s)
+  tab = open_tab("/")
+  tab.resize(568, 320)
+  tab.click("Roll the picture")
+  expect not tab.bounding_box(css(".intertitle h2")).overlaps(tab.bounding_box(css(".corner")))
+}
+
 test "random clicks and keys don't break it" {
   set_time_limit(300s)
   start_afternoon().run_random_steps(30)
