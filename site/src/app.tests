@@ -93,6 +93,28 @@ test "on a small phone held sideways, the corner's buttons leave an intertitle's
   expect not tab.bounding_box(css(".intertitle h2")).overlaps(tab.bounding_box(css(".corner")))
 }
 
+test "in any window, an intertitle's words and button are whole and clear, and nothing spills" {
+  set_time_limit(120s)
+  tab = open_tab("/")
+  tab.click("Roll the picture")
+  var cramped = List<(Int, Int)>()
+  for short in [320, 360, 412, 600] {
+    for long in [480, 568, 667, 915] {
+      for (width, height) in [(short, long), (long, short)] {
+        tab.resize(width, height)
+        (picture, corner) = (tab.bounding_box(css(".picture")), tab.bounding_box(css(".corner")))
+        is_clear = tab.bounding_boxes(css(".intertitle :is(h2, p, button)")).all(box => {
+          box.y >= 0 and box.y + box.height <= picture.height and not box.overlaps(corner)
+        })
+
+        if not is_clear or tab.overflows_horizontally(css("html")) { cramped.push((width, height)) }
+      }
+    }
+  }
+
+  expect cramped == []
+}
+
 test "random clicks and keys don't break it" {
   set_time_limit(300s)
   start_afternoon().run_random_steps(30)
