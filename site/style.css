@@ -102,7 +102,7 @@ button.ticket:hover { background: white }
   background: rgb(0 0 0 / 0.62);
   animation: appear 0.25s;
 }
-.intertitle .ornate { width: min(50rem, 92vw); min-height: min(24rem, 42dvh) }
+.intertitle .ornate { width: min(50rem, 92vw); min-height: min(24rem, 42dvh, 70cqh) }
 .intertitle h2 { font-size: clamp(1.4rem, 5.6vmin, 3rem); font-weight: 400; line-height: 1.15 }
 .intertitle p { font-size: clamp(1.1rem, 3.8vmin, 2rem); font-style: italic; animation: appear 0.3s 0.6s backwards }
 
@@ -123,7 +123,7 @@ footer small svg { width: 0.95em; height: 0.95em }
 .towers .unseen { border-style: dashed }
 .towers .filmed { background: var(--silver); color: var(--night) }
 
-.lookout { display: flex; flex: 1 0 20rem; align-items: center; gap: 0.6rem }
+.lookout { display: flex; flex: 1 1 20rem; align-items: center; gap: 0.6rem }
 .lookout svg { flex: none; width: 5rem }
 .lookout .face { fill: #232323; stroke: var(--pewter) }
 .lookout .gaze { fill: var(--silver) }
@@ -195,6 +195,14 @@ footer small svg { width: 0.95em; height: 0.95em }
   .title { gap: 0.5rem; padding-block: 2.2rem }
   .title h1 { font-size: 1.8rem }
   .towers legend { position: absolute; opacity: 0; pointer-events: none }
+}
+
+/* In a low picture, the card stands beside the corner's buttons, and "Go on" below them. */
+@container (max-height: 16rem) {
+  .intertitle { grid-template: minmax(0, 1fr) / minmax(0, 1fr) 9.75rem; align-items: end; gap: 0.25rem; padding: 0.25rem 0.5rem }
+  .intertitle .ornate { width: 100%; height: 100%; gap: 0.25rem; padding: 0 0.75rem; outline-offset: -6px }
+  .intertitle .ornate::before, .intertitle .ornate::after { content: none }
+  .intertitle :is(h2, p) { font-size: clamp(1rem, 3.4cqw, 1.4rem); line-height: 1.15 }
 }
 
 @media (max-aspect-ratio: 1) {
