@@ -39,6 +39,13 @@ pub fn Projector.run(edit self, film: Afternoon, milliseconds: Size) {
   // However brief a sighting was, and however slow the screen is, it gets a frame of its own.
   claim every sighting in film.sightings { not (old @time < sighting.time < @time) }
 
+  // Nor is the rest of that fall hurried: it's shown no faster than it happened.
+  claim every sighting in film.sightings {
+    if sighting.time <= old @time and old @time + milliseconds <= sighting.fall.end() {
+      @time <= old @time + milliseconds
+    }
+  }
+
   if @is_on_title() {
     @title_left -= milliseconds
   } else if milliseconds > 0 and @time < film.now {
@@ -58,7 +65,16 @@ fn first_stop(sightings: [Sighting], from: Int, to: Int) -> Int {
 
 fn cranked(film: Afternoon, from: Int, milliseconds: Int) -> Int {
   var hundredths = from * 100
-  for _ in 0..milliseconds { hundredths += speed(film, hundredths / 100) }
+  for passed in 0..milliseconds {
+    invariant every it in film.sightings {
+      if it.time <= from and from + milliseconds <= it.fall.end() {
+        from * 100 <= hundredths <= (from + passed) * 100
+      }
+    }
+
+    hundredths += speed(film, hundredths / 100)
+  }
+
   hundredths / 100
 }
 

@@ -120,6 +120,10 @@ pub fn Afternoon.still(self, time: Int) -> Still {
     result.pebbles.has(pebble) == (@pebbles.has(pebble) and pebble.start <= time)
   }
 
+  // The boat turns with every spin, and with no pan.
+  claim result.boat_heading
+    == @turns.filter(turn => turn.cause == :spin).sum(turn => turn.swept(time))
+
   // The boat lies as it did at first, unless a wave has just reached it.
   claim if @falls.all(fall => not (0 < time - fall.arrival(boat) < spin_time)) {
     result.boat_heading % full_turn == 0
@@ -137,6 +141,11 @@ pub fn Afternoon.still(self, time: Int) -> Still {
 pub fn Afternoon.is_standing(self, tower: Tower) -> Bool { @falls.all(fall => fall.tower != tower) }
 
 pub fn Afternoon.was_caught(self, tower: Tower) -> Bool {
+  // This is what the buttons and the cards go by, so it has to agree with the film.
+  claim result == any fall in @falls {
+    fall.tower == tower and any time in 0..@now { is_filmed(@turns, fall, time) }
+  }
+
   @sightings.any(sighting => sighting.fall.tower == tower)
 }
 

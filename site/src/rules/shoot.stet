@@ -158,7 +158,13 @@ pub fn Shoot.advance(edit self, milliseconds: Int) {
     @afternoon.now == began + max(milliseconds, 0)
   }
 
+  // Nothing happens behind a card.
+  spec card_left = if old @card is none { 0 } else { card_time - old @card_age }
+  claim if milliseconds <= card_left { identical(@afternoon, old @afternoon) }
+
   for passed in 0..milliseconds {
+    invariant if passed <= card_left { identical(@afternoon, old @afternoon) }
+    invariant if passed < card_left { @card is not none and @card_age == old @card_age + passed }
     invariant began <= @afternoon.now <= began + passed
     invariant @falls_noticed >= old @falls_noticed
     invariant if old @card is none and @falls_noticed == old @falls_noticed {
