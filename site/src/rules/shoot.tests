@@ -28,6 +28,37 @@ test "two towers in one look earn one card" {
   expect shoot.card is none
 }
 
+test "a catch and a miss earn one card too, which is for the catch" {
+  var shoot = begun()
+  shoot.tip(:needle)
+  distract(edit shoot, :seal)
+  shoot.advance(4100)
+  shoot.tip(:olaf)
+  expect read_next_card(edit shoot) == :caught(:needle, 1) and shoot.cameraman.suspicion == 0
+}
+
+// He gets to the seal at 3,025 ms, and signals his turn back at 9,025.
+test "a tower that goes under unseen holds him, unless he has signaled his turn back" {
+  (tipped, turns_back) = each((7025, 15917), (7026, 10025))
+  var shoot = begun()
+  shoot.flick(Lure.seal.spot)
+  shoot.advance(tipped)
+  shoot.tip(:olaf)
+  expect read_next_card(edit shoot) == :missed(1, 7)
+  expect shoot.afternoon.turns.any(
+    turn => turn.cause == :pan(:glacier) and turn.start == turns_back
+  )
+}
+
+test "a pebble can be flicked during every fall but the last" {
+  var shoot = begun()
+  for tower in Tower.all {
+    shoot.tip(tower)
+    expect shoot.can_flick() == (tower != :olaf)
+    shoot.advance(tower.fall_time)
+  }
+}
+
 test "nothing happens behind a card" {
   var shoot = Shoot()
   shoot.tip(:olaf)
