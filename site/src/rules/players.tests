@@ -3,11 +3,25 @@ import ./compass { Spot }
 import ./fjord { Lure, Tower }
 import ./intertitle { Intertitle }
 import ./shoot { Shoot }
+import ./turn { Subject }
 
 pub fn begun() -> Shoot {
   var shoot = Shoot()
   shoot.dismiss_card()
   shoot
+}
+
+// Left alone, he gets to the seal at 3,025 ms, and turns back at 10,025.
+pub fn after_flick_at_seal(milliseconds: Int) -> Shoot {
+  var shoot = begun()
+  shoot.flick(Lure.seal.spot)
+  shoot.advance(milliseconds)
+  shoot
+}
+
+// What he has turned to, or is about to, in order.
+pub fn pans_of(shoot: Shoot) -> List<Subject> {
+  shoot.afternoon.turns.filter_map(turn => if turn.cause is :pan(to) { some(to) } else { none })
 }
 
 pub fn read_next_card(edit shoot: Shoot) -> Intertitle {

@@ -1,5 +1,7 @@
 import test_tabs { BrowserTab, becomes_true, css, wait }
-import ../rules/players { about_to_feint, begun, distract, read_next_card }
+import ../rules/players {
+  about_to_feint, after_flick_at_seal, begun, distract, pans_of, read_next_card,
+}
 import ../visitor { start_afternoon }
 
 // Gets three towers past him, and reads "A cunning plan!".
@@ -116,4 +118,43 @@ test "a look is 0.35 s shorter than the button said, if he finds a tower missing
   while shoot.cameraman_at_next_pebble().suspicion == 0 { shoot.advance(50) }
   expect what_it_buys(:gull, shoot) == "buys 6.0 s"
   expect looks_bought(:gull, shoot) == [5650]
+}
+
+fn lure_notes(shoot: Shoot) -> List<Text> { Lure.all.map(lure => what_it_buys(lure, shoot)) }
+
+// He signals his turn back at 9,025 ms, and starts it at 10,025.
+test "the buttons say too late from when a pebble would miss his signal, until he turns" {
+  (time, words) = each(
+    (8125, "buys 6.0 s"),
+    (8126, "too late, then 6.0 s"),
+    (10024, "too late, then 6.0 s"),
+    (10025, "buys 6.0 s"),
+  )
+  expect lure_notes(after_flick_at_seal(time)) == [words, words, words]
+}
+
+test "the last pebble that a button says will buy time gets the Organ past him" {
+  var shoot = after_flick_at_seal(8125)
+  shoot.flick(Lure.bell.spot)
+  shoot.tip(:organ)
+  for _ in 0..=900 {
+    expect lure_notes(shoot).all(words => words.starts_with("buys "))
+    shoot.advance(1)
+  }
+
+  expect read_next_card(edit shoot) == :missed(1, 7)
+  expect pans_of(shoot) == [:lure(:seal), :lure(:bell), :glacier]
+}
+
+test "a pebble that's too late still works, but he films the Organ first" {
+  var shoot = after_flick_at_seal(8126)
+  shoot.flick(Lure.bell.spot)
+  shoot.tip(:organ)
+  for _ in 8126..10025 {
+    expect lure_notes(shoot)[0] == "too late, then 6.0 s"
+    shoot.advance(1)
+  }
+
+  expect read_next_card(edit shoot) == :caught(:organ, 1)
+  expect pans_of(shoot) == [:lure(:seal), :glacier, :lure(:bell), :glacier]
 }
