@@ -1,6 +1,7 @@
 import test_tabs { BrowserTab, becomes_true, css, wait }
+import ../rules/lookout { what_he_is_doing }
 import ../rules/players {
-  about_to_feint, after_flick_at_seal, begun, distract, pans_of, read_next_card,
+  Move, about_to_feint, after_flick_at_seal, begun, distract, make, pans_of, read_next_card,
 }
 import ../visitor { start_afternoon }
 
@@ -157,4 +158,54 @@ test "a pebble that's too late still works, but he films the Organ first" {
 
   expect read_next_card(edit shoot) == :caught(:organ, 1)
   expect pans_of(shoot) == [:lure(:seal), :glacier, :lure(:bell), :glacier]
+}
+
+// Flicks at a lure if the rules allow it, and holds its button's words against what he then does.
+fn expect_button_kept_its_word(lure: Lure, take shoot: Shoot) {
+  (words, now) = (what_it_buys(lure, shoot), Int(shoot.afternoon.now))
+  is_invited = shoot.can_flick() and words.starts_with("buys ")
+  is_on_lure =
+    Lure.all.any(it => what_he_is_doing(shoot.afternoon).contains("filming the {it.name}"))
+  shoot.flick(lure.spot)
+  landing =
+    shoot.afternoon.pebbles.map(it => it.landing()).first_where(it => it >= now) else now + 900
+  while shoot.afternoon.now < landing + 1600 and not shoot.is_over() {
+    shoot.dismiss_card()
+    shoot.advance(100)
+  }
+
+  returns = shoot.afternoon.turns.filter(turn => turn.cause == :pan(:glacier) and turn.start > now)
+  if not words.starts_with("feint, then ") {
+    was_too_late = returns.any(turn => turn.start - 1000 < landing)
+    expect words.starts_with(if was_too_late { "too late, then " } else { "buys " })
+  }
+
+  // He doesn't turn back before he has given the shortest look that a pebble can buy.
+  if is_invited and is_on_lure { expect returns.all(turn => turn.start >= landing + 1600) }
+}
+
+test "in any play, a button says too late just when he'd signal a turn back before the pebble lands" (
+  is_wary: Bool,
+  moves: [(Move, Lure, u8); 6],
+) {
+  set_time_limit(120s)
+  var shoot = if is_wary { about_to_feint() } else { begun() }
+  for (move, lure, pause) in moves {
+    make(edit shoot, move)
+    for _ in 0..=pause % 16 {
+      expect_button_kept_its_word(lure, shoot)
+      shoot.advance(500 + Int(pause))
+    }
+  }
+}
+
+// Little Olaf takes 2,000 ms, so these go under just before his signal, on it, and just after.
+test "the buttons allow for a falling tower that will hold him, and one that won't" {
+  set_time_limit(120s)
+  var shoot = after_flick_at_seal(each(6200, 7024, 7025, 7026, 8000))
+  shoot.tip(:olaf)
+  while shoot.afternoon.now < 10200 {
+    expect_button_kept_its_word(:gull, shoot)
+    shoot.advance(50)
+  }
 }
