@@ -116,7 +116,11 @@ footer legend { margin-bottom: 0.25rem; padding: 0 }
 footer fieldset button { flex: 1 1 4.9rem; flex-direction: column; gap: 0; padding: 0.4rem 0.1rem; white-space: nowrap }
 footer small { display: flex; align-items: center; gap: 0.2em; color: inherit; font-size: 0.8rem; font-style: italic }
 footer small svg { width: 0.95em; height: 0.95em }
-.lures { flex: 3 1 18rem }
+.lures { flex: 3 1 18rem; container-type: inline-size }
+/* A long note shrinks to fit its button, so that no button moves from under the player's hand. */
+.lures button { min-width: 0 }
+.lures small { min-height: 1lh }
+.lures .long { font-size: min(1em, 3.75cqw) }
 .towers { flex: 7 1 36rem }
 .towers .in_shot { border-color: #3d6680; color: var(--tint) }
 .towers :is(.out_of_shot, .falling) { border-color: var(--tint); background: var(--tint); color: var(--night) }

@@ -10,6 +10,7 @@ import ./fjord { Tower, glacier_bearing, is_water }
 import ./intertitle { Intertitle }
 import ./lookout { what_comes_next }
 import ./pebble { Pebble, flight_time }
+import ./turn { notice }
 
 pub type Shoot {
   pub readonly afternoon: Afternoon = Afternoon(),
@@ -122,14 +123,33 @@ pub fn Shoot.flick(edit self, target: Spot) {
   @afternoon.flick(target)
 }
 
-// The cameraman as the next pebble will find him, whether it's in the air or is flicked now. He may
-// count the towers before it lands.
+// When the next pebble will land, whether it's in the air or is flicked now.
+fn Shoot.next_landing(self) -> Int {
+  flying = @afternoon.pebbles.last_where(pebble => @afternoon.now <= pebble.landing())
+  (flying?.start else @afternoon.now) + flight_time
+}
+
+// Whether the next pebble will land after he has signaled a turn to the glacier that's yet to start.
+pub fn Shoot.is_next_pebble_too_late(self) -> Bool {
+  (now, landing) = (@afternoon.now, @next_landing())
+
+  // If his signal is due first, play on to it, since a tower may go under and hold him instead.
+  var later = copy self
+  while later.cameraman.subject != :glacier and later.cameraman.bored_at - notice < landing {
+    later.tick()
+  }
+
+  later.afternoon.turns.any(turn => {
+    turn.cause == :pan(:glacier) and now < turn.start < landing + notice
+  })
+}
+
+// The cameraman as the next pebble will find him. He may count the towers before it lands.
 pub fn Shoot.cameraman_at_next_pebble(self) -> Cameraman {
   now = @afternoon.now
-  flying = @afternoon.pebbles.last_where(pebble => now <= pebble.landing())
 
   // His last chance to count is as it lands, or as he turns away if that's sooner.
-  var last_chance: Int = (flying?.start else now) + flight_time
+  var last_chance = @next_landing()
   for turn in @afternoon.turns {
     invariant last_chance <= now + flight_time
 

@@ -23,18 +23,20 @@ pub view Controls() {
 fn what_it_buys(lure: Lure, shoot: Shoot) -> Text {
   later = shoot.cameraman_at_next_pebble()
   if later.is_planning_feint() {
-    "feint, then {in_seconds(later.patience(:lure(lure))).to_fixed(1)} s"
-  } else {
-    "buys {in_seconds(shoot.cameraman.patience(:lure(lure))).to_fixed(1)} s"
+    return "feint, then {in_seconds(later.patience(:lure(lure))).to_fixed(1)} s"
   }
+
+  look = "{in_seconds(shoot.cameraman.patience(:lure(lure))).to_fixed(1)} s"
+  if shoot.is_next_pebble_too_late() { "too late, then {look}" } else { "buys {look}" }
 }
 
 view LureButton(lure: Lure) {
   live can_flick = show.shoot.can_flick()
+  live note = what_it_buys(lure, show.shoot)
 
   <button id={lure.name} aria-disabled={not @can_flick} on.click={show.flick(lure.spot)}>
     <span>{lure.title}</span>
-    <small>{what_it_buys(lure, show.shoot)}</small>
+    <small><span class.long={@note.starts_with("too late")}>{@note}</span></small>
   </button>
 }
 

@@ -1,4 +1,4 @@
-import test_tabs { BrowserTab, becomes_true, css, wait }
+import test_tabs { BoundingBox, BrowserTab, becomes_true, css, wait }
 import ../rules/lookout { what_he_is_doing }
 import ../rules/players {
   Move, about_to_feint, after_flick_at_seal, begun, distract, make, pans_of, read_next_card,
@@ -73,7 +73,10 @@ test "all afternoon, a button warns of a feint just when a flick would bring one
       words = what_it_buys(lures[1], shoot)
       match looks_bought(lures[1], shoot) {
         [_, second] => expect words == "feint, then {in_seconds(second).to_fixed(1)} s"
-        looks => expect looks.size == 1 and words.starts_with("buys ")
+        looks => {
+          expect looks.size == 1 and not words.starts_with("feint")
+          expect_button_kept_its_word(lures[1], shoot)
+        }
       }
     }
   }
@@ -90,7 +93,9 @@ test "the warning stays until the pebble that brings the feint has landed" {
   expect what_it_buys(:seal, shoot) == "buys 5.0 s" and shoot.cameraman.is_feinting()
 }
 
-test "if a pebble beats the card that announces his plan, the warning is for the pebble after" {
+// A pebble flicked now lands just as he gets back to the glacier, 700 ms before he counts the
+// towers.
+fn just_ahead_of_cunning_plan() -> Shoot {
   var shoot = begun()
   for (lure, tower) in [(Lure.seal, Tower.cathedral), (:gull, :organ), (:bell, :dowager)] {
     distract(edit shoot, lure)
@@ -98,9 +103,13 @@ test "if a pebble beats the card that announces his plan, the warning is for the
     if tower != :dowager { _ = read_next_card(edit shoot) }
   }
 
-  // The pebble lands just as he gets back to the glacier, 700 ms before he counts the towers.
   while shoot.cameraman.subject != :glacier { shoot.advance(1) }
   shoot.advance(1300)
+  shoot
+}
+
+test "if a pebble beats the card that announces his plan, the warning is for the pebble after" {
+  var shoot = just_ahead_of_cunning_plan()
   shoot.flick(Lure.seal.spot)
   for since in 0..1700 by 50 {
     expect what_it_buys(:gull, shoot)
@@ -208,4 +217,40 @@ test "the buttons allow for a falling tower that will hold him, and one that won
     expect_button_kept_its_word(:gull, shoot)
     shoot.advance(50)
   }
+}
+
+test "a feint takes precedence over being too late" {
+  var shoot = just_ahead_of_cunning_plan()
+  shoot.flick(Lure.seal.spot)
+  _ = read_next_card(edit shoot)
+  while shoot.cameraman.subject != :glacier { shoot.advance(1) }
+  expect shoot.is_next_pebble_too_late() and what_it_buys(:gull, shoot) == "feint, then 4.0 s"
+}
+
+// Where the buttons are, in windows from the smallest phone up. A lure's words have to fit in each.
+fn buttons_in_each_window(tab: BrowserTab) -> List<BoundingBox> {
+  var boxes = List<BoundingBox>()
+  for (width, height) in [(320, 568), (568, 320), (640, 360), (720, 700), (800, 360), (1280, 800)] {
+    tab.resize(width, height)
+    expect not tab.overflows_horizontally(css("html, footer button"))
+    expect tab.bounding_box(css("#seal small")).width + 8 < tab.bounding_box(css("#seal")).width
+    boxes += tab.bounding_boxes(css("footer button"))
+  }
+
+  boxes
+}
+
+test "too late fits the buttons in any window, moves none of them, and they work" with test_tabs {
+  set_time_limit(300s)
+  tab = start_afternoon()
+  tab.press("s")
+  wait(8s)
+  expect tab.texts(css(".lures small")) == ["buys 6.0 s", "buys 6.0 s", "buys 6.0 s"]
+  buttons = buttons_in_each_window(tab)
+  wait(500ms)
+  expect tab.texts(css(".lures small")) == List.filled(3, "too late, then 6.0 s")
+  expect buttons_in_each_window(tab) == buttons
+  tab.click(css("#bell"))
+  expect report_after(tab, 2s) == "He is turning to you. Turns to the bell in 1.4 s"
+  expect tab.texts(css(".lures small")) == ["buys 6.0 s", "buys 5.0 s", "buys 6.0 s"]
 }
