@@ -1,7 +1,9 @@
 import extra/space/integer
 import ../rules/compass { Spot, sweep_between }
 import ../rules/lookout { what_he_is_doing }
-import ../rules/players { Move, about_to_feint, begun, distract, make, play }
+import ../rules/players {
+  Move, about_to_feint, after_flick_at_seal, begun, dead_ahead, distract, make, play,
+}
 import ../scene/world
 import ../solid/camera { pixel }
 
@@ -73,6 +75,13 @@ test "a ripple's caption names the glacier if that's in the picture" {
   far.flick(Spot { east: 0, north: -70 })
   far.advance(9000)
   expect caption(far.afternoon, 4000) == "Some water."
+}
+
+test "once a pebble due north has drawn him back, the caption is the glacier's" {
+  var shoot = after_flick_at_seal(4000)
+  shoot.flick(dead_ahead)
+  shoot.advance(60000)
+  expect caption(shoot.afternoon, 30000) == "The glacier. Any moment now."
 }
 
 test "whichever way a ripple lies, the words name the glacier just when there's blue on the screen" {

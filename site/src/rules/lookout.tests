@@ -1,6 +1,8 @@
 import ./compass { Spot }
 import ./fjord { Lure, Tower }
-import ./players { Move, about_to_feint, begun, dead_ahead, distract, make, read_next_card }
+import ./players {
+  Move, about_to_feint, after_flick_at_seal, begun, dead_ahead, distract, make, read_next_card,
+}
 
 fn report_after(edit shoot: Shoot, milliseconds: Int) -> Text {
   shoot.advance(milliseconds)
@@ -139,4 +141,12 @@ test "in any play, the countdown comes true unless a pebble or a tower comes fir
 
   shoot.advance(30000)
   for (time, words) in said { expect_came_true(words, time, shoot.afternoon) }
+}
+
+test "a pebble due north draws him from the seal to you, and not to a ripple" {
+  var shoot = after_flick_at_seal(4000)
+  shoot.flick(dead_ahead)
+  expect report_after(edit shoot, 1000) == "He is filming the seal. Turns to you in 0.9 s"
+  expect report_after(edit shoot, 2025) == "He is filming you. Only a pebble will move him."
+  expect report_after(edit shoot, 60000) == "He is filming you. Only a pebble will move him."
 }

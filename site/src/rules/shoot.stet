@@ -129,7 +129,8 @@ fn Shoot.next_landing(self) -> Int {
   (flying?.start else @afternoon.now) + flight_time
 }
 
-// Whether the next pebble will land after he has signaled a turn to the glacier that's yet to start.
+// Whether the next pebble will land after he has signaled a turn to the glacier that's yet to
+// start.
 pub fn Shoot.is_next_pebble_too_late(self) -> Bool {
   (now, landing) = (@afternoon.now, @next_landing())
 

@@ -1,7 +1,8 @@
 import test_tabs { BoundingBox, BrowserTab, becomes_true, css, wait }
 import ../rules/lookout { what_he_is_doing }
 import ../rules/players {
-  Move, about_to_feint, after_flick_at_seal, begun, distract, make, pans_of, read_next_card,
+  Move, about_to_feint, after_flick_at_seal, begun, dead_ahead, distract, make, pans_of,
+  read_next_card,
 }
 import ../visitor { start_afternoon }
 
@@ -253,4 +254,16 @@ test "too late fits the buttons in any window, moves none of them, and they work
   tab.click(css("#bell"))
   expect report_after(tab, 2s) == "He is turning to you. Turns to the bell in 1.4 s"
   expect tab.texts(css(".lures small")) == ["buys 6.0 s", "buys 5.0 s", "buys 6.0 s"]
+}
+
+test "a pebble due north doesn't use up the feint that he plans" {
+  var shoot = about_to_feint()
+  pans = pans_of(shoot)
+  shoot.flick(dead_ahead)
+  shoot.advance(10000)
+  expect pans_of(shoot) == pans
+  expect lure_notes(shoot) == ["feint, then 4.0 s", "feint, then 4.0 s", "feint, then 5.0 s"]
+  shoot.flick(Lure.gull.spot)
+  shoot.advance(15000)
+  expect pans_of(shoot) == pans + [:lure(:gull), :glacier, :lure(:gull), :glacier]
 }
