@@ -43,14 +43,14 @@ pub fn Turn.is_signaled(self, time: Int) -> Bool { @start - notice <= time < @en
 
 pub fn heading(turns: [Turn], time: Int) -> Int { turns.sum(turn => turn.swept(time)) }
 
-// Whether a lens with this heading points straight at the subject. A ripple may be anywhere.
+// Whether a lens with this heading points straight at the subject. Only the glacier is due north,
+// and a ripple may be anywhere else.
 pub spec fn faces(heading: Int, subject: Subject) -> Bool {
-  match subject {
-    :glacier => (heading - glacier_bearing) % full_turn == 0
-    :lure(lure) => (heading - lure.spot.bearing()) % full_turn == 0
-    :ripple => true
-  }
+  faces_glacier(heading) == (subject == :glacier)
+    and if subject is :lure(lure) { (heading - lure.spot.bearing()) % full_turn == 0 }
 }
+
+pub spec fn faces_glacier(heading: Int) -> Bool { (heading - glacier_bearing) % full_turn == 0 }
 
 pub spec fn is_still(turns: [Turn], time: Int) -> Bool {
   every turn in turns { not (turn.start <= time < turn.end()) }
