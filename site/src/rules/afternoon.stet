@@ -151,6 +151,11 @@ pub fn Afternoon.was_caught(self, tower: Tower) -> Bool {
 
 pub fn Afternoon.is_ice_falling(self) -> Bool { @falls.any(fall => @now < fall.end()) }
 
+// Whether a pan to a lure or a ripple has yet to start.
+pub fn Afternoon.is_look_owed(self) -> Bool {
+  @turns.any(turn => turn.cause is :pan(subject) and subject != :glacier and @now < turn.start)
+}
+
 // The turns that the player has to be shown now.
 pub fn Afternoon.signals(self) -> List<Turn> {
   // A turn is signaled from a second before it starts until it's over, and at no other time.

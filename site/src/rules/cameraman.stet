@@ -32,6 +32,9 @@ pub type Cameraman {
   feint: Feint = :unplanned,
   has_lingered: Bool = false,
 }
+  // Whatever else he looks at, he has to turn away from the glacier, and later back.
+  claim (@subject == :glacier) == (@aim == glacier_bearing) and 0 <= @aim < full_turn
+  claim if @feint is :under_way(target) { sight_at(target).0 != :glacier }
 
 pub fn Cameraman.new() -> Cameraman { Cameraman {} }
 
@@ -40,30 +43,18 @@ pub fn Cameraman.is_planning_feint(self) -> Bool { @feint == :planned }
 pub fn Cameraman.is_feinting(self) -> Bool { @feint is :under_way(_) }
 
 // The next pan that he has in mind but hasn't yet asked for: when it will start, and to what.
-// After a pebble that lands dead ahead, he has nowhere to turn.
 pub fn Cameraman.intention(self, now: Int) -> (Int, Subject)? {
-  if @subject != :glacier {
-    return if @is_aimed_at(glacier_bearing) { none } else { (@bored_at, Subject.glacier) }
-  }
-
+  if @subject != :glacier { return (@bored_at, Subject.glacier) }
   :under_way(target) = @feint else return none
-  (subject, bearing) = sight_at(target)
-  if @is_aimed_at(bearing) { none } else { (max(now, @settled_at) + notice, subject) }
+  (max(now, @settled_at) + notice, sight_at(target).0)
 }
-
-fn Cameraman.is_aimed_at(self, bearing: Int) -> Bool { sweep_between(@aim, bearing) == 0 }
 
 // Nothing holds up the pan that he has in mind: there's time to signal it, and to finish his shot.
 pub spec fn Cameraman.is_on_schedule(self, afternoon: Afternoon) -> Bool {
   if @subject != :glacier {
-    afternoon.now + notice <= @bored_at
-      and @settled_at + shortest_shot <= @bored_at
-      and if @feint is :under_way(target) { @is_aimed_at(sight_at(target).1) }
-  } else {
-    @is_aimed_at(glacier_bearing)
-      and if @feint is :under_way(target) and not @is_aimed_at(sight_at(target).1) {
-        afternoon.now <= @settled_at and any turn in afternoon.turns { turn.end() == @settled_at }
-      }
+    afternoon.now + notice <= @bored_at and @settled_at + shortest_shot <= @bored_at
+  } else if @is_feinting() {
+    afternoon.now <= @settled_at and any turn in afternoon.turns { turn.end() == @settled_at }
   }
 }
 
@@ -81,10 +72,12 @@ pub fn Cameraman.patience(self, subject: Subject) -> Int {
 
 // What a pebble at this spot makes him look at, and its bearing.
 fn sight_at(target: Spot) -> (Subject, Int) {
-  match lure_near(target) {
-    some(lure) => (:lure(lure), lure.spot.bearing())
-    none => (:ripple, target.bearing())
+  (subject, bearing) = match lure_near(target) {
+    some(lure) => (Subject.lure(lure), lure.spot.bearing())
+    none => (Subject.ripple, target.bearing())
   }
+
+  (if bearing == glacier_bearing { :glacier } else { subject }, bearing)
 }
 
 pub fn Cameraman.hear_pebble(edit self, edit afternoon: Afternoon, target: Spot) {
@@ -92,6 +85,13 @@ pub fn Cameraman.hear_pebble(edit self, edit afternoon: Afternoon, target: Spot)
   claim @knows_his_aim(afternoon)
 
   (subject, bearing) = sight_at(target)
+  if subject == :glacier {
+    // A feint goes on until he has begun to turn for his second look.
+    is_in_feint = @is_feinting() or afternoon.is_look_owed()
+    if not is_in_feint { @turn_to(edit afternoon, subject, bearing) }
+    return
+  }
+
   @turn_to(edit afternoon, subject, bearing)
 
   shot_start = max(afternoon.now, @settled_at)
@@ -131,6 +131,7 @@ pub fn Cameraman.think(edit self, edit afternoon: Afternoon) {
 
 fn Cameraman.turn_to(edit self, edit afternoon: Afternoon, subject: Subject, bearing: Int) {
   proved require @knows_his_aim(afternoon) and faces(bearing, subject)
+  proved require 0 <= bearing < full_turn
   claim @knows_his_aim(afternoon)
 
   @subject = subject

@@ -84,12 +84,12 @@ test "a pebble dead ahead needs no turn there or back, so there's no countdown t
   expect shoot.afternoon.turns == turns
 }
 
-test "nor does he need a turn back, once a ripple dead ahead has drawn him from the seal" {
+test "nor does he need a turn back, once a pebble dead ahead has drawn him from the seal" {
   var shoot = begun()
   distract(edit shoot, :seal)
   shoot.flick(dead_ahead)
-  expect report_after(edit shoot, 1000) == "He is filming the seal. Turns to a ripple in 0.9 s"
-  expect report_after(edit shoot, 1000) == "He is turning to a ripple. Only a pebble will move him."
+  expect report_after(edit shoot, 1000) == "He is filming the seal. Turns to you in 0.9 s"
+  expect report_after(edit shoot, 1000) == "He is turning to you. Only a pebble will move him."
 }
 
 table cause_named(words: Str) -> Cause? {

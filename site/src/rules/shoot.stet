@@ -102,13 +102,8 @@ pub fn Shoot.tip(edit self, tower: Tower) {
 
 // There's one pebble at a time. The next is ready once he has begun to turn for the last.
 pub fn Shoot.can_flick(self) -> Bool {
-  now = @afternoon.now
-  is_pebble_flying = @afternoon.pebbles.any(pebble => now <= pebble.landing())
-  is_look_owed = @afternoon.turns.any(turn => {
-    turn.cause is :pan(subject) and subject != :glacier and now < turn.start
-  })
-
-  @afternoon.falls.size < Tower.all.size and not is_pebble_flying and not is_look_owed
+  is_pebble_flying = @afternoon.pebbles.any(pebble => @afternoon.now <= pebble.landing())
+  @afternoon.falls.size < Tower.all.size and not is_pebble_flying and not @afternoon.is_look_owed()
 }
 
 pub fn Shoot.flick(edit self, target: Spot) {

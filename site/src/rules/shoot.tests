@@ -1,5 +1,8 @@
 import ./fjord { Lure }
-import ./players { Move, begun, distract, make, play, read_next_card }
+import ./players {
+  Move, about_to_feint, after_flick_at_seal, begun, dead_ahead, distract, make, pans_of, play,
+  read_next_card,
+}
 
 test "a careful glacier gets all seven past him, and his suspicion grows with each" {
   (shoot, cards) = play([])
@@ -77,6 +80,42 @@ test "pebbles go one at a time, and only into the water" {
   shoot.advance(1)
   shoot.flick(Lure.gull.spot)
   expect shoot.afternoon.pebbles.map(pebble => pebble.target) == [Lure.seal.spot, Lure.gull.spot]
+}
+
+// Whether he'll do and think just the same, with or without a pebble due north now.
+fn is_unmoved_by_pebble_due_north(take left_alone: Shoot) -> Bool {
+  var pelted = copy left_alone
+  pelted.flick(dead_ahead)
+  expect pelted.afternoon.pebbles.size == left_alone.afternoon.pebbles.size + 1
+  pelted.advance(15000)
+  left_alone.advance(15000)
+  pelted.cameraman == left_alone.cameraman and pelted.afternoon.turns == left_alone.afternoon.turns
+}
+
+// He signals his turn back at 9,025 ms, and has made it by 11,150.
+test "a pebble due north changes nothing once he has signaled his turn back" {
+  for time in [1900, 8124] {
+    expect not is_unmoved_by_pebble_due_north(after_flick_at_seal(time))
+  }
+
+  for time in 8125..12000 by 250 {
+    expect is_unmoved_by_pebble_due_north(after_flick_at_seal(time))
+  }
+}
+
+// His glance starts at 1,900 ms, he signals his second look at 5,250, and it starts at 6,250.
+test "a pebble due north changes nothing in a feint, even if it lands as he signals his second look" {
+  var shoot = about_to_feint()
+  shoot.flick(Lure.seal.spot)
+  shoot.advance(each(1900, 3000, 4125, 4350, 4351, 5250))
+  expect is_unmoved_by_pebble_due_north(shoot)
+}
+
+test "wherever it lands due north, a pebble doesn't tire him of ripples" {
+  var shoot = after_flick_at_seal(4000)
+  shoot.flick(Spot { east: 0, north: each(0, 1, 60, 91) })
+  shoot.advance(9000)
+  expect pans_of(shoot) == [:lure(:seal), :glacier] and shoot.cameraman.patience(:ripple) == 2600
 }
 
 test "however the glacier fools about, he comes back to it, and the afternoon can end" (

@@ -256,6 +256,15 @@ test "too late fits the buttons in any window, moves none of them, and they work
   expect tab.texts(css(".lures small")) == ["buys 6.0 s", "buys 5.0 s", "buys 6.0 s"]
 }
 
+test "a pebble due north draws him from a lure, and leaves the feint for the next" {
+  var shoot = just_ahead_of_cunning_plan()
+  distract(edit shoot, :seal)
+  shoot.flick(dead_ahead)
+  shoot.advance(1900)
+  expect what_he_is_doing(shoot.afternoon) == "He is turning to you."
+  expect what_it_buys(:gull, shoot) == "feint, then 4.0 s"
+}
+
 test "a pebble due north doesn't use up the feint that he plans" {
   var shoot = about_to_feint()
   pans = pans_of(shoot)
