@@ -102,8 +102,21 @@ pub fn Shoot.tip(edit self, tower: Tower) {
 
 // There's one pebble at a time. The next is ready once he has begun to turn for the last.
 pub fn Shoot.can_flick(self) -> Bool {
+  // While any tower is above the water, only another pebble stands in the way. After that, there
+  // are none.
+  spec is_ice_left = any tower: Tower {
+    every fall in @afternoon.falls { fall.tower != tower or @afternoon.now < fall.end() }
+  }
+
+  claim result
+    == (is_ice_left
+      and not @afternoon.is_look_owed()
+      and every pebble in @afternoon.pebbles { pebble.landing() < @afternoon.now })
+
   is_pebble_flying = @afternoon.pebbles.any(pebble => @afternoon.now <= pebble.landing())
-  @afternoon.falls.size < Tower.all.size and not is_pebble_flying and not @afternoon.is_look_owed()
+  is_any_tower_up =
+    Tower.all.any(tower => @afternoon.is_standing(tower)) or @afternoon.is_ice_falling()
+  is_any_tower_up and not is_pebble_flying and not @afternoon.is_look_owed()
 }
 
 pub fn Shoot.flick(edit self, target: Spot) {

@@ -1,3 +1,4 @@
+import ../premiere/commentary { review }
 import ./fjord { Lure }
 import ./players {
   Move, about_to_feint, after_flick_at_seal, begun, dead_ahead, distract, make, pans_of, play,
@@ -53,13 +54,56 @@ test "a tower that goes under unseen holds him, unless he has signaled his turn 
   )
 }
 
-test "a pebble can be flicked during every fall but the last" {
+test "a pebble can be flicked during every fall, and until the last tower is under" {
   var shoot = begun()
   for tower in Tower.all {
     shoot.tip(tower)
+    expect shoot.can_flick()
+    shoot.advance(tower.fall_time - 1)
+    expect shoot.can_flick()
+    shoot.advance(1)
     expect shoot.can_flick() == (tower != :olaf)
-    shoot.advance(tower.fall_time)
   }
+}
+
+// Tips the towers that are standing in front of him, except for the Cathedral.
+fn with_only_cathedral(take shoot: Shoot) -> Shoot {
+  for tower in Tower.all.filter(it => it != :cathedral and shoot.afternoon.is_standing(it)) {
+    shoot.tip(tower)
+    _ = read_next_card(edit shoot)
+  }
+
+  shoot
+}
+
+test "a second pebble saves the last tower, and none is flicked once it's under" {
+  var shoot = with_only_cathedral(begun())
+  shoot.flick(Lure.seal.spot)
+  shoot.advance(7025)
+  expect what_comes_next(shoot) == "Turns to you in 3.0 s"
+  shoot.tip(:cathedral)
+  shoot.advance(500)
+  shoot.flick(Lure.seal.spot)
+  for wait in [3700, 1, 5000] {
+    shoot.advance(wait)
+    shoot.flick(Lure.gull.spot)
+  }
+
+  expect shoot.afternoon.pebbles.size == 2
+  expect read_next_card(edit shoot).lines().0 == "There had been a glacier here."
+  expect shoot.is_over() and not shoot.afternoon.was_caught(:cathedral)
+  expect review(shoot.afternoon.sightings.size).0 == "Pym Triumphant"
+}
+
+test "he answers a pebble that's in the air as the last tower goes under, and then takes stock" {
+  var shoot = with_only_cathedral(begun())
+  shoot.tip(:cathedral)
+  shoot.advance(4199)
+  shoot.flick(Lure.seal.spot)
+  flicked_at = shoot.afternoon.now
+  expect read_next_card(edit shoot) == :caught(:cathedral, 7) and shoot.is_over()
+  expect pans_of(shoot) == [:lure(:seal), :glacier]
+  expect shoot.afternoon.now - flicked_at == 11150 + 700
 }
 
 test "nothing happens behind a card" {
