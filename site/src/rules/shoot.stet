@@ -25,6 +25,8 @@ pub type Shoot {
   // He only knows of falls that are over.
   claim 0 <= @falls_noticed <= @afternoon.falls.size
   claim every fall in @afternoon.falls[..@falls_noticed] { fall.end() <= @afternoon.now }
+  // The last card cuts off no turn that he has signaled.
+  claim every pub method { cuts_off_no_turn(old self, self) }
   // Once it's over, it stays over, and nothing changes the film.
   claim every pub method {
     if (old self).is_over() { @is_over() and identical(@afternoon, old @afternoon) }
@@ -195,7 +197,7 @@ pub fn Shoot.advance(edit self, milliseconds: Int) {
     invariant if passed <= card_left { identical(@afternoon, old @afternoon) }
     invariant if passed < card_left { @card is not none and @card_age == old @card_age + passed }
     invariant began <= @afternoon.now <= began + passed
-    invariant @falls_noticed >= old @falls_noticed
+    invariant @falls_noticed >= old @falls_noticed and cuts_off_no_turn(old self, self)
     invariant if old @card is none and @falls_noticed == old @falls_noticed {
       @card is none and (@is_over() or @afternoon.now == began + passed)
     }
@@ -225,6 +227,12 @@ pub fn Shoot.advance(edit self, milliseconds: Int) {
   }
 }
 
+spec fn cuts_off_no_turn(earlier: Shoot, later: Shoot) -> Bool {
+  if earlier.falls_noticed < Tower.all.size and later.falls_noticed == Tower.all.size {
+    every turn in later.afternoon.turns { turn.end() <= later.afternoon.now }
+  }
+}
+
 spec fn has_pebble_landed_since(afternoon: Afternoon, time: Int) -> Bool {
   any pebble in afternoon.pebbles { time <= pebble.landing() < afternoon.now }
 }
@@ -233,6 +241,7 @@ spec fn has_pebble_landed_since(afternoon: Afternoon, time: Int) -> Bool {
 fn Shoot.tick(edit self) {
   spec began = old @afternoon.now
   claim @afternoon.now == began + 1 and @falls_noticed >= old @falls_noticed
+  claim cuts_off_no_turn(old self, self)
   claim @afternoon.falls == old @afternoon.falls and @afternoon.pebbles == old @afternoon.pebbles
   claim every turn in old @afternoon.turns { @afternoon.turns.has(turn) }
   claim every turn in @afternoon.turns { (old @afternoon.turns).has(turn) or turn.start > began }
@@ -287,9 +296,10 @@ fn Shoot.hear_splashes(edit self) {
 }
 
 // He takes in a fall once he has been facing the glacier for a moment, with the last wave behind
-// him.
+// him. The last card ends the film, so it can't come between the two looks of a feint.
 fn Shoot.notices_a_fall_at(self, time: Int) -> Bool {
   @falls_noticed < @afternoon.falls.size
+    and (@afternoon.falls.size < Tower.all.size or @afternoon.turns.all(turn => turn.end() <= time))
     and @afternoon.falls.all(fall => time >= fall.arrival(boat) + spin_time)
     and @afternoon.turns.all(turn => time <= turn.start or time >= turn.end() + shortest_shot)
     and sweep_between(@afternoon.still(time).heading, glacier_bearing) == 0

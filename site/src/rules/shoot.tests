@@ -66,9 +66,9 @@ test "a pebble can be flicked during every fall, and until the last tower is und
   }
 }
 
-// Tips the towers that are standing in front of him, except for the Cathedral.
-fn with_only_cathedral(take shoot: Shoot) -> Shoot {
-  for tower in Tower.all.filter(it => it != :cathedral and shoot.afternoon.is_standing(it)) {
+// Tips the towers that are standing in front of him, except for one.
+fn with_only(last: Tower, take shoot: Shoot) -> Shoot {
+  for tower in Tower.all.filter(it => it != last and shoot.afternoon.is_standing(it)) {
     shoot.tip(tower)
     _ = read_next_card(edit shoot)
   }
@@ -77,7 +77,7 @@ fn with_only_cathedral(take shoot: Shoot) -> Shoot {
 }
 
 test "a second pebble saves the last tower, and none is flicked once it's under" {
-  var shoot = with_only_cathedral(begun())
+  var shoot = with_only(:cathedral, begun())
   shoot.flick(Lure.seal.spot)
   shoot.advance(7025)
   expect what_comes_next(shoot) == "Turns to you in 3.0 s"
@@ -96,7 +96,7 @@ test "a second pebble saves the last tower, and none is flicked once it's under"
 }
 
 test "he answers a pebble that's in the air as the last tower goes under, and then takes stock" {
-  var shoot = with_only_cathedral(begun())
+  var shoot = with_only(:cathedral, begun())
   shoot.tip(:cathedral)
   shoot.advance(4199)
   shoot.flick(Lure.seal.spot)
@@ -104,6 +104,33 @@ test "he answers a pebble that's in the air as the last tower goes under, and th
   expect read_next_card(edit shoot) == :caught(:cathedral, 7) and shoot.is_over()
   expect pans_of(shoot) == [:lure(:seal), :glacier]
   expect shoot.afternoon.now - flicked_at == 11150 + 700
+}
+
+test "if the last pebble brings a feint, the last card waits for the second look that he signals" {
+  var shoot = with_only(:bishop, about_to_feint())
+  pans = pans_of(shoot)
+  shoot.tip(:bishop)
+  shoot.advance(2799)
+  shoot.flick(Lure.seal.spot)
+  expect read_next_card(edit shoot) == :caught(:bishop, 4) and shoot.is_over()
+  expect pans_of(shoot) == pans + [:lure(:seal), :glacier, :lure(:seal), :glacier]
+}
+
+test "whatever is flicked around the last fall, he makes every turn, and the premiere comes" (
+  is_wary: Bool,
+  moves: [Move; 3],
+  last_target: Lure?,
+  last_pause: u8,
+) {
+  set_time_limit(120s)
+  var shoot = with_only(:bishop, if is_wary { about_to_feint() } else { begun() })
+  for move in moves.filter(it => it is not :tip(_)) { make(edit shoot, move) }
+  shoot.tip(:bishop)
+  shoot.advance(2799 - 10 * Int(last_pause))
+  shoot.flick(last_target?.spot else dead_ahead)
+  _ = read_next_card(edit shoot)
+  expect shoot.is_over() and shoot.afternoon.turns.all(turn => turn.end() <= shoot.afternoon.now)
+  expect what_comes_next(shoot) == "Only a pebble will move him."
 }
 
 test "nothing happens behind a card" {
