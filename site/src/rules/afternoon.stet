@@ -101,7 +101,7 @@ pub type Afternoon {
 
 spec fn aim_by(turns: [Turn], time: Int) -> Int { turns.sum(turn => turn.change_of_aim(time)) }
 
-spec fn is_filmed(turns: [Turn], fall: Fall, time: Int) -> Bool {
+pub spec fn is_filmed(turns: [Turn], fall: Fall, time: Int) -> Bool {
   off_center = (turns.sum(turn => turn.swept(time)) - fall.tower.bearing).floor_mod(full_turn)
   reach = half_view + fall.tower.half_width()
   fall.start <= time < fall.end() and (off_center <= reach or off_center >= full_turn - reach)

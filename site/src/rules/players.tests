@@ -1,4 +1,5 @@
 // Ways of playing a whole afternoon, for the tests to share.
+import ./afternoon { Afternoon }
 import ./compass { Spot }
 import ./fjord { Lure, Tower }
 import ./intertitle { Intertitle }
@@ -17,6 +18,14 @@ pub fn after_flick_at_seal(milliseconds: Int) -> Shoot {
   shoot.flick(Lure.seal.spot)
   shoot.advance(milliseconds)
   shoot
+}
+
+// As he turns back from the seal, Little Olaf's place comes into the lens at 10,562 ms.
+pub fn olaf_tipped_at(time: Int) -> Afternoon {
+  var shoot = after_flick_at_seal(time)
+  shoot.tip(:olaf)
+  _ = read_next_card(edit shoot)
+  shoot.afternoon
 }
 
 // What he has turned to, or is about to, in order.
