@@ -1,37 +1,70 @@
 // Runs the film of an afternoon. The projectionist cuts nothing, but he cranks faster through the
-// dull stretches, and slower for a falling tower.
+// dull stretches, and slower for a falling tower. For a glimpse of one, he holds a frame.
 import ../rules/afternoon { Afternoon, Sighting }
 import ../rules/compass { Time }
+import ./glimpse { best_instant }
 
 // Speeds are percentages of the afternoon's own pace.
 const usual_speed = 130
 const slow_motion = 55
 
 const title_time = 4000
+const hold_time = 1500
 
 pub type Projector {
   // The instant of the afternoon that's on the screen.
   pub readonly time: Time = 0,
   title_left: Int = title_time,
+  hold_left: Size = 0,
+  // The film was set at this instant and hasn't yet run, so a hold for it is still to come.
+  is_just_wound: Bool = true,
 }
 
 pub fn Projector.new() -> Projector { Projector {} }
 
 pub fn Projector.is_on_title(self) -> Bool { @title_left > 0 }
 
+pub fn Projector.is_holding(self) -> Bool { @hold_left > 0 }
+
 pub fn Projector.has_finished(self, film: Afternoon) -> Bool { @time >= film.now }
 
 pub fn Projector.wind_to(edit self, film: Afternoon, time: Int) {
   claim @time <= film.now and if 0 <= time <= film.now { @time == time }
+  claim not @is_holding() and @is_just_wound
 
   @time = time.clamp(0, film.now)
   @title_left = 0
+  @hold_left = 0
+  @is_just_wound = true
 }
 
 pub fn Projector.run(edit self, film: Afternoon, milliseconds: Size) {
-  // The film only goes forward, and doesn't jam.
+  spec is_running = old @title_left <= 0 and old @time < film.now
+  spec has_run_on = is_running and milliseconds > old @hold_left
+
+  // The film only goes forward, and doesn't jam. It stays on an instant for one hold at most.
   claim @time >= old @time
-  claim if milliseconds > 0 and old @title_left <= 0 and old @time < film.now { @time > old @time }
+  claim if has_run_on {
+    not @is_just_wound and (@time > old @time or (old @is_just_wound and @is_holding()))
+  }
+
+  claim if is_running and not has_run_on {
+    identical(self, Projector { ..old self, hold_left: old @hold_left - milliseconds })
+  }
+
+  // However slow the screen is, it stops at a glimpse's best instant. A full hold starts there, and
+  // nowhere else.
+  claim every sighting in film.sightings {
+    if best_instant(film, sighting.fall) is some(best) {
+      not (old @time < best < @time)
+        and if old @is_just_wound and best == old @time { @time == best }
+    }
+  }
+
+  claim if has_run_on {
+    @hold_left
+      == if film.sightings.any(it => best_instant(film, it.fall) == @time) { 1500 } else { 0 }
+  }
 
   // It never runs off the end of the film.
   claim @time <= max(old @time, film.now)
@@ -48,10 +81,25 @@ pub fn Projector.run(edit self, film: Afternoon, milliseconds: Size) {
 
   if @is_on_title() {
     @title_left -= milliseconds
-  } else if milliseconds > 0 and @time < film.now {
-    wanted = max(cranked(film, @time, milliseconds), @time + 1)
-    @time = first_stop(film.sightings, @time, min(wanted, film.now))
+  } else if milliseconds <= @hold_left {
+    @hold_left -= milliseconds
+  } else if @time < film.now {
+    wanted = max(cranked(film, @time, milliseconds - @hold_left), @time + 1)
+    stop = first_stop(film.sightings, @time, min(wanted, film.now))
+    held = first_glimpse(film, if @is_just_wound { @time } else { @time + 1 }, stop)
+    @time = held else stop
+    @hold_left = if held is none { 0 } else { hold_time }
+    @is_just_wound = false
   }
+}
+
+// The earliest instant to hold, from `from` up to and including `to`.
+fn first_glimpse(film: Afternoon, from: Int, to: Int) -> Int? {
+  film.sightings
+    .filter(it => it.fall.start <= to and from < it.fall.end())
+    .filter_map(it => best_instant(film, it.fall))
+    .filter(best => from <= best <= to)
+    .min()
 }
 
 fn first_stop(sightings: [Sighting], from: Int, to: Int) -> Int {
@@ -72,6 +120,7 @@ fn cranked(film: Afternoon, from: Int, milliseconds: Int) -> Int {
       }
     }
 
+    if hundredths / 100 >= film.now { break }
     hundredths += speed(film, hundredths / 100)
   }
 
