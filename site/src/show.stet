@@ -1,5 +1,6 @@
 // The state of the page, and everything that the player can do to it.
 import ./premiere/audience { Reaction, reaction }
+import ./premiere/commentary { applauded }
 import ./premiere/projector { Projector }
 import ./rules/compass { Spot }
 import ./rules/fjord { Tower }
@@ -28,6 +29,13 @@ pub live house = if @projector.is_on_title() {
   Reaction {}
 } else {
   reaction(@shoot.afternoon, @projector.time)
+}
+
+// The tower that Mr. Pym is pointing out, while the projector holds on a glimpse of it.
+pub live pointed_out = if @projector.is_holding() {
+  applauded(@shoot.afternoon, @projector.time)?.fall.tower
+} else {
+  none
 }
 
 // Whether time is passing, in the fjord or on the screen.

@@ -1,16 +1,17 @@
 // Paints the picture house, on a clear canvas that lies over the screen.
 import browser
 import ../premiere/audience { Reaction, screen_size, sketch_house }
+import ../premiere/stick { Patch }
 import ../solid/camera { Pixel, pixel }
 import ../solid/curves { arch, noise }
 import ./picture { Pen, fill_polygon }
 
 const cheers: List<Text> = ["Bravo!", "Encore!", "Hurrah!", "Gosh!", "Bravo!", "Again!"]
 
-pub fn paint(pen: Pen, size: Pixel, mood: Reaction, seconds: F64) {
+pub fn paint(pen: Pen, size: Pixel, mood: Reaction, seconds: F64, pointed: Patch?) {
   pen.clear_rect(0, 0, size.x, size.y)
   for side in [-1.0, 1.0] { paint_curtain(pen, size, side) }
-  for shape in sketch_house(size, mood, seconds).solids { picture.paint_solid(pen, shape) }
+  for shape in sketch_house(size, mood, seconds, pointed: pointed).solids { picture.paint_solid(pen, shape) }
 
   for number, cheer in cheers {
     if mood.applause > 0 {

@@ -7,9 +7,10 @@ import ../scene/pym
 import ../solid/camera { Camera, Pixel, pixel }
 import ../solid/curves { arch, jitter, noise, progress }
 import ../solid/mesh { Mesh, ball, drum, joined, lathe, rod }
-import ../solid/place { Place, at, point }
+import ../solid/place { Place, Point, at, point }
 import ../solid/sketch { Sketch }
 import ./commentary { applauded, applause_after_fall }
+import ./stick { Patch }
 
 // Both are from 0 to 1.
 pub data Reaction { applause: F64 = 0.0, boredom: F64 = 0.0 }
@@ -27,6 +28,13 @@ pub fn reaction(film: Afternoon, time: Int) -> Reaction {
 const screen_distance = 70.0
 const screen_width = 48.0
 const eye_height = 60.0
+
+// Mr. Pym stands this far from you, and usually this far to the left.
+const stage_distance = 66.0
+const wings = 30.0
+
+// His stick stops this far short of what it points at.
+const stick_gap = 0.7
 
 const shoulders =
   lathe([(-7, 3), (-2.8, 3), (-1.5, 0.8)], 6, 0.2).placed(Place {}.stretched(1, 1, 0.55))
@@ -52,7 +60,8 @@ const glacier = lathe([(-12, 7), (-2, 6.5), (5, 5.6), (10, 3.8), (13, 0)], 6, 0.
 // This matches where style.css puts the screen.
 pub fn screen_size(hall: Pixel) -> Pixel { pixel(1, 0.75) * min(hall.x * 0.92, hall.y * 0.98) }
 
-pub fn sketch_house(size: Pixel, mood: Reaction, seconds: F64) -> Sketch {
+// `pointed` is the part of the screen that Mr. Pym is pointing out.
+pub fn sketch_house(size: Pixel, mood: Reaction, seconds: F64, pointed: Patch? = none) -> Sketch {
   focal_length = screen_size(size).x * screen_distance / screen_width
   var sketch = Sketch(Camera {
     place: at(0, eye_height, 0),
@@ -61,17 +70,24 @@ pub fn sketch_house(size: Pixel, mood: Reaction, seconds: F64) -> Sketch {
     focal_length,
   })
 
+  // They keep their hats out of the way of what he's pointing at.
+  toss_height = if pointed is none { 14.0 } else { 1.5 }
   for row in 0..6 {
     if sketch.camera.project(seat(row, 0).origin).y > size.y + focal_length / 30 { break }
-    draw_row(edit sketch, row, mood, seconds)
+    draw_row(edit sketch, row, mood, toss_height, seconds)
   }
 
-  draw_pym(edit sketch, mood, seconds)
+  if pointed is some(patch) {
+    draw_pym_pointing(edit sketch, patch, mood)
+  } else {
+    draw_pym(edit sketch, -wings, mood, mood.applause * 0.5 * arch(seconds.floor_mod(1)))
+  }
+
   sketch.finish()
   sketch
 }
 
-fn draw_row(edit sketch: Sketch, row: Int, mood: Reaction, seconds: F64) {
+fn draw_row(edit sketch: Sketch, row: Int, mood: Reaction, toss_height: F64, seconds: F64) {
   // You take up three seats. On a narrow screen the aisle is out of sight, so you squeeze in.
   is_wide = sketch.camera.size.x > 1.3 * sketch.camera.size.y
   (your_row, your_seat, your_size) = if is_wide { (0, 5, 1.0) } else { (2, 2, 0.55) }
@@ -84,7 +100,14 @@ fn draw_row(edit sketch: Sketch, row: Int, mood: Reaction, seconds: F64) {
     match (row, number) {
       (0, -2) => draw_seal(edit sketch, seat(row, number), seconds)
       (0, 1) => draw_gull(edit sketch, seat(row, number), seconds)
-      else => draw_patron(edit sketch, seat(row, number), F64(row * 20 + number), mood, seconds)
+      else => draw_patron(
+        edit sketch,
+        seat(row, number),
+        F64(row * 20 + number),
+        mood,
+        toss_height,
+        seconds,
+      )
     }
   }
 }
@@ -96,14 +119,21 @@ fn seat(row: Int, number: Int) -> Place {
   at((F64(number) + 0.5 * F64(row % 2)) * 5.8, eye_height - drop, distance)
 }
 
-fn draw_patron(edit sketch: Sketch, chair: Place, seed: F64, mood: Reaction, seconds: F64) {
+fn draw_patron(
+  edit sketch: Sketch,
+  chair: Place,
+  seed: F64,
+  mood: Reaction,
+  toss_height: F64,
+  seconds: F64,
+) {
   beat = seconds * (1.6 + noise(seed)) + seed
   sleep = progress(mood.boredom, 0.9 * noise(seed + 0.3), 0.9 * noise(seed + 0.3) + 0.06)
   body = chair.moved(0, mood.applause * 1.6 * arch(beat.floor_mod(1)) - 0.6 * sleep, 0)
   slump = sleep * jitter(seed + 0.6).sign() * (0.7 + 0.07 * beat.sin())
   neck = body.moved(0, -1.5, 0).rolled(slump).moved(0, 1.5, 0)
   toss = progress(beat.floor_mod(8), 0, 2.6)
-  hat = neck.moved(0, 1 + mood.applause * 14 * arch(toss), 0)
+  hat = neck.moved(0, 1 + mood.applause * toss_height * arch(toss), 0)
     .rolled(mood.applause * (toss * 2 * pi).sin())
 
   light = 1 + 0.3 * mood.applause
@@ -139,13 +169,42 @@ fn draw_glacier(edit sketch: Sketch, chair: Place, mood: Reaction) {
   sketch.add(top_hat, body.moved(-0.9, 12.4, -1.6).rolled(0.2), light: 1.6)
 }
 
+// He faces the audience, and a little toward the middle.
+fn on_stage(across: F64) -> Place {
+  at(across, eye_height - 21, stage_distance).turned(-2.4 * across.sign()).scaled(1.35)
+}
+
 // He stands by the screen, and either bows or wilts.
-fn draw_pym(edit sketch: Sketch, mood: Reaction, seconds: F64) {
-  bow = mood.applause * 0.5 * arch(seconds.floor_mod(1))
-  feet = at(-30, eye_height - 21, 66).turned(2.4).scaled(1.35).tipped(bow)
+fn draw_pym(edit sketch: Sketch, across: F64, mood: Reaction, bow: F64) {
+  (feet, outward) = (on_stage(across).tipped(bow), -across.sign())
   face = feet.moved(0, pym.neck_height, 0).tipped(0.45 * mood.boredom).scaled(1.25)
+  wave = outward * (2.8 - 2.2 * mood.applause)
   sketch.add(pym.body, feet, light: 1.5)
-  sketch.add(arm, feet.moved(1.3, 7, 0).rolled(2.8 - 2.2 * mood.applause).scaled(0.7))
+  sketch.add(arm, feet.moved(outward * 1.3, 7, 0).rolled(wave).scaled(0.7))
   boatman.draw_face(edit sketch, face, Mood {})
   sketch.add(pym.hat, face.moved(0, 1.4 + 4 * bow, -0.2).tipped(-0.18), light: 1.8)
+}
+
+// He takes the side that's away from the tower, as far out as the window will show him.
+fn draw_pym_pointing(edit sketch: Sketch, patch: Patch, mood: Reaction) {
+  meters_a_pixel = stage_distance / sketch.camera.focal_length
+  side = if patch.foot.x < 0 { 1.0 } else { -1.0 }
+  across = side * min(wings, sketch.camera.size.x / 2 * meters_a_pixel - 6)
+  draw_pym(edit sketch, across, mood, 0)
+
+  hand = point(across - side * 5.5, eye_height - 11, stage_distance)
+  sketch.add(rod(on_stage(across).locate(point(side * 1.3, 7, 0)), hand, 0.45, 0.3), Place {})
+  sketch.add(pym.mitten, Place { origin: hand }.scaled(1.6))
+
+  spot = patch.nearest_to(sketch.camera.project(hand) - sketch.camera.center) * meters_a_pixel
+  goal = point(spot.x, eye_height - spot.y, stage_distance)
+  draw_stick(edit sketch, goal + (hand - goal).normalize_or_zero() * stick_gap, hand)
+}
+
+// It's striped, so that it shows against both the screen and the dark.
+fn draw_stick(edit sketch: Sketch, tip: Point, grip: Point) {
+  for stripe in 0..9 {
+    (from, to) = (tip.mix(grip, F64(stripe) / 9), tip.mix(grip, F64(stripe + 1) / 9))
+    sketch.add(rod(from, to, 0.3, if stripe % 2 == 0 { 1.4 } else { 0.15 }), Place {})
+  }
 }

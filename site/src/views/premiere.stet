@@ -4,7 +4,9 @@ import ../paint/film
 import ../paint/picture { Pen, gray }
 import ../paint/screen
 import ../paint/hall
+import ../premiere/audience { screen_size }
 import ../premiere/commentary { caption, review }
+import ../premiere/stick { patch_of }
 import ../rules/afternoon { Afternoon }
 import ../rules/fjord { Tower }
 import ../scene/world
@@ -21,13 +23,25 @@ pub view Premiere() {
   <canvas
     class="hall"
     role="img"
-    aria-label="The audience"
+    aria-label={
+      if show.pointed_out is some(tower) {
+        "Mr. Pym points a long stick at the screen: {tower.full_title()}"
+      } else {
+        "The audience"
+      }
+    }
     on.mount={await screen.animate(element, (pen, size, seconds) => paint_hall(pen, size, seconds))}
   ></canvas>
   if show.has_film_ended { <Review/> }
 }
 
-fn paint_hall(pen: Pen, size: Pixel, seconds: F64) { hall.paint(pen, size, show.house, seconds) }
+fn paint_hall(pen: Pen, size: Pixel, seconds: F64) {
+  pointed = show.pointed_out.map(tower => {
+    patch_of(tower, show.shoot.afternoon.still(show.projector.time), screen_size(size))
+  })
+
+  hall.paint(pen, size, show.house, seconds, pointed)
+}
 
 fn project(pen: Pen, size: Pixel, seconds: F64) {
   // The screen is drawn from a still that hasn't been retouched, and never from the player's view.

@@ -261,3 +261,99 @@ test "whatever came before, and however the last card goes, a premiere opens as 
     expect opening_of_premiere(tab) == expected
   }
 }
+
+// Little Olaf is tipped at 8,600 ms, and the rest go in plain view.
+fn reach_premiere_with_glimpse() -> BrowserTab {
+  tab = start_small()
+  tab.press("s")
+  wait(8s)
+  tab.set_frame_rate(20)
+  wait(600ms)
+  tab.press("7")
+  tab.set_frame_rate(4)
+  expect becomes_true(15s, () => tab.is_visible("Go on"))
+  tab.click("Go on")
+  for tower in Tower.all[..6] {
+    tab.press("{Int(tower) + 1}")
+    wait(Duration.from_ms(tower.fall_time + 300))
+  }
+
+  expect becomes_true(20s, () => tab.is_visible(css(".screen")))
+  tab
+}
+
+const pointing = "Mr. Pym points a long stick at the screen: Little Olaf"
+
+fn is_pointing(tab: BrowserTab) -> Bool { tab.name_of(css(".hall")) == pointing }
+
+// How many frames pass, at four a second, before he puts the stick away.
+fn frames_of_hold(tab: BrowserTab) -> Int {
+  winder = tab.value("Wind the film")
+  for frames in 0..20 {
+    if not is_pointing(tab) { return frames }
+    expect captions(tab) == ["Little Olaf falls! Wild applause!"]
+    expect tab.value("Wind the film") == winder
+    wait(250ms)
+  }
+
+  panic("the hold didn't end")
+}
+
+fn run_to_hold(tab: BrowserTab) {
+  for _ in 0..80 {
+    if is_pointing(tab) { return }
+    wait(250ms)
+  }
+
+  panic("the film didn't hold")
+}
+
+// Whether Little Olaf is at the screen's left edge, and whether the stick's white tip is beside
+// him.
+fn olaf_and_stick(tab: BrowserTab) -> (Bool, Bool) {
+  (screen, hall) = (tab.bounding_box(css(".screen")), tab.bounding_box(css(".hall")))
+  is_olaf_there = is_blue(tab.color_at(css(".screen"), screen.width * 0.036, screen.height * 0.66))
+  is_tip_there = [0.67, 0.68, 0.69, 0.7].any(down => {
+    color = tab.color_at(css(".hall"), hall.width * 0.18, screen.y + screen.height * down)
+    color.a == 255 and color.r > 200
+  })
+
+  (is_olaf_there, is_tip_there)
+}
+
+test "the film holds on a glimpse while Mr. Pym points it out, and then runs on" {
+  set_time_limit(300s)
+  tab = reach_premiere_with_glimpse()
+  expect tab.name_of(css(".hall")) == "The audience"
+  run_to_hold(tab)
+  wait(250ms)  // A canvas may be painted one frame after the words change.
+  expect olaf_and_stick(tab) == (true, true) and tab.count(css(".ovation")) == 1
+  expect frames_of_hold(tab) == 5
+  wait(500ms)
+  expect not olaf_and_stick(tab).1 and tab.name_of(css(".hall")) == "The audience"
+  expect ovations_until_review(tab).size == 7
+}
+
+test "a pause stops a hold's clock, winding ends it, and running through it again holds again" {
+  set_time_limit(300s)
+  tab = reach_premiere_with_glimpse()
+  run_to_hold(tab)
+  held_at = tab.value("Wind the film").to_int() else panic("no number")
+  wait(500ms)
+  tab.click("Pause")
+  wait(5s)
+  tab.click("Play")
+  expect frames_of_hold(tab) == 4
+
+  // A notch of the winder is about a quarter of a second.
+  tab.type("Wind the film", "{held_at - 6}")
+  run_to_hold(tab)
+  expect frames_of_hold(tab) == 6
+
+  tab.type("Wind the film", "{held_at - 6}")
+  run_to_hold(tab)
+  tab.type("Wind the film", "{held_at + 6}")
+  expect not is_pointing(tab)
+  wait(250ms)
+  expect tab.value("Wind the film").to_int() is some(notch) and notch > held_at + 6
+}
