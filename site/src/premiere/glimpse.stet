@@ -12,6 +12,11 @@ pub fn best_instant(film: Afternoon, fall: Fall) -> Int? {
   claim (result is not none) == (0 < time_in_lens(film, fall, fall.end()) < 500)
   claim if result is some(best) { is_best_before(film, fall, best, fall.end()) }
 
+  // This is asked for every frame of a fall, so the rest of the afternoon's turns are added up
+  // once.
+  under_way = film.turns.filter(turn => turn.start < fall.end() and fall.start < turn.end())
+  settled = heading(film.turns, fall.start) - heading(under_way, fall.start)
+
   var best: Int? = none, least_offset = full_turn, in_lens = 0
   for time in fall.start..fall.end() {
     invariant in_lens == time_in_lens(film, fall, time) and 0 <= in_lens < proper_look
@@ -25,7 +30,8 @@ pub fn best_instant(film: Afternoon, fall: Fall) -> Int? {
         and every earlier in fall.start..time { not is_filmed(film.turns, fall, earlier) }
     }
 
-    facing = heading(film.turns, time)
+    facing = settled + heading(under_way, time)
+    prove facing == film.turns.sum(turn => turn.swept(time))
     if not fall.tower.is_in_view(facing) { continue }
     in_lens += 1
     if in_lens == proper_look {
