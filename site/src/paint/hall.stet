@@ -11,7 +11,9 @@ const cheers: List<Text> = ["Bravo!", "Encore!", "Hurrah!", "Gosh!", "Bravo!", "
 pub fn paint(pen: Pen, size: Pixel, mood: Reaction, seconds: F64, pointed: Patch?) {
   pen.clear_rect(0, 0, size.x, size.y)
   for side in [-1.0, 1.0] { paint_curtain(pen, size, side) }
-  for shape in sketch_house(size, mood, seconds, pointed: pointed).solids { picture.paint_solid(pen, shape) }
+  for shape in sketch_house(size, mood, seconds, pointed: pointed).solids {
+    picture.paint_solid(pen, shape)
+  }
 
   for number, cheer in cheers {
     if mood.applause > 0 {

@@ -142,11 +142,31 @@ fn Shoot.next_landing(self) -> Int {
 // Whether the next pebble will land after he has signaled a turn to the glacier that's yet to
 // start.
 pub fn Shoot.is_next_pebble_too_late(self) -> Bool {
+  // If the countdown is to such a turn and no splash comes first, it's too late just when the
+  // turn's signal is due sooner than the pebble.
+  spec due = @next_landing()
+  spec is_quiet = (every pebble in @afternoon.pebbles {
+    not (@afternoon.now <= pebble.landing() < due)
+  }) and every fall in @afternoon.falls { not (@afternoon.now <= fall.end() < due) }
+
+  claim every cue: Cue {
+    if is_next(self, cue) and cue.cause == :pan(:glacier) and is_quiet {
+      result == (cue.start - 1000 < due)
+    }
+  }
+
   (now, landing) = (@afternoon.now, @next_landing())
 
   // If his signal is due first, play on to it, since a tower may go under and hold him instead.
   var later = copy self
   while later.cameraman.subject != :glacier and later.cameraman.bored_at - notice < landing {
+    invariant now <= later.afternoon.now <= landing
+    invariant later.afternoon.falls == @afternoon.falls
+      and later.afternoon.pebbles == @afternoon.pebbles
+    invariant every cue: Cue {
+      if is_next(self, cue) and is_quiet { has_kept_to(later, cue, now) }
+    }
+
     later.tick()
   }
 
