@@ -1,3 +1,4 @@
+import random
 import ../premiere/commentary { review }
 import ./fjord { Lure }
 import ./players {
@@ -212,4 +213,34 @@ test "no move changes the film once it's over" (moves: [Move; 8]) {
   film = copy shoot.afternoon
   for move in moves { make(edit shoot, move) }
   expect shoot.is_over() and shoot.afternoon == film
+}
+
+// Plays at random, and boils every turn and catch down to a number.
+fn fingerprint_of_play(seed: u64) -> Int {
+  var shoot = begun(), dice = random.new(seed)
+  for _ in 0..40 {
+    match dice.below(5) {
+      0 => shoot.tip(Tower.all[dice.below(7)])
+      1 => shoot.flick(Spot { east: dice.below(161) - 80, north: dice.below(161) - 80 })
+      2 => shoot.dismiss_card()
+      else => shoot.flick(Lure.all[dice.below(3)].spot)
+    }
+
+    shoot.advance(dice.below(5000))
+  }
+
+  numbers = shoot.afternoon.turns.flat_map(turn => [Int(turn.start), turn.duration, turn.sweep])
+    + shoot.afternoon.sightings.flat_map(it => [Int(it.fall.tower), it.time])
+  var fingerprint = 0
+  for number in numbers { fingerprint = (fingerprint * 31 + number).floor_mod(999_983) }
+  fingerprint
+}
+
+// These numbers were taken before there was a second summer.
+test "in the first summer, the same moves bring the same turns and catches as they always did" {
+  set_time_limit(120s)
+  expect List.filled_by(20, seed => fingerprint_of_play(u64(seed))) == [
+    639418, 19609, 244750, 820294, 758826, 238836, 79050, 642432, 405925, 812539, 437397, 403688,
+    717750, 63082, 572149, 428083, 845671, 291813, 238485, 278375,
+  ]
 }
