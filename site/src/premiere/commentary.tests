@@ -77,6 +77,14 @@ test "a ripple's caption names the glacier if that's in the picture" {
   expect caption(far.afternoon, 4000) == "Some water."
 }
 
+test "the words and the caption for a ripple count a tower in the mirror" {
+  var shoot = begun(summer: :second)
+  shoot.flick(Spot { east: 0, north: -70 })
+  shoot.advance(4000)
+  expect what_he_is_doing(shoot.afternoon) == "He is filming a ripple, and you."
+  expect caption(shoot.afternoon, 4000) == "Some water, and the glacier beyond."
+}
+
 test "once a pebble due north has drawn him back, the caption is the glacier's" {
   var shoot = after_flick_at_seal(4000)
   shoot.flick(dead_ahead)

@@ -1,5 +1,6 @@
 import ../rules/compass { degree }
-import ../rules/players { olaf_tipped_at }
+import ../rules/fjord { Summer }
+import ../rules/players { olaf_tipped_at, scripted }
 
 fn best_instant_of(film: Afternoon) -> Int? { best_instant(film, film.falls[0]) }
 
@@ -9,8 +10,8 @@ test "a glimpse is a fall that's in the lens for 1 to 499 ms" {
 }
 
 // He pans to each bearing in turn, taking 100 ms. The Cathedral is tipped as he gets to the first.
-fn cathedral_filmed_from(shots: [(Int, Int)]) -> Afternoon {
-  var film = Afternoon(), aim = 0
+fn cathedral_filmed_from(shots: [(Int, Int)], summer: Summer = :first) -> Afternoon {
+  var film = Afternoon(summer: summer), aim = 0
   for (start, bearing) in shots {
     _ = film.pan(:ripple, (bearing - aim) * degree, 100, start)
     aim = bearing
@@ -32,4 +33,50 @@ test "two short looks at a fall add up" {
   once: List<(Int, Int)> = [(1000, 90), (2000, 20), (2300, 90)]
   expect best_instant_of(cathedral_filmed_from(once)) == 2100
   expect best_instant_of(cathedral_filmed_from(once + [(3000, 10), (3300, 90)])) is none
+}
+
+// The instants of the first fall that have it in the lens, and those that have it in the mirror.
+fn instants_shown(film: Afternoon) -> (List<Int>, List<Int>) {
+  Fall { tower, start } = film.falls[0]
+  times = List.filled_by(tower.fall_time, passed => start + passed)
+  (
+    times.filter(time => tower.is_in_view(heading(film.turns, time))),
+    times.filter(time => tower.is_in_mirror(film.summer, heading(film.turns, time))),
+  )
+}
+
+test "a fall that only crosses the mirror is a glimpse, and is best in the middle of that" {
+  film = scripted(
+    :second,
+    [(0, :lure(:seal)), (4000, :lure(:gull)), (6000, :tip(:needle))],
+    20000,
+  ).afternoon
+  (in_lens, in_mirror) = instants_shown(film)
+  expect in_lens == [] and in_mirror == List.filled_by(437, passed => 6000 + passed)
+  expect best_instant_of(film) == 6234
+}
+
+test "a fall that's in the mirror and then the lens is caught once, and is no glimpse" {
+  film = scripted(:second, [(0, :lure(:seal)), (10100, :tip(:needle))], 20000).afternoon
+  (in_lens, in_mirror) = instants_shown(film)
+  expect (in_mirror.size, in_lens.size) == (80, 1336)
+  expect film.sightings.map(it => it.time) == [10100] and best_instant_of(film) is none
+}
+
+test "time in the lens and time in the mirror add up" {
+  shots = [(1000, 90), (2000, 20), (2300, 90), (3000, 170), (3300, 90)]
+  expect best_instant_of(cathedral_filmed_from(shots)) == 2100
+  expect best_instant_of(cathedral_filmed_from(shots, summer: :second)) is none
+}
+
+test "the best instant is the fewest degrees from either middle, or the earliest in a tie" {
+  (second_look, best) = each((161, 3100), (160, 2100), (159, 2100))
+  shots = [(1000, 90), (2000, 20), (2200, 90), (3000, second_look), (3200, 90)]
+  expect best_instant_of(cathedral_filmed_from(shots, summer: :second)) == best
+}
+
+// The Cathedral is in the lens up to 43 degrees from its middle, and in the mirror only up to 38.
+test "an instant that just misses the mirror isn't held, though it's nearer a middle" {
+  shots = [(1000, 90), (2000, 42), (2200, 90), (3000, 140), (3200, 90)]
+  expect best_instant_of(cathedral_filmed_from(shots, summer: :second)) == 2100
 }

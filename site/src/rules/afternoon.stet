@@ -2,7 +2,7 @@
 // its stills, so the two can't disagree about what happened.
 import ./compass { Spot, Sweep, Time, boat, full_turn }
 import ./fall { Fall }
-import ./fjord { Tower, half_view }
+import ./fjord { Summer, Tower }
 import ./pebble { Pebble }
 import ./turn { Subject, Turn, TurnTime, faces, heading, is_still, latest_subject, notice }
 
@@ -10,6 +10,7 @@ pub const spin_time = 2600
 
 // One instant of the afternoon, with all that's needed to draw it.
 pub data Still {
+  summer: Summer,
   time: Int,
   heading: Int,
   boat_heading: Int,
@@ -17,11 +18,11 @@ pub data Still {
   pebbles: List<Pebble>,
 }
 
-// Whether any tower is in the picture, standing or falling.
+// Whether any tower is in the lens or the mirror, standing or falling.
 pub fn Still.shows_a_tower(self) -> Bool {
   Tower.all.any(tower => {
     is_under = @falls.any(fall => fall.tower == tower and fall.end() <= @time)
-    tower.is_in_view(@heading) and not is_under
+    tower.is_on_film(@summer, @heading) and not is_under
   })
 }
 
@@ -29,6 +30,7 @@ pub fn Still.shows_a_tower(self) -> Bool {
 pub data Sighting { fall: Fall, time: Int }
 
 pub type Afternoon {
+  pub readonly summer: Summer,
   pub readonly now: Time = 0,
   pub readonly turns: List<Turn> = [],
   pub readonly falls: List<Fall> = [],
@@ -69,12 +71,12 @@ pub type Afternoon {
   claim every sighting in @sightings {
     @falls.has(sighting.fall)
       and 0 <= sighting.time < @now
-      and is_filmed(@turns, sighting.fall, sighting.time)
+      and is_filmed(@summer, @turns, sighting.fall, sighting.time)
   }
   // He's credited with every fall that is, from its first instant there.
   claim every fall in @falls {
     every time in 0..@now {
-      if is_filmed(@turns, fall, time) {
+      if is_filmed(@summer, @turns, fall, time) {
         any sighting in @sightings { sighting.fall == fall and sighting.time <= time }
       }
     }
@@ -85,6 +87,7 @@ pub type Afternoon {
       @sightings[earlier].fall.end() <= @sightings[later].fall.start
     }
   }
+  claim every method { @summer == old @summer }
   // Nothing changes a still that's in the past.
   claim every method {
     every time in 0..old @now { identical(@still(time), (old self).still(time)) }
@@ -101,17 +104,26 @@ pub type Afternoon {
 
 spec fn aim_by(turns: [Turn], time: Int) -> Int { turns.sum(turn => turn.change_of_aim(time)) }
 
-pub spec fn is_filmed(turns: [Turn], fall: Fall, time: Int) -> Bool {
-  off_center = (turns.sum(turn => turn.swept(time)) - fall.tower.bearing).floor_mod(full_turn)
-  reach = half_view + fall.tower.half_width()
-  fall.start <= time < fall.end() and (off_center <= reach or off_center >= full_turn - reach)
+pub spec fn is_filmed(summer: Summer, turns: [Turn], fall: Fall, time: Int) -> Bool {
+  fall.start <= time < fall.end() and is_place_filmed(summer, turns, fall.tower, time)
 }
 
-pub fn Afternoon.new() -> Afternoon { Afternoon {} }
+// Some of the angle that the tower's fall takes up is within 35 degrees of where the camera points,
+// or in the second summer, within 30 of straight behind.
+spec fn is_place_filmed(summer: Summer, turns: [Turn], tower: Tower, time: Int) -> Bool {
+  clockwise = (turns.sum(turn => turn.swept(time)) - tower.bearing).floor_mod(full_turn)
+  (lens_reach, mirror_reach) = (3500 + tower.half_width(), 3000 + tower.half_width())
+  clockwise <= lens_reach
+    or clockwise >= full_turn - lens_reach
+    or (summer == :second and 18000 - mirror_reach <= clockwise <= 18000 + mirror_reach)
+}
+
+pub fn Afternoon.new(summer: Summer = :first) -> Afternoon { Afternoon { summer } }
 
 pub fn Afternoon.still(self, time: Int) -> Still {
   // It has the heading that the sightings are judged by, and whatever had set out by then.
   claim result.time == time and result.heading == @turns.sum(turn => turn.swept(time))
+  claim result.summer == @summer
   claim every fall: Fall {
     result.falls.has(fall) == (@falls.has(fall) and fall.start <= time)
   }
@@ -130,6 +142,7 @@ pub fn Afternoon.still(self, time: Int) -> Still {
   }
 
   Still {
+    summer: @summer,
     time,
     heading: heading(@turns, time),
     boat_heading: @turns.sum(turn => if turn.cause == :spin { turn.swept(time) } else { 0 }),
@@ -143,7 +156,7 @@ pub fn Afternoon.is_standing(self, tower: Tower) -> Bool { @falls.all(fall => fa
 pub fn Afternoon.was_caught(self, tower: Tower) -> Bool {
   // This is what the buttons and the cards go by, so it has to agree with the film.
   claim result == any fall in @falls {
-    fall.tower == tower and any time in 0..@now { is_filmed(@turns, fall, time) }
+    fall.tower == tower and any time in 0..@now { is_filmed(@summer, @turns, fall, time) }
   }
 
   @sightings.any(sighting => sighting.fall.tower == tower)
@@ -193,8 +206,8 @@ pub fn Afternoon.tick(edit self) {
   claim @now == old @now + 1
 
   if @falls.last() is some(fall) and fall.is_under_way(@now) {
-    is_in_view = fall.tower.is_in_view(heading(@turns, @now))
-    if is_in_view and @sightings.all(sighting => sighting.fall != fall) {
+    is_on_film = fall.tower.is_on_film(@summer, heading(@turns, @now))
+    if is_on_film and @sightings.all(sighting => sighting.fall != fall) {
       @sightings.push(Sighting { fall, time: @now })
     }
   }

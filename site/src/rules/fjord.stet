@@ -1,11 +1,19 @@
 // What stands where in the fjord, and how much of it a lens takes in.
-import ./compass { Spot, degree, sweep_between }
+import ./compass { Spot, degree, half_turn, sweep_between }
 
 // The glacier is due north of the boat.
 pub const glacier_bearing = 0
 
 // The lens takes in this much on each side of where it points.
 pub const half_view = 35 * degree
+
+// A shaving mirror on his camera faces straight behind the lens, and takes in this much.
+pub const mirror_half_view = 30 * degree
+
+pub table Summer | title: Str      | has_mirror: Bool {
+  first          | "First summer"  | false
+  second         | "Second summer" | true
+}
 
 // The towers run from west to east. A larger one takes longer to fall, in milliseconds.
 pub table Tower | title: Str    | bearing: Int | width: Int | height: Int | fall_time: Int {
@@ -28,9 +36,19 @@ pub const tower_distance = 92
 // Standing or falling, a tower reaches this angle to each side of its bearing.
 pub fn Tower.half_width(self) -> Int { @width * 39 }
 
-// Whether any of the tower is in the picture, when the camera points this way.
+// Whether any of the tower is in the lens, when the camera points this way.
 pub fn Tower.is_in_view(self, heading: Int) -> Bool {
   sweep_between(heading, @bearing).abs() <= half_view + @half_width()
+}
+
+pub fn Tower.is_in_mirror(self, summer: Summer, heading: Int) -> Bool {
+  // The mirror's middle is half a turn from the lens's.
+  off_center = half_turn - sweep_between(heading, @bearing).abs()
+  summer.has_mirror and off_center <= mirror_half_view + @half_width()
+}
+
+pub fn Tower.is_on_film(self, summer: Summer, heading: Int) -> Bool {
+  @is_in_view(heading) or @is_in_mirror(summer, heading)
 }
 
 // Something that a pebble can draw his eye to. Its charm is how long he first looks at it.

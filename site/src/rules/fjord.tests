@@ -22,3 +22,14 @@ test "the shore and the ice aren't water" {
   expect not is_water(Spot { east: -90, north: -10 })
   expect not is_water(Spot { east: 0, north: 100 })
 }
+
+test "the mirror takes in 30 degrees on each side of straight behind, and any part counts" (
+  tower: Tower,
+  spins: i8,
+) {
+  for side in [-1, 1] {
+    edge = tower.bearing + (180 + 360 * Int(spins) + 30 * side) * degree + side * tower.half_width()
+    expect tower.is_in_mirror(:second, edge) and not tower.is_on_film(:second, edge + side)
+    expect not tower.is_on_film(:first, edge)
+  }
+}

@@ -3,6 +3,7 @@ import ./fjord { Tower }
 
 pub type Intertitle =
   | arrival
+  | next_summer
   | missed(suspicion: Int, had: Int)
   | caught(tower: Tower, catches: Int)
   | nothing_left
@@ -22,6 +23,7 @@ pub table in_words(count: Int) -> Str {
 pub fn Intertitle.lines(self) -> (Text, Text) {
   match self {
     :arrival => ("Mr. Pym has rowed forty miles to film falling ice.", "You are the ice.")
+    :next_summer => ("Next summer.", "Mr. Pym has had an idea while shaving.")
     :missed(suspicion, had) => suspicious_lines(suspicion, had)
     :caught(tower, catches) => triumphant_lines(tower, catches)
     :nothing_left => ("There had been a glacier here.", "He has the brochure.")

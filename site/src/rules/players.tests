@@ -1,13 +1,13 @@
 // Ways of playing a whole afternoon, for the tests to share.
 import ./afternoon { Afternoon }
 import ./compass { Spot }
-import ./fjord { Lure, Tower }
+import ./fjord { Lure, Summer, Tower }
 import ./intertitle { Intertitle }
 import ./shoot { Shoot }
 import ./turn { Subject }
 
-pub fn begun() -> Shoot {
-  var shoot = Shoot()
+pub fn begun(summer: Summer = :first) -> Shoot {
+  var shoot = Shoot(summer: summer)
   shoot.dismiss_card()
   shoot
 }
@@ -82,6 +82,27 @@ pub fn play(posed: [Tower]) -> (Shoot, List<Intertitle>) {
 pub const dead_ahead = Spot { east: 0, north: 60 }
 
 pub type Move = tip(Tower) | lure(Lure) | flick(east: i8, north: i8) | flick_ahead | wait(u8)
+
+// Plays on until this time in the afternoon, past any card.
+pub fn play_until(edit shoot: Shoot, time: Int) {
+  shoot.dismiss_card()
+  while shoot.afternoon.now < time and not shoot.is_over() {
+    shoot.advance(1)
+    shoot.dismiss_card()
+  }
+}
+
+// Makes each move at its time in the afternoon, and plays on until `until`.
+pub fn scripted(summer: Summer, moves: [(Int, Move)], until: Int) -> Shoot {
+  var shoot = Shoot(summer: summer)
+  for (time, move) in moves {
+    play_until(edit shoot, time)
+    make(edit shoot, move)
+  }
+
+  play_until(edit shoot, until)
+  shoot
+}
 
 pub fn make(edit shoot: Shoot, move: Move) {
   match move {

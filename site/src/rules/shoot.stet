@@ -6,17 +6,17 @@ import ./countdown {
   Cue, has_kept_to, has_no_turn_between, is_clear_until, is_next, is_staying_put, was_quiet_before,
 }
 import ./fall { Fall }
-import ./fjord { Tower, glacier_bearing, is_water }
+import ./fjord { Summer, Tower, glacier_bearing, is_water }
 import ./intertitle { Intertitle }
 import ./lookout { what_comes_next }
 import ./pebble { Pebble, flight_time }
 import ./turn { notice }
 
 pub type Shoot {
-  pub readonly afternoon: Afternoon = Afternoon(),
+  pub readonly afternoon: Afternoon,
   pub readonly cameraman: Cameraman = Cameraman(),
   // The afternoon stands still while a card is up, so that nothing happens out of sight behind it.
-  pub readonly card: Intertitle? = Intertitle.arrival,
+  pub readonly card: Intertitle?,
   card_age: Int = 0,
   last_card_at: Int = 0,
   // How many falls he knows of, from seeing them or from counting the towers.
@@ -35,6 +35,8 @@ pub type Shoot {
   claim every pub method except [tip] { @afternoon.falls == old @afternoon.falls }
   claim every pub method except [flick] { @afternoon.pebbles == old @afternoon.pebbles }
   claim every pub method except [advance] { @afternoon.now == old @afternoon.now }
+  // The summer never changes under him.
+  claim every pub method { @afternoon.summer == old @afternoon.summer }
   // His mind keeps in step with the record.
   claim @cameraman.is_on_schedule(@afternoon)
   claim @cameraman.knows_his_aim(@afternoon)
@@ -67,7 +69,12 @@ pub type Shoot {
 
 const card_time = 3400
 
-pub fn Shoot.new() -> Shoot { Shoot {} }
+pub fn Shoot.new(summer: Summer = :first) -> Shoot {
+  claim result.afternoon.summer == summer
+
+  opening = if summer == :first { Intertitle.arrival } else { :next_summer }
+  Shoot { afternoon: Afternoon(summer: summer), card: opening }
+}
 
 pub fn Shoot.is_over(self) -> Bool {
   // The film never ends while a tower is standing or falling.

@@ -3,7 +3,7 @@ import ../premiere/commentary { review }
 import ./fjord { Lure }
 import ./players {
   Move, about_to_feint, after_flick_at_seal, begun, dead_ahead, distract, make, pans_of, play,
-  read_next_card,
+  read_next_card, scripted,
 }
 
 test "a careful glacier gets all seven past him, and his suspicion grows with each" {
@@ -243,4 +243,32 @@ test "in the first summer, the same moves bring the same turns and catches as th
     639418, 19609, 244750, 820294, 758826, 238836, 79050, 642432, 405925, 812539, 437397, 403688,
     717750, 63082, 572149, 428083, 845671, 291813, 238485, 278375,
   ]
+}
+
+test "the second summer opens on a card of its own" {
+  expect Shoot(summer: :second).card.map(card => card.lines())
+    == ("Next summer.", "Mr. Pym has had an idea while shaving.")
+}
+
+test "the mirror has two towers from the seal, three from the bell, and all from due south" {
+  (move, towers) = each(
+    (Move.lure(:seal), [Tower.needle, :bishop][..]),
+    (Move.lure(:bell), [Tower.dowager, :wardrobe, :olaf][..]),
+    (Move.lure(:gull), List<Tower>()[..]),
+    (Move.flick(0, -70), Tower.all[..]),
+  )
+  facing = scripted(:second, [(0, move)], 4000).afternoon.still(4000).heading
+  expect Tower.all.filter(tower => tower.is_in_mirror(:second, facing)) == towers
+  expect not Tower.all.any(tower => tower.is_on_film(:first, facing))
+}
+
+test "a tower that falls in the mirror is caught like any other, and doesn't hold him" {
+  (summer, caught_at, turns_back, words) = each(
+    (Summer.second, [4000][..], 10025, "“The Needle! I got it! I GOT it!”"),
+    (Summer.first, List<Int>()[..], 12740, "Odd."),
+  )
+  var shoot = scripted(summer, [(0, :lure(:seal)), (4000, :tip(:needle))], 4000)
+  expect read_next_card(edit shoot).lines().0 == words
+  expect shoot.afternoon.sightings.map(it => it.time) == caught_at
+  expect shoot.afternoon.turns.last_where(it => it.cause == :pan(:glacier))?.start == turns_back
 }

@@ -1,5 +1,5 @@
 // Words that hang in the player's view: the noises of a silent picture, and hints for the first
-// tower.
+// summer's first tower.
 import ../rules/compass { Spot }
 import ../rules/countdown { next_turn }
 import ../rules/fjord { Lure, Tower, lure_near }
@@ -34,7 +34,7 @@ pub fn all(shoot: Shoot) -> List<Exclamation> {
     } else if afternoon.now < fall.end() + lifetime and afternoon.was_caught(fall.tower) {
       found.push(Exclamation { words: "Caught on film!", above: over(fall.splash(), 48) })
     }
-  } else if hint(shoot) is some(words) {
+  } else if afternoon.summer == :first and hint(shoot) is some(words) {
     found.push(words)
   }
 

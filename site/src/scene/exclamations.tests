@@ -22,6 +22,13 @@ test "hints lead the player through the first tower, and then stop" {
   expect words_after(edit shoot, 1) == ["Caught on film!"]
 }
 
+test "the second summer has no hints" {
+  var shoot = begun(summer: :second)
+  expect words_after(edit shoot, 0) == []
+  shoot.flick(each(Lure.all).spot)
+  expect words_after(edit shoot, 1000).size == 1 and words_after(edit shoot, 2200) == []
+}
+
 test "the hint doesn't urge a tower when he's about to turn back" {
   var shoot = begun()
   shoot.flick(Lure.seal.spot)
