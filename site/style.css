@@ -124,7 +124,9 @@ footer small svg { width: 0.95em; height: 0.95em }
 .towers { flex: 7 1 36rem }
 .towers .in_shot { border-color: #3d6680; color: var(--tint) }
 .towers :is(.out_of_shot, .falling) { border-color: var(--tint); background: var(--tint); color: var(--night) }
-.towers .unseen { border-style: dashed }
+.towers :is(.unseen, .close_shave) { border-style: dashed }
+.towers .close_shave { border-color: white }
+.towers .close_shave small { font-weight: 700 }
 .towers .filmed { background: var(--silver); color: var(--night) }
 
 .lookout { display: flex; flex: 1 1 20rem; align-items: center; gap: 0.6rem }

@@ -39,6 +39,20 @@ test "a tower that goes in front of him is filmed" {
   expect tower_notes(tab)[6] == "filmed!"
 }
 
+test "a tower that goes under just before he looks is a close shave" {
+  set_time_limit(120s)
+  tab = start_afternoon()
+  tab.resize(320, 640)
+  tab.press("s")
+  wait(8s)
+  tab.press("7")
+  wait(2500ms)
+  expect tower_notes(tab)[6] == "unseen"
+  wait(250ms)
+  expect tower_notes(tab)[6] == "close shave"
+  expect not tab.overflows_horizontally(css("html, footer button"))
+}
+
 test "the dial shows where he looks, and where he's about to, before he moves" {
   set_time_limit(120s)
   tab = start_afternoon()

@@ -8,6 +8,9 @@ import ./turn { Subject, Turn, TurnTime, faces, heading, is_still, latest_subjec
 
 pub const spin_time = 2600
 
+// A fall is a close shave if he films its place less than this long after it's under.
+const whisker = 1000
+
 // One instant of the afternoon, with all that's needed to draw it.
 pub data Still {
   summer: Summer,
@@ -29,6 +32,10 @@ pub fn Still.shows_a_tower(self) -> Bool {
 // The first instant at which a fall was on film.
 pub data Sighting { fall: Fall, time: Int }
 
+// The first instant at which the place of an unseen fall was on film, if that was only just too
+// late.
+pub data Shave { fall: Fall, time: Int }
+
 pub type Afternoon {
   pub readonly summer: Summer,
   pub readonly now: Time = 0,
@@ -36,6 +43,7 @@ pub type Afternoon {
   pub readonly falls: List<Fall> = [],
   pub readonly pebbles: List<Pebble> = [],
   pub readonly sightings: List<Sighting> = [],
+  pub readonly shaves: List<Shave> = [],
 }
   claim every fall in @falls { fall.start <= @now }
   claim every pebble in @pebbles { pebble.start <= @now }
@@ -87,6 +95,28 @@ pub type Afternoon {
       @sightings[earlier].fall.end() <= @sightings[later].fall.start
     }
   }
+  // Each close shave is a real one, and that fall is nowhere on the film.
+  claim every shave in @shaves {
+    @falls.has(shave.fall)
+      and shave.time <= @now
+      and is_just_missed(@summer, @turns, shave.fall, shave.time)
+  }
+  claim every shave in @shaves {
+    every sighting in @sightings { sighting.fall.tower != shave.fall.tower }
+  }
+  // Every unseen fall that he only just missed is a close shave, from the first such instant.
+  claim every fall in @falls {
+    every time in 0..=@now {
+      if is_just_missed(@summer, @turns, fall, time) {
+        (any sighting in @sightings { sighting.fall == fall })
+          or any shave in @shaves { shave.fall == fall and shave.time <= time }
+      }
+    }
+  }
+  // Each counts just once, in the order that they fell.
+  claim every later in 0..@shaves.size {
+    every earlier in 0..later { @shaves[earlier].fall.end() <= @shaves[later].fall.start }
+  }
   claim every method { @summer == old @summer }
   // Nothing changes a still that's in the past.
   claim every method {
@@ -106,6 +136,10 @@ spec fn aim_by(turns: [Turn], time: Int) -> Int { turns.sum(turn => turn.change_
 
 pub spec fn is_filmed(summer: Summer, turns: [Turn], fall: Fall, time: Int) -> Bool {
   fall.start <= time < fall.end() and is_place_filmed(summer, turns, fall.tower, time)
+}
+
+spec fn is_just_missed(summer: Summer, turns: [Turn], fall: Fall, time: Int) -> Bool {
+  fall.end() <= time < fall.end() + 1000 and is_place_filmed(summer, turns, fall.tower, time)
 }
 
 // Some of the angle that the tower's fall takes up is within 35 degrees of where the camera points,
@@ -162,6 +196,16 @@ pub fn Afternoon.was_caught(self, tower: Tower) -> Bool {
   @sightings.any(sighting => sighting.fall.tower == tower)
 }
 
+pub fn Afternoon.was_close_shave(self, tower: Tower) -> Bool {
+  // No fall is both a catch and a close shave.
+  claim result
+    == (not @was_caught(tower) and any fall in @falls {
+      fall.tower == tower and any time in 0..=@now { is_just_missed(@summer, @turns, fall, time) }
+    })
+
+  @shaves.any(shave => shave.fall.tower == tower)
+}
+
 pub fn Afternoon.is_ice_falling(self) -> Bool { @falls.any(fall => @now < fall.end()) }
 
 // Whether a pan to a lure or a ripple has yet to start.
@@ -213,6 +257,14 @@ pub fn Afternoon.tick(edit self) {
   }
 
   @now += 1
+
+  // The next tower may be falling by now, so this needn't be the last fall.
+  if @falls.last_where(it => it.end() <= @now < it.end() + whisker) is some(fall) {
+    is_judged = @sightings.any(it => it.fall == fall) or @shaves.any(it => it.fall == fall)
+    if not is_judged and fall.tower.is_on_film(@summer, heading(@turns, @now)) {
+      @shaves.push(Shave { fall, time: @now })
+    }
+  }
 }
 
 // Tips a tower, unless it has gone already or another is still falling.

@@ -113,3 +113,23 @@ pub fn make(edit shoot: Shoot, move: Move) {
     :wait(steps) => shoot.advance(15 * Int(steps))
   }
 }
+
+// A second, a lure to flick at, and then a millisecond at which to tip a tower.
+pub const daring_plan: List<(Int, Lure, Int, Tower)> = [
+  (0, :seal, 6000, :cathedral),
+  (16, :gull, 21000, :organ),
+  (31, :seal, 36200, :dowager),
+  (46, :bell, 55900, :bishop),
+  (65, :gull, 69000, :wardrobe),
+  (78, :bell, 86800, :needle),
+  (95, :seal, 99100, :olaf),
+]
+
+// A whole afternoon, in which every tower is a close shave.
+pub fn dare(summer: Summer) -> Shoot {
+  moves = daring_plan.flat_map(((second, lure, time, tower)) => {
+    [(1000 * second, Move.lure(lure)), (time, Move.tip(tower))]
+  })
+
+  scripted(summer, moves, 200_000)
+}

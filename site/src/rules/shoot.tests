@@ -2,8 +2,8 @@ import random
 import ../premiere/commentary { review }
 import ./fjord { Lure }
 import ./players {
-  Move, about_to_feint, after_flick_at_seal, begun, dead_ahead, distract, make, pans_of, play,
-  read_next_card, scripted,
+  Move, about_to_feint, after_flick_at_seal, begun, dare, dead_ahead, distract, make, pans_of, play,
+  olaf_tipped_at, read_next_card, scripted,
 }
 
 test "a careful glacier gets all seven past him, and his suspicion grows with each" {
@@ -271,4 +271,23 @@ test "a tower that falls in the mirror is caught like any other, and doesn't hol
   expect read_next_card(edit shoot).lines().0 == words
   expect shoot.afternoon.sightings.map(it => it.time) == caught_at
   expect shoot.afternoon.turns.last_where(it => it.cause == :pan(:glacier))?.start == turns_back
+}
+
+test "a fall is a close shave if he films its place as it goes under, or within a second" {
+  (tipped, shaved_at, catches) =
+    each((7562, List<Int>()[..], 0), (7563, [10562], 0), (8562, [10562], 0), (8563, [], 1))
+  film = olaf_tipped_at(tipped)
+  expect film.shaves.map(it => it.time) == shaved_at and film.sightings.size == catches
+}
+
+test "the mirror makes a close shave too" {
+  moves = [(0, Move.lure(:gull)), (4000, :lure(:bell)), (4000, :tip(:olaf))]
+  (first, second) = (scripted(:first, moves, 30000), scripted(:second, moves, 30000))
+  expect second.afternoon.shaves.map(it => (it.fall.end(), it.time)) == [(6000, 6329)]
+  expect first.afternoon.shaves == [] and first.afternoon.sightings == []
+}
+
+test "a daring glacier has seven close shaves, in either summer" {
+  shoot = dare(each(Summer.all))
+  expect shoot.is_over() and shoot.afternoon.sightings == [] and shoot.afternoon.shaves.size == 7
 }

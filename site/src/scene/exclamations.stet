@@ -28,8 +28,17 @@ pub fn all(shoot: Shoot) -> List<Exclamation> {
     found.push(Exclamation { words: noise_of(lure), above })
   }
 
+  if afternoon.shaves.last() is some(shave) and is_fresh(shave.time, afternoon.now) {
+    // If the next tower has been caught, its words are at the usual height.
+    is_crowded = afternoon.sightings.any(it => it.fall.start > shave.fall.start)
+    above = over(shave.fall.splash(), if is_crowded { 30.0 } else { 48.0 })
+    found.push(Exclamation { words: "Close shave!", above })
+  }
+
   if afternoon.falls.last() is some(fall) {
-    if is_fresh(fall.end(), afternoon.now) and not afternoon.was_caught(fall.tower) {
+    is_plain_miss =
+      not afternoon.was_caught(fall.tower) and not afternoon.was_close_shave(fall.tower)
+    if is_fresh(fall.end(), afternoon.now) and is_plain_miss {
       found.push(Exclamation { words: "Unseen!", above: over(fall.splash(), 48) })
     } else if afternoon.now < fall.end() + lifetime and afternoon.was_caught(fall.tower) {
       found.push(Exclamation { words: "Caught on film!", above: over(fall.splash(), 48) })

@@ -1,4 +1,4 @@
-import ../rules/players { Move, begun, make, read_next_card }
+import ../rules/players { Move, after_flick_at_seal, begun, make, read_next_card }
 
 fn words_after(edit shoot: Shoot, milliseconds: Int) -> List<Text> {
   shoot.advance(milliseconds)
@@ -20,6 +20,26 @@ test "hints lead the player through the first tower, and then stop" {
   expect words_after(edit shoot, 0) == []
   shoot.tip(:needle)
   expect words_after(edit shoot, 1) == ["Caught on film!"]
+}
+
+// Little Olaf is under at 9,563 ms, and his place comes into the lens at 10,562.
+test "Close shave! replaces Unseen!, and stays long enough to be read" {
+  var shoot = after_flick_at_seal(7563)
+  shoot.tip(:olaf)
+  expect words_after(edit shoot, 2998) == ["Unseen!"]
+  expect words_after(edit shoot, 1) == ["Close shave!"]
+  expect words_after(edit shoot, 1099) == ["Close shave!"]
+  expect words_after(edit shoot, 1) == []
+}
+
+test "a close shave is called though the next tower is falling, and below the words for that" {
+  var shoot = after_flick_at_seal(8000)
+  shoot.tip(:olaf)
+  shoot.advance(2000)
+  shoot.tip(:wardrobe)
+  expect words_after(edit shoot, 562) == ["Close shave!"]
+  expect words_after(edit shoot, 300) == ["Close shave!", "Caught on film!"]
+  expect all(shoot).map(it => it.above.y) == [30, 48]
 }
 
 test "the second summer has no hints" {

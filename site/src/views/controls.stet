@@ -40,7 +40,7 @@ view LureButton(lure: Lure) {
   </button>
 }
 
-type Standing = in_shot | out_of_shot | falling | filmed | unseen
+type Standing = in_shot | out_of_shot | falling | filmed | close_shave | unseen
 
 fn standing_of(tower: Tower, afternoon: Afternoon) -> Standing {
   fall = afternoon.falls.first_where(it => it.tower == tower) else {
@@ -52,6 +52,7 @@ fn standing_of(tower: Tower, afternoon: Afternoon) -> Standing {
   }
 
   if afternoon.was_caught(tower) { return :filmed }
+  if afternoon.was_close_shave(tower) { return :close_shave }
   if fall.is_under_way(afternoon.now) { :falling } else { :unseen }
 }
 
@@ -74,6 +75,7 @@ view TowerButton(tower: Tower) {
         :in_shot | :out_of_shot => "takes {in_seconds(tower.fall_time).to_fixed(1)} s"
         :falling => "falling…"
         :filmed => "filmed!"
+        :close_shave => "close shave"
         :unseen => "unseen"
       }
     </small>
