@@ -176,8 +176,11 @@ footer small svg { width: 0.95em; height: 0.95em }
 .masthead { border-bottom: 4px double; font-size: 1.4em; font-style: italic; font-weight: 700 }
 .newsstand h2 { font-size: clamp(1.8rem, 6.5vmin, 3.2rem); font-variant: small-caps; font-weight: 700; line-height: 1 }
 .score { padding: 0.2rem; border-block: 1px solid; font-weight: 700 }
-.highlights { display: flex; flex-wrap: wrap; justify-content: center; gap: 4px; font-size: 0.95rem }
+.highlights, .shaves { display: flex; flex-wrap: wrap; align-items: center; justify-content: center; gap: 4px; font-size: 0.95rem }
+.highlights:empty { display: none }
 .highlights button { border-color: var(--night); background: var(--tint); color: var(--night) }
+.shaves p { padding-inline: 0.3rem; font-weight: 700 }
+.shaves button { border: 1px dashed var(--night); background: white; color: var(--night) }
 .again { justify-self: center; padding: 0.6rem 1.5rem; font-weight: 700 }
 .newsstand button:focus-visible { outline-color: var(--night) }
 

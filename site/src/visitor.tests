@@ -1,5 +1,6 @@
 // Steps that the page's tests share.
-import test_tabs { BrowserTab, TestColor, css, open_tab }
+import test_tabs { BrowserTab, TestColor, becomes_true, css, open_tab, wait }
+import ./rules/fjord { Tower }
 
 // Opens the page, and goes past the title and the first card.
 pub fn start_afternoon() -> BrowserTab {
@@ -8,6 +9,16 @@ pub fn start_afternoon() -> BrowserTab {
   tab.click("Roll the picture")
   tab.click("Go on")
   tab
+}
+
+// Tips these towers, each as soon as the last is under, and waits for the premiere.
+pub fn finish_with(tab: BrowserTab, towers: [Tower]) {
+  for tower in towers {
+    tab.press("{Int(tower) + 1}")
+    wait(Duration.from_ms(tower.fall_time + 300))
+  }
+
+  expect becomes_true(20s, () => tab.is_visible(css(".screen")))
 }
 
 pub fn tower_notes(tab: BrowserTab) -> List<Text> { tab.texts(css(".towers small")) }

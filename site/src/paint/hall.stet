@@ -7,6 +7,7 @@ import ../solid/curves { arch, noise }
 import ./picture { Pen, fill_polygon }
 
 const cheers: List<Text> = ["Bravo!", "Encore!", "Hurrah!", "Gosh!", "Bravo!", "Again!"]
+const groans: List<Text> = ["Ohhh!", "Argh!", "Nooo!", "Drat!", "Ohhh!", "Alas!"]
 
 pub fn paint(pen: Pen, size: Pixel, mood: Reaction, seconds: F64, pointed: Patch?) {
   pen.clear_rect(0, 0, size.x, size.y)
@@ -18,6 +19,8 @@ pub fn paint(pen: Pen, size: Pixel, mood: Reaction, seconds: F64, pointed: Patch
   for number, cheer in cheers {
     if mood.applause > 0 {
       paint_remark(pen, size, cheer, F64(number), seconds * 0.8)
+    } else if mood.groan > 0 {
+      paint_remark(pen, size, groans[number], F64(number), seconds * 0.5)
     } else if mood.boredom > 0.3 + 0.6 * noise(F64(number)) {
       paint_remark(pen, size, "z z z", F64(number), seconds * 0.25)
     }

@@ -1,4 +1,4 @@
-// The audience, who nod off through the film unless a tower falls.
+// The audience, who nod off through the film unless a tower falls, or is only just missed.
 import math { pi }
 import ../rules/afternoon { Afternoon }
 import ../scene/boatman { Mood }
@@ -9,11 +9,11 @@ import ../solid/curves { arch, jitter, noise, progress }
 import ../solid/mesh { Mesh, ball, drum, joined, lathe, rod }
 import ../solid/place { Place, Point, at, point }
 import ../solid/sketch { Sketch }
-import ./commentary { applauded, applause_after_fall }
+import ./commentary { applauded, applause_after_fall, groan_time, lamented }
 import ./stick { Patch }
 
-// Both are from 0 to 1.
-pub data Reaction { applause: F64 = 0.0, boredom: F64 = 0.0 }
+// Each is from 0 to 1.
+pub data Reaction { applause: F64 = 0.0, groan: F64 = 0.0, boredom: F64 = 0.0 }
 
 pub fn reaction(film: Afternoon, time: Int) -> Reaction {
   if applauded(film, time) is some(sighting) {
@@ -21,8 +21,14 @@ pub fn reaction(film: Afternoon, time: Int) -> Reaction {
     return Reaction { applause: progress(F64(time_left), 0, 700) }
   }
 
+  groan = if lamented(film, time) is some(shave) {
+    progress(F64(shave.time + groan_time - time), 0, 250)
+  } else {
+    0.0
+  }
+
   last_thrill = film.sightings.last_where(it => it.time <= time)?.time else 0
-  Reaction { boredom: progress(F64(time - last_thrill), 8000, 60000) }
+  Reaction { groan, boredom: (1 - groan) * progress(F64(time - last_thrill), 8000, 60000) }
 }
 
 const screen_distance = 70.0
@@ -45,6 +51,16 @@ const arm = joined([
   rod(point(0, 0, 0), point(0, 5, 0), 0.45, 0.3),
   pym.mitten.placed(at(0, 5.3, 0).scaled(1.4)),
 ])
+
+// Both hands are on the head, with the elbows out.
+const clutching_arms = joined([-1.0, 1.0].flat_map(side => {
+  (elbow, hand) = (point(side * 3.4, -0.4, -0.8), point(side * 1.3, 0.6, -1.6))
+  [
+    rod(point(side * 2.2, -2.8, -0.4), elbow, 0.45, 0.5),
+    rod(elbow, hand, 0.45, 0.5),
+    pym.mitten.placed(Place { origin: hand }.scaled(1.5)),
+  ]
+}))
 
 const top_hat = joined([drum(0.2, 2.2, 7, 0.26), drum(2.6, 1.3, 7, 0.22).placed(at(0, 0.2, 0))])
 
@@ -129,17 +145,23 @@ fn draw_patron(
 ) {
   beat = seconds * (1.6 + noise(seed)) + seed
   sleep = progress(mood.boredom, 0.9 * noise(seed + 0.3), 0.9 * noise(seed + 0.3) + 0.06)
-  body = chair.moved(0, mood.applause * 1.6 * arch(beat.floor_mod(1)) - 0.6 * sleep, 0)
+  body = chair.moved(0, mood.applause * 1.6 * arch(beat.floor_mod(1)) - 0.6 * sleep - 3, 0)
+    .rolled(0.3 * mood.groan * (beat * 2).sin())
+    .moved(0, 3, 0)
   slump = sleep * jitter(seed + 0.6).sign() * (0.7 + 0.07 * beat.sin())
   neck = body.moved(0, -1.5, 0).rolled(slump).moved(0, 1.5, 0)
   toss = progress(beat.floor_mod(8), 0, 2.6)
   hat = neck.moved(0, 1 + mood.applause * toss_height * arch(toss), 0)
     .rolled(mood.applause * (toss * 2 * pi).sin())
 
-  light = 1 + 0.3 * mood.applause
+  light = 1 + 0.3 * (mood.applause + mood.groan)
   sketch.add(shoulders, body, light: light)
   sketch.add(head, neck, light: light)
   sketch.add(hats[(noise(seed + 0.9) * 3).to_int_clamped(0, 2)], hat, light: light)
+  if mood.groan > 0 {
+    sketch.add(clutching_arms, body.moved(0, 4 * (mood.groan - 1), 0))
+  }
+
   if mood.applause == 0 { return }
   for side in [-1.0, 1.0] {
     clap = side * (0.3 * (beat * 9).sin() - 0.1)
@@ -177,7 +199,8 @@ fn on_stage(across: F64) -> Place {
 // He stands by the screen, and either bows or wilts.
 fn draw_pym(edit sketch: Sketch, across: F64, mood: Reaction, bow: F64) {
   (feet, outward) = (on_stage(across).tipped(bow), -across.sign())
-  face = feet.moved(0, pym.neck_height, 0).tipped(0.45 * mood.boredom).scaled(1.25)
+  face =
+    feet.moved(0, pym.neck_height, 0).tipped(0.45 * mood.boredom + 0.7 * mood.groan).scaled(1.25)
   wave = outward * (2.8 - 2.2 * mood.applause)
   sketch.add(pym.body, feet, light: 1.5)
   sketch.add(arm, feet.moved(outward * 1.3, 7, 0).rolled(wave).scaled(0.7))

@@ -1,7 +1,7 @@
 import ../rules/afternoon { Still }
 import ../rules/fall { Fall }
 import ../rules/fjord { Tower, half_view }
-import ../rules/players { play }
+import ../rules/players { olaf_tipped_at, play }
 import ../scene/world
 import ../solid/sketch { Shape }
 import ./stick { patch_of }
@@ -26,6 +26,16 @@ test "their applause dies away, and is over three seconds after the tower is und
   expect [0, 2300, 2650, 3000].map(after => reaction(film, under + after).applause)
     == [1, 1, 0.5, 0]
   for time in under + 3000..film.now by 100 { expect reaction(film, time).applause == 0 }
+}
+
+test "they groan for two seconds from a close shave, with their hands to their heads" {
+  film = olaf_tipped_at(8000)
+  expect [10561, 10562, 12561, 12562].map(time => reaction(film, time).groan > 0)
+    == [false, true, true, false]
+  expect reaction(film, 11000) == Reaction { groan: 1 }
+  (calm, groaning) = (Reaction {}, reaction(film, 11000))
+  expect sketch_house(pixel(320, 470), groaning, 1).solids.size
+    > sketch_house(pixel(320, 470), calm, 1).solids.size + 100
 }
 
 // The screen is 686 by 514 pixels, and its bottom edge is 537 from the top of the hall.

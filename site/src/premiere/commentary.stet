@@ -1,5 +1,5 @@
 // What the audience makes of the film, as it runs and in the next day's paper.
-import ../rules/afternoon { Afternoon, Sighting, Still }
+import ../rules/afternoon { Afternoon, Shave, Sighting, Still }
 import ../rules/fall { hits }
 import ../rules/fjord { Lure, Tower }
 import ../rules/intertitle { in_words }
@@ -7,6 +7,7 @@ import ../rules/lookout { movement_at, subject_at }
 import ../scene/gags
 
 pub const applause_after_fall = 3000
+pub const groan_time = 2000
 
 // The sighting that they're applauding at this point in the film.
 pub fn applauded(film: Afternoon, time: Int) -> Sighting? {
@@ -29,6 +30,22 @@ pub fn applauded(film: Afternoon, time: Int) -> Sighting? {
   film.sightings.last_where(it => it.time <= time < it.fall.end() + applause_after_fall)
 }
 
+// The close shave that they're groaning at.
+pub fn lamented(film: Afternoon, time: Int) -> Shave? {
+  // They groan for two seconds from each, unless they're applauding, and always for the latest.
+  claim (result is not none)
+    == (applauded(film, time) is none
+      and any it in film.shaves { it.time <= time < it.time + 2000 })
+  claim if result is some(it) {
+    film.shaves.has(it)
+      and it.time <= time < it.time + 2000
+      and every other in film.shaves { not (it.time < other.time <= time) }
+  }
+
+  if applauded(film, time) is not none { return none }
+  film.shaves.last_where(it => it.time <= time < it.time + groan_time)
+}
+
 pub fn caption(film: Afternoon, time: Int) -> Text {
   // It names the tower that's falling on the screen.
   claim every it in film.sightings {
@@ -37,8 +54,16 @@ pub fn caption(film: Afternoon, time: Int) -> Text {
     }
   }
 
+  claim if lamented(film, time) is some(it) {
+    result == "{it.fall.tower.full_title()}, missed by a whisker."
+  }
+
   if applauded(film, time) is some(it) {
     return "{it.fall.tower.full_title()} falls! Wild applause!"
+  }
+
+  if lamented(film, time) is some(it) {
+    return "{it.fall.tower.full_title()}, missed by a whisker."
   }
 
   match movement_at(film, time) {

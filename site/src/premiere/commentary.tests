@@ -2,7 +2,8 @@ import extra/space/integer
 import ../rules/compass { Spot, sweep_between }
 import ../rules/lookout { what_he_is_doing }
 import ../rules/players {
-  Move, about_to_feint, after_flick_at_seal, begun, dead_ahead, distract, make, play,
+  Move, about_to_feint, after_flick_at_seal, begun, dead_ahead, distract, make, olaf_tipped_at,
+  play, scripted,
 }
 import ../scene/world
 import ../solid/camera { pixel }
@@ -54,13 +55,44 @@ test "the applause passes to a tower that falls on the heels of another, and the
   ]
 }
 
-test "if he's only just too late, he gets the splash" {
-  var shoot = begun()
-  distract(edit shoot, :seal)
-  shoot.advance(5300)
-  shoot.tip(:olaf)
-  shoot.advance(3000)
-  expect captions_of(shoot.afternoon).last() == "A splash. Only the splash."
+test "if he's too late for a close shave, but not by much, he gets the splash" {
+  film = scripted(:first, [(0, :lure(:seal)), (7600, :tip(:needle))], 11400).afternoon
+  expect film.shaves == [] and caption(film, 11200) == "A splash. Only the splash."
+}
+
+const whisker = "Little Olaf, missed by a whisker."
+
+test "a close shave has the caption for two seconds" {
+  film = olaf_tipped_at(each(7563, 8350, 8562))
+  expect [10561, 10562, 12561, 12562].map(time => caption(film, time) == whisker)
+    == [false, true, true, false]
+  expect not captions_of(olaf_tipped_at(7562)).has(whisker)
+}
+
+test "applause takes precedence over a groan" {
+  moves = [(0, Move.lure(:seal)), (8000, :tip(:olaf)), (11000, :tip(:needle))]
+  film = scripted(:first, moves, 20000).afternoon
+  expect [10999, 11000].map(time => caption(film, time))
+    == [whisker, "The Needle falls! Wild applause!"]
+}
+
+// He swings to the glacier's eastern edge and away after each fall, which he misses.
+test "of two close shaves, they groan for the later" {
+  var film = Afternoon()
+  for (start, sweep) in [(1000, 9000), (4800, -3000), (5000, 3000), (6300, -9000)] {
+    _ = film.pan(:ripple, sweep, 100, start)
+  }
+
+  for (time, tower) in [(2000, Tower.olaf), (4000, :needle)] {
+    while film.now < time { film.tick() }
+    expect film.tip(tower)
+  }
+
+  while film.now < 6500 { film.tick() }
+  [olaf, needle] = film.shaves.map(it => it.time) else panic("not two close shaves")
+  expect needle < olaf + 2000
+  expect [needle - 1, needle].map(time => caption(film, time))
+    == [whisker, "The Needle, missed by a whisker."]
 }
 
 test "a ripple's caption names the glacier if that's in the picture" {
@@ -119,7 +151,9 @@ test "whichever way a ripple lies, the words name the glacier just when there's 
     }
 
     expect words == expected.0
-    if applauded(film, time) is none { expect caption(film, time) == expected.1 }
+    if applauded(film, time) is none and lamented(film, time) is none {
+      expect caption(film, time) == expected.1
+    }
   }
 }
 

@@ -26,6 +26,8 @@ pub view Premiere() {
     aria-label={
       if show.pointed_out is some(tower) {
         "Mr. Pym points a long stick at the screen: {tower.full_title()}"
+      } else if show.house.groan > 0 {
+        "The audience groans"
       } else {
         "The audience"
       }
@@ -105,6 +107,7 @@ pub view ProjectorControls() {
 
 view Review() {
   live sightings = show.shoot.afternoon.sightings
+  live shaves = show.shoot.afternoon.shaves
 
   (headline, verdict) = review(@sightings.size)
 
@@ -114,14 +117,19 @@ view Review() {
       <h2>{headline}</h2>
       <p class="score">"{@sightings.size} of {Tower.all.size} towers caught on film"</p>
       <p>{verdict}</p>
-      <div class="highlights">
-        for sighting in @sightings key sighting.time {
-          <button on.click={show.play_from(sighting.time - 1000)}>
-            "▸ {sighting.fall.tower.title}"
-          </button>
-        }
+      <div class="highlights" role="group" aria-label="Catches">
+        for it in @sightings key it.time { <Replay tower={it.fall.tower} time={it.time}/> }
+      </div>
+      <div class="shaves" role="group" aria-label="Close shaves">
+        <p>{@shaves.size.with_noun("close shave", "close shaves")}</p>
+        for it in @shaves key it.time { <Replay tower={it.fall.tower} time={it.time}/> }
       </div>
       <button class="again" on.click={show.begin()}>"Another afternoon"</button>
     </article>
   </div>
+}
+
+// Plays the film from a second before this instant.
+view Replay(tower: Tower, time: Int) {
+  <button on.click={show.play_from(time - 1000)}>"▸ {tower.title}"</button>
 }

@@ -1,6 +1,6 @@
 import random
 import test_tabs { BrowserTab, becomes_true, css, wait }
-import ../visitor { is_blue, start_afternoon, tower_notes }
+import ../visitor { finish_with, is_blue, start_afternoon, tower_notes }
 
 with test_tabs
 
@@ -356,4 +356,31 @@ test "a pause stops a hold's clock, winding ends it, and running through it agai
   expect not is_pointing(tab)
   wait(250ms)
   expect tab.value("Wind the film").to_int() is some(notch) and notch > held_at + 6
+}
+
+test "the review counts a close shave, and plays from a second before it, to a groan" {
+  set_time_limit(300s)
+  tab = start_small()
+  tab.press("s")
+  wait(8s)
+  tab.press("7")
+  expect becomes_true(15s, () => tab.is_visible("Go on"))
+  tab.click("Go on")
+  finish_with(tab, Tower.all[..6])
+  tab.click("Skip to the review")
+  wait(1s)
+  expect tab.texts(css(".shaves")) == ["1 close shave ▸ Little Olaf"]
+  tab.click("▸ Little Olaf")
+
+  // The film runs at 130%, or faster until he turns, so that second takes about 650 ms, and the
+  // groan 1,540.
+  expect captions(tab) == ["A dry seal, on placid water."]
+  var groans = List<Bool>()
+  for _ in 0..10 {
+    wait(250ms)
+    groans.push(tab.name_of(css(".hall")) == "The audience groans")
+    expect (captions(tab) == ["Little Olaf, missed by a whisker."]) == groans.last()
+  }
+
+  expect groans == List.filled(2, false) + List.filled(6, true) + List.filled(2, false)
 }
