@@ -92,6 +92,13 @@ button.ticket:hover { background: white }
 .title h1 { font-size: 3.1rem; font-style: italic; font-weight: 700; line-height: 1 }
 .tinted { color: var(--tint) }
 
+.summers { display: grid; grid-template-columns: 1fr 1fr; gap: 4px; width: 100% }
+.summers button { flex-direction: column; gap: 0; padding: 0.4rem 0.3rem; line-height: 1.2; white-space: normal }
+.summers span { font-weight: 700 }
+.summers small { color: inherit; font-size: 0.8rem; font-style: italic; text-wrap: balance }
+.title .summers button { background: var(--silver); color: var(--night) }
+.title .summers button:hover { background: white }
+
 .intertitle {
   position: absolute;
   inset: 0;
@@ -181,7 +188,9 @@ footer small svg { width: 0.95em; height: 0.95em }
 .highlights button { border-color: var(--night); background: var(--tint); color: var(--night) }
 .shaves p { padding-inline: 0.3rem; font-weight: 700 }
 .shaves button { border: 1px dashed var(--night); background: white; color: var(--night) }
-.again { justify-self: center; padding: 0.6rem 1.5rem; font-weight: 700 }
+.encore { display: flex; flex-wrap: wrap; align-items: center; justify-content: center; gap: 0.3rem 0.8rem }
+.new-best { font-style: italic; font-weight: 700 }
+.again { padding: 0.6rem 1.5rem; font-weight: 700 }
 .newsstand button:focus-visible { outline-color: var(--night) }
 
 @keyframes hot-off-the-press { from { rotate: -540deg; scale: 0 } }
@@ -198,6 +207,20 @@ footer small svg { width: 0.95em; height: 0.95em }
   footer small { font-size: 0.72rem }
   .lookout svg { width: 3.2rem }
   .lookout [role="status"] { font-size: 1rem }
+}
+
+/* The whole paper shows at once, even with a button for each tower. */
+@container (max-width: 30rem) or (max-height: 44rem) {
+  .newsstand article { gap: 0.5rem; padding-block: 0.8rem 1rem; font-size: 1rem }
+}
+
+@container (max-width: 30rem) {
+  .newsstand { padding: 0.25rem 0.6rem }
+  .newsstand article { gap: 0.35rem; padding: 0.4rem 0.6rem 0.6rem; rotate: -0.7deg; font-size: 0.875rem; line-height: 1.25 }
+  .newsstand h2 { font-size: 1.5rem }
+  .highlights, .shaves { font-size: 0.85rem }
+  .newsstand :is(.highlights, .shaves) button { padding: 0.3rem 0.4rem }
+  .again { padding: 0.45rem 0.8rem }
 }
 
 @media (max-height: 30rem) {

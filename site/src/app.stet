@@ -2,7 +2,9 @@
 import icons { Icon }
 import ./music/piano
 import ./premiere/projector { Projector }
+import ./records
 import ./rules/afternoon { Afternoon }
+import ./rules/bests { Bests }
 import ./rules/shoot { Shoot }
 import ./show
 import ./views/cards { Card, Title }
@@ -16,6 +18,10 @@ import ./views/stage { Stage }
 claim never uses Afternoon.new except [Shoot.new]
 claim never uses Shoot.new except [show.begin, show.rehearsal]
 claim never uses show.begin except [cards.Title, premiere.Review]
+
+// A best only comes from the afternoon that has just been played, or from what was saved.
+claim never uses Bests.record except [records.record]
+claim never uses records.record except [show.record_if_over]
 
 // Only the premiere's own controls wind or pause the film.
 claim never uses Projector.wind_to except [premiere.ProjectorControls, premiere.Review]

@@ -2,8 +2,10 @@
 import ./premiere/audience { Reaction, reaction }
 import ./premiere/commentary { applauded }
 import ./premiere/projector { Projector }
+import ./records
+import ./rules/bests { is_no_worse, score_of }
 import ./rules/compass { Spot }
-import ./rules/fjord { Tower }
+import ./rules/fjord { Summer, Tower }
 import ./rules/shoot { Shoot }
 
 pub type Act = title | afternoon | premiere
@@ -13,6 +15,9 @@ pub var shoot = rehearsal()
 pub var projector = Projector()
 pub var is_film_paused = false
 pub var is_help_open = false
+pub var is_new_best = false
+
+pub live summer = @shoot.afternoon.summer
 
 // The premiere is on just when the shoot is over, and a Shoot that's over never changes its film.
 pub live act = if @shoot.is_over() {
@@ -53,6 +58,9 @@ tested claim if @act == :premiere { @projector.time <= @shoot.afternoon.now }
 // title, at the first instant, and unpaused.
 tested claim if @act != :premiere { @projector == Projector() and not @is_film_paused }
 
+// However the shoot ends, its result has been recorded by the time that the premiere shows.
+tested claim is_no_worse(records.bests.of(@summer), score_of(@shoot))
+
 // A hidden tab gets no frames, so a longer gap than this many milliseconds counts as this one.
 const longest_frame = 250
 
@@ -63,8 +71,8 @@ fn rehearsal() -> Shoot {
   idle
 }
 
-pub fn begin() {
-  @shoot = Shoot()
+pub fn begin(chosen: Summer) {
+  @shoot = Shoot(summer: chosen)
   @projector = Projector()
   @is_film_paused = false
   @has_begun = true
@@ -74,7 +82,15 @@ pub fn tip(tower: Tower) { @shoot.tip(tower) }
 
 pub fn flick(target: Spot) { @shoot.flick(target) }
 
-pub fn dismiss_card() { @shoot.dismiss_card() }
+pub fn dismiss_card() {
+  if @shoot.card is none { return }
+  @shoot.dismiss_card()
+  record_if_over()
+}
+
+fn record_if_over() {
+  if @shoot.is_over() { @is_new_best = records.record(@shoot) }
+}
 
 pub fn wind_to(time: Int) { @projector.wind_to(@shoot.afternoon, time) }
 
@@ -103,6 +119,7 @@ task keep_time {
 fn advance(milliseconds: Size) {
   if @act != :premiere {
     @shoot.advance(milliseconds)
+    record_if_over()
   } else {
     @projector.run(@shoot.afternoon, milliseconds)
   }

@@ -1,12 +1,30 @@
 // Steps that the page's tests share.
-import test_tabs { BrowserTab, TestColor, becomes_true, css, open_tab, wait }
-import ./rules/fjord { Tower }
+import test_tabs { BrowserTab, TestColor, becomes_true, css, open_blank_tab, open_tab, wait }
+import ./rules/fjord { Summer, Tower }
 
 // Opens the page, and goes past the title and the first card.
-pub fn start_afternoon() -> BrowserTab {
-  tab = open_tab("/")
+pub fn start_afternoon(browser: Str = "tab") -> BrowserTab {
+  tab = open_tab("/", browser: browser)
   tab.set_frame_rate(4)
   tab.click("Roll the picture")
+  tab.click("Go on")
+  tab
+}
+
+// Opens the page on a small phone, with this as what was saved.
+pub fn open_with_saved(text: Str) -> BrowserTab {
+  tab = open_blank_tab()
+  tab.store(:local, "bests", text)
+  tab.resize(320, 640)
+  tab.visit("/")
+  tab.set_frame_rate(4)
+  tab
+}
+
+// The same, for someone who has played before, and then goes past the title and the first card.
+pub fn start_summer(summer: Summer) -> BrowserTab {
+  tab = open_with_saved(`{"first":{"caught":1,"shaves":3}}`)
+  tab.click(css("#{summer.name}"))
   tab.click("Go on")
   tab
 }

@@ -27,10 +27,11 @@ pub type Bests { first: Score? = none, second: Score? = none }
     every summer: Summer { is_no_worse(@of(summer), (old self).of(summer)) }
   }
 
-Bests is Json
+pub Bests is Json
 
 // Fewest towers caught comes first, and then most close shaves. Any result is better than none.
-pub spec fn is_no_worse(score: Score?, other: Score?) -> Bool {
+// Only claims use this, so that they judge the code below by other words than its own.
+pub fn is_no_worse(score: Score?, other: Score?) -> Bool {
   theirs = other else return true
   ours = score else return false
   ours.caught < theirs.caught or (ours.caught == theirs.caught and ours.shaves >= theirs.shaves)

@@ -12,6 +12,7 @@ import ../rules/fjord { Tower }
 import ../scene/world
 import ../show
 import ../solid/camera { Pixel, pixel }
+import ./cards { Summers }
 
 pub view Premiere() {
   <canvas
@@ -124,7 +125,11 @@ view Review() {
         <p>{@shaves.size.with_noun("close shave", "close shaves")}</p>
         for it in @shaves key it.time { <Replay tower={it.fall.tower} time={it.time}/> }
       </div>
-      <button class="again" on.click={show.begin()}>"Another afternoon"</button>
+      <div class="encore">
+        if show.is_new_best { <p class="new-best">"A new best!"</p> }
+        <button class="again" on.click={show.begin(show.summer)}>"Another afternoon"</button>
+      </div>
+      <Summers/>
     </article>
   </div>
 }

@@ -85,8 +85,8 @@ fn dismiss(tab: BrowserTab, how: Dismissal) {
 }
 
 // A small window is quicker to paint.
-fn start_small() -> BrowserTab {
-  tab = start_afternoon()
+fn start_small(browser: Str = "tab") -> BrowserTab {
+  tab = start_afternoon(browser: browser)
   tab.resize(390, 700)
   tab
 }
@@ -246,7 +246,7 @@ fn opening_of_premiere(tab: BrowserTab) -> List<(Text, Text, List<Bool>)> {
 test "whatever came before, and however the last card goes, a premiere opens as on a fresh page" {
   set_time_limit(300s)
   last_card = each(Dismissal.all)
-  fresh = start_small()
+  fresh = start_small(browser: "another")
   hurry_to_premiere(fresh, :run_out)
   expect_title(fresh)
   expected = opening_of_premiere(fresh)
