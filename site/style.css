@@ -36,6 +36,8 @@ dialog { width: min(42rem, 94vw); max-width: none; border: 4px double var(--pewt
 dialog h2 { font-size: 1.8rem; font-style: italic }
 dialog .shortcuts { display: block; columns: 14rem; font-size: 0.95rem }
 dialog li { margin-bottom: 0.5rem }
+/* This takes the focus, so it stays in sight, and a long help still opens at its top. */
+dialog .ticket { position: sticky; bottom: 0; box-shadow: 0 0 0 6px var(--night) }
 
 button {
   height: auto;
@@ -92,9 +94,9 @@ button.ticket:hover { background: white }
 .title h1 { font-size: 3.1rem; font-style: italic; font-weight: 700; line-height: 1 }
 .tinted { color: var(--tint) }
 
-.summers { display: grid; grid-template-columns: 1fr 1fr; gap: 4px; width: 100% }
+.summers { display: grid; grid-template-columns: 1fr 1fr; gap: 6px; width: 100% }
 .summers button { flex-direction: column; gap: 0; padding: 0.4rem 0.3rem; line-height: 1.2; white-space: normal }
-.summers span { font-weight: 700 }
+.summers span { font-size: 0.95em; font-weight: 700; white-space: nowrap }
 .summers small { color: inherit; font-size: 0.8rem; font-style: italic; text-wrap: balance }
 .title .summers button { background: var(--silver); color: var(--night) }
 .title .summers button:hover { background: white }
@@ -130,6 +132,7 @@ footer small svg { width: 0.95em; height: 0.95em }
 .lures .long { font-size: min(1em, 3.75cqw) }
 .towers { flex: 7 1 36rem }
 .towers .in_shot { border-color: #3d6680; color: var(--tint) }
+.towers .in_mirror { border-color: white; background: black; box-shadow: inset 0 0 0 2px black, inset 0 0 0 3px var(--pewter); color: var(--tint) }
 .towers :is(.out_of_shot, .falling) { border-color: var(--tint); background: var(--tint); color: var(--night) }
 .towers :is(.unseen, .close_shave) { border-style: dashed }
 .towers .close_shave { border-color: white }
@@ -141,6 +144,8 @@ footer small svg { width: 0.95em; height: 0.95em }
 .lookout .face { fill: #232323; stroke: var(--pewter) }
 .lookout .gaze { fill: var(--silver) }
 .lookout .goal { fill: none; stroke: white; stroke-width: 2; stroke-dasharray: 4 3 }
+.lookout .mirror { fill: black; stroke: var(--silver); stroke-width: 2 }
+.lookout .mirror-goal { fill: none; stroke: white; stroke-width: 2; stroke-dasharray: 1.5 2.5 }
 .lookout .tower { fill: #2f97dc }
 .lookout text { fill: white; font-size: 19px; font-weight: 700; text-anchor: middle; mix-blend-mode: difference }
 .lookout p { padding: 0 0.35rem; white-space: nowrap }
@@ -205,6 +210,7 @@ footer small svg { width: 0.95em; height: 0.95em }
   footer { gap: 0.25rem 0.6rem; padding: 0.4rem 0.5rem; font-size: 0.9rem; line-height: 1.25 }
   footer fieldset button { flex-basis: 4.6rem; padding-block: 0.25rem }
   footer small { font-size: 0.72rem }
+  dialog { padding: 1rem; font-size: 0.95rem }
   .lookout svg { width: 3.2rem }
   .lookout [role="status"] { font-size: 1rem }
 }

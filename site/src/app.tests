@@ -1,5 +1,6 @@
 import test_tabs { becomes_true, css, open_tab, wait }
-import ./visitor { start_afternoon, tower_notes }
+import ./rules/fjord { Summer }
+import ./visitor { start_afternoon, start_summer, tower_notes }
 
 with test_tabs
 
@@ -77,6 +78,29 @@ test "while a wave spins him, the dial still marks the seal that he's turning to
   wait(1250ms)
   expect tab.texts(css(".lookout p")) == ["He is going round!", "Turns to the seal in 0.7 s"]
   expect tab.count(css(".goal")) == 2 and tab.count(css(".goal[transform='rotate(125)']")) == 2
+}
+
+test "the dial, the buttons and the help show the mirror, in the second summer alone" {
+  set_time_limit(120s)
+  summer = each(Summer.all)
+  tab = start_summer(summer)
+  buttons = tab.bounding_boxes(css("footer button"))
+  tab.press("s")
+  wait(1500ms)
+  marks = [".mirror[transform='rotate(180)']", ".mirror-goal[transform='rotate(305)']"]
+  expect marks.all(it => tab.count(css(it)) == if summer == :second { 1 } else { 0 })
+
+  wait(2500ms)
+  sign = if summer == :second { "in the mirror, " } else { "" }
+  expect tower_notes(tab)[..3] == ["{sign}takes 2.2 s", "{sign}takes 2.8 s", "takes 3.6 s"]
+  expect tab.count(css(".mirror[transform='rotate(305)']")) == if summer == :second { 1 } else { 0 }
+  expect tab.bounding_boxes(css("footer button")) == buttons
+
+  tab.click("How to play")
+  expect tab.bounding_box(css("dialog h2")).y > 0
+  expect tab.screen().contains("mirror") == (summer == :second)
+  expect tab.screen().contains("close shave")
+    and not tab.overflows_horizontally(css("html, dialog"))
 }
 
 test "the piano can be turned off, and on again" {

@@ -35,6 +35,7 @@ pub fn crown(still: Still) -> Place { head(still).moved(0, 1.35, -0.2).tipped(-0
 pub fn draw(edit sketch: Sketch, still: Still, mood: Mood) {
   sketch.add(pym.boat, deck(still))
   sketch.add(pym.movie_camera, tripod(still))
+  if still.summer.has_mirror { sketch.add(pym.shaving_mirror, tripod(still)) }
   sketch.add(pym.body, feet(still))
   draw_face(edit sketch, head(still).turned(mood.glance), mood)
   draw_cranking_arm(edit sketch, tripod(still), in_seconds(still.time) * 11)

@@ -1,6 +1,7 @@
 // Marks on the water that show where he's looking, and where he's about to.
+import math { pi }
 import ../rules/afternoon { Afternoon }
-import ../rules/fjord { half_view }
+import ../rules/fjord { half_view, mirror_half_view }
 import ../rules/turn { Turn, heading, notice }
 import ../solid/curves { mix, progress }
 import ../solid/place { Point }
@@ -8,12 +9,14 @@ import ../solid/sketch { Sketch }
 import ./survey { from_boat, radians }
 
 const spread = radians(half_view)
+const mirror_spread = radians(mirror_half_view)
 const beam_length = 112.0
 
 pub fn draw(edit sketch: Sketch, afternoon: Afternoon) {
   now = afternoon.now
   facing = radians(heading(afternoon.turns, now))
   draw_beam(edit sketch, facing)
+  if afternoon.summer.has_mirror { draw_mirror_beam(edit sketch, facing + pi) }
   for turn in afternoon.signals() {
     still_to_go = radians(turn.sweep - turn.swept(now))
     if turn.cause == :spin {
@@ -22,6 +25,7 @@ pub fn draw(edit sketch: Sketch, afternoon: Afternoon) {
       goal = radians(afternoon.goal(turn))
       draw_arrow(edit sketch, goal - still_to_go, goal, readiness(turn, now))
       draw_dashed_edges(edit sketch, goal)
+      if afternoon.summer.has_mirror { draw_mirror_dashes(edit sketch, goal + pi) }
     }
   }
 }
@@ -53,6 +57,34 @@ fn draw_dashed_edges(edit sketch: Sketch, facing: F64) {
   for edge in [facing - spread, facing + spread] {
     for from in 22..100 by 8 {
       sketch.add_flat(stripe(edge, F64(from), F64(from + 4)), 1, 0.75)
+    }
+  }
+}
+
+// The lens's beam is pale, so this one is dark, with bright ribs across it.
+fn draw_mirror_beam(edit sketch: Sketch, facing: F64) {
+  bearings = List.filled_by(9, step => facing + mirror_spread * (F64(step) / 4 - 1))
+  sketch.add_flat(bearings.map(it => from_boat(it, beam_length)) + [from_boat(0, 0)], 0, 0.42)
+  for rib in 1..=10 {
+    (near, far) = (beam_length * F64(rib) / 10 - 0.9, beam_length * F64(rib) / 10)
+    for step in 1..bearings.size {
+      (left, right) = (bearings[step - 1], bearings[step])
+      corners = [(left, near), (left, far), (right, far), (right, near)]
+      sketch.add_flat(corners.map(((bearing, distance)) => from_boat(bearing, distance)), 1, 0.55)
+    }
+  }
+
+  for edge in [facing - mirror_spread, facing + mirror_spread] {
+    sketch.add_flat(stripe(edge, 3, beam_length), 0, 0.9)
+  }
+}
+
+// These are finer than the lens's, and lie on a dark line.
+fn draw_mirror_dashes(edit sketch: Sketch, facing: F64) {
+  for edge in [facing - mirror_spread, facing + mirror_spread] {
+    sketch.add_flat(stripe(edge, 22, 100), 0, 0.75)
+    for from in 22..100 by 3 {
+      sketch.add_flat(stripe(edge, F64(from), F64(from) + 1.5), 1, 1)
     }
   }
 }

@@ -10,12 +10,15 @@ const overhead = Camera {
   focal_length: 100,
 }
 
-fn is_marked(afternoon: Afternoon, degrees: Int, distance: F64) -> Bool {
+fn tones_at(afternoon: Afternoon, degrees: Int, distance: F64) -> List<F64> {
   var sketch = Sketch(overhead)
   draw(edit sketch, afternoon)
-  sketch.flats.any(
-    shape => shape.covers(overhead.project(from_boat(radians(degrees * degree), distance)))
-  )
+  spot = overhead.project(from_boat(radians(degrees * degree), distance))
+  sketch.flats.filter(shape => shape.covers(spot)).map(shape => shape.tone)
+}
+
+fn is_marked(afternoon: Afternoon, degrees: Int, distance: F64) -> Bool {
+  not tones_at(afternoon, degrees, distance).is_empty()
 }
 
 test "the beam covers just what the lens takes in, and an arrow leads where it's going" {
@@ -32,6 +35,21 @@ test "the beam covers just what the lens takes in, and an arrow leads where it's
   expect [0, 83, 87, 153, 157].map(it => is_marked(afternoon, it, 60))
     == [false, false, true, true, false]
   expect not is_marked(afternoon, 60, 18)
+}
+
+test "the mirror has a dark beam straight behind, and its own dashes before a pan" {
+  var afternoon = Afternoon(summer: :second)
+  expect [148, 152, 208, 212].map(it => is_marked(afternoon, it, 60)) == [false, true, true, false]
+  expect tones_at(afternoon, 181, 60) == [0] and tones_at(afternoon, 1, 60).all(tone => tone == 1)
+  expect not is_marked(Afternoon(), 181, 60)
+
+  _ = afternoon.pan(:ripple, 90 * degree, 1000, 0)
+  expect [240, 270, 300].map(it => tones_at(afternoon, it, 55.5)) == [[0, 1], [], [0, 1]]
+  expect tones_at(afternoon, 240, 57) == [0]
+
+  for _ in 0..2000 { afternoon.tick() }
+  expect [181, 238, 242, 298, 302].map(it => is_marked(afternoon, it, 60))
+    == [false, false, true, true, false]
 }
 
 test "while a wave spins him, the dashed lines still mark where his pan will end" {

@@ -23,6 +23,14 @@ pub const movie_camera = joined([
   drum(0.7, 1.25, 8, 0.14).placed(at(0.1, lens_height + 2.3, -0.6).rolled(pi / 2)),
 ])
 
+// It's on a bracket at the camera's right, with its glass to the rear.
+pub const shaving_mirror = joined([
+  rod(point(0.8, lens_height + 0.8, 1), point(2.7, lens_height + 1.6, 1), 0.14, 0.15, sides: 3),
+  rod(point(2.7, lens_height + 1.6, 1), point(2.7, lens_height + 2.8, 1), 0.14, 0.15, sides: 3),
+  drum(0.3, 1.5, 10, 0.2).placed(at(2.7, lens_height + 4.2, 0.85).tipped(pi / 2)),
+  lathe([(0, 1.25), (0.1, 0)], 10, 1.9).placed(at(2.7, lens_height + 4.2, 0.75).tipped(-pi / 2)),
+])
+
 pub const body = joined([
   rod(point(-0.7, 0, 0), point(-0.6, 3.4, 0), 0.55, 0.5),
   rod(point(0.7, 0, 0), point(0.6, 3.4, 0), 0.55, 0.5),

@@ -40,15 +40,13 @@ view LureButton(lure: Lure) {
   </button>
 }
 
-type Standing = in_shot | out_of_shot | falling | filmed | close_shave | unseen
+type Standing = in_shot | in_mirror | out_of_shot | falling | filmed | close_shave | unseen
 
 fn standing_of(tower: Tower, afternoon: Afternoon) -> Standing {
   fall = afternoon.falls.first_where(it => it.tower == tower) else {
-    return if tower.is_in_view(heading(afternoon.turns, afternoon.now)) {
-      :in_shot
-    } else {
-      :out_of_shot
-    }
+    facing = heading(afternoon.turns, afternoon.now)
+    if tower.is_in_view(facing) { return :in_shot }
+    return if tower.is_in_mirror(afternoon.summer, facing) { :in_mirror } else { :out_of_shot }
   }
 
   if afternoon.was_caught(tower) { return :filmed }
@@ -70,9 +68,11 @@ view TowerButton(tower: Tower) {
     <small>
       if @standing == :in_shot {
         <Icon name={icons.eye}/> <span class="sr-only">"in shot, "</span>
+      } else if @standing == :in_mirror {
+        <Icon name={icons.mirror_round}/> <span class="sr-only">"in the mirror, "</span>
       }
       match @standing {
-        :in_shot | :out_of_shot => "takes {in_seconds(tower.fall_time).to_fixed(1)} s"
+        :in_shot | :in_mirror | :out_of_shot => "takes {in_seconds(tower.fall_time).to_fixed(1)} s"
         :falling => "falling…"
         :filmed => "filmed!"
         :close_shave => "close shave"

@@ -1,13 +1,21 @@
 // A map of his gaze, and the same in words. Nothing ever covers these, wherever the player circles.
 import ../rules/compass { degree }
-import ../rules/fjord { Lure, Tower, half_view }
+import ../rules/fjord { Lure, Tower, half_view, mirror_half_view }
 import ../rules/lookout
 import ../rules/turn { heading }
 import ../scene/survey { from_boat, radians }
 import ../show
 
-const rim = from_boat(radians(half_view), 48)
-const wedge = "M 0 0 L {-rim.x} {-rim.z} A 48 48 0 0 1 {rim.x} {-rim.z} Z"
+const wedge = sector(half_view, 48)
+const mirror_wedge = sector(mirror_half_view, 48)
+
+// It's ribbed, as its beam is on the water.
+const ribbed_wedge = [48.0, 22.0, 13.0].map(radius => sector(mirror_half_view, radius)).join(" ")
+
+fn sector(half_angle: Int, radius: F64) -> Text {
+  rim = from_boat(radians(half_angle), radius)
+  "M 0 0 L {-rim.x} {-rim.z} A {radius} {radius} 0 0 1 {rim.x} {-rim.z} Z"
+}
 
 pub view Lookout() {
   live facing = heading(show.shoot.afternoon.turns, show.shoot.afternoon.now)
@@ -18,9 +26,15 @@ pub view Lookout() {
     <svg viewBox="-50 -50 100 100" aria-hidden="true">
       <circle class="face" r="48"/>
       <path class="gaze" d={wedge} transform="rotate({@facing / degree})"/>
+      if show.summer.has_mirror {
+        <path class="mirror" d={ribbed_wedge} transform="rotate({@facing / degree + 180})"/>
+      }
       for index, turn in @signals key index {
         goal = show.shoot.afternoon.goal(turn)
         <path class="goal" d={wedge} transform="rotate({goal / degree})"/>
+        if show.summer.has_mirror {
+          <path class="mirror-goal" d={mirror_wedge} transform="rotate({goal / degree + 180})"/>
+        }
       }
       <Landmarks/>
     </svg>

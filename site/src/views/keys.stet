@@ -1,6 +1,7 @@
 // The keyboard, and the help that lists it.
 import widgets/dialog
 import widgets/shortcuts { Command }
+import ../records
 import ../rules/fjord { Lure, Tower }
 import ../show
 import ./stage
@@ -62,6 +63,14 @@ pub view Help() {
       <li>
         "He tires of each lure, so vary them, and drop the big towers early. Or pose, and make his name."
       </li>
+      <li>
+        "It’s a close shave if he films the spot less than a second after the tower is under. Your best has the fewest towers caught, and then the most close shaves."
+      </li>
+      if show.summer.has_mirror or (show.act == :title and records.is_second_summer_offered) {
+        <li>
+          "In the second summer, a shaving mirror on his camera looks straight behind him. Its beam is dark and ribbed, and it catches a falling tower just as the lens does."
+        </li>
+      }
     </ol>
     <p>"Drag to circle the fjord. Scroll or pinch to zoom."</p>
     <details><summary>"Keys"</summary><shortcuts.Sheet commands={commands}/></details>
