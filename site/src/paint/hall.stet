@@ -9,10 +9,17 @@ import ./picture { Pen, fill_polygon }
 const cheers: List<Text> = ["Bravo!", "Encore!", "Hurrah!", "Gosh!", "Bravo!", "Again!"]
 const groans: List<Text> = ["Ohhh!", "Argh!", "Nooo!", "Drat!", "Ohhh!", "Alas!"]
 
-pub fn paint(pen: Pen, size: Pixel, mood: Reaction, seconds: F64, pointed: Patch?) {
+pub fn paint(
+  pen: Pen,
+  size: Pixel,
+  mood: Reaction,
+  seconds: F64,
+  pointed: Patch?,
+  has_mirror: Bool,
+) {
   pen.clear_rect(0, 0, size.x, size.y)
   for side in [-1.0, 1.0] { paint_curtain(pen, size, side) }
-  for shape in sketch_house(size, mood, seconds, pointed: pointed).solids {
+  for shape in sketch_house(size, mood, seconds, pointed: pointed, has_mirror: has_mirror).solids {
     picture.paint_solid(pen, shape)
   }
 

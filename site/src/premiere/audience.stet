@@ -77,7 +77,13 @@ const glacier = lathe([(-12, 7), (-2, 6.5), (5, 5.6), (10, 3.8), (13, 0)], 6, 0.
 pub fn screen_size(hall: Pixel) -> Pixel { pixel(1, 0.75) * min(hall.x * 0.92, hall.y * 0.98) }
 
 // `pointed` is the part of the screen that Mr. Pym is pointing out.
-pub fn sketch_house(size: Pixel, mood: Reaction, seconds: F64, pointed: Patch? = none) -> Sketch {
+pub fn sketch_house(
+  size: Pixel,
+  mood: Reaction,
+  seconds: F64,
+  pointed: Patch? = none,
+  has_mirror: Bool = false,
+) -> Sketch {
   focal_length = screen_size(size).x * screen_distance / screen_width
   var sketch = Sketch(Camera {
     place: at(0, eye_height, 0),
@@ -86,11 +92,12 @@ pub fn sketch_house(size: Pixel, mood: Reaction, seconds: F64, pointed: Patch? =
     focal_length,
   })
 
-  // They keep their hats out of the way of what he's pointing at.
-  toss_height = if pointed is none { 14.0 } else { 1.5 }
+  // They keep their hats out of the way of what he's pointing at, and of the mirror.
+  height = if pointed is none { 14.0 } else { 1.5 }
+  tosses = Tosses { left: if has_mirror { 0.3 } else { height }, right: height }
   for row in 0..6 {
     if sketch.camera.project(seat(row, 0).origin).y > size.y + focal_length / 30 { break }
-    draw_row(edit sketch, row, mood, toss_height, seconds)
+    draw_row(edit sketch, row, mood, tosses, seconds)
   }
 
   if pointed is some(patch) {
@@ -103,7 +110,10 @@ pub fn sketch_house(size: Pixel, mood: Reaction, seconds: F64, pointed: Patch? =
   sketch
 }
 
-fn draw_row(edit sketch: Sketch, row: Int, mood: Reaction, toss_height: F64, seconds: F64) {
+// How high the hats go, on each side of the house.
+data Tosses { left: F64, right: F64 }
+
+fn draw_row(edit sketch: Sketch, row: Int, mood: Reaction, tosses: Tosses, seconds: F64) {
   // You take up three seats. On a narrow screen the aisle is out of sight, so you squeeze in.
   is_wide = sketch.camera.size.x > 1.3 * sketch.camera.size.y
   (your_row, your_seat, your_size) = if is_wide { (0, 5, 1.0) } else { (2, 2, 0.55) }
@@ -121,7 +131,7 @@ fn draw_row(edit sketch: Sketch, row: Int, mood: Reaction, toss_height: F64, sec
         seat(row, number),
         F64(row * 20 + number),
         mood,
-        toss_height,
+        if number <= 0 { tosses.left } else { tosses.right },
         seconds,
       )
     }

@@ -1,9 +1,11 @@
 import ../rules/afternoon { Still }
+import ../rules/compass { half_turn }
 import ../rules/fall { Fall }
-import ../rules/fjord { Tower, half_view }
+import ../rules/fjord { Tower, half_view, mirror_half_view }
 import ../rules/players { olaf_tipped_at, play }
 import ../scene/world
 import ../solid/sketch { Shape }
+import ./inset { inset_of }
 import ./stick { patch_of }
 
 test "they sleep through a film in which nothing falls" {
@@ -49,21 +51,37 @@ test "nobody's in the way of the screen, until they throw their hats" {
   expect is_anything_over_screen(Reaction { applause: 1 })
 }
 
-fn is_any_corner_covered(shapes: [Shape], by: [Shape]) -> Bool {
-  shapes.any(shape => shape.outline.any(corner => by.any(it => it.covers(corner))))
+fn is_any_corner_covered(shapes: [Shape], by: [Shape], left_of: F64) -> Bool {
+  shapes.any(
+    shape => shape.outline.any(corner => corner.x < left_of and by.any(it => it.covers(corner)))
+  )
 }
 
 // `across` goes from -100 with the tower at one edge of the lens to 100 with it at the other.
-fn expect_pointed_out(tower: Tower, across: Int, percent_fallen: Int, hall: Pixel) {
+fn expect_pointed_out(
+  tower: Tower,
+  across: Int,
+  percent_fallen: Int,
+  hall: Pixel,
+  in_mirror: Bool = false,
+) {
+  (behind, reach) = if in_mirror { (half_turn, mirror_half_view) } else { (0, half_view) }
   still = Still {
     ..Afternoon().still((tower.fall_time - 1) * percent_fallen / 100),
-    heading: tower.bearing + (half_view + tower.half_width()) * across / 100,
+    summer: if in_mirror { :second } else { :first },
+    heading: tower.bearing + behind + (reach + tower.half_width()) * across / 100,
     falls: [Fall { tower, start: 0 }],
   }
 
   screen = screen_size(hall)
   (patch, ovation) = (patch_of(tower, still, screen), Reaction { applause: 1 })
-  house = sketch_house(hall, ovation, F64(across + percent_fallen) / 7, pointed: patch)
+  house = sketch_house(
+    hall,
+    ovation,
+    F64(across + percent_fallen) / 7,
+    pointed: patch,
+    has_mirror: in_mirror,
+  )
   var lecturer = Sketch(house.camera)
   draw_pym_pointing(edit lecturer, patch, ovation)
   corners = lecturer.solids.flat_map(shape => shape.outline)
@@ -71,12 +89,22 @@ fn expect_pointed_out(tower: Tower, across: Int, percent_fallen: Int, hall: Pixe
 
   // He and his stick reach across a good part of the screen, and nobody covers the tower.
   expect corners.any(corner => (corner.x - corners[0].x).abs() > screen.x / 4)
-  top_left = house.camera.center - screen / 2
-  blue = world.through_lens(still, screen).solids
+  lens = world.through_lens(still, screen)
+  mirror = inset_of(still, lens)
+  top_left = house.camera.center - screen / 2 + (mirror?.corner else pixel(0, 0))
+  blue = (mirror?.picture else lens).solids
     .filter(shape => shape.tint == Int(tower))
     .map(shape => Shape { ..shape, outline: shape.outline.map(it => it + top_left) })
-  expect not is_any_corner_covered(blue, house.solids)
-  expect not is_any_corner_covered(house.solids, blue)
+
+  // What lies beyond the mirror's side isn't painted.
+  side = if mirror is some(it) {
+    top_left.x + it.picture.camera.size.x
+  } else {
+    F64(Int.max_value())
+  }
+
+  expect not is_any_corner_covered(blue, house.solids, side)
+  expect not is_any_corner_covered(house.solids, blue, side)
 
   // The stick ends close by it.
   if across.abs() == 100 and blue.is_empty() { return }
@@ -108,4 +136,36 @@ test "that's so at the middle and the very edges of the lens, from first to last
 
 test "it reaches the Cathedral when that's nearly flat, and leaves much of its width empty" {
   for hall in halls { expect_pointed_out(:cathedral, 69, 97, hall) }
+}
+
+test "it reaches a tower in the mirror too, wherever that is and in any window" (
+  tower: Tower,
+  across: i8,
+  fallen: u8,
+  hall: u8,
+) {
+  set_time_limit(120s)
+  (part, percent) = (Int(across) * 100 / 128, Int(fallen) * 100 / 255)
+  expect_pointed_out(tower, part, percent, halls[hall % 4], in_mirror: true)
+}
+
+test "that's so at the middle and the very edges of the mirror, from first to last" {
+  set_time_limit(120s)
+  for tower in Tower.all {
+    for across in [-100, -99, 0, 99, 100] {
+      for fallen in [0, 95, 100] {
+        expect_pointed_out(tower, across, fallen, halls[2], in_mirror: true)
+      }
+    }
+  }
+}
+
+// The mirror's glass is from 308 to 597 pixels across, and its towers stand 460 from the top of the
+// hall.
+test "no hat is thrown across the towers in the mirror" {
+  for tenths in 0..50 {
+    house =
+      sketch_house(pixel(1280, 700), Reaction { applause: 1 }, F64(tenths) / 10, has_mirror: true)
+    expect house.solids.all(shape => shape.outline.all(it => it.y > 495 or not (308 < it.x < 597)))
+  }
 }

@@ -5,28 +5,46 @@ import ../scene/towers
 import ../scene/world
 import ../solid/camera { Pixel, pixel }
 import ../solid/curves { progress }
+import ../solid/place { point }
+import ../solid/sketch { Sketch, clipped }
+import ./inset { inset_of }
 
 // A tower as it shows on a screen of this size. Its pixels are measured from the screen's middle.
-pub type Patch { pub readonly foot: Pixel, outlines: List<List<Pixel>>, screen: Pixel }
+pub type Patch { pub readonly foot: Pixel, outlines: List<List<Pixel>> }
 
 pub fn patch_of(tower: Tower, still: Still, screen: Pixel) -> Patch {
-  (picture, middle) = (world.through_lens(still, screen), screen / 2)
-  foot = picture.camera.project(towers.foot(tower).origin) - middle
+  lens = world.through_lens(still, screen)
+  if tower.is_in_mirror(still.summer, still.heading) and inset_of(still, lens) is some(mirror) {
+    return patch_in(mirror.picture, mirror.corner - screen / 2, tower)
+  }
+
+  patch_in(lens, -screen / 2, tower)
+}
+
+fn patch_in(picture: Sketch, top_left: Pixel, tower: Tower) -> Patch {
+  (left, right) = (top_left.x, top_left.x + picture.camera.size.x)
+  foot = picture.camera.project(towers.foot(tower).origin) + top_left
   outlines = picture.solids
     .filter(shape => shape.tint == Int(tower))
-    .map(shape => shape.outline.map(corner => corner - middle))
-  Patch { foot: pixel(foot.x.clamp(-middle.x, middle.x), foot.y), outlines, screen }
+    .map(shape => cut_to(left, right, shape.outline.map(corner => corner + top_left)))
+  Patch { foot: pixel(foot.x.clamp(left, right), foot.y), outlines }
+}
+
+// The mirror ends in the midst of the screen, so he mustn't point at what's beyond its side.
+fn cut_to(left: F64, right: F64, outline: [Pixel]) -> List<Pixel> {
+  corners = outline.map(it => point(it.x, it.y, 0))
+  clipped(clipped(corners, it => it.x - left), it => right - it.x).map(it => pixel(it.x, it.y))
 }
 
 // The part of the tower that's nearest his hand, so a stick can reach it without crossing the rest.
-// If it's too thin a sliver to be drawn, that's where its foot meets the edge of the screen.
+// If it's too thin a sliver to be drawn, that's where its foot meets the edge of the picture.
 pub fn Patch.nearest_to(self, hand: Pixel) -> Pixel {
   var nearest: Pixel? = none
   for outline in @outlines {
     for index, from in outline {
       spot = nearest_on_line(from, outline[(index + 1) % outline.size], hand)
       is_nearer = nearest is not some(best) or (spot - hand).length() < (best - hand).length()
-      if is_nearer and spot.x.abs() <= @screen.x / 2 { nearest = spot }
+      if is_nearer { nearest = spot }
     }
   }
 

@@ -1,7 +1,7 @@
 // The whole fjord at one instant. The player's view and the cameraman's both come from here.
 import math { pi }
 import ../rules/afternoon { Still }
-import ../rules/fjord { Tower, half_view }
+import ../rules/fjord { Tower, half_view, mirror_half_view }
 import ../rules/shoot { Shoot }
 import ../solid/camera { Camera, Pixel, pixel }
 import ../solid/place { at }
@@ -30,12 +30,21 @@ pub fn from_outside(shoot: Shoot, camera: Camera, lit: Tower? = none) -> Sketch 
 
 // What his camera saw. The lens is shifted up rather than tilted, to take in the spires, so the
 // picture's sides are exactly the edges of the beam that the player was shown.
-pub fn through_lens(still: Still, size: Pixel) -> Sketch {
+pub fn through_lens(still: Still, size: Pixel) -> Sketch { from_tripod(still, size, 0, half_view) }
+
+// What his shaving mirror faced, reversed as he saw it.
+pub fn in_mirror(still: Still, size: Pixel) -> Sketch {
+  var sketch = from_tripod(still, size, pi, mirror_half_view)
+  sketch.reflect()
+  sketch
+}
+
+fn from_tripod(still: Still, size: Pixel, turn: F64, half_angle: Int) -> Sketch {
   var sketch = Sketch(Camera {
-    place: boatman.tripod(still).moved(0, pym.lens_height, 0),
+    place: boatman.tripod(still).moved(0, pym.lens_height, 0).turned(turn),
     size,
     center: pixel(size.x / 2, size.y * 0.58),
-    focal_length: size.x / 2 / radians(half_view).tan(),
+    focal_length: size.x / 2 / radians(half_angle).tan(),
   })
 
   draw_fjord(edit sketch, still, none)

@@ -50,6 +50,20 @@ pub fn Sketch.add_flat(edit self, take corners: List<Point>, tone: F64, opacity:
 // Puts the solids in the order to paint them in, which is from the farthest to the nearest.
 pub fn Sketch.finish(edit self) { @solids.sort_with((a, b) => a.depth > b.depth) }
 
+// Swaps left and right, as a mirror does. Each outline still runs the same way round.
+pub fn Sketch.reflect(edit self) {
+  width = @camera.size.x
+  @camera.place.right *= -1.0
+  @camera.center.x = width - @camera.center.x
+  for edit shape in @flats { shape.reflect(width) }
+  for edit shape in @solids { shape.reflect(width) }
+}
+
+fn Shape.reflect(edit self, width: F64) {
+  @outline.reverse()
+  for edit corner in @outline { corner.x = width - corner.x }
+}
+
 // The tint of the nearest solid at a pixel.
 pub fn Sketch.tint_at(self, target: Pixel) -> Int? {
   (try @solids.last_where(shape => shape.covers(target))).tint
@@ -70,7 +84,7 @@ fn Sketch.shape_of(self, take corners: List<Point>, tone: F64, opacity: F64, tin
 }
 
 // The part of a polygon where `clearance` isn't negative.
-fn clipped(take corners: List<Point>, clearance: fn(Point) -> F64) -> List<Point> {
+pub fn clipped(take corners: List<Point>, clearance: fn(Point) -> F64) -> List<Point> {
   if corners.all(corner => clearance(corner) >= 0) { return corners }
   var kept = List<Point>()
   for index, from in corners {

@@ -6,6 +6,7 @@ import ../paint/screen
 import ../paint/hall
 import ../premiere/audience { screen_size }
 import ../premiere/commentary { caption, review }
+import ../premiere/inset { Inset, inset_of }
 import ../premiere/stick { patch_of }
 import ../rules/afternoon { Afternoon }
 import ../rules/fjord { Tower }
@@ -18,7 +19,13 @@ pub view Premiere() {
   <canvas
     class="screen"
     role="img"
-    aria-label="Mr. Pym’s film"
+    aria-label={
+      if show.summer.has_mirror {
+        "Mr. Pym’s film, with his mirror in a corner"
+      } else {
+        "Mr. Pym’s film"
+      }
+    }
     on.mount={await screen.animate(element, (pen, size, seconds) => project(pen, size, seconds))}
   ></canvas>
   <canvas
@@ -43,7 +50,7 @@ fn paint_hall(pen: Pen, size: Pixel, seconds: F64) {
     patch_of(tower, show.shoot.afternoon.still(show.projector.time), screen_size(size))
   })
 
-  hall.paint(pen, size, show.house, seconds, pointed)
+  hall.paint(pen, size, show.house, seconds, pointed, show.summer.has_mirror)
 }
 
 fn project(pen: Pen, size: Pixel, seconds: F64) {
@@ -52,15 +59,43 @@ fn project(pen: Pen, size: Pixel, seconds: F64) {
     last Afternoon.still returned taken and identical(taken, shown)
   }
 
+  claim before world.in_mirror(shown, _) {
+    last Afternoon.still returned taken and identical(taken, shown)
+  }
+
   claim never uses world.from_outside
 
   if show.projector.is_on_title() {
     paint_title(pen, size)
-  } else {
-    picture.paint(pen, world.through_lens(show.shoot.afternoon.still(show.projector.time), size))
+    film.age(pen, size, seconds)
+    return
   }
 
+  still = show.shoot.afternoon.still(show.projector.time)
+  lens = world.through_lens(still, size)
+  picture.paint(pen, lens)
   film.age(pen, size, seconds)
+
+  // The print's corners are dark, so the mirror goes on afterward.
+  if inset_of(still, lens) is some(mirror) { paint_mirror(pen, mirror) }
+}
+
+fn paint_mirror(pen: Pen, mirror: Inset) {
+  glass = mirror.picture.camera.size
+  pen.save()
+  pen.translate(mirror.corner.x, mirror.corner.y)
+  pen.begin_path()
+  pen.rect(0, 0, glass.x, glass.y)
+  pen.line_join = :round
+  for (width, tone) in [(1.7, 0.04), (1.2, 0.92), (0.4, 0.04)] {
+    pen.line_width = width * mirror.margin
+    pen.stroke_style = gray(tone)
+    pen.stroke()
+  }
+
+  pen.clip()
+  picture.paint(pen, mirror.picture)
+  pen.restore()
 }
 
 fn paint_title(pen: Pen, size: Pixel) {

@@ -1,6 +1,7 @@
 import random
 import test_tabs { BrowserTab, becomes_true, css, wait }
-import ../visitor { finish_with, is_blue, start_afternoon, tower_notes }
+import ../rules/fjord { Summer }
+import ../visitor { finish_with, is_blue, start_afternoon, start_summer, tower_notes }
 
 with test_tabs
 
@@ -383,4 +384,56 @@ test "the review counts a close shave, and plays from a second before it, to a g
   }
 
   expect groans == List.filled(2, false) + List.filled(6, true) + List.filled(2, false)
+}
+
+// Flicks at the seal at once, makes these moves at their seconds, and tips the rest in plain view.
+fn reach_premiere_after_seal(summer: Summer, keys: [(Int, Text)]) -> BrowserTab {
+  tab = start_summer(summer)
+  tab.press("s")
+  var now = 0
+  for (second, key) in keys {
+    wait(1s * (second - now))
+    now = second
+    tab.press(key)
+  }
+
+  expect becomes_true(20s, () => tab.is_visible("Go on"))
+  tab.click("Go on")
+  finish_with(tab, Tower.all[1..])
+  tab
+}
+
+// How many of the pixels are blue, in a line across the foot of the towers in the mirror.
+fn blue_in_mirror(tab: BrowserTab) -> Int {
+  height = tab.bounding_box(css(".screen")).height
+  List
+    .filled_by(64, step => tab.color_at(css(".screen"), 2 * F64(step), height * 0.8))
+    .count(is_blue)
+}
+
+test "the second summer's film has the Needle falling in the mirror, and the first has no mirror" {
+  set_time_limit(300s)
+  summer = each(Summer.all)
+  tab = reach_premiere_after_seal(summer, [(4, "1")])
+  tab.click("Pause")
+
+  // A notch of the winder is about a quarter of a second.
+  tab.type("Wind the film", "24")
+  wait(500ms)
+  expect blue_on_screen(tab) == [false, false]
+  if summer == :second {
+    expect captions(tab) == ["The Needle falls! Wild applause!"] and blue_in_mirror(tab) >= 4
+  } else {
+    expect captions(tab) == ["A dry seal, on placid water."] and blue_in_mirror(tab) == 0
+  }
+
+  expect tab.screen().contains("mirror") == (summer == :second)
+}
+
+test "the film holds on a glimpse in the mirror" {
+  set_time_limit(300s)
+  tab = reach_premiere_after_seal(:second, [(4, "g"), (6, "1")])
+  expect becomes_true(15s, () => tab.name_of(css(".hall")).ends_with("The Needle"))
+  wait(250ms)  // A canvas may be painted one frame after the words change.
+  expect blue_in_mirror(tab) >= 4 and blue_on_screen(tab) == [false, false]
 }
