@@ -215,13 +215,20 @@ footer small svg { width: 0.95em; height: 0.95em }
   .lookout [role="status"] { font-size: 1rem }
 }
 
+/* On a phone the winder has a row to itself. */
+@media (max-width: 32rem) {
+  .projector { flex-wrap: wrap; justify-content: center; gap: 0.25rem 0.5rem }
+  .projector input { flex-basis: 100%; order: -1 }
+  .projector button { flex: 1 }
+}
+
 /* The whole paper shows at once, even with a button for each tower. */
 @container (max-width: 30rem) or (max-height: 44rem) {
   .newsstand article { gap: 0.5rem; padding-block: 0.8rem 1rem; font-size: 1rem }
 }
 
 @container (max-width: 30rem) {
-  .newsstand { padding: 0.25rem 0.6rem }
+  .newsstand { padding: 3.25rem 0.6rem 0.25rem }
   .newsstand article { gap: 0.35rem; padding: 0.4rem 0.6rem 0.6rem; rotate: -0.7deg; font-size: 0.875rem; line-height: 1.25 }
   .newsstand h2 { font-size: 1.5rem }
   .highlights, .shaves { font-size: 0.85rem }

@@ -1,6 +1,7 @@
 import random
 import test_tabs { BrowserTab, becomes_true, css, wait }
 import ../rules/fjord { Summer }
+import ../rules/players { daring_plan }
 import ../visitor { finish_with, is_blue, start_afternoon, start_summer, tower_notes }
 
 with test_tabs
@@ -368,8 +369,8 @@ test "the review counts a close shave, and plays from a second before it, to a g
   expect becomes_true(15s, () => tab.is_visible("Go on"))
   tab.click("Go on")
   finish_with(tab, Tower.all[..6])
-  tab.click("Skip to the review")
-  wait(1s)
+  tab.resize(320, 640)
+  expect_review_fits(tab)
   expect tab.texts(css(".shaves")) == ["1 close shave ▸ Little Olaf"]
   tab.click("▸ Little Olaf")
 
@@ -436,4 +437,41 @@ test "the film holds on a glimpse in the mirror" {
   expect becomes_true(15s, () => tab.name_of(css(".hall")).ends_with("The Needle"))
   wait(250ms)  // A canvas may be painted one frame after the words change.
   expect blue_in_mirror(tab) >= 4 and blue_on_screen(tab) == [false, false]
+}
+
+// Follows the plan to the nearest frame, with each pebble flicked as soon as the last card has
+// come.
+fn dare_on_page() -> BrowserTab {
+  tab = start_summer(:second)
+  for (second, lure, time, tower) in daring_plan {
+    tab.press(lure.name.first_bytes(1))
+    wait(250ms * ((time - 1000 * second + 125) / 250))
+    tab.press("{Int(tower) + 1}")
+    expect becomes_true(15s, () => tab.is_visible("Go on"))
+    tab.click("Go on")
+  }
+
+  tab
+}
+
+fn expect_review_fits(tab: BrowserTab) {
+  tab.click("Skip to the review")
+  wait(1s)
+  (picture, paper) = (tab.bounding_box(css(".picture")), tab.bounding_box(css("article")))
+  expect paper.y >= 0 and paper.y + paper.height <= picture.height
+  expect paper.x >= 0 and paper.x + paper.width <= picture.width
+  expect not tab.overflows_horizontally(css("html, article, article button"))
+  corner = tab.bounding_box(css(".corner"))
+  expect not tab.bounding_boxes(css("article :is(h2, p, button)")).any(box => box.overlaps(corner))
+}
+
+test "seven close shaves fit the review at 320 by 640, where the winder has most of the width" {
+  set_time_limit(300s)
+  tab = dare_on_page()
+  expect tab.bounding_box("Wind the film").width > 280
+  expect_review_fits(tab)
+  expect tab.texts(css("article h2, .score, .shaves p, .new-best"))
+    == ["Nothing Happens", "0 of 7 towers caught on film", "7 close shaves", "A new best!"]
+  expect tab.count(css(".shaves button")) == 7 and tab.count(css(".highlights button")) == 0
+  expect tab.is_visible("Best: 0 caught, 7 close shaves")
 }
