@@ -138,6 +138,11 @@ footer small svg { width: 0.95em; height: 0.95em }
 .towers .close_shave { border-color: white }
 .towers .close_shave small { font-weight: 700 }
 .towers .filmed { background: var(--silver); color: var(--night) }
+/* The player plans by these while a tower falls, so they lose some color and keep their contrast. */
+.towers button[aria-disabled="true"] { opacity: 1 }
+.towers :is(.in_shot, .in_mirror)[aria-disabled="true"] { border-color: #6a6a6a; color: #d0d0d0 }
+.towers .out_of_shot[aria-disabled="true"] { border-color: #a3c0d1; background: #a3c0d1 }
+.towers .unseen { color: var(--pewter) }
 
 .lookout { display: flex; flex: 1 1 20rem; align-items: center; gap: 0.6rem }
 .lookout svg { flex: none; width: 5rem }
