@@ -37,7 +37,7 @@ dialog h2 { font-size: 1.8rem; font-style: italic }
 dialog .shortcuts { display: block; columns: 14rem; font-size: 0.95rem }
 dialog li { margin-bottom: 0.5rem }
 /* This takes the focus, so it stays in sight, and a long help still opens at its top. */
-dialog .ticket { position: sticky; bottom: 0; box-shadow: 0 0 0 6px var(--night) }
+dialog .ticket { position: sticky; bottom: 0; width: 100%; box-shadow: 0 0.5rem 0 1rem var(--night) }
 
 button {
   height: auto;

@@ -49,7 +49,7 @@ pub fn paint_exclamations(pen: Pen, shoot: Shoot, camera: Camera) {
   height = (camera.focal_length / 28).clamp(16, 28)
   for it in exclamations.all(shoot) {
     if camera.depth(it.above) > 1 {
-      picture.letter(pen, it.words, camera.project(it.above), height)
+      picture.letter(pen, it.words, it.center(camera, height), height)
     }
   }
 }

@@ -4,11 +4,20 @@ import ../rules/compass { Spot }
 import ../rules/countdown { next_turn }
 import ../rules/fjord { Lure, Tower, lure_near }
 import ../rules/shoot { Shoot }
+import ../solid/camera { Camera, Pixel, pixel }
 import ../solid/place { Point }
 import ./survey { place_of }
 import ./towers
 
 pub data Exclamation { words: Text, above: Point }
+
+// Where to write it, in letters this high. If its place is in the picture, so are all its words.
+pub fn Exclamation.center(self, camera: Camera, height: F64) -> Pixel {
+  spot = camera.project(@above)
+  if not (0 <= spot.x <= camera.size.x) { return spot }
+  half_width = 0.26 * height * F64(@words.size)
+  pixel(min(max(spot.x, half_width), camera.size.x - half_width), spot.y)
+}
 
 const lifetime = 1100
 

@@ -1,4 +1,5 @@
 import ../rules/players { Move, after_flick_at_seal, begun, make, read_next_card }
+import ./orbit { Orbit }
 
 fn words_after(edit shoot: Shoot, milliseconds: Int) -> List<Text> {
   shoot.advance(milliseconds)
@@ -40,6 +41,16 @@ test "a close shave is called though the next tower is falling, and below the wo
   expect words_after(edit shoot, 562) == ["Close shave!"]
   expect words_after(edit shoot, 300) == ["Close shave!", "Caught on film!"]
   expect all(shoot).map(it => it.above.y) == [30, 48]
+}
+
+// In letters 16 pixels high, the words are 85 wide.
+test "on a small phone, the words for Little Olaf's close shave are all in the picture" {
+  var shoot = after_flick_at_seal(8000)
+  shoot.tip(:olaf)
+  shoot.advance(2600)
+  camera = Orbit().camera(pixel(320, 352))
+  expect camera.project(all(shoot)[0].above).x > 320 - 43
+  expect 250 < all(shoot)[0].center(camera, 16).x < 320 - 43
 }
 
 test "the second summer has no hints" {
