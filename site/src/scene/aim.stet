@@ -9,9 +9,9 @@ import ./survey { place_of, spot_under }
 pub type Target = tower(Tower) | water(Spot)
 
 pub fn target_at(sketch: Sketch, pointer: Pixel) -> Target? {
-  claim if Iris(sketch.camera.size).covers(pointer) { result is none }
+  claim if Iris(sketch.camera).covers(pointer) { result is none }
 
-  if Iris(sketch.camera.size).covers(pointer) { return none }
+  if Iris(sketch.camera).covers(pointer) { return none }
   if sketch.tint_at(pointer) is some(number) { return Target.tower(Tower.all[number]) }
   if Lure.all.first_where(lure => is_over(lure, sketch.camera, pointer)) is some(lure) {
     return Target.water(lure.spot)

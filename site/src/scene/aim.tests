@@ -49,7 +49,7 @@ test "nothing can be pointed at through the close-up, in any window and from any
   orbit.follow(5 * F64(drag.0), F64(drag.1), 1)
   size = pixel(200 + 10 * F64(window.0), 150 + 6 * F64(window.1))
   sketch = world.from_outside(Shoot(), orbit.camera(size))
-  Iris { center, radius } = Iris(size)
+  Iris { center, radius } = Iris(sketch.camera)
 
   // These points spiral out from its middle to its edge.
   for step in 0..=30 {

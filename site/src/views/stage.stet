@@ -39,7 +39,7 @@ pub view Stage() {
     film.age(pen, size, seconds)
     if show.act != :afternoon { return }
 
-    signs.paint_close_up(pen, show.shoot, size)
+    signs.paint_close_up(pen, show.shoot, camera)
     signs.paint_exclamations(pen, show.shoot, camera)
     signs.paint_alarm(pen, show.shoot.afternoon, camera)
     @hovered = if @mouse is some(mouse) { target_at(sketch, mouse) } else { none }
@@ -50,7 +50,8 @@ pub view Stage() {
 
   fn press(event: PointerEvent) {
     @pointers.press(event)
-    @was_close_up_pressed = Iris(pixel(event.width, event.height)).covers(pixel(event.x, event.y))
+    camera = @orbit.camera(pixel(event.width, event.height))
+    @was_close_up_pressed = Iris(camera).covers(pixel(event.x, event.y))
   }
 
   fn move(event: PointerEvent) {

@@ -57,16 +57,17 @@ test "a touch that's interrupted does nothing, and the next one works" {
   expect tower_notes(tab)[5] == "filmed!"
 }
 
-// From here, the Bishop stands behind Mr. Pym's portrait, and shows below it.
+// From here the towers fill the picture, so Mr. Pym's portrait can't help hiding some of the
+// Needle.
 fn circle_behind_portrait() -> BrowserTab {
   tab = start_afternoon()
-  for _ in 0..10 { tab.press("left") }
+  for key in ["left", "left", "+", "+", "+", "+", "+"] { tab.press(key) }
   wait(1s)
   tab
 }
 
-const on_portrait = pixel(140, 240)
-const below_portrait = pixel(140, 450)
+const on_portrait = pixel(270, 188)
+const below_portrait = pixel(280, 320)
 
 // While a tower falls or a pebble flies, some of the buttons are unusable.
 fn is_move_under_way(tab: BrowserTab) -> Bool { tab.count(css("footer [aria-disabled=true]")) > 0 }
@@ -85,7 +86,7 @@ test "a click on the close-up doesn't tip the tower that it hides" {
 // A strip of the picture that crosses the place for the pointer's label, and the ice below it.
 fn colors_under_portrait(tab: BrowserTab) -> List<TestColor> {
   wait(750ms)
-  List.filled_by(20, step => tab.color_at(stage, 140, 288 + F64(step * step) / 2))
+  List.filled_by(20, step => tab.color_at(stage, 275, 218 + F64(step * step) / 3))
 }
 
 test "pointing at the close-up lights and names nothing" {
@@ -94,7 +95,7 @@ test "pointing at the close-up lights and names nothing" {
   tab.set_reduced_motion(true)
   tab.point_at(stage, 640, 5)
   unlit = colors_under_portrait(tab)
-  tab.point_at(stage, on_portrait.x, on_portrait.y + 20)
+  tab.point_at(stage, on_portrait.x, on_portrait.y)
   expect colors_under_portrait(tab) == unlit and tab.count(css(".aimed")) == 0
   tab.point_at(stage, below_portrait.x, below_portrait.y)
   expect colors_under_portrait(tab) != unlit and tab.count(css(".aimed")) == 1
@@ -107,11 +108,28 @@ fn drag(tab: BrowserTab, from: Pixel, offset: Pixel) {
   tab.pointer_up()
 }
 
+fn circle_to_the_west() -> BrowserTab {
+  tab = start_afternoon()
+  for _ in 0..10 { tab.press("left") }
+  wait(1s)
+  tab
+}
+
+test "from the west, the close-up has moved off the towers, whose tops can be clicked" {
+  set_time_limit(120s)
+  tab = circle_to_the_west()
+  expect is_blue(tab.color_at(stage, 140, 240)) and tab.color_at(stage, 1131, 60).b < 20
+  expect tab.bounding_box(css(".corner")).y + tab.bounding_box(css(".corner")).height < 58
+  click_at(tab, pixel(140, 240))
+  wait(500ms)
+  expect tower_notes(tab)[1] == "filmed!"
+}
+
 test "a drag that starts on the close-up circles the fjord" {
   set_time_limit(120s)
-  tab = circle_behind_portrait()
+  tab = circle_to_the_west()
   expect not is_blue(tab.color_at(stage, wardrobe.x, wardrobe.y))
-  drag(tab, pixel(270, 150), pixel(-250, 0))
+  drag(tab, pixel(1131, 200), pixel(-250, 0))
   wait(500ms)
   expect is_blue(tab.color_at(stage, wardrobe.x, wardrobe.y)) and not is_move_under_way(tab)
 }
@@ -124,9 +142,15 @@ test "no click or tap on the close-up makes a move, on a desk or a phone" {
   wait(1s)
   box = tab.bounding_box(stage)
   radius = min(box.width * 0.17, box.height * 0.19)
-  center = pixel(16 + radius, 16 + radius)
+  var circled = Orbit(), center = pixel(16 + radius, 16 + radius)
   for outward in [pixel(0.6, 0.8), pixel(0, 1), pixel(1, 0)] {
-    drag(tab, center, pixel(250, 30))
+    across = if center.x < box.width / 2 { 250.0 } else { -250.0 }
+    drag(tab, center, pixel(across, 30))
+    wait(250ms)
+
+    // Circling may have sent it to the other side.
+    circled.follow(across, 30, 1)
+    center = Iris(circled.camera(pixel(box.width, box.height))).center
     click_at(tab, center)
 
     // Its black rim hides things too.
