@@ -73,7 +73,11 @@ pub view Help() {
       }
     </ol>
     <p>"Drag to circle the fjord. Scroll or pinch to zoom."</p>
-    <details><summary>"Keys"</summary><shortcuts.Sheet commands={commands}/></details>
+    <KeySheet/>
     <button class="ticket" autofocus on.click={show.set_help_open(false)}>"Carry on"</button>
   </dialog.Dialog>
+}
+
+view KeySheet() {
+  <details><summary>"Keys"</summary><shortcuts.Sheet commands={commands}/></details>
 }
