@@ -3,6 +3,7 @@
 import ./compass { Spot, Sweep, Time, boat, full_turn }
 import ./fall { Fall }
 import ./fjord { Summer, Tower }
+import ./mist { mist_left, rub_time }
 import ./pebble { Pebble }
 import ./turn { Subject, Turn, TurnTime, faces, heading, is_still, latest_subject, notice }
 
@@ -17,9 +18,14 @@ pub data Still {
   time: Int,
   heading: Int,
   boat_heading: Int,
+  mist_left: Int,
   falls: List<Fall>,
   pebbles: List<Pebble>,
 }
+
+pub fn Still.is_misted(self) -> Bool { @mist_left > 0 }
+
+pub fn Still.is_being_rubbed(self) -> Bool { 0 < @mist_left <= rub_time }
 
 // Whether any tower is in the lens or the mirror, standing or falling.
 pub fn Still.shows_a_tower(self) -> Bool {
@@ -180,6 +186,7 @@ pub fn Afternoon.still(self, time: Int) -> Still {
     time,
     heading: heading(@turns, time),
     boat_heading: @turns.sum(turn => if turn.cause == :spin { turn.swept(time) } else { 0 }),
+    mist_left: mist_left(@summer, @turns, time),
     falls: @falls.filter(fall => fall.start <= time),
     pebbles: @pebbles.filter(pebble => pebble.start <= time),
   }

@@ -1,0 +1,78 @@
+import ./afternoon { Afternoon }
+import ./compass { boat }
+import ./players { Move, dare, play_until, scripted }
+import ./shoot { Shoot }
+
+type Glass = clear | misted | rubbed
+
+fn glass_at(film: Afternoon, time: Int) -> Glass {
+  still = film.still(time)
+  if still.is_being_rubbed() { :rubbed } else if still.is_misted() { :misted } else { :clear }
+}
+
+// Each instant at which the glass changes, and what it changes to.
+fn changes_in(film: Afternoon) -> List<(Int, Glass)> {
+  var changes = List<(Int, Glass)>(), last = Glass.clear
+  for time in 0..=film.now {
+    glass = glass_at(film, time)
+    if glass != last { changes.push((time, glass)) }
+    last = glass
+  }
+
+  changes
+}
+
+test "the mirror is misted for five seconds from a wave's arrival, and rubbed for the last half" {
+  film = scripted(:second, [(0, :lure(:gull)), (4000, :tip(:cathedral))], 20000).afternoon
+  expect (film.falls[0].end(), film.falls[0].arrival(boat)) == (8200, 10248)
+  expect changes_in(film) == [(10248, :misted), (14748, :rubbed), (15248, :clear)]
+}
+
+test "the first summer has no mist" {
+  film = scripted(:first, [(0, :lure(:gull)), (4000, :tip(:cathedral))], 20000).afternoon
+  expect changes_in(film) == []
+}
+
+test "Little Olaf's wave mists it for just as long" {
+  film = scripted(:second, [(0, :lure(:seal)), (4000, :tip(:olaf))], 20000).afternoon
+  expect changes_in(film) == [(8592, :misted), (13092, :rubbed), (13592, :clear)]
+}
+
+test "a second wave starts the five seconds again, and he rubs it once" {
+  film = scripted(:second, [(0, :tip(:needle)), (2200, :tip(:olaf))], 20000).afternoon
+  expect film.falls.map(fall => fall.arrival(boat)) == [4440, 6792]
+  expect changes_in(film) == [(4440, :misted), (11292, :rubbed), (11792, :clear)]
+}
+
+test "a wave can cut his rubbing short, or come just as he finishes" {
+  (tipped, arrival) = each((4608, 9200), (4848, 9440))
+  film = scripted(:second, [(0, :tip(:needle)), (tipped, :tip(:olaf))], 20000).afternoon
+  expect changes_in(film) == [
+    (4440, :misted),
+    (8940, :rubbed),
+    (arrival, :misted),
+    (arrival + 4500, :rubbed),
+    (arrival + 5000, :clear),
+  ]
+}
+
+test "a pebble doesn't wet it, even beside the boat" {
+  film = scripted(:second, [(0, :flick(1, -1))], 8000).afternoon
+  expect film.pebbles.size == 1 and changes_in(film) == []
+}
+
+test "the mist waits behind a card" {
+  var shoot = scripted(:second, [(0, :tip(:needle))], 7739)
+  shoot.advance(each(1, 3400))
+  expect shoot.card is not none and shoot.afternoon.now == 7740
+  expect glass_at(shoot.afternoon, shoot.afternoon.now) == :misted
+  play_until(edit shoot, 12000)
+  expect changes_in(shoot.afternoon) == [(4440, :misted), (8940, :rubbed), (9440, :clear)]
+}
+
+test "the film doesn't wait for the mirror to clear, and the next afternoon starts dry" {
+  film = dare(:second).afternoon
+  expect (film.falls[6].arrival(boat), film.now) == (103692, 106992)
+  expect glass_at(film, film.now) == :misted
+  expect glass_at(Shoot(summer: :second).afternoon, 0) == :clear
+}
