@@ -117,6 +117,15 @@ test "the words and the caption for a ripple count a tower in the mirror" {
   expect caption(shoot.afternoon, 4000) == "Some water, and the glacier beyond."
 }
 
+test "they don't count one until a misted mirror has cleared" {
+  var shoot = scripted(:second, [(0, :tip(:olaf)), (4500, :flick(0, -70))], 9591)
+  expect what_he_is_doing(shoot.afternoon) == "He is filming a ripple."
+  shoot.advance(1)
+  expect what_he_is_doing(shoot.afternoon) == "He is filming a ripple, and you."
+  expect [9591, 9592].map(time => caption(shoot.afternoon, time))
+    == ["Some water.", "Some water, and the glacier beyond."]
+}
+
 test "once a pebble due north has drawn him back, the caption is the glacier's" {
   var shoot = after_flick_at_seal(4000)
   shoot.flick(dead_ahead)

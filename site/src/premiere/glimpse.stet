@@ -2,6 +2,7 @@
 import ../rules/afternoon { Afternoon, is_filmed }
 import ../rules/compass { full_turn, half_turn, sweep_between }
 import ../rules/fall { Fall }
+import ../rules/mist { mist_left, mist_time }
 import ../rules/turn { heading }
 
 // A fall that's on film for this many milliseconds, in all, is more than a glimpse.
@@ -16,6 +17,8 @@ pub fn best_instant(film: Afternoon, fall: Fall) -> Int? {
   // once.
   under_way = film.turns.filter(turn => turn.start < fall.end() and fall.start < turn.end())
   settled = heading(film.turns, fall.start) - heading(under_way, fall.start)
+  recent =
+    film.turns.filter(turn => turn.start < fall.end() and fall.start < turn.start + mist_time)
 
   var best: Int? = none, least_offset = full_turn, on_film = 0
   for time in fall.start..fall.end() {
@@ -33,7 +36,8 @@ pub fn best_instant(film: Afternoon, fall: Fall) -> Int? {
 
     facing = settled + heading(under_way, time)
     prove facing == film.turns.sum(turn => turn.swept(time))
-    if not fall.tower.is_on_film(film.summer, facing) { continue }
+    is_misted = mist_left(film.summer, recent, time) > 0
+    if not fall.tower.is_on_film(film.summer, facing, is_misted) { continue }
     on_film += 1
     if on_film == proper_look {
       proof range_list_join(fall.start, time + 1, fall.end())

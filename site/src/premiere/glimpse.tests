@@ -1,6 +1,6 @@
 import ../rules/compass { degree }
 import ../rules/fjord { Summer }
-import ../rules/players { olaf_tipped_at, scripted }
+import ../rules/players { needle_tipped_in_mist, olaf_tipped_at, scripted }
 
 fn best_instant_of(film: Afternoon) -> Int? { best_instant(film, film.falls[0]) }
 
@@ -79,4 +79,10 @@ test "the best instant is the fewest degrees from either middle, or the earliest
 test "an instant that just misses the mirror isn't held, though it's nearer a middle" {
   shots = [(1000, 90), (2000, 42), (2200, 90), (3000, 140), (3200, 90)]
   expect best_instant_of(cathedral_filmed_from(shots, summer: :second)) == 2100
+}
+
+test "time in a misted mirror doesn't count, and the film never holds on it" {
+  (tipped, best) = each((7392, none), (7393, some(9592)), (7891, some(9592)), (7892, none))
+  film = needle_tipped_in_mist(tipped)
+  expect best_instant(film, film.falls[1]) == best
 }

@@ -2,7 +2,7 @@ import ../rules/afternoon { Afternoon }
 import ../rules/compass { degree, half_turn }
 import ../rules/fall { Fall }
 import ../rules/fjord { Summer, Tower, mirror_half_view }
-import ../rules/players { Move, begun, make }
+import ../rules/players { Move, begun, make, needle_tipped_in_mist, scripted }
 
 // The screen, on a phone that's 320 pixels wide.
 const phone = pixel(294, 221)
@@ -114,4 +114,61 @@ fn is_on_screen(tower: Tower, still: Still) -> Bool {
   lens = world.through_lens(still, phone)
   corners_of(tower, lens) != []
     or (inset_of(still, lens) is some(mirror) and corners_of(tower, mirror.picture) != [])
+}
+
+test "around the mist too, a tower is caught from the first frame that shows it falling" {
+  set_time_limit(120s)
+  film = needle_tipped_in_mist(each(7300, 7392, 7393, 8500, 9591, 9593))
+  fall = film.falls[1]
+  times = List.filled_by(11, step => fall.start + 200 * step) + [9591, 9592, fall.end() - 1]
+  shown = times.filter(time => fall.is_under_way(time) and is_on_screen(:needle, film.still(time)))
+  expect shown.min() == film.sightings.first_where(it => it.fall == fall)?.time
+}
+
+// The mirror is misted from 8,592 ms until 13,592, and he films the seal before and after the spin.
+fn film_of_wet_seal() -> Afternoon {
+  scripted(:second, [(0, :lure(:seal)), (4000, :tip(:olaf))], 16000).afternoon
+}
+
+test "the misted mirror keeps its corner, and is a blank gray from edge to edge, with drops" {
+  film = film_of_wet_seal()
+  (clear, misted) = (mirror_in(film.still(8500)), mirror_in(film.still(12000)))
+  expect Tower.all.filter(tower => corners_of(tower, clear.picture) != []) == [:needle, :bishop]
+
+  (glass, size) = (misted.picture, misted.picture.camera.size)
+  expect (misted.corner, misted.margin, size)
+    == (clear.corner, clear.margin, clear.picture.camera.size)
+  expect glass.solids == [] and glass.flats.all(shape => shape.opacity == 1)
+  expect [(0.0, 0.0), (0.0, 1.0), (1.0, 0.0), (1.0, 1.0)].all(((x, y)) => {
+    glass.flats[0].covers(size * pixel(x, y))
+  })
+
+  // On a phone, each drop is over 7 pixels wide.
+  drops = glass.flats.filter(shape => shape.tone > 0.9)
+  expect drops.size >= 3
+  expect drops.all(drop => drop.outline.any(a => drop.outline.any(b => a.x - b.x > 7)))
+}
+
+test "the film shows nothing in the mirror for just the five seconds, and its lens stays dry" {
+  film = film_of_wet_seal()
+  stills = [8591, 8592, 13092, 13591, 13592].map(time => film.still(time))
+  expect stills.map(it => mirror_in(it).picture.solids.is_empty())
+    == [false, true, true, true, false]
+  expect stills.all(it => {
+    world.through_lens(it, phone) == world.through_lens(Still { ..it, mist_left: 0 }, phone)
+  })
+}
+
+test "the drops run down, and it's the same whatever the mirror faces" {
+  still = film_of_wet_seal().still(12000)
+  glass = mirror_in(still).picture
+  expect mirror_in(Still { ..still, heading: half_turn }).picture == glass
+
+  later = mirror_in(Still { ..still, time: 12050 }).picture
+  for drop in glass.flats.filter(it => it.tone > 0.9 and it.outline[0].y < 70) {
+    tip = drop.outline[0]
+    expect later.flats.any(
+      it => it.tone > 0.9 and it.outline[0].x == tip.x and it.outline[0].y > tip.y + 1
+    )
+  }
 }

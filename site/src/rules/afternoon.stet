@@ -27,11 +27,11 @@ pub fn Still.is_misted(self) -> Bool { @mist_left > 0 }
 
 pub fn Still.is_being_rubbed(self) -> Bool { 0 < @mist_left <= rub_time }
 
-// Whether any tower is in the lens or the mirror, standing or falling.
+// Whether any tower is in the lens or a clear mirror, standing or falling.
 pub fn Still.shows_a_tower(self) -> Bool {
   Tower.all.any(tower => {
     is_under = @falls.any(fall => fall.tower == tower and fall.end() <= @time)
-    tower.is_on_film(@summer, @heading) and not is_under
+    tower.is_on_film(@summer, @heading, @is_misted()) and not is_under
   })
 }
 
@@ -149,13 +149,22 @@ spec fn is_just_missed(summer: Summer, turns: [Turn], fall: Fall, time: Int) -> 
 }
 
 // Some of the angle that the tower's fall takes up is within 35 degrees of where the camera points,
-// or in the second summer, within 30 of straight behind.
+// or in the second summer, within 30 of straight behind while the mirror is clear.
 spec fn is_place_filmed(summer: Summer, turns: [Turn], tower: Tower, time: Int) -> Bool {
   clockwise = (turns.sum(turn => turn.swept(time)) - tower.bearing).floor_mod(full_turn)
   (lens_reach, mirror_reach) = (3500 + tower.half_width(), 3000 + tower.half_width())
   clockwise <= lens_reach
     or clockwise >= full_turn - lens_reach
-    or (summer == :second and 18000 - mirror_reach <= clockwise <= 18000 + mirror_reach)
+    or (summer == :second
+      and 18000 - mirror_reach <= clockwise <= 18000 + mirror_reach
+      and not was_just_spun(turns, time))
+}
+
+// A wave began to spin the boat less than five seconds before this time.
+spec fn was_just_spun(turns: [Turn], time: Int) -> Bool {
+  any turn in turns {
+    turn.cause == :spin and turn.start <= time < turn.start + 5000
+  }
 }
 
 pub fn Afternoon.new(summer: Summer = :first) -> Afternoon { Afternoon { summer } }
@@ -257,8 +266,8 @@ pub fn Afternoon.tick(edit self) {
   claim @now == old @now + 1
 
   if @falls.last() is some(fall) and fall.is_under_way(@now) {
-    is_on_film = fall.tower.is_on_film(@summer, heading(@turns, @now))
-    if is_on_film and @sightings.all(sighting => sighting.fall != fall) {
+    if is_filming(@summer, @turns, fall.tower, @now)
+        and @sightings.all(sighting => sighting.fall != fall) {
       @sightings.push(Sighting { fall, time: @now })
     }
   }
@@ -268,10 +277,14 @@ pub fn Afternoon.tick(edit self) {
   // The next tower may be falling by now, so this needn't be the last fall.
   if @falls.last_where(it => it.end() <= @now < it.end() + whisker) is some(fall) {
     is_judged = @sightings.any(it => it.fall == fall) or @shaves.any(it => it.fall == fall)
-    if not is_judged and fall.tower.is_on_film(@summer, heading(@turns, @now)) {
+    if not is_judged and is_filming(@summer, @turns, fall.tower, @now) {
       @shaves.push(Shave { fall, time: @now })
     }
   }
+}
+
+fn is_filming(summer: Summer, turns: [Turn], tower: Tower, time: Int) -> Bool {
+  tower.is_on_film(summer, heading(turns, time), mist_left(summer, turns, time) > 0)
 }
 
 // Tips a tower, unless it has gone already or another is still falling.

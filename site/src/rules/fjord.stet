@@ -47,8 +47,9 @@ pub fn Tower.is_in_mirror(self, summer: Summer, heading: Int) -> Bool {
   summer.has_mirror and off_center <= mirror_half_view + @half_width()
 }
 
-pub fn Tower.is_on_film(self, summer: Summer, heading: Int) -> Bool {
-  @is_in_view(heading) or @is_in_mirror(summer, heading)
+// Nothing shows through a misted mirror, so it films nothing.
+pub fn Tower.is_on_film(self, summer: Summer, heading: Int, is_misted: Bool) -> Bool {
+  @is_in_view(heading) or (@is_in_mirror(summer, heading) and not is_misted)
 }
 
 // Something that a pebble can draw his eye to. Its charm is how long he first looks at it.

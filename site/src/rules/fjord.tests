@@ -29,7 +29,8 @@ test "the mirror takes in 30 degrees on each side of straight behind, and any pa
 ) {
   for side in [-1, 1] {
     edge = tower.bearing + (180 + 360 * Int(spins) + 30 * side) * degree + side * tower.half_width()
-    expect tower.is_in_mirror(:second, edge) and not tower.is_on_film(:second, edge + side)
-    expect not tower.is_on_film(:first, edge)
+    expect tower.is_in_mirror(:second, edge) and not tower.is_on_film(:second, edge + side, false)
+    expect not tower.is_on_film(:first, edge, false)
+    expect tower.is_on_film(:second, edge, false) and not tower.is_on_film(:second, edge, true)
   }
 }

@@ -2,7 +2,7 @@
 import ./fjord { Summer }
 import ./turn { Turn }
 
-const mist_time = 5000
+pub const mist_time = 5000
 
 // He rubs the mirror for this long before it's clear.
 pub const rub_time = 500

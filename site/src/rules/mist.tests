@@ -1,6 +1,6 @@
 import ./afternoon { Afternoon }
 import ./compass { boat }
-import ./players { Move, dare, play_until, scripted }
+import ./players { Move, dare, needle_tipped_in_mist, play_until, scripted }
 import ./shoot { Shoot }
 
 type Glass = clear | misted | rubbed
@@ -75,4 +75,32 @@ test "the film doesn't wait for the mirror to clear, and the next afternoon star
   expect (film.falls[6].arrival(boat), film.now) == (103692, 106992)
   expect glass_at(film, film.now) == :misted
   expect glass_at(Shoot(summer: :second).afternoon, 0) == :clear
+}
+
+test "a tower that falls in the misted mirror is neither caught nor a close shave" {
+  moves = [(0, Move.lure(:seal)), (4000, :tip(:olaf)), (10000, :tip(:needle))]
+  film = scripted(:second, moves, 20000).afternoon
+  expect [11500, 12500].all(
+    time => film.falls[1].tower.is_in_mirror(:second, film.still(time).heading)
+  )
+  expect film.sightings == [] and film.shaves == []
+}
+
+test "as the mirror clears, it catches a tower that's still falling, or just misses one that's under" {
+  (tipped, caught_at, shaved_at) = each(
+    (7300, List<Int>()[..], [9592][..]),
+    (7392, [], [9592]),
+    (7393, [9592], []),
+    (9591, [9592], []),
+    (9593, [9593], []),
+  )
+  film = needle_tipped_in_mist(tipped)
+  expect film.sightings[1..].map(it => it.time) == caught_at
+  expect film.shaves.map(it => it.time) == shaved_at
+}
+
+test "the mirror catches a tower until the wave arrives, and then only the lens does" {
+  (tipped, caught_at) = each((8591, 8591), (8592, 9578))
+  moves = [(0, Move.lure(:seal)), (4000, :tip(:olaf)), (tipped, Move.tip(:needle))]
+  expect scripted(:second, moves, 13000).afternoon.sightings.map(it => it.time) == [caught_at]
 }

@@ -11,6 +11,7 @@ import ./boatman { Mood }
 import ./gaze
 import ./land
 import ./pym
+import ./spray
 import ./survey { radians }
 import ./towers
 import ./gags
@@ -32,8 +33,9 @@ pub fn from_outside(shoot: Shoot, camera: Camera, lit: Tower? = none) -> Sketch 
 // picture's sides are exactly the edges of the beam that the player was shown.
 pub fn through_lens(still: Still, size: Pixel) -> Sketch { from_tripod(still, size, 0, half_view) }
 
-// What his shaving mirror faced, reversed as he saw it.
+// What his shaving mirror faced, reversed as he saw it, unless it was misted.
 pub fn in_mirror(still: Still, size: Pixel) -> Sketch {
+  if still.is_misted() { return spray.fogged_glass(size, in_seconds(still.time)) }
   var sketch = from_tripod(still, size, pi, mirror_half_view)
   sketch.reflect()
   sketch

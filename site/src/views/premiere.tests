@@ -1,5 +1,5 @@
 import random
-import test_tabs { BrowserTab, becomes_true, css, wait }
+import test_tabs { BrowserTab, TestColor, becomes_true, css, wait }
 import ../rules/fjord { Summer }
 import ../rules/players { daring_plan }
 import ../visitor { finish_with, is_blue, start_afternoon, start_summer, tower_notes }
@@ -437,6 +437,49 @@ test "the film holds on a glimpse in the mirror" {
   expect becomes_true(15s, () => tab.name_of(css(".hall")).ends_with("The Needle"))
   wait(250ms)  // A canvas may be painted one frame after the words change.
   expect blue_in_mirror(tab) >= 4 and blue_on_screen(tab) == [false, false]
+}
+
+// The colors on three lines across the mirror's glass.
+fn glass_colors(tab: BrowserTab) -> List<TestColor> {
+  wait(500ms)  // A canvas may be painted one frame after the words change.
+  height = tab.bounding_box(css(".screen")).height
+  [0.65, 0.8, 0.9].flat_map(down => {
+    List.filled_by(38, step => tab.color_at(css(".screen"), 10 + 3 * F64(step), height * down))
+  })
+}
+
+// Whether most of them are the mist's own gray, and none is blue.
+fn is_fogged(colors: [TestColor]) -> Bool {
+  colors.count(it => (it.r, it.g, it.b) == (142, 142, 142)) > colors.size / 2
+    and not colors.any(is_blue)
+}
+
+test "the film's mirror is misted however it's wound, and its drops stop for a pause" {
+  set_time_limit(300s)
+  tab = start_summer(:second)
+  tab.press("s")
+  wait(4s)
+  tab.press("7")
+  expect becomes_true(20s, () => tab.is_visible("Go on"))
+  tab.click("Go on")
+  finish_with(tab, Tower.all[..6])
+  tab.click("Pause")
+
+  // A notch of the winder is about a fifth of a second, so these are 12, 8.5, 15 and 12 seconds.
+  wound = [60, 42, 75, 60].map(notch => {
+    tab.type("Wind the film", "{notch}")
+    glass_colors(tab)
+  })
+
+  expect wound.map(colors => is_fogged(colors)) == [true, false, false, true]
+  expect wound[1].any(is_blue) and wound[0].any(it => it.r > 230) and wound[3] == wound[0]
+  expect captions(tab) == ["The seal, inexplicably drenched."]
+  wait(10s)
+  expect glass_colors(tab) == wound[0]
+
+  tab.click("Play")
+  running = glass_colors(tab)
+  expect is_fogged(running) and running != wound[0]
 }
 
 // Follows the plan to the nearest frame, with each pebble flicked as soon as the last card has
