@@ -107,7 +107,11 @@ pub fn scripted(summer: Summer, moves: [(Int, Move)], until: Int) -> Shoot {
 // Little Olaf's wave mists the mirror from 4,592 ms until 9,592. He turns to the seal meanwhile,
 // which puts the Needle in the mirror from before 7,300 ms.
 pub fn needle_tipped_in_mist(time: Int) -> Afternoon {
-  scripted(:second, [(0, :tip(:olaf)), (4500, :lure(:seal)), (time, :tip(:needle))], 13000).afternoon
+  scripted(
+    :second,
+    [(0, :tip(:olaf)), (4500, :lure(:seal)), (time, :tip(:needle))],
+    13000,
+  ).afternoon
 }
 
 pub fn make(edit shoot: Shoot, move: Move) {

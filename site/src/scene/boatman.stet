@@ -2,9 +2,10 @@
 import ../rules/afternoon { Still }
 import ../solid/curves { in_seconds }
 import ../solid/mesh { rod }
-import ../solid/place { Place, at, point }
+import ../solid/place { Place, Point, at, point }
 import ../solid/sketch { Sketch }
 import ./pym
+import ./spray
 import ./survey { radians }
 import ./water { afloat }
 import ../rules/compass { boat }
@@ -12,6 +13,9 @@ import ../rules/fall { hits }
 
 // At rest, the boat lies nearly side on to the glacier.
 const broadside = 1.0
+
+// His hand goes twice round the mirror in half a second. This is in radians a second.
+const rubbing_speed = 25.0
 
 // What shows on his face. `glance` is how far his head has turned ahead of his camera, in radians.
 pub data Mood { suspicion: Int = 0, glance: F64 = 0.0 }
@@ -35,10 +39,24 @@ pub fn crown(still: Still) -> Place { head(still).moved(0, 1.35, -0.2).tipped(-0
 pub fn draw(edit sketch: Sketch, still: Still, mood: Mood) {
   sketch.add(pym.boat, deck(still))
   sketch.add(pym.movie_camera, tripod(still))
-  if still.summer.has_mirror { sketch.add(pym.shaving_mirror, tripod(still)) }
+  if still.summer.has_mirror { draw_mirror(edit sketch, still) }
   sketch.add(pym.body, feet(still))
   draw_face(edit sketch, head(still).turned(mood.glance), mood)
-  draw_cranking_arm(edit sketch, tripod(still), in_seconds(still.time) * 11)
+  if still.is_being_rubbed() {
+    draw_rubbing_arm(edit sketch, tripod(still), in_seconds(still.mist_left) * rubbing_speed)
+  } else {
+    draw_cranking_arm(edit sketch, tripod(still), in_seconds(still.time) * 11)
+  }
+}
+
+fn draw_mirror(edit sketch: Sketch, still: Still) {
+  sketch.add(pym.mirror_bracket, tripod(still))
+  if still.is_misted() {
+    sketch.add(pym.misted_mirror, tripod(still))
+    spray.draw_drips(edit sketch, tripod(still), in_seconds(still.time))
+  } else {
+    sketch.add(pym.shining_mirror, tripod(still))
+  }
 }
 
 // The more he suspects, the narrower his eyes and the steeper his brows.
@@ -56,7 +74,17 @@ pub fn draw_face(edit sketch: Sketch, place: Place, mood: Mood) {
 }
 
 fn draw_cranking_arm(edit sketch: Sketch, place: Place, angle: F64) {
-  hand = pym.crank + point(0.5, 0.9 * angle.cos(), 0.9 * angle.sin())
+  draw_arm(edit sketch, place, pym.crank + point(0.5, 0.9 * angle.cos(), 0.9 * angle.sin()))
+}
+
+// The handkerchief flaps out beyond the rim, so that it shows from behind the mirror too.
+fn draw_rubbing_arm(edit sketch: Sketch, place: Place, angle: F64) {
+  hand = pym.mirror_center + point(0.5 + 0.6 * angle.cos(), 0.6 * angle.sin(), -1.2)
+  draw_arm(edit sketch, place, hand)
+  sketch.add(pym.handkerchief, place.moved(hand.x, hand.y, hand.z).rolled(0.3 + 0.3 * angle.cos()))
+}
+
+fn draw_arm(edit sketch: Sketch, place: Place, hand: Point) {
   shoulder = pym.feet + point(1.3, 7, 0)
   elbow = shoulder.mix(hand, 0.5) + point(1.3, -0.9, -0.8)
   sketch.add(rod(shoulder, elbow, 0.42, 0.17), place)

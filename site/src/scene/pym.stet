@@ -23,12 +23,25 @@ pub const movie_camera = joined([
   drum(0.7, 1.25, 8, 0.14).placed(at(0.1, lens_height + 2.3, -0.6).rolled(pi / 2)),
 ])
 
-// It's on a bracket at the camera's right, with its glass to the rear.
-pub const shaving_mirror = joined([
+// The shaving mirror is on a bracket at the camera's right, with its glass to the rear.
+pub const mirror_center = point(2.7, lens_height + 4.2, 1)
+
+pub const mirror_bracket = joined([
   rod(point(0.8, lens_height + 0.8, 1), point(2.7, lens_height + 1.6, 1), 0.14, 0.15, sides: 3),
   rod(point(2.7, lens_height + 1.6, 1), point(2.7, lens_height + 2.8, 1), 0.14, 0.15, sides: 3),
-  drum(0.3, 1.5, 10, 0.2).placed(at(2.7, lens_height + 4.2, 0.85).tipped(pi / 2)),
-  lathe([(0, 1.25), (0.1, 0)], 10, 1.9).placed(at(2.7, lens_height + 4.2, 0.75).tipped(-pi / 2)),
+])
+
+pub const shining_mirror = joined([mirror_frame(), mirror_face(1.9, -1)])
+
+// The close-up mostly sees its back, so the mist is on that too.
+pub const misted_mirror = joined([mirror_frame(), mirror_face(0.6, -1), mirror_face(0.6, 1)])
+
+// It's bunched in his hand. One corner flops over the mirror, so that his head can't hide it all.
+pub const handkerchief = joined([
+  ball(1.1, 1.6).roughened(0.2),
+  cloth_corner(5.4).placed(Place {}.rolled(-0.35).tipped(0.7).turned(1.1)),
+  cloth_corner(3.4).placed(Place {}.rolled(0.7).tipped(0.2).turned(-0.5)),
+  cloth_corner(3).placed(Place {}.rolled(1.7).tipped(-0.5)),
 ])
 
 pub const body = joined([
@@ -57,6 +70,20 @@ pub const hat = joined([
   lathe([(0.25, 1.5), (0.65, 1.52)], 8, 0.6),
   lathe([(0.65, 1.52), (1.7, 1.3), (2.3, 0)], 8, 0.13),
 ])
+
+fn mirror_frame() -> Mesh {
+  drum(0.3, 1.5, 10, 0.2).placed(Place { origin: mirror_center }.moved(0, 0, -0.15).tipped(pi / 2))
+}
+
+// `side` is -1 for the glass, and 1 for the back.
+fn mirror_face(tone: F64, side: F64) -> Mesh {
+  place = Place { origin: mirror_center }.moved(0, 0, side * 0.25).tipped(side * pi / 2)
+  lathe([(0, 1.25), (0.1, 0)], 10, tone).placed(place)
+}
+
+fn cloth_corner(length: F64) -> Mesh {
+  lathe([(0, 0.5), (length * 0.55, 1.5), (length, 0)], 4, 1.5).placed(Place {}.stretched(1, 1, 0.45))
+}
 
 fn oar(side: F64) -> Mesh {
   (handle, tip) = (point(side * 2.6, 3.6, 4), point(side * 10, 0.1, -1))

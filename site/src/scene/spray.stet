@@ -2,8 +2,10 @@
 import math { pi }
 import ../solid/camera { Camera, Pixel }
 import ../solid/curves { jitter, mix, noise }
+import ../solid/mesh { joined, lathe }
 import ../solid/place { Place, Point, point }
 import ../solid/sketch { Sketch }
+import ./pym
 
 const fog_tone = 0.56
 const drops_on_glass = 7
@@ -13,6 +15,26 @@ const teardrop = [point(0, 2.3, 0)] + List.filled_by(7, step => {
   angle = pi * (F64(step) + 2) / 5
   point(angle.sin(), angle.cos(), 0)
 })
+
+// It's dark underneath, so that it shows against both the sky and the sea.
+const drip = joined([
+  lathe([(-1, 0), (-0.6, 0.8), (-0.1, 1)], 5, 0.2),
+  lathe([(-0.1, 1), (0.5, 0.8), (2.2, 0)], 5, 1.6),
+])
+
+// They spread out as they fall, so that he can't hide them all.
+const drifts = [
+  point(0.3, 0, 0), point(1, 0, 1), point(1.1, 0, -1.2), point(1.2, 0, 0), point(-0.5, 0, 1.4),
+]
+
+// Drips swell on the mirror, and fall to the deck.
+pub fn draw_drips(edit sketch: Sketch, tripod: Place, seconds: F64) {
+  for number, drift in drifts {
+    part = (seconds * 1.1 + F64(number) / F64(drifts.size)).floor_mod(1)
+    spot = pym.mirror_center + drift * (0.8 + 2.6 * part.sqrt()) - point(0, 1 + 9 * part * part, 0)
+    sketch.add(drip, Place { origin: tripod.locate(spot) }.scaled(min(0.35 + part, 0.6)))
+  }
+}
 
 // The glass as his film shows it: a blank gray, with drops running down.
 pub fn fogged_glass(size: Pixel, seconds: F64) -> Sketch {
