@@ -133,6 +133,7 @@ footer small svg { width: 0.95em; height: 0.95em }
 .towers { flex: 7 1 36rem }
 .towers .in_shot { border-color: #3d6680; color: var(--tint) }
 .towers .in_mirror { border-color: white; background: black; box-shadow: inset 0 0 0 2px black, inset 0 0 0 3px var(--pewter); color: var(--tint) }
+.towers .in_mist { border-color: white; background: #484848; color: #b9e2fa }
 .towers :is(.out_of_shot, .falling) { border-color: var(--tint); background: var(--tint); color: var(--night) }
 .towers :is(.unseen, .close_shave) { border-style: dashed }
 .towers .close_shave { border-color: white }
@@ -140,7 +141,7 @@ footer small svg { width: 0.95em; height: 0.95em }
 .towers .filmed { background: var(--silver); color: var(--night) }
 /* The player plans by these while a tower falls, so they lose some color and keep their contrast. */
 .towers button[aria-disabled="true"] { opacity: 1 }
-.towers :is(.in_shot, .in_mirror)[aria-disabled="true"] { border-color: #6a6a6a; color: #d0d0d0 }
+.towers :is(.in_shot, .in_mirror, .in_mist)[aria-disabled="true"] { border-color: #6a6a6a; color: #d0d0d0 }
 .towers .out_of_shot[aria-disabled="true"] { border-color: #a3c0d1; background: #a3c0d1 }
 .towers .unseen { color: var(--pewter) }
 
@@ -150,6 +151,7 @@ footer small svg { width: 0.95em; height: 0.95em }
 .lookout .gaze { fill: var(--silver) }
 .lookout .goal { fill: none; stroke: white; stroke-width: 2; stroke-dasharray: 4 3 }
 .lookout .mirror { fill: black; stroke: var(--silver); stroke-width: 2 }
+.lookout .mirror.misted { fill: #404040; stroke: #7a7a7a }
 .lookout .mirror-goal { fill: none; stroke: white; stroke-width: 2; stroke-dasharray: 1.5 2.5 }
 .lookout .tower { fill: #2f97dc }
 .lookout text { fill: white; font-size: 19px; font-weight: 700; text-anchor: middle; mix-blend-mode: difference }

@@ -103,6 +103,32 @@ test "the dial, the buttons and the help show the mirror, in the second summer a
     and not tab.overflows_horizontally(css("html, dialog"))
 }
 
+test "the dial and the buttons show the mist, which waits behind the help" {
+  set_time_limit(120s)
+  tab = start_summer(:second)
+  buttons = tab.bounding_boxes(css("footer button"))
+  tab.press("s")
+  wait(4s)
+  tab.press("7")  // His wave mists the mirror from 8,592 until 13,592 ms.
+  wait(4250ms)
+  expect tab.count(css(".mirror.misted")) == 0 and tower_notes(tab)[0].starts_with("in the mirror")
+
+  wait(3750ms)
+  tab.click("How to play")
+  expect tab.screen().contains("A wave mists it for five seconds")
+  wait(10s)
+  tab.click("Carry on")
+  expect tab.count(css(".mirror.misted")) == 1
+  sign = "in the misted mirror, "
+  expect tower_notes(tab)[..3] == ["{sign}takes 2.2 s", "{sign}takes 2.8 s", "takes 3.6 s"]
+  expect tab.bounding_boxes(css("footer button")) == buttons
+
+  wait(1250ms)
+  expect tab.count(css(".mirror.misted")) == 1
+  wait(1s)
+  expect tab.count(css(".mirror")) == 1 and tab.count(css(".mirror.misted")) == 0
+}
+
 test "the piano can be turned off, and on again" {
   set_time_limit(120s)
   tab = start_afternoon()

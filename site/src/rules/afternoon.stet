@@ -222,6 +222,8 @@ pub fn Afternoon.was_close_shave(self, tower: Tower) -> Bool {
   @shaves.any(shave => shave.fall.tower == tower)
 }
 
+pub fn Afternoon.is_misted(self) -> Bool { mist_left(@summer, @turns, @now) > 0 }
+
 pub fn Afternoon.is_ice_falling(self) -> Bool { @falls.any(fall => @now < fall.end()) }
 
 // Whether a pan to a lure or a ripple has yet to start.

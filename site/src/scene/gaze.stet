@@ -16,7 +16,10 @@ pub fn draw(edit sketch: Sketch, afternoon: Afternoon) {
   now = afternoon.now
   facing = radians(heading(afternoon.turns, now))
   draw_beam(edit sketch, facing)
-  if afternoon.summer.has_mirror { draw_mirror_beam(edit sketch, facing + pi) }
+  if afternoon.summer.has_mirror {
+    draw_mirror_beam(edit sketch, facing + pi, if afternoon.is_misted() { 0.25 } else { 1.0 })
+  }
+
   for turn in afternoon.signals() {
     still_to_go = radians(turn.sweep - turn.swept(now))
     if turn.cause == :spin {
@@ -61,16 +64,25 @@ fn draw_dashed_edges(edit sketch: Sketch, facing: F64) {
   }
 }
 
-// The lens's beam is pale, so this one is dark, with bright ribs across it.
-fn draw_mirror_beam(edit sketch: Sketch, facing: F64) {
+// The lens's beam is pale, so this one is dark, with bright ribs across it. Its edges never fade,
+// since the player has to know what it will take in once the mist has gone.
+fn draw_mirror_beam(edit sketch: Sketch, facing: F64, strength: F64) {
   bearings = List.filled_by(9, step => facing + mirror_spread * (F64(step) / 4 - 1))
-  sketch.add_flat(bearings.map(it => from_boat(it, beam_length)) + [from_boat(0, 0)], 0, 0.42)
+  sketch.add_flat(
+    bearings.map(it => from_boat(it, beam_length)) + [from_boat(0, 0)],
+    0,
+    0.42 * strength,
+  )
   for rib in 1..=10 {
     (near, far) = (beam_length * F64(rib) / 10 - 0.9, beam_length * F64(rib) / 10)
     for step in 1..bearings.size {
       (left, right) = (bearings[step - 1], bearings[step])
       corners = [(left, near), (left, far), (right, far), (right, near)]
-      sketch.add_flat(corners.map(((bearing, distance)) => from_boat(bearing, distance)), 1, 0.55)
+      sketch.add_flat(
+        corners.map(((bearing, distance)) => from_boat(bearing, distance)),
+        1,
+        0.55 * strength,
+      )
     }
   }
 

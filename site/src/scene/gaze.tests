@@ -52,6 +52,19 @@ test "the mirror has a dark beam straight behind, and its own dashes before a pa
     == [false, false, true, true, false]
 }
 
+test "the mirror's beam fades while it's misted, apart from its edges" {
+  var afternoon = Afternoon(summer: :second)
+  expect afternoon.tip(:olaf)  // His wave mists the mirror from 4,592 until 9,592 ms.
+  darkness = [4591, 4592, 9591, 9592].map(time => {
+    while afternoon.now < time { afternoon.tick() }
+    var sketch = Sketch(overhead)
+    draw(edit sketch, afternoon)
+    sketch.flats.filter(shape => shape.tone == 0).map(shape => shape.opacity)
+  })
+
+  expect darkness == [[0.42, 0.9, 0.9], [0.105, 0.9, 0.9], [0.105, 0.9, 0.9], [0.42, 0.9, 0.9]]
+}
+
 test "while a wave spins him, the dashed lines still mark where his pan will end" {
   var afternoon = Afternoon()
   expect afternoon.tip(:olaf)  // His wave spins the boat from 4,592 to 7,192 ms.

@@ -40,13 +40,14 @@ view LureButton(lure: Lure) {
   </button>
 }
 
-type Standing = in_shot | in_mirror | out_of_shot | falling | filmed | close_shave | unseen
+type Standing = in_shot | in_mirror | in_mist | out_of_shot | falling | filmed | close_shave | unseen
 
 fn standing_of(tower: Tower, afternoon: Afternoon) -> Standing {
   fall = afternoon.falls.first_where(it => it.tower == tower) else {
     facing = heading(afternoon.turns, afternoon.now)
     if tower.is_in_view(facing) { return :in_shot }
-    return if tower.is_in_mirror(afternoon.summer, facing) { :in_mirror } else { :out_of_shot }
+    if not tower.is_in_mirror(afternoon.summer, facing) { return :out_of_shot }
+    return if afternoon.is_misted() { :in_mist } else { :in_mirror }
   }
 
   if afternoon.was_caught(tower) { return :filmed }
@@ -70,9 +71,11 @@ view TowerButton(tower: Tower) {
         <Icon name={icons.eye}/> <span class="sr-only">"in shot, "</span>
       } else if @standing == :in_mirror {
         <Icon name={icons.mirror_round}/> <span class="sr-only">"in the mirror, "</span>
+      } else if @standing == :in_mist {
+        <Icon name={icons.droplets}/> <span class="sr-only">"in the misted mirror, "</span>
       }
       match @standing {
-        :in_shot | :in_mirror | :out_of_shot => "takes {in_seconds(tower.fall_time).to_fixed(1)} s"
+        :in_shot | :in_mirror | :in_mist | :out_of_shot => "takes {in_seconds(tower.fall_time).to_fixed(1)} s"
         :falling => "falling…"
         :filmed => "filmed!"
         :close_shave => "close shave"

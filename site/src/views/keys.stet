@@ -68,7 +68,7 @@ pub view Help() {
       </li>
       if show.summer.has_mirror or (show.act == :title and records.is_second_summer_offered) {
         <li>
-          "In the second summer, a shaving mirror on his camera looks straight behind him. Its beam is dark and ribbed, and it catches a falling tower just as the lens does."
+          "In the second summer, a shaving mirror on his camera looks straight behind him. Its beam is dark and ribbed, and it catches a falling tower just as the lens does. A wave mists it for five seconds, and it sees nothing until he has rubbed it."
         </li>
       }
     </ol>

@@ -518,3 +518,14 @@ test "seven close shaves fit the review at 320 by 640, where the winder has most
   expect tab.count(css(".shaves button")) == 7 and tab.count(css(".highlights button")) == 0
   expect tab.is_visible("Best: 0 caught, 7 close shaves")
 }
+
+test "a film can end with the mirror misted, and another afternoon begins with it clear" {
+  set_time_limit(300s)
+  tab = dare_on_page()
+  tab.click("Skip to the review")
+  expect is_fogged(glass_colors(tab))
+  wait(500ms)  // A click would miss while the paper is still spinning in.
+  tab.click("Another afternoon")
+  tab.click("Go on")
+  expect tab.count(css(".mirror")) == 1 and tab.count(css(".mirror.misted")) == 0
+}
