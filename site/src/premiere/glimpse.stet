@@ -2,7 +2,7 @@
 import ../rules/afternoon { Afternoon, is_filmed }
 import ../rules/compass { full_turn, half_turn, sweep_between }
 import ../rules/fall { Fall }
-import ../rules/mist { mist_left, mist_time }
+import ../rules/mist { mist_left, mist_time, was_spun_within }
 import ../rules/turn { heading }
 
 // A fall that's on film for this many milliseconds, in all, is more than a glimpse.
@@ -37,6 +37,7 @@ pub fn best_instant(film: Afternoon, fall: Fall) -> Int? {
     facing = settled + heading(under_way, time)
     prove facing == film.turns.sum(turn => turn.swept(time))
     is_misted = mist_left(film.summer, recent, time) > 0
+    prove is_misted == (film.summer == :second and was_spun_within(film.turns, 5000, time))
     if not fall.tower.is_on_film(film.summer, facing, is_misted) { continue }
     on_film += 1
     if on_film == proper_look {

@@ -3,7 +3,7 @@
 import ./compass { Spot, Sweep, Time, boat, full_turn }
 import ./fall { Fall }
 import ./fjord { Summer, Tower }
-import ./mist { mist_left, rub_time }
+import ./mist { mist_left, rub_time, was_spun_within }
 import ./pebble { Pebble }
 import ./turn { Subject, Turn, TurnTime, faces, heading, is_still, latest_subject, notice }
 
@@ -157,14 +157,12 @@ spec fn is_place_filmed(summer: Summer, turns: [Turn], tower: Tower, time: Int) 
     or clockwise >= full_turn - lens_reach
     or (summer == :second
       and 18000 - mirror_reach <= clockwise <= 18000 + mirror_reach
-      and not was_just_spun(turns, time))
+      and not was_spun_within(turns, 5000, time))
 }
 
-// A wave began to spin the boat less than five seconds before this time.
-spec fn was_just_spun(turns: [Turn], time: Int) -> Bool {
-  any turn in turns {
-    turn.cause == :spin and turn.start <= time < turn.start + 5000
-  }
+// A wave reached the boat less than `span` milliseconds before this time.
+spec fn was_hit_within(falls: [Fall], span: Int, time: Int) -> Bool {
+  any fall in falls { fall.arrival(boat) <= time < fall.arrival(boat) + span }
 }
 
 pub fn Afternoon.new(summer: Summer = :first) -> Afternoon { Afternoon { summer } }
@@ -188,6 +186,16 @@ pub fn Afternoon.still(self, time: Int) -> Still {
   // The boat lies as it did at first, unless a wave has just reached it.
   claim if @falls.all(fall => not (0 < time - fall.arrival(boat) < spin_time)) {
     result.boat_heading % full_turn == 0
+  }
+
+  // The mirror is misted for five seconds from each wave's arrival, and rubbed for the last half.
+  claim result.is_misted() == (@summer == :second and was_hit_within(@falls, 5000, time))
+  claim result.is_being_rubbed() == (result.is_misted() and not was_hit_within(@falls, 4500, time))
+
+  // No applause or groan starts for a blank mirror: a tower that starts one then is in the lens.
+  claim if result.is_misted() {
+    (every it in @sightings { it.time != time or it.fall.tower.is_in_view(result.heading) })
+      and every it in @shaves { it.time != time or it.fall.tower.is_in_view(result.heading) }
   }
 
   Still {
@@ -222,7 +230,12 @@ pub fn Afternoon.was_close_shave(self, tower: Tower) -> Bool {
   @shaves.any(shave => shave.fall.tower == tower)
 }
 
-pub fn Afternoon.is_misted(self) -> Bool { mist_left(@summer, @turns, @now) > 0 }
+pub fn Afternoon.is_misted(self) -> Bool {
+  // This is what the beam, the dial and the buttons go by, so it has to agree with the film.
+  claim result == @still(@now).is_misted()
+
+  mist_left(@summer, @turns, @now) > 0
+}
 
 pub fn Afternoon.is_ice_falling(self) -> Bool { @falls.any(fall => @now < fall.end()) }
 
@@ -300,6 +313,10 @@ pub fn Afternoon.tip(edit self, tower: Tower) -> Bool {
   sweep = if tower.bearing > 0 { -full_turn } else { full_turn }
   @turns.push(Turn { start: fall.arrival(boat), duration: spin_time, sweep, cause: :spin })
   @falls.push(fall)
+  prove every time in 0..@now {
+    mist_left(@summer, @turns, time) == mist_left(@summer, old @turns, time)
+  }
+
   true
 }
 
@@ -335,6 +352,10 @@ pub fn Afternoon.pan(
 
   proof only_pans_change_his_aim(@turns, turn.end())
   @turns.push(turn)
+  prove every time in 0..@now {
+    mist_left(@summer, @turns, time) == mist_left(@summer, old @turns, time)
+  }
+
   turn
 }
 

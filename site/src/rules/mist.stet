@@ -10,13 +10,18 @@ pub const rub_time = 500
 // How long the mirror will stay misted, if no other wave comes. It's 0 if there's no mist. A wave
 // spins the boat from the instant that it arrives, so the spins say when that was.
 pub fn mist_left(summer: Summer, turns: [Turn], time: Int) -> Int {
-  if not summer.has_mirror { return 0 }
-  var left = 0
-  for turn in turns {
-    if turn.cause == :spin and turn.start <= time {
-      left = max(left, turn.start + mist_time - time)
-    }
-  }
+  claim (result > 0) == (summer == :second and was_spun_within(turns, 5000, time))
+  claim (result > 500) == (summer == :second and was_spun_within(turns, 4500, time))
 
-  left
+  if not summer.has_mirror { return 0 }
+  spins = turns.filter(turn => turn.cause == :spin and turn.start <= time)
+  latest = spins.map(turn => Int(turn.start)).max() else return 0
+  max(latest + mist_time - time, 0)
+}
+
+// A wave began to spin the boat less than `span` milliseconds before this time.
+pub spec fn was_spun_within(turns: [Turn], span: Int, time: Int) -> Bool {
+  any turn in turns {
+    turn.cause == :spin and turn.start <= time < turn.start + span
+  }
 }

@@ -82,7 +82,8 @@ fn mirror_face(tone: F64, side: F64) -> Mesh {
 }
 
 fn cloth_corner(length: F64) -> Mesh {
-  lathe([(0, 0.5), (length * 0.55, 1.5), (length, 0)], 4, 1.5).placed(Place {}.stretched(1, 1, 0.45))
+  lathe([(0, 0.5), (length * 0.55, 1.5), (length, 0)], 4, 1.5)
+    .placed(Place {}.stretched(1, 1, 0.45))
 }
 
 fn oar(side: F64) -> Mesh {

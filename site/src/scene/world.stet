@@ -35,6 +35,10 @@ pub fn through_lens(still: Still, size: Pixel) -> Sketch { from_tripod(still, si
 
 // What his shaving mirror faced, reversed as he saw it, unless it was misted.
 pub fn in_mirror(still: Still, size: Pixel) -> Sketch {
+  // Nothing of the fjord shows through the mist.
+  claim if still.is_misted() { draw_fjord never called }
+  claim if not still.is_misted() { spray.fogged_glass never called }
+
   if still.is_misted() { return spray.fogged_glass(size, in_seconds(still.time)) }
   var sketch = from_tripod(still, size, pi, mirror_half_view)
   sketch.reflect()

@@ -40,7 +40,15 @@ view LureButton(lure: Lure) {
   </button>
 }
 
-type Standing = in_shot | in_mirror | in_mist | out_of_shot | falling | filmed | close_shave | unseen
+type Standing =
+  | in_shot
+  | in_mirror
+  | in_mist
+  | out_of_shot
+  | falling
+  | filmed
+  | close_shave
+  | unseen
 
 fn standing_of(tower: Tower, afternoon: Afternoon) -> Standing {
   fall = afternoon.falls.first_where(it => it.tower == tower) else {
@@ -75,7 +83,8 @@ view TowerButton(tower: Tower) {
         <Icon name={icons.droplets}/> <span class="sr-only">"in the misted mirror, "</span>
       }
       match @standing {
-        :in_shot | :in_mirror | :in_mist | :out_of_shot => "takes {in_seconds(tower.fall_time).to_fixed(1)} s"
+        :in_shot | :in_mirror | :in_mist
+          | :out_of_shot => "takes {in_seconds(tower.fall_time).to_fixed(1)} s"
         :falling => "falling…"
         :filmed => "filmed!"
         :close_shave => "close shave"

@@ -27,7 +27,12 @@ pub view Lookout() {
       <circle class="face" r="48"/>
       <path class="gaze" d={wedge} transform="rotate({@facing / degree})"/>
       if show.summer.has_mirror {
-        <path class="mirror" class.misted={show.shoot.afternoon.is_misted()} d={ribbed_wedge} transform="rotate({@facing / degree + 180})"/>
+        <path
+          class="mirror"
+          class.misted={show.shoot.afternoon.is_misted()}
+          d={ribbed_wedge}
+          transform="rotate({@facing / degree + 180})"
+        />
       }
       for index, turn in @signals key index {
         goal = show.shoot.afternoon.goal(turn)
