@@ -134,6 +134,7 @@ test "two tabs that finish together keep both results, and a best outlasts spoil
   }
 
   // The second tab gets Little Olaf past him, and then the Wardrobe, just ahead of Olaf's wave.
+  // That swings the mirror across the Wardrobe's place, but has misted it, so it's no close shave.
   second.press("g")
   wait(3500ms)
   for tower in Tower.all.reversed() {
@@ -144,7 +145,7 @@ test "two tabs that finish together keep both results, and a best outlasts spoil
   expect becomes_true(20s, () => [first, second].all(tab => tab.is_visible(css(".screen"))))
   expected: List<Text> = [
     "First summer Best: 7 caught, 0 close shaves",
-    "Second summer Best: 5 caught, 1 close shave",
+    "Second summer Best: 5 caught, 0 close shaves",
   ]
   reload(second)
   expect summers(second) == expected

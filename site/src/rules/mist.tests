@@ -104,3 +104,13 @@ test "the mirror catches a tower until the wave arrives, and then only the lens 
   moves = [(0, Move.lure(:seal)), (4000, :tip(:olaf)), (tipped, Move.tip(:needle))]
   expect scripted(:second, moves, 13000).afternoon.sightings.map(it => it.time) == [caught_at]
 }
+
+test "a wave that swings the mirror across a place just too late has misted it, so that's no shave" {
+  moves = [(0, Move.lure(:gull)), (3500, :tip(:olaf)), (5750, :tip(:wardrobe))]
+  film = scripted(:second, moves, 12000).afternoon
+  (fall, still) = (film.falls[1], film.still(8615))
+  expect fall.end() == 8350
+    and fall.tower.is_in_mirror(:second, still.heading)
+    and still.is_misted()
+  expect film.sightings == [] and film.shaves == []
+}
