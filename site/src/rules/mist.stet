@@ -13,10 +13,26 @@ pub fn mist_left(summer: Summer, turns: [Turn], time: Int) -> Int {
   claim (result > 0) == (summer == :second and was_spun_within(turns, 5000, time))
   claim (result > 500) == (summer == :second and was_spun_within(turns, 4500, time))
 
+  // It counts down from the latest wave.
+  claim result >= 0
+  claim if result > 0 {
+    (any turn in turns {
+      turn.cause == :spin and turn.start == time + result - 5000 and turn.start <= time
+    })
+      and every turn in turns {
+        turn.cause != :spin or not (time + result - 5000 < turn.start <= time)
+      }
+  }
+
   if not summer.has_mirror { return 0 }
-  spins = turns.filter(turn => turn.cause == :spin and turn.start <= time)
-  latest = spins.map(turn => Int(turn.start)).max() else return 0
-  max(latest + mist_time - time, 0)
+  var left = 0
+  for turn in turns {
+    if turn.cause == :spin and turn.start <= time {
+      left = max(left, turn.start + mist_time - time)
+    }
+  }
+
+  left
 }
 
 // A wave began to spin the boat less than `span` milliseconds before this time.
