@@ -1,4 +1,7 @@
-import ../rules/players { after_flick_at_seal, begun, olaf_tipped_at, play, read_next_card }
+import ../rules/fjord { Summer, Tower }
+import ../rules/players {
+  Move, after_flick_at_seal, begun, olaf_tipped_at, play, read_next_card, scripted,
+}
 import ./commentary { applauded }
 
 // The instants that are shown, at four frames a second.
@@ -92,4 +95,17 @@ test "each of two glimpses is held, though one is at the very start of its fall"
   shoot.tip(:cathedral)
   _ = read_next_card(edit shoot)
   expect holds_in(shoot.afternoon, Projector(), each(16, 250, 60000)) == [2300, 7925]
+}
+
+test "the film holds once on a sliver, and not on a tower whose middle is in the mirror" {
+  set_time_limit(120s)
+  (summer, flick, tipped, tower, holds) = each(
+    (Summer.second, Move.lure(:seal), 4000, Tower.bishop, [4000][..]),
+    (Summer.second, Move.lure(:seal), 4000, Tower.needle, List<Int>()[..]),
+    (Summer.second, Move.lure(:bell), 4000, Tower.dowager, List<Int>()[..]),
+    (Summer.first, Move.flick(40, 17), 3100, Tower.olaf, [3100][..]),
+  )
+  film = scripted(summer, [(0, flick), (tipped, :tip(tower))], 16000).afternoon
+  expect film.was_caught(tower)
+  for frame_time in [16, 250, 9000] { expect holds_in(film, Projector(), frame_time) == holds }
 }
