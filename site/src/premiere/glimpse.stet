@@ -13,6 +13,12 @@ pub fn best_instant(film: Afternoon, fall: Fall) -> Int? {
   claim (result is not none) == (0 < time_on_film(film, fall, fall.end()) < 500)
   claim if result is some(best) { is_best_before(film, fall, best, fall.end()) }
 
+  // Nobody has to applaud a tower that they couldn't make out. If it isn't held, they saw its
+  // middle.
+  claim if result is none and time_on_film(film, fall, fall.end()) > 0 {
+    any time in fall.start..fall.end() { is_middle_filmed(film, fall, time) }
+  }
+
   // This is asked for every frame of a fall, so the rest of the afternoon's turns are added up
   // once.
   under_way = film.turns.filter(turn => turn.start < fall.end() and fall.start < turn.end())
@@ -58,6 +64,17 @@ pub fn best_instant(film: Afternoon, fall: Fall) -> Int? {
 
 spec fn time_on_film(film: Afternoon, fall: Fall, until: Int) -> Int {
   range_list(fall.start, until).count(time => is_filmed(film.summer, film.turns, fall, time))
+}
+
+// The tower's middle is within 35 degrees of where the camera points, or within 30 of straight
+// behind while there's a clear mirror.
+spec fn is_middle_filmed(film: Afternoon, fall: Fall, time: Int) -> Bool {
+  clockwise = (film.turns.sum(turn => turn.swept(time)) - fall.tower.bearing).floor_mod(full_turn)
+  clockwise <= 3500
+    or clockwise >= 32500
+    or (film.summer == :second
+      and 15000 <= clockwise <= 21000
+      and not was_spun_within(film.turns, 5000, time))
 }
 
 // The tower is on the film then, is never shown nearer a middle, and never as near before.
