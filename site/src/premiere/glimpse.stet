@@ -1,23 +1,32 @@
-// A glimpse is a caught fall that's over too soon for the audience to see it.
+// A glimpse is a caught fall that's over too soon for the audience to see it, or is only a sliver
+// at the edge of the picture.
 import ../rules/afternoon { Afternoon, is_filmed }
 import ../rules/compass { full_turn, half_turn, sweep_between }
 import ../rules/fall { Fall }
+import ../rules/fjord { half_view, mirror_half_view }
 import ../rules/mist { mist_left, mist_time, was_spun_within }
 import ../rules/turn { heading }
 
-// A fall that's on film for this many milliseconds, in all, is more than a glimpse.
+// A fall that's on film for this many milliseconds, in all, is more than a glimpse, unless it's a
+// sliver.
 const proper_look = 500
 
-// The instant that shows a glimpse best, or none if the fall isn't one.
-pub fn best_instant(film: Afternoon, fall: Fall) -> Int? {
-  claim (result is not none) == (0 < time_on_film(film, fall, fall.end()) < 500)
-  claim if result is some(best) { is_best_before(film, fall, best, fall.end()) }
+// `instant` shows it best. A sliver's tower never has its middle in the lens or a clear mirror.
+pub data Glimpse { instant: Int, is_sliver: Bool }
+
+pub fn best_instant(film: Afternoon, fall: Fall) -> Int? { glimpse_of(film, fall)?.instant }
+
+// This is none if the fall isn't one.
+pub fn glimpse_of(film: Afternoon, fall: Fall) -> Glimpse? {
+  spec time_shown = time_on_film(film, fall, fall.end())
+  spec is_middle_shown = any time in fall.start..fall.end() { is_middle_filmed(film, fall, time) }
+  claim (result is not none) == (time_shown > 0 and (time_shown < 500 or not is_middle_shown))
+  claim if result is some(it) { is_best_before(film, fall, it.instant, fall.end()) }
+  claim if result is some(it) { it.is_sliver == not is_middle_shown }
 
   // Nobody has to applaud a tower that they couldn't make out. If it isn't held, they saw its
   // middle.
-  claim if result is none and time_on_film(film, fall, fall.end()) > 0 {
-    any time in fall.start..fall.end() { is_middle_filmed(film, fall, time) }
-  }
+  claim if result is none and time_shown > 0 { is_middle_shown }
 
   // This is asked for every frame of a fall, so the rest of the afternoon's turns are added up
   // once.
@@ -26,9 +35,12 @@ pub fn best_instant(film: Afternoon, fall: Fall) -> Int? {
   recent =
     film.turns.filter(turn => turn.start < fall.end() and fall.start < turn.start + mist_time)
 
-  var best: Int? = none, least_offset = full_turn, on_film = 0
+  var best: Int? = none, least_offset = full_turn, on_film = 0, is_sliver = true
   for time in fall.start..fall.end() {
-    invariant on_film == time_on_film(film, fall, time) and 0 <= on_film < proper_look
+    invariant on_film == time_on_film(film, fall, time) and on_film >= 0
+    invariant is_sliver or on_film < proper_look
+    invariant is_sliver
+      == every earlier in fall.start..time { not is_middle_filmed(film, fall, earlier) }
     invariant (best is none) == (on_film == 0)
     invariant if best is some(it) {
       it < time
@@ -45,21 +57,27 @@ pub fn best_instant(film: Afternoon, fall: Fall) -> Int? {
     is_misted = mist_left(film.summer, recent, time) > 0
     prove is_misted == (film.summer == :second and was_spun_within(film.turns, 5000, time))
     if not fall.tower.is_on_film(film.summer, facing, is_misted) { continue }
+    off_lens = sweep_between(facing, fall.tower.bearing).abs()
+    (offset, edge) = if fall.tower.is_in_view(facing) {
+      (off_lens, half_view)
+    } else {
+      (half_turn - off_lens, mirror_half_view)
+    }
+
     on_film += 1
-    if on_film == proper_look {
+    if offset <= edge { is_sliver = false }
+    if on_film >= proper_look and not is_sliver {
       proof range_list_join(fall.start, time + 1, fall.end())
       return none
     }
 
-    off_lens = sweep_between(facing, fall.tower.bearing).abs()
-    offset = if fall.tower.is_in_view(facing) { off_lens } else { half_turn - off_lens }
     if offset < least_offset {
       best = time
       least_offset = offset
     }
   }
 
-  best
+  Glimpse { instant: try best, is_sliver }
 }
 
 spec fn time_on_film(film: Afternoon, fall: Fall, until: Int) -> Int {

@@ -86,3 +86,48 @@ test "time in a misted mirror doesn't count, and the film never holds on it" {
   film = needle_tipped_in_mist(tipped)
   expect best_instant(film, film.falls[1]) == best
 }
+
+// He gets to this bearing as the Cathedral is tipped, and stays there.
+test "a long look is a sliver just when the tower's middle is outside, and an edge is inside" {
+  (summer, bearing, is_sliver) = each(
+    (Summer.first, 3500, false),
+    (Summer.first, 3501, true),
+    (Summer.first, -3500, false),
+    (Summer.first, -3501, true),
+    (Summer.second, 15000, false),
+    (Summer.second, 14999, true),
+    (Summer.second, -15000, false),
+    (Summer.second, -14999, true),
+  )
+  var film = Afternoon(summer: summer)
+  _ = film.pan(:ripple, bearing, 100, 1000)
+  while film.now < 1100 { film.tick() }
+  expect film.tip(:cathedral)
+  while film.now < 6000 { film.tick() }
+  expect film.was_caught(:cathedral)
+  expect glimpse_of(film, film.falls[0])
+    == if is_sliver { Glimpse { instant: 1100, is_sliver } } else { none }
+}
+
+test "a short look can be a sliver too, and a moment of the tower's middle makes it no sliver" {
+  (shots, glimpse) = each<(List<(Int, Int)>, Glimpse?)>(
+    ([(1000, 90), (2000, 40), (2200, 90)], Glimpse { instant: 2100, is_sliver: true }),
+    ([(1000, 90), (2000, 35), (2200, 90)], Glimpse { instant: 2100, is_sliver: false }),
+    ([(1000, 40), (3000, 36), (3200, 40)], Glimpse { instant: 3100, is_sliver: true }),
+    ([(1000, 40), (3000, 35), (3100, 40)], none),
+  )
+  film = cathedral_filmed_from(shots)
+  expect glimpse_of(film, film.falls[0]) == glimpse
+}
+
+// Little Olaf's wave mists the mirror until 9,592 ms. The Cathedral is tipped in its very middle.
+test "a tower's middle doesn't count while the mirror is misted" {
+  var film = Afternoon(summer: :second)
+  expect film.tip(:olaf)
+  _ = film.pan(:ripple, 180 * degree, 100, 1000)
+  _ = film.pan(:ripple, -35 * degree, 100, 9000)
+  while film.now < 8000 { film.tick() }
+  expect film.tip(:cathedral)
+  while film.now < 13000 { film.tick() }
+  expect glimpse_of(film, film.falls[1]) == Glimpse { instant: 9592, is_sliver: true }
+}
