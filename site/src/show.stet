@@ -1,6 +1,7 @@
 // The state of the page, and everything that the player can do to it.
 import ./premiere/audience { Reaction, reaction }
-import ./premiere/commentary { applauded }
+import ./premiere/commentary { applauded, sliver_lines }
+import ./premiere/glimpse { glimpse_of }
 import ./premiere/projector { Projector }
 import ./records
 import ./rules/bests { is_no_worse, score_of }
@@ -36,11 +37,20 @@ pub live house = if @projector.is_on_title() {
   reaction(@shoot.afternoon, @projector.time)
 }
 
-// The tower that Mr. Pym is pointing out, while the projector holds on a glimpse of it.
-pub live pointed_out = if @projector.is_holding() {
-  applauded(@shoot.afternoon, @projector.time)?.fall.tower
+live held_fall = if @projector.is_holding() {
+  applauded(@shoot.afternoon, @projector.time)?.fall
 } else {
   none
+}
+
+// The tower that Mr. Pym is pointing out, while the projector holds on a glimpse of it.
+pub live pointed_out = @held_fall?.tower
+
+// The lines that go by his stick. There are none unless that glimpse is a sliver.
+pub live stick_lines = if @held_fall is some(fall) and glimpse_of(@shoot.afternoon, fall)?.is_sliver == true {
+  sliver_lines(fall.tower)
+} else {
+  []
 }
 
 // Whether time is passing, in the fjord or on the screen.

@@ -1,6 +1,6 @@
 // Paints the picture house, on a clear canvas that lies over the screen.
 import browser
-import ../premiere/audience { Reaction, screen_size, sketch_house }
+import ../premiere/audience { Reaction, placard_for, screen_size, sketch_house }
 import ../premiere/stick { Patch }
 import ../solid/camera { Pixel, pixel }
 import ../solid/curves { arch, noise }
@@ -31,6 +31,15 @@ pub fn paint(
     } else if mood.boredom > 0.3 + 0.6 * noise(F64(number)) {
       paint_remark(pen, size, "z z z", F64(number), seconds * 0.25)
     }
+  }
+}
+
+// Writes two short lines by the tip of Mr. Pym's stick.
+pub fn paint_placard(pen: Pen, size: Pixel, pointed: Patch, lines: [Text]) {
+  placard = placard_for(pointed, size)
+  for number, line in lines {
+    center = placard.center + pixel(0, (F64(number) - 0.5) * placard.half_size.y)
+    picture.letter(pen, line, center, placard.letter_height)
   }
 }
 

@@ -76,6 +76,12 @@ const glacier = lathe([(-12, 7), (-2, 6.5), (5, 5.6), (10, 3.8), (13, 0)], 6, 0.
 // This matches where style.css puts the screen.
 pub fn screen_size(hall: Pixel) -> Pixel { pixel(1, 0.75) * min(hall.x * 0.92, hall.y * 0.98) }
 
+// It looks straight at the middle of the screen.
+fn house_camera(size: Pixel) -> Camera {
+  focal_length = screen_size(size).x * screen_distance / screen_width
+  Camera { place: at(0, eye_height, 0), size, center: size * pixel(0.5, 0.4), focal_length }
+}
+
 // `pointed` is the part of the screen that Mr. Pym is pointing out.
 pub fn sketch_house(
   size: Pixel,
@@ -84,19 +90,16 @@ pub fn sketch_house(
   pointed: Patch? = none,
   has_mirror: Bool = false,
 ) -> Sketch {
-  focal_length = screen_size(size).x * screen_distance / screen_width
-  var sketch = Sketch(Camera {
-    place: at(0, eye_height, 0),
-    size,
-    center: size * pixel(0.5, 0.4),
-    focal_length,
-  })
+  var sketch = Sketch(house_camera(size))
 
   // They keep their hats out of the way of what he's pointing at, and of the mirror.
   height = if pointed is none { 14.0 } else { 1.5 }
   tosses = Tosses { left: if has_mirror { 0.3 } else { height }, right: height }
   for row in 0..6 {
-    if sketch.camera.project(seat(row, 0).origin).y > size.y + focal_length / 30 { break }
+    if sketch.camera.project(seat(row, 0).origin).y > size.y + sketch.camera.focal_length / 30 {
+      break
+    }
+
     draw_row(edit sketch, row, mood, tosses, seconds)
   }
 
@@ -218,19 +221,24 @@ fn draw_pym(edit sketch: Sketch, across: F64, mood: Reaction, bow: F64) {
   sketch.add(pym.hat, face.moved(0, 1.4 + 4 * bow, -0.2).tipped(-0.18), light: 1.8)
 }
 
-// He takes the side that's away from the tower, as far out as the window will show him.
-fn draw_pym_pointing(edit sketch: Sketch, patch: Patch, mood: Reaction) {
-  meters_a_pixel = stage_distance / sketch.camera.focal_length
-  side = if patch.foot.x < 0 { 1.0 } else { -1.0 }
-  across = side * min(wings, sketch.camera.size.x / 2 * meters_a_pixel - 6)
-  draw_pym(edit sketch, across, mood, 0)
+// Where he stands to point, where his hand is, and the spot that he points at.
+data Stance { side: F64, across: F64, hand: Point, goal: Point }
 
+// He takes the side that's away from the tower, as far out as the window will show him.
+fn stance_for(patch: Patch, camera: Camera) -> Stance {
+  meters_a_pixel = stage_distance / camera.focal_length
+  side = if patch.foot.x < 0 { 1.0 } else { -1.0 }
+  across = side * min(wings, camera.size.x / 2 * meters_a_pixel - 6)
   hand = point(across - side * 5.5, eye_height - 11, stage_distance)
+  spot = patch.nearest_to(camera.project(hand) - camera.center) * meters_a_pixel
+  Stance { side, across, hand, goal: point(spot.x, eye_height - spot.y, stage_distance) }
+}
+
+fn draw_pym_pointing(edit sketch: Sketch, patch: Patch, mood: Reaction) {
+  Stance { side, across, hand, goal } = stance_for(patch, sketch.camera)
+  draw_pym(edit sketch, across, mood, 0)
   sketch.add(rod(on_stage(across).locate(point(side * 1.3, 7, 0)), hand, 0.45, 0.3), Place {})
   sketch.add(pym.mitten, Place { origin: hand }.scaled(1.6))
-
-  spot = patch.nearest_to(sketch.camera.project(hand) - sketch.camera.center) * meters_a_pixel
-  goal = point(spot.x, eye_height - spot.y, stage_distance)
   draw_stick(edit sketch, goal + (hand - goal).normalize_or_zero() * stick_gap, hand)
 }
 
@@ -240,4 +248,18 @@ fn draw_stick(edit sketch: Sketch, tip: Point, grip: Point) {
     (from, to) = (tip.mix(grip, F64(stripe) / 9), tip.mix(grip, F64(stripe + 1) / 9))
     sketch.add(rod(from, to, 0.3, if stripe % 2 == 0 { 1.4 } else { 0.15 }), Place {})
   }
+}
+
+// A box in the hall, with room for two lines of sixteen letters.
+pub data Placard { center: Pixel, half_size: Pixel, letter_height: F64 }
+
+// It's just above the tip of his stick, and all of it is on his side of the tower.
+pub fn placard_for(patch: Patch, size: Pixel) -> Placard {
+  camera = house_camera(size)
+  Stance { side, goal, .. } = stance_for(patch, camera)
+  letter_height = max(screen_size(size).x / 30, 15.0)
+  half_size = pixel(4.3, 1.2) * letter_height
+  corner = pixel(camera.center.x + patch.edge(side), camera.project(goal).y)
+  center = corner + pixel(side, -1) * (half_size + 0.3 * letter_height)
+  Placard { center, half_size, letter_height }
 }

@@ -57,6 +57,25 @@ fn is_any_corner_covered(shapes: [Shape], by: [Shape], left_of: F64) -> Bool {
   )
 }
 
+// The words are large enough to read, in the window, clear of the tower, and by the stick's tip.
+fn expect_words_fit(
+  placard: Placard,
+  hall: Pixel,
+  tower: [Shape],
+  left_of: F64,
+  lecturer: [Pixel],
+) {
+  (low, high) = (placard.center - placard.half_size, placard.center + placard.half_size)
+  expect placard.letter_height >= 15 and high.x - low.x > 16 * 0.52 * placard.letter_height
+  expect 0 < low.x and high.x < hall.x and 0 < low.y and high.y < hall.y
+
+  reach = tower.flat_map(shape => shape.outline).map(it => min(it.x, left_of))
+  expect reach.all(x => x < low.x) or reach.all(x => x > high.x)
+
+  tip = lecturer.max_by(it => (it.x - lecturer[0].x).abs().to_int_clamped()) else panic("no stick")
+  expect [low.x, high.x].any(x => (pixel(x, high.y) - tip).length() < 2 * placard.letter_height)
+}
+
 // `across` goes from -100 with the tower at one edge of the lens to 100 with it at the other.
 fn expect_pointed_out(
   tower: Tower,
@@ -105,6 +124,11 @@ fn expect_pointed_out(
 
   expect not is_any_corner_covered(blue, house.solids, side)
   expect not is_any_corner_covered(house.solids, blue, side)
+
+  // It's a sliver if its middle is out of the picture.
+  if (reach + tower.half_width()) * across.abs() / 100 > reach {
+    expect_words_fit(placard_for(patch, hall), hall, blue, side, corners)
+  }
 
   // The stick ends close by it.
   if across.abs() == 100 and blue.is_empty() { return }
@@ -168,4 +192,19 @@ test "no hat is thrown across the towers in the mirror" {
       sketch_house(pixel(1280, 700), Reaction { applause: 1 }, F64(tenths) / 10, has_mirror: true)
     expect house.solids.all(shape => shape.outline.all(it => it.y > 495 or not (308 < it.x < 597)))
   }
+}
+
+test "the words for any sliver are by the stick's tip, clear of the tower and in the window" (
+  tower: Tower,
+  outward: u8,
+  fallen: u8,
+  hall: u8,
+  is_on_left: Bool,
+  in_mirror: Bool,
+) {
+  set_time_limit(120s)
+  reach = if in_mirror { mirror_half_view } else { half_view }
+  thickest = 100 * reach / (reach + tower.half_width()) + 1
+  across = (thickest + Int(outward) % (101 - thickest)) * if is_on_left { 1 } else { -1 }
+  expect_pointed_out(tower, across, Int(fallen) * 100 / 255, halls[hall % 4], in_mirror: in_mirror)
 }

@@ -103,6 +103,9 @@ fn lure_caption(lure: Lure, still: Still) -> Text {
   }
 }
 
+// These take two lines, to fit beside a tower on a phone.
+pub fn sliver_lines(tower: Tower) -> List<Text> { ["{tower.full_title()},", "at the very edge"] }
+
 // The newspaper's headline, and its verdict.
 pub table review(towers_filmed: Int) -> (Str, Str) {
   0     => ("Nothing Happens", "Mr. Pym’s glacier does not move, yet there is less of it in every shot. The seal is superb. The glacier, asked to comment, looked smug.")

@@ -51,6 +51,16 @@ pub fn Patch.nearest_to(self, hand: Pixel) -> Pixel {
   nearest else @foot
 }
 
+// How far across the screen it reaches on one side, which is -1 for the left or 1 for the right.
+pub fn Patch.edge(self, side: F64) -> F64 {
+  var farthest = side * @foot.x
+  for outline in @outlines {
+    for corner in outline { farthest = max(farthest, side * corner.x) }
+  }
+
+  side * farthest
+}
+
 fn nearest_on_line(from: Pixel, to: Pixel, goal: Pixel) -> Pixel {
   if from == to { return from }
   from.mix(to, progress((goal - from).dot(to - from), 0, (to - from).length_squared()))

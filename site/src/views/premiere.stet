@@ -32,7 +32,9 @@ pub view Premiere() {
     class="hall"
     role="img"
     aria-label={
-      if show.pointed_out is some(tower) {
+      if not show.stick_lines.is_empty() {
+        "Mr. Pym points a long stick at the screen: {show.stick_lines.join(" ")}"
+      } else if show.pointed_out is some(tower) {
         "Mr. Pym points a long stick at the screen: {tower.full_title()}"
       } else if show.house.groan > 0 {
         "The audience groans"
@@ -51,6 +53,7 @@ fn paint_hall(pen: Pen, size: Pixel, seconds: F64) {
   })
 
   hall.paint(pen, size, show.house, seconds, pointed, show.summer.has_mirror)
+  if pointed is some(patch) { hall.paint_placard(pen, size, patch, show.stick_lines) }
 }
 
 fn project(pen: Pen, size: Pixel, seconds: F64) {

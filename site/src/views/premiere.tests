@@ -388,7 +388,11 @@ test "the review counts a close shave, and plays from a second before it, to a g
 }
 
 // Flicks at the seal at once, makes these moves at their seconds, and tips the rest in plain view.
-fn reach_premiere_after_seal(summer: Summer, keys: [(Int, Text)]) -> BrowserTab {
+fn reach_premiere_after_seal(
+  summer: Summer,
+  keys: [(Int, Text)],
+  rest: [Tower] = Tower.all[1..],
+) -> BrowserTab {
   tab = start_summer(summer)
   tab.press("s")
   var now = 0
@@ -400,7 +404,7 @@ fn reach_premiere_after_seal(summer: Summer, keys: [(Int, Text)]) -> BrowserTab 
 
   expect becomes_true(20s, () => tab.is_visible("Go on"))
   tab.click("Go on")
-  finish_with(tab, Tower.all[1..])
+  finish_with(tab, rest)
   tab
 }
 
@@ -437,6 +441,28 @@ test "the film holds on a glimpse in the mirror" {
   expect becomes_true(15s, () => tab.name_of(css(".hall")).ends_with("The Needle"))
   wait(250ms)  // A canvas may be painted one frame after the words change.
   expect blue_in_mirror(tab) >= 4 and blue_on_screen(tab) == [false, false]
+}
+
+// How many points are white on a line through "at the very edge", above the Bishop's stick.
+fn white_above_stick(tab: BrowserTab) -> Int {
+  List
+    .filled_by(110, step => tab.color_at(css(".hall"), 35 + F64(step), 253))
+    .count(color => color.a == 255 and color.r > 200)
+}
+
+test "the film holds on a sliver with the stick and the words, and runs on without either" {
+  set_time_limit(300s)
+  tab = reach_premiere_after_seal(:second, [(4, "2")], rest: Tower.all.filter(it => it != :bishop))
+  words = "Mr. Pym points a long stick at the screen: The Bishop, at the very edge"
+  expect becomes_true(15s, () => tab.name_of(css(".hall")) == words)
+  wait(250ms)  // A canvas may be painted one frame after the words change.
+  expect white_above_stick(tab) > 20 and captions(tab) == ["The Bishop falls! Wild applause!"]
+  wait(1s)
+  expect tab.name_of(css(".hall")) == words
+  wait(250ms)
+  expect tab.name_of(css(".hall")) == "The audience"
+  wait(250ms)
+  expect white_above_stick(tab) == 0 and captions(tab) == ["The Bishop falls! Wild applause!"]
 }
 
 // The colors on three lines across the mirror's glass.
