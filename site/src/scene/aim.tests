@@ -1,3 +1,4 @@
+import ../rules/players { begun, read_next_card }
 import ../rules/shoot { Shoot }
 import ../solid/camera { pixel }
 import ../solid/place { Point, point }
@@ -56,4 +57,24 @@ test "nothing can be pointed at through the close-up, in any window and from any
     (angle, reach) = (F64(step) * 2.4, radius * F64(step) / 30)
     expect target_at(sketch, center + pixel(angle.cos(), angle.sin()) * reach) is none
   }
+}
+
+// The picture is this size in a window of 1280 by 800.
+const desk = pixel(1280, 698)
+
+test "the label on the bell, the seal's floe and the fat gull's head names that lure" {
+  (lefts, downs, towers_gone, pointer, label) = each(
+    (1, 1, 0, pixel(322, 495), "Flick at the bell"),
+    (9, 1, 0, pixel(979, 456), "Flick at the seal"),
+    (0, 0, 6, pixel(372, 352), "Flick at the gull"),
+    (0, 0, 6, pixel(357, 348), "Flick at the gull"),
+  )
+  var orbit = Orbit(), shoot = begun()
+  orbit.follow(25 * F64(lefts), -20 * F64(downs), 1)
+  for tower in Tower.all[..towers_gone] {
+    shoot.tip(tower)
+    _ = read_next_card(edit shoot)
+  }
+
+  expect target_at(world.from_outside(shoot, orbit.camera(desk)), pointer)?.label() == label
 }

@@ -1,4 +1,4 @@
-import test_tabs { BrowserTab, TestColor, css, open_tab, wait }
+import test_tabs { BrowserTab, TestColor, becomes_true, css, open_tab, wait }
 import ../solid/place { point }
 import ../visitor { is_blue, start_afternoon, tower_notes }
 
@@ -28,6 +28,37 @@ test "a click on the seal draws him off, and a click on a tower drops it" {
   wait(5s)
   expect tower_notes(tab)[5] == "unseen"
   expect not is_blue(tab.color_at(stage, wardrobe.x, wardrobe.y))
+}
+
+test "a click on the bell or on the seal's floe has him film it, though another lure is near" {
+  set_time_limit(120s)
+  (lefts, at, lure) = each((1, pixel(322, 495), "bell"), (9, pixel(979, 456), "seal"))
+  tab = start_afternoon()
+  for key in List.filled(lefts, "left") + ["down"] { tab.press(key) }
+  wait(1s)
+  click_at(tab, at)
+  wait(3500ms)
+  expect tab.is_visible("He is filming the {lure}.")
+}
+
+test "a click on the fat gull's head has him film the gull, for as long as its button says" {
+  set_time_limit(300s)
+  tab = start_afternoon()
+  tab.resize(390, 700)
+  for number in 1..=6 {
+    tab.press("{number}")
+    expect becomes_true(15s, () => tab.is_visible("Go on"))
+    tab.click("Go on")
+  }
+
+  tab.resize(1280, 800)
+  wait(1s)
+  expect tab.texts(css("#gull small")) == ["buys 6.0 s"]
+  click_at(tab, pixel(372, 352))
+
+  // He got there 166 ms ago.
+  wait(3s)
+  expect tab.texts(css(".lookout p")) == ["He is filming the gull.", "Turns to you in 5.9 s"]
 }
 
 test "a drag that starts on a tower circles the fjord, and tips nothing" {
