@@ -1,8 +1,13 @@
+import ../rules/afternoon { Still }
 import ../rules/players { begun, read_next_card }
 import ../rules/shoot { Shoot }
 import ../solid/camera { pixel }
 import ../solid/place { Point, point }
+import ../solid/sketch { Shape }
+import ./gags
+import ./lures
 import ./orbit { Orbit }
+import ./pym
 import ./towers
 import ./world
 
@@ -77,4 +82,94 @@ test "the label on the bell, the seal's floe and the fat gull's head names that 
   }
 
   expect target_at(world.from_outside(shoot, orbit.camera(desk)), pointer)?.label() == label
+}
+
+// Each lure by itself, as the picture has it. A hat that has landed on the seal is part of it.
+fn outlines_of(lure: Lure, still: Still, camera: Camera) -> List<List<Pixel>> {
+  var alone = Sketch(camera)
+  match lure {
+    :gull => lures.draw_gull(edit alone, still, gags.courses_eaten(still))
+    :bell => lures.draw_bell(edit alone, still)
+    :seal => lures.draw_seal(edit alone, still)
+  }
+
+  if lure == :seal and gags.has_seal_got_hat(still) { alone.add(pym.hat, gags.hat_on_seal(still)) }
+  alone.solids.map(shape => shape.outline)
+}
+
+// The paint reaches half a pixel beyond each edge, which is half of a whisker's width.
+fn as_painted(shape: Shape) -> Shape {
+  outline = List.filled_by(2 * shape.outline.size, step => {
+    (from, to) = (shape.outline[step / 2], shape.outline[(step / 2 + 1) % shape.outline.size])
+    (if step % 2 == 0 { from } else { to })
+      + pixel(to.y - from.y, from.x - to.x).normalize_or_zero() * 0.5
+  })
+
+  Shape { ..shape, outline }
+}
+
+// Points at the middle of each facet of each lure and tower, and at the very rim of its paint.
+// Wherever one of them is what shows, that has to be the target.
+fn expect_what_shows_is_hit(shoot: Shoot, camera: Camera) {
+  (sketch, iris) = (world.from_outside(shoot, camera), Iris(camera))
+  still = shoot.afternoon.still(shoot.afternoon.now)
+  parts = Lure.all.map(lure => outlines_of(lure, still, camera))
+  shown = sketch.solids.map(shape => {
+    lure = Lure.all.first_where(it => parts[Int(it)].has(shape.outline))
+    tower = shape.tint.map(number => Target.tower(Tower.all[number]))
+    (as_painted(shape), if lure is some(it) { some(Target.water(it.spot)) } else { tower })
+  })
+
+  for (shape, owner) in shown {
+    if owner is none { continue }
+    var middle = pixel(0, 0)
+    for corner in shape.outline { middle += corner / F64(shape.outline.size) }
+    rim = shape.outline[0].mix(shape.outline[1], 0.5)
+    for pointer in [middle, rim + (middle - rim).normalize_or_zero() * 0.1] {
+      on_top = shown.last_where(it => it.0.covers(pointer))?.1 else continue
+      if not iris.covers(pointer) { expect target_at(sketch, pointer) == on_top }
+    }
+  }
+}
+
+// The towers fall one after another, and a pebble sets out for a lure as the last is tipped.
+fn after_falls(count: Int, lure: Lure, milliseconds: Int) -> Shoot {
+  var shoot = begun()
+  for number, tower in Tower.all[..count] {
+    if number > 0 { shoot.advance(Tower.all[number - 1].fall_time) }
+    shoot.tip(tower)
+  }
+
+  shoot.flick(lure.spot)
+  shoot.advance(milliseconds)
+  shoot
+}
+
+test "a lure or a tower is the target wherever it shows, from any view and in any pose" (
+  view: (u8, u8, u8),
+  is_phone: Bool,
+  falls: u8,
+  lure: Lure,
+  pause: u8,
+) {
+  set_time_limit(120s)
+  var orbit = Orbit()
+  orbit.follow(25 * F64(view.0), F64(view.1) - 20, 0.7 + F64(view.2) / 255)
+  camera = orbit.camera(if is_phone { pixel(320, 352) } else { desk })
+  expect_what_shows_is_hit(after_falls(falls % 8, lure, 35 * Int(pause)), camera)
+}
+
+test "that's so all the way round, with the gull at its fattest and the seal in his hat" {
+  set_time_limit(120s)
+  var orbit = Orbit()
+  orbit.follow(25 * F64(each(0..42)), -20, 1)
+  expect_what_shows_is_hit(after_falls(7, :gull, 7000), orbit.camera(desk))
+}
+
+test "a near miss of a lure still counts, up to nine meters from its middle" (lure: Lure) {
+  middle = place_of(lure.spot).moved(0, 7, 0)
+  right = Orbit().camera(desk).place.right
+  outward = if lure == :bell { right } else { right * F64(lure.spot.east.sign()) }
+  expect pointing_at(middle.origin + outward * 8.9) == Target.water(lure.spot)
+  expect pointing_at(middle.origin + outward * 9.1) != Target.water(lure.spot)
 }

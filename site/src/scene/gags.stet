@@ -27,13 +27,16 @@ pub fn has_seal_got_hat(still: Still) -> Bool {
   waves_at_boat(still).count(hit => hit.age >= hat_flight) >= hat_thief
 }
 
+pub fn hat_on_seal(still: Still) -> Place {
+  lures.seal_head(still).moved(0, 1.7, -0.2).rolled(0.2).scaled(0.85)
+}
+
 pub fn draw_hats(edit sketch: Sketch, still: Still) {
   waves = waves_at_boat(still)
   crown = boatman.crown(still)
   var worn = copy crown
   if waves.get(hat_thief - 1) is some(hit) {
-    on_seal = lures.seal_head(still).moved(0, 1.7, -0.2).rolled(0.2).scaled(0.85)
-    sketch.add(pym.hat, thrown(crown, on_seal, 16, hit.age, hat_flight))
+    sketch.add(pym.hat, thrown(crown, hat_on_seal(still), 16, hit.age, hat_flight))
     worn = crown.moved(0, 0.25, 0).scaled(0.5)
   }
 
