@@ -36,19 +36,11 @@ pub fn paint(pen: Pen, sketch: Sketch) {
   for shape in sketch.solids { paint_solid(pen, shape) }
 }
 
-// A canvas leaves a hairline between neighboring fills, so each edge is pushed out by half a pixel.
-// That's much quicker than stroking it.
 pub fn paint_solid(pen: Pen, shape: Shape) {
   ink: Str = if shape.tint is none { gray(shape.tone) } else { blues[level_of(shape.tone)] }
   pen.fill_style = ink
   pen.begin_path()
-  for index, from in shape.outline {
-    to = shape.outline[(index + 1) % shape.outline.size]
-    outward = (from - to).perpendicular().normalize_or_zero() * 0.5
-    pen.line_to(from.x + outward.x, from.y + outward.y)
-    pen.line_to(to.x + outward.x, to.y + outward.y)
-  }
-
+  for corner in shape.inked().outline { pen.line_to(corner.x, corner.y) }
   pen.fill()
 }
 

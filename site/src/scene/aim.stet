@@ -12,8 +12,10 @@ pub fn target_at(sketch: Sketch, pointer: Pixel) -> Target? {
   claim if Iris(sketch.camera).covers(pointer) { result is none }
 
   if Iris(sketch.camera).covers(pointer) { return none }
-  if sketch.tint_at(pointer) is some(number) { return Target.tower(Tower.all[number]) }
-  if Lure.all.first_where(lure => is_over(lure, sketch.camera, pointer)) is some(lure) {
+  shown = sketch.solid_at(pointer)
+  if shown?.tint is some(number) { return Target.tower(Tower.all[number]) }
+  if shown?.owner is some(number) { return Target.water(Lure.all[number].spot) }
+  if Lure.all.first_where(lure => is_near(lure, sketch.camera, pointer)) is some(lure) {
     return Target.water(lure.spot)
   }
 
@@ -21,8 +23,8 @@ pub fn target_at(sketch: Sketch, pointer: Pixel) -> Target? {
   if is_water(spot) { Target.water(spot) } else { none }
 }
 
-// A lure stands well out of the water, so a click on its head mustn't land far behind it.
-fn is_over(lure: Lure, camera: Camera, pointer: Pixel) -> Bool {
+// A lure stands well out of the water, so a click that just misses it mustn't land far behind it.
+fn is_near(lure: Lure, camera: Camera, pointer: Pixel) -> Bool {
   middle = place_of(lure.spot).moved(0, 7, 0).origin
   (camera.project(middle) - pointer).length() < 9 * camera.focal_length / camera.depth(middle)
 }

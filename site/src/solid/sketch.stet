@@ -5,8 +5,15 @@ import ./mesh { Mesh, normal }
 import ./place { Place, Point, point }
 
 // `tint` is none for a gray shape. Otherwise it's the number of the hand-tinted thing that it's
-// from.
-pub data Shape { outline: List<Pixel>, depth: F64, tone: F64, opacity: F64, tint: Int? }
+// from. `owner` is the number of a gray thing that can be pointed at.
+pub data Shape {
+  outline: List<Pixel>,
+  depth: F64,
+  tone: F64,
+  opacity: F64,
+  tint: Int?,
+  owner: Int? = none,
+}
 
 pub type Sketch {
   pub readonly camera: Camera,
@@ -18,6 +25,7 @@ pub type Sketch {
 const nearest_depth = 1.0
 const toward_light = point(-0.62, 0.62, -0.48)
 const haze_tone = 0.8
+const ink_spread = 0.5
 
 pub fn Sketch.new(camera: Camera) -> Sketch { Sketch { camera } }
 
@@ -31,6 +39,13 @@ pub fn Sketch.add(edit self, mesh: Mesh, place: Place, tint: Int? = none, light:
     dry = clipped(corners, corner => corner.y)
     if @shape_of(dry, tone, 1, tint) is some(shape) { @solids.push(shape) }
   }
+}
+
+// Marks all the solids that `draw` adds as parts of one thing.
+pub fn Sketch.add_parts_of(edit self, owner: Int, draw: fn(edit Sketch)) {
+  first = @solids.size
+  draw(edit self)
+  for edit shape in @solids[first..] { shape.owner = owner }
 }
 
 // Adds the mesh's faint, untinted image in the water.
@@ -64,9 +79,28 @@ fn Shape.reflect(edit self, width: F64) {
   for edit corner in @outline { corner.x = width - corner.x }
 }
 
-// The tint of the nearest solid at a pixel.
-pub fn Sketch.tint_at(self, target: Pixel) -> Int? {
-  (try @solids.last_where(shape => shape.covers(target))).tint
+// The solid that shows at a pixel, which is the last to be painted there.
+pub fn Sketch.solid_at(self, target: Pixel) -> Shape? {
+  @solids.last_where(shape => shape.is_level_with(target.y) and shape.inked().covers(target))
+}
+
+// A canvas leaves a hairline between neighboring fills, so a solid is painted with each edge pushed
+// out by half a pixel. That's much quicker than stroking it.
+pub fn Shape.inked(self) -> Shape {
+  var outline = List<Pixel>()
+  for index, from in @outline {
+    to = @outline[(index + 1) % @outline.size]
+    outward = (from - to).perpendicular().normalize_or_zero() * ink_spread
+    outline.push(from + outward)
+    outline.push(to + outward)
+  }
+
+  Shape { ..self, outline }
+}
+
+// This rules out most shapes quickly.
+fn Shape.is_level_with(self, y: F64) -> Bool {
+  @outline.any(it => it.y - ink_spread <= y) and @outline.any(it => it.y + ink_spread >= y)
 }
 
 // This is none if the shape is out of the picture.

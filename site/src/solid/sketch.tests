@@ -36,7 +36,8 @@ test "the nearer of two solids covers the other" {
   sketch.add(cube, at(0, 0, 11), tint: 1)
   sketch.add(cube, at(0, 0, 30).scaled(9), tint: 2)
   sketch.finish()
-  expect [100.0, 120.0, 190.0].map(x => sketch.tint_at(pixel(x, 95))) == [some(1), some(2), none]
+  expect [100.0, 120.0, 190.0].map(x => sketch.solid_at(pixel(x, 95))?.tint)
+    == [some(1), some(2), none]
 }
 
 test "a pixel below the horizon leads back to the sea" {
