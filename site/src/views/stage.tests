@@ -251,6 +251,27 @@ test "a double click on Go on doesn't flick a pebble into the water behind it" {
   expect tab.texts(css(".lookout p")) == ["He is filming you.", "Only a pebble will move him."]
 }
 
+// The picture is inert while the help is open, so this has to measure from that.
+fn click_over_help(tab: BrowserTab, at: Pixel) {
+  help = tab.bounding_box(css("dialog"))
+  tab.point_at(css("dialog"), at.x - help.x, at.y - help.y)
+  tab.pointer_down()
+  tab.pointer_up()
+}
+
+test "a double click on Carry on closes the help, and flicks no pebble at the seal behind it" {
+  set_time_limit(120s)
+  tab = start_afternoon()
+  wait(1s)
+  tab.click("How to play")
+  wait(500ms)
+  click_over_help(tab, pixel(840, 604))
+  click_at(tab, pixel(840, 604))
+  wait(1500ms)
+  expect not tab.is_visible("Carry on") and tab.texts(css("#seal small")) == ["buys 7.0 s"]
+  expect tab.texts(css(".lookout p")) == ["He is filming you.", "Only a pebble will move him."]
+}
+
 test "outside the towers, the picture is pure gray" {
   set_time_limit(120s)
   tab = start_afternoon()
