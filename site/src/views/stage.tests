@@ -8,7 +8,9 @@ const stage = css(".stage")
 
 // Where things are at first, in a test's window.
 const wardrobe = pixel(910, 290)
+const olaf = pixel(990, 345)
 const seal = pixel(800, 545)
+const water = pixel(640, 620)
 
 fn click_at(tab: BrowserTab, at: Pixel) {
   tab.point_at(css(".picture"), at.x, at.y)
@@ -270,6 +272,64 @@ test "a double click on Carry on closes the help, and flicks no pebble at the se
   wait(1500ms)
   expect not tab.is_visible("Carry on") and tab.texts(css("#seal small")) == ["buys 7.0 s"]
   expect tab.texts(css(".lookout p")) == ["He is filming you.", "Only a pebble will move him."]
+}
+
+// Every way in which something that covers the picture can go.
+type Uncovering = carry_on | escape | click_outside_help | go_on | click_card | card_runs_out
+
+// Returns as the picture comes back, with the afternoon running at 20 frames a second.
+fn uncovered_by(how: Uncovering) -> BrowserTab {
+  tab = open_tab("/")
+  tab.set_frame_rate(4)
+  tab.click("Roll the picture")
+  if how is :carry_on | :escape | :click_outside_help {
+    tab.click("Go on")
+    wait(1s)
+    tab.click("How to play")
+  }
+
+  wait(if how == :card_runs_out { 3s } else { 750ms })
+  tab.set_frame_rate(20)
+  wait(250ms)
+  match how {
+    :carry_on => tab.click("Carry on")
+    :escape => tab.press("escape")
+    :click_outside_help => click_over_help(tab, olaf)
+    :go_on => tab.click("Go on")
+    :click_card => click_at(tab, olaf)
+    :card_runs_out => expect becomes_true(1s, () => not tab.is_visible("Go on"))
+  }
+
+  expect not tab.is_visible("Carry on") and not tab.is_visible("Go on")
+  tab
+}
+
+test "however the picture is uncovered, a click on it makes no move for half a second" {
+  set_time_limit(120s)
+  tab = uncovered_by(each(Uncovering.all))
+  for pause in [0ms, 250ms, 150ms] {
+    wait(pause)
+    for at in [olaf, seal, water] { click_at(tab, at) }
+    tab.finger_down(stage, olaf.x, olaf.y)
+    tab.finger_up()
+    expect not is_move_under_way(tab)
+  }
+
+  wait(350ms)
+  click_at(tab, olaf)
+  wait(50ms)
+  expect tower_notes(tab)[6] == "filmed!"
+}
+
+test "a drag, a button and a key all work as soon as the help closes" {
+  set_time_limit(120s)
+  tab = uncovered_by(each(Uncovering.carry_on, :escape, :click_outside_help))
+  drag(tab, wardrobe, pixel(300, 0))
+  tab.press("7")
+  tab.click(css("#seal"))
+  wait(100ms)
+  expect tower_notes(tab)[6] == "filmed!" and tab.is_disabled(css("#seal"))
+  expect not is_blue(tab.color_at(stage, wardrobe.x, wardrobe.y))
 }
 
 test "outside the towers, the picture is pure gray" {
