@@ -113,7 +113,10 @@ pub fn play_or_pause() {
   if @has_film_ended { play_from(0) } else { @is_film_paused = not @is_film_paused }
 }
 
-pub fn set_help_open(is_open: Bool) { @is_help_open = is_open }
+pub fn set_help_open(is_open: Bool) {
+  @is_help_open = is_open
+  @shoot.note_covered()
+}
 
 task keep_time {
   run while @is_rolling
