@@ -1,0 +1,130 @@
+// What the screen shows of a tower while the projector holds on it.
+import test_tabs { BrowserTab, becomes_true, css, wait }
+import ../premiere/glimpse { best_instant }
+import ../premiere/inset { inset_of }
+import ../rules/afternoon { Still }
+import ../rules/fjord { Lure, Summer, Tower }
+import ../rules/players { begun }
+import ../rules/shoot { Shoot }
+import ../scene/world
+import ../solid/camera { Pixel, pixel }
+import ../visitor { finish_with, is_blue, start_summer }
+
+with test_tabs
+
+// A pebble at once, and then towers at these times, which are whole tenths of a second.
+data Plan { summer: Summer, lure: Lure, tips: List<(Int, Tower)> }
+
+// The frame that's held for the plan's last tower, if there is one.
+fn Plan.held_frame(self) -> Still? {
+  var shoot = begun(summer: @summer)
+  shoot.flick(@lure.spot)
+  for (time, tower) in @tips {
+    shoot.advance(time - shoot.afternoon.now)
+    if not shoot.can_tip(tower) { return none }
+    shoot.tip(tower)
+  }
+
+  shoot.advance(5000)
+  film = shoot.afternoon
+  film.still(try best_instant(film, try film.falls.last()))
+}
+
+// Plays it on the page, and pauses the premiere in that hold.
+fn Plan.paused_in_hold(self, last: Tower) -> BrowserTab {
+  tab = start_summer(@summer)
+  tab.set_frame_rate(10)
+  tab.set_reduced_motion(true)
+  tab.press(@lure.name.first_bytes(1))
+  var now = 0
+  for (time, tower) in @tips {
+    wait(Duration.from_ms(time - now))
+    now = time
+    tab.press("{Int(tower) + 1}")
+  }
+
+  tab.set_frame_rate(4)
+  expect becomes_true(30s, () => tab.is_visible("Go on"))
+  tab.click("Go on")
+  finish_with(tab, Tower.all.filter(tower => @tips.all(it => it.1 != tower)))
+  expect becomes_true(40s, () => tab.name_of(css(".hall")).contains(last.title))
+  tab.click("Pause")
+  tab
+}
+
+// What's at a point of the screen. `hidden` is the held tower with something gray in front of it.
+type Part = tower | hidden | other_tower | gray
+
+// The part at each point of a grid, around the tower and well beyond it. Points that are on an edge
+// are left out.
+fn parts_around(tower: Tower, still: Still, screen: Pixel) -> List<(Pixel, Part)> {
+  lens = world.through_lens(still, screen)
+  mirror = if tower.is_in_view(still.heading) { none } else { inset_of(still, lens) }
+  (picture, top_left) = (mirror?.picture else lens, mirror?.corner else pixel(0, 0))
+  own = picture.solids.filter(shape => shape.tint == Int(tower))
+  var low = screen, high = -screen
+  for corner in own.flat_map(shape => shape.outline) {
+    low = low.min(corner - 12)
+    high = high.max(corner + 12)
+  }
+
+  var found = List<(Pixel, Part)>()
+  for step in 0..400 {
+    at = (low + (high - low) * pixel(F64(step % 20), F64(step / 20)) / 19).map(it => it.round())
+    parts = [pixel(0, 0), pixel(-2, -2), pixel(-2, 3), pixel(3, -2), pixel(3, 3)].map(offset => {
+      (spot, size) = (at + offset, picture.camera.size)
+      is_inside = 0 < spot.x < size.x and 0 < spot.y < size.y
+      is_blue_on_top = picture.solid_at(spot)?.tint is not none
+      match (is_inside and own.any(it => it.covers(spot)), is_inside and is_blue_on_top) {
+        (true, true) => Part.tower
+        (true, false) => :hidden
+        (false, true) => :other_tower
+        (false, false) => :gray
+      }
+    })
+
+    on_screen = at + top_left
+    is_plain = parts.all(it => it == parts[0])
+    if is_plain and 0 <= on_screen.x < screen.x - 1 and 0 <= on_screen.y < screen.y - 1 {
+      found.push((on_screen, parts[0]))
+    }
+  }
+
+  found
+}
+
+fn expect_blue_just_at(tab: BrowserTab, points: [(Pixel, Part)], blue: [Part]) {
+  wait(500ms)  // A canvas may be painted one frame after the words change.
+  expect points.filter(((at, part)) => {
+    is_blue(tab.color_at(css(".screen"), at.x, at.y)) != blue.has(part)
+  }) == []
+}
+
+// The tower's whole shape is blue during the hold, and nothing else has turned blue. As the hold
+// ends, the same instant has no tint.
+fn expect_shown_through(plan: Plan) {
+  still = plan.held_frame() else panic("there's no hold")
+  tower = still.falls.last()?.tower else panic("there's no fall")
+  tab = plan.paused_in_hold(tower)
+  tab.resize(1280, 800)
+  box = tab.bounding_box(css(".screen"))
+  points = parts_around(tower, still, pixel(box.width, box.height).map(it => it.round()))
+  expect points.any(it => it.1 == :hidden) and points.any(it => it.1 == :gray)
+  expect_blue_just_at(tab, points, [:tower, :hidden, :other_tower])
+
+  tab.click("Play")
+  expect becomes_true(2s, () => tab.name_of(css(".hall")) == "The audience")
+  tab.click("Pause")
+  expect_blue_just_at(tab, points, [:tower, :other_tower])
+}
+
+test "Little Olaf shows in blue through the wave, and through the lunch" {
+  set_time_limit(300s)
+  (tips, held_at) = each(
+    ([(4000, Tower.organ), (7600, :bishop), (10500, :olaf)], 12376),
+    ([(4000, Tower.cathedral), (8200, :needle), (10700, :olaf)], 12698),
+  )
+  plan = Plan { summer: :first, lure: :seal, tips }
+  expect plan.held_frame()?.time == held_at
+  expect_shown_through(plan)
+}
