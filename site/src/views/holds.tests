@@ -1,5 +1,6 @@
 // What the screen shows of a tower while the projector holds on it.
-import test_tabs { BrowserTab, becomes_true, css, wait }
+import random
+import test_tabs { BrowserTab, TestColor, becomes_true, css, wait }
 import ../premiere/glimpse { best_instant }
 import ../premiere/inset { inset_of }
 import ../rules/afternoon { Still }
@@ -93,15 +94,13 @@ fn parts_around(tower: Tower, still: Still, screen: Pixel) -> List<(Pixel, Part)
   found
 }
 
-fn expect_blue_just_at(tab: BrowserTab, points: [(Pixel, Part)], blue: [Part]) {
+fn colors_at(tab: BrowserTab, points: [(Pixel, Part)]) -> List<TestColor> {
   wait(500ms)  // A canvas may be painted one frame after the words change.
-  expect points.filter(((at, part)) => {
-    is_blue(tab.color_at(css(".screen"), at.x, at.y)) != blue.has(part)
-  }) == []
+  points.map(((at, _)) => tab.color_at(css(".screen"), at.x, at.y))
 }
 
-// The tower's whole shape is blue during the hold, and nothing else has turned blue. As the hold
-// ends, the same instant has no tint.
+// The hold tints the tower's whole shape blue, and changes nothing else. That's judged against the
+// same instant just after the hold.
 fn expect_shown_through(plan: Plan) {
   still = plan.held_frame() else panic("there's no hold")
   tower = still.falls.last()?.tower else panic("there's no fall")
@@ -109,13 +108,18 @@ fn expect_shown_through(plan: Plan) {
   tab.resize(1280, 800)
   box = tab.bounding_box(css(".screen"))
   points = parts_around(tower, still, pixel(box.width, box.height).map(it => it.round()))
-  expect points.any(it => it.1 == :hidden) and points.any(it => it.1 == :gray)
-  expect_blue_just_at(tab, points, [:tower, :hidden, :other_tower])
+  held = colors_at(tab, points)
+  expect points.any(it => it.1 is :tower | :hidden) and points.any(it => it.1 == :gray)
 
   tab.click("Play")
   expect becomes_true(2s, () => tab.name_of(css(".hall")) == "The audience")
   tab.click("Pause")
-  expect_blue_just_at(tab, points, [:tower, :other_tower])
+  plain = colors_at(tab, points)
+  for index, (_, part) in points {
+    expect is_blue(held[index]) == (part != :gray)
+    expect is_blue(plain[index]) == (part is :tower | :other_tower)
+    expect (held[index] != plain[index]) == (part is :tower | :hidden)
+  }
 }
 
 test "Little Olaf shows in blue through the wave, and through the lunch" {
@@ -127,4 +131,30 @@ test "Little Olaf shows in blue through the wave, and through the lunch" {
   plan = Plan { summer: :first, lure: :seal, tips }
   expect plan.held_frame()?.time == held_at
   expect_shown_through(plan)
+}
+
+// Draws afternoons until one holds on a tower that's partly hidden in the lens, or on one in the
+// mirror. Any will do there, since a wave seldom hides a tower without misting the mirror.
+fn drawn_plan(seed: u64, in_mirror: Bool) -> Plan {
+  var dice = random.new(seed)
+  loop {
+    var tips = List<(Int, Tower)>(), time = 1000
+    for _ in 0..2 + dice.below(2) {
+      (tower, start) = (Tower.all[dice.below(7)], time + 100 * dice.below(30))
+      tips.push((start, tower))
+      time = start + tower.fall_time
+    }
+
+    summer = if in_mirror { Summer.second } else { Summer.all[dice.below(2)] }
+    plan = Plan { summer, lure: Lure.all[dice.below(3)], tips }
+    (still, tower) = (plan.held_frame() else continue, tips[tips.size - 1].1)
+    if tower.is_in_view(still.heading) == in_mirror { continue }
+    wanted = if in_mirror { Part.tower } else { :hidden }
+    if parts_around(tower, still, pixel(686, 514)).count(it => it.1 == wanted) >= 5 { return plan }
+  }
+}
+
+test "whatever is in front of a held tower, all of it shows in blue, and nothing else does" {
+  set_time_limit(300s)
+  expect_shown_through(drawn_plan(u64(each(0..2)), each(false, true)))
 }
