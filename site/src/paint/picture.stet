@@ -10,6 +10,9 @@ pub type Pen = CanvasRenderingContext2D
 const grays = List.filled_by(256, level => color(level, level, level))
 const blues = List.filled_by(256, level => hand_tinted(F64(level) / 255))
 
+// It's a little stronger than any of those, so that it shows over another tower too.
+const thin_blue = "rgb(0 140 235 / 0.65)"
+
 pub fn gray(tone: F64) -> Str { grays[level_of(tone)] }
 
 fn level_of(tone: F64) -> Int { (tone * 255).to_int_clamped(0, 255) }
@@ -40,8 +43,26 @@ pub fn paint_solid(pen: Pen, shape: Shape) {
   ink: Str = if shape.tint is none { gray(shape.tone) } else { blues[level_of(shape.tone)] }
   pen.fill_style = ink
   pen.begin_path()
-  for corner in shape.inked().outline { pen.line_to(corner.x, corner.y) }
+  trace_solid(pen, shape)
   pen.fill()
+}
+
+// Brushes thin blue over the whole shape of one tinted thing, and so over whatever hides it. Its
+// facets make one path, so that none of it gets two coats.
+pub fn tint_through(pen: Pen, sketch: Sketch, tint: Int) {
+  pen.fill_style = thin_blue
+  pen.begin_path()
+  for shape in sketch.solids {
+    if shape.tint == tint { trace_solid(pen, shape) }
+  }
+
+  pen.fill()
+}
+
+fn trace_solid(pen: Pen, shape: Shape) {
+  for index, corner in shape.inked().outline {
+    if index == 0 { pen.move_to(corner.x, corner.y) } else { pen.line_to(corner.x, corner.y) }
+  }
 }
 
 pub fn fill_polygon(pen: Pen, outline: [Pixel], tone: F64) {

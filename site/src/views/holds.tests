@@ -72,11 +72,11 @@ fn parts_around(tower: Tower, still: Still, screen: Pixel) -> List<(Pixel, Part)
   var found = List<(Pixel, Part)>()
   for step in 0..400 {
     at = (low + (high - low) * pixel(F64(step % 20), F64(step / 20)) / 19).map(it => it.round())
-    parts = [pixel(0, 0), pixel(-2, -2), pixel(-2, 3), pixel(3, -2), pixel(3, 3)].map(offset => {
-      (spot, size) = (at + offset, picture.camera.size)
+    parts = List.filled_by(9, it => {
+      (spot, size) = (at - 2 + pixel(F64(it % 3), F64(it / 3)) * 2.5, picture.camera.size)
       is_inside = 0 < spot.x < size.x and 0 < spot.y < size.y
       is_blue_on_top = picture.solid_at(spot)?.tint is not none
-      match (is_inside and own.any(it => it.covers(spot)), is_inside and is_blue_on_top) {
+      match (is_inside and own.any(shape => shape.covers(spot)), is_inside and is_blue_on_top) {
         (true, true) => Part.tower
         (true, false) => :hidden
         (false, true) => :other_tower

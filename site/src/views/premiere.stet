@@ -13,6 +13,7 @@ import ../rules/fjord { Tower }
 import ../scene/world
 import ../show
 import ../solid/camera { Pixel, pixel }
+import ../solid/sketch { Sketch }
 import ./cards { Summers }
 
 pub view Premiere() {
@@ -76,11 +77,17 @@ fn project(pen: Pen, size: Pixel, seconds: F64) {
 
   still = show.shoot.afternoon.still(show.projector.time)
   lens = world.through_lens(still, size)
-  picture.paint(pen, lens)
+  paint_print(pen, lens)
   film.age(pen, size, seconds)
 
   // The print's corners are dark, so the mirror goes on afterward.
   if inset_of(still, lens) is some(mirror) { paint_mirror(pen, mirror) }
+}
+
+// While a frame is held, nothing in it can hide the tower that he's pointing out.
+fn paint_print(pen: Pen, sketch: Sketch) {
+  picture.paint(pen, sketch)
+  if show.pointed_out is some(tower) { picture.tint_through(pen, sketch, Int(tower)) }
 }
 
 fn paint_mirror(pen: Pen, mirror: Inset) {
@@ -97,7 +104,7 @@ fn paint_mirror(pen: Pen, mirror: Inset) {
   }
 
   pen.clip()
-  picture.paint(pen, mirror.picture)
+  paint_print(pen, mirror.picture)
   pen.restore()
 }
 
