@@ -109,6 +109,11 @@ test "a ripple's caption names the glacier if that's in the picture" {
   expect caption(far.afternoon, 4000) == "Some water."
 }
 
+test "a pebble beyond the seal, on its bearing, gets the seal's caption" {
+  film = scripted(:first, [(0, :flick(54, -38))], 9000).afternoon
+  expect caption(film, 4000) == "A dry seal, on placid water."
+}
+
 test "the words and the caption for a ripple count a tower in the mirror" {
   var shoot = begun(summer: :second)
   shoot.flick(Spot { east: 0, north: -70 })

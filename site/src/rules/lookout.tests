@@ -2,6 +2,7 @@ import ./compass { Spot }
 import ./fjord { Lure, Tower }
 import ./players {
   Move, about_to_feint, after_flick_at_seal, begun, dead_ahead, distract, make, read_next_card,
+  scripted,
 }
 
 fn report_after(edit shoot: Shoot, milliseconds: Int) -> Text {
@@ -149,4 +150,18 @@ test "a pebble due north draws him from the seal to you, and not to a ripple" {
   expect report_after(edit shoot, 1000) == "He is filming the seal. Turns to you in 0.9 s"
   expect report_after(edit shoot, 2025) == "He is filming you. Only a pebble will move him."
   expect report_after(edit shoot, 60000) == "He is filming you. Only a pebble will move him."
+}
+
+test "a pebble beyond the seal, on its bearing, has him film the seal, and tires him of it" {
+  var shoot = scripted(:first, [(0, :flick(54, -38))], 4000)
+  expect what_he_is_doing(shoot.afternoon) == "He is filming the seal."
+  expect shoot.cameraman.patience(:lure(:seal)) == 6000
+  shoot.advance(9000)
+  expect shoot.afternoon.turns.last()?.start == 10025
+}
+
+test "a pebble beyond the gull that he's filming doesn't stop an unseen fall from holding him" {
+  moves = [(0, Move.lure(:gull)), (3000, :flick(-54, 3)), (4000, :tip(:olaf))]
+  turns = scripted(:first, moves, 20000).afternoon.turns
+  expect turns.first_where(turn => turn.cause == :pan(:glacier))?.start == 12892
 }
