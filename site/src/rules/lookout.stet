@@ -3,7 +3,7 @@ import ./afternoon { Afternoon }
 import ./countdown { is_staying_put, next_turn }
 import ./fjord { Lure }
 import ./shoot { Shoot }
-import ./turn { Cause, Subject, faces_glacier, is_still, latest_subject }
+import ./turn { Cause, Subject, faces_glacier, faces_lure, is_still, latest_subject }
 
 fn in_words(subject: Subject) -> Text {
   match subject {
@@ -48,9 +48,12 @@ pub fn what_he_is_doing(afternoon: Afternoon) -> Text {
     (result == "He is filming the {lure.name}.") == (is_at_rest and latest == :lure(lure))
   }
 
-  // However he came to rest square on to you, he's said to film nothing else.
+  // However he came to rest square on to you or a lure, he's said to film nothing else.
   spec facing = afternoon.turns.sum(turn => turn.swept(afternoon.now))
   claim if is_at_rest and faces_glacier(facing) { result == "He is filming you." }
+  claim every lure: Lure {
+    if is_at_rest and faces_lure(facing, lure) { result == "He is filming the {lure.name}." }
+  }
 
   subject = subject_at(afternoon, afternoon.now)
   match movement_at(afternoon, afternoon.now) {

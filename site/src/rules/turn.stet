@@ -44,10 +44,14 @@ pub fn Turn.is_signaled(self, time: Int) -> Bool { @start - notice <= time < @en
 pub fn heading(turns: [Turn], time: Int) -> Int { turns.sum(turn => turn.swept(time)) }
 
 // Whether a lens with this heading points straight at the subject. Only the glacier is due north,
-// and a ripple may be anywhere else.
+// only a lure is on that lure's bearing, and a ripple may be anywhere else.
 pub spec fn faces(heading: Int, subject: Subject) -> Bool {
   faces_glacier(heading) == (subject == :glacier)
-    and if subject is :lure(lure) { (heading - lure.spot.bearing()) % full_turn == 0 }
+    and every lure: Lure { faces_lure(heading, lure) == (subject == :lure(lure)) }
+}
+
+pub spec fn faces_lure(heading: Int, lure: Lure) -> Bool {
+  (heading - lure.spot.bearing()) % full_turn == 0
 }
 
 pub spec fn faces_glacier(heading: Int) -> Bool { (heading - glacier_bearing) % full_turn == 0 }

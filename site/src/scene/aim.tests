@@ -1,9 +1,12 @@
 import ../rules/afternoon { Still }
+import ../rules/cameraman { Cameraman }
 import ../rules/players { begun, read_next_card }
 import ../rules/shoot { Shoot }
+import ../rules/turn { Turn }
 import ../solid/camera { pixel }
 import ../solid/place { Point, point }
 import ../solid/sketch { Shape }
+import ./exclamations { Exclamation }
 import ./gags
 import ./lures
 import ./orbit { Orbit }
@@ -172,4 +175,38 @@ test "a near miss of a lure still counts, up to nine meters from its middle" (lu
   outward = if lure == :bell { right } else { right * F64(lure.spot.east.sign()) }
   expect pointing_at(middle.origin + outward * 8.9) == Target.water(lure.spot)
   expect pointing_at(middle.origin + outward * 9.1) != Target.water(lure.spot)
+}
+
+// What a flick at this spot is called, and then what he, the words and the lure make of it.
+fn outcome_of(
+  spot: Spot,
+  lure: Lure,
+) -> (Text, Cameraman, List<Turn>, List<Exclamation>, List<List<Pixel>>) {
+  var shoot = begun()
+  shoot.flick(spot)
+  shoot.advance(1200)
+  pose = outlines_of(lure, shoot.afternoon.still(1200), Orbit().camera(desk))
+  (
+    Target.water(spot).label(),
+    shoot.cameraman,
+    shoot.afternoon.turns,
+    exclamations.all(shoot),
+    pose,
+  )
+}
+
+test "all the water on a lure's bearing counts in every way as that lure, and no other water does" {
+  set_time_limit(120s)
+  lure = each(Lure.all)
+  (at_lure, bearing) = (outcome_of(lure.spot, lure), lure.spot.bearing())
+  for east in -84..=84 {
+    for north in -275..=91 {
+      spot = Spot { east, north }
+      if spot.bearing() == bearing {
+        expect outcome_of(spot, lure) == at_lure
+      } else if spot.distance_to(lure.spot) > 14 {
+        expect Target.water(spot).label() != at_lure.0
+      }
+    }
+  }
 }
