@@ -3,7 +3,7 @@
 import ./afternoon { Afternoon, spin_time }
 import ./compass { Spot, boat, degree, full_turn, sweep_between }
 import ./fall { Fall }
-import ./fjord { glacier_bearing, lure_near }
+import ./fjord { Lure, glacier_bearing, lure_of }
 import ./turn { Subject, faces, notice }
 
 // He holds each shot for at least this long, even if another pebble has landed.
@@ -72,7 +72,14 @@ pub fn Cameraman.patience(self, subject: Subject) -> Int {
 
 // What a pebble at this spot makes him look at, and its bearing.
 fn sight_at(target: Spot) -> (Subject, Int) {
-  (subject, bearing) = match lure_near(target) {
+  claim faces(result.1, result.0) and 0 <= result.1 < full_turn
+
+  // No lure is in line with another.
+  prove every lure: Lure {
+    every other: Lure { lure == other or lure.spot.bearing() != other.spot.bearing() }
+  }
+
+  (subject, bearing) = match lure_of(target) {
     some(lure) => (Subject.lure(lure), lure.spot.bearing())
     none => (Subject.ripple, target.bearing())
   }

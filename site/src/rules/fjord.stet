@@ -61,8 +61,15 @@ pub table Lure | title: Str | spot: Spot                     | charm: Int {
 
 const lure_reach = 14
 
-pub fn lure_near(spot: Spot) -> Lure? {
-  Lure.all.first_where(lure => lure.spot.distance_to(spot) <= lure_reach)
+// The lure that a pebble here counts as. From the boat, one that's in line with a lure is as good
+// as one beside it.
+pub fn lure_of(spot: Spot) -> Lure? {
+  if Lure.all.first_where(lure => lure.spot.distance_to(spot) <= lure_reach) is some(lure) {
+    return lure
+  }
+
+  bearing = spot.bearing()
+  Lure.all.first_where(lure => lure.spot.bearing() == bearing)
 }
 
 // The fjord's walls are this far east and west of the boat.

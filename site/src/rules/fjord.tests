@@ -10,9 +10,11 @@ test "as he pans east, the western towers leave the picture first" {
   expect Tower.all.filter(tower => tower.is_in_view(50 * degree)) == [:dowager, :wardrobe, :olaf]
 }
 
-test "a pebble has to land near a lure to count for it" {
-  expect lure_near(Spot { east: 27, north: -5 }) == Lure.seal
-  expect lure_near(Spot { east: 27, north: -4 }) is none
+test "a pebble has to land near a lure, or on its bearing, to count for it" {
+  expect lure_of(Spot { east: 27, north: -5 }) == Lure.seal
+  expect lure_of(Spot { east: 27, north: -4 }) is none
+  expect lure_of(Spot { east: 54, north: -38 }) == Lure.seal
+  expect lure_of(Spot { east: 54, north: -37 }) is none
 }
 
 test "the shore and the ice aren't water" {

@@ -1,6 +1,6 @@
 // Works out what the player is pointing at.
 import ../rules/compass { Spot }
-import ../rules/fjord { Lure, Tower, is_water, lure_near }
+import ../rules/fjord { Lure, Tower, is_water, lure_of }
 import ../solid/camera { Camera, Pixel }
 import ../solid/sketch { Sketch }
 import ./iris { Iris }
@@ -33,7 +33,7 @@ fn is_near(lure: Lure, camera: Camera, pointer: Pixel) -> Bool {
 pub fn Target.label(self) -> Text {
   match self {
     :tower(tower) => tower.full_title()
-    :water(spot) => if lure_near(spot) is some(lure) {
+    :water(spot) => if lure_of(spot) is some(lure) {
       "Flick at the {lure.name}"
     } else {
       "Flick a pebble"

@@ -46,7 +46,7 @@ test "wherever the player circles to, the boat is in the picture" (drags: List<(
 test "from any side, the near water is open water, with no lure in reach" (drag: i16) {
   var orbit = Orbit()
   orbit.follow(F64(drag), 0, 1)
-  expect is_water(orbit.near_water()) and lure_near(orbit.near_water()) is none
+  expect is_water(orbit.near_water()) and lure_of(orbit.near_water()) is none
 }
 
 test "nothing can be pointed at through the close-up, in any window and from any side" (

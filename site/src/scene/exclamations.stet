@@ -2,7 +2,7 @@
 // summer's first tower.
 import ../rules/compass { Spot }
 import ../rules/countdown { next_turn }
-import ../rules/fjord { Lure, Tower, lure_near }
+import ../rules/fjord { Lure, Tower, lure_of }
 import ../rules/shoot { Shoot }
 import ../solid/camera { Camera, Pixel, pixel }
 import ../solid/place { Point }
@@ -32,7 +32,7 @@ pub fn all(shoot: Shoot) -> List<Exclamation> {
   afternoon = shoot.afternoon
   var found = List<Exclamation>()
   if afternoon.pebbles.last() is some(pebble) and is_fresh(pebble.landing(), afternoon.now) {
-    lure = lure_near(pebble.target)
+    lure = lure_of(pebble.target)
     above = if lure is some(it) { over(it.spot, 15) } else { over(pebble.target, 9) }
     found.push(Exclamation { words: noise_of(lure), above })
   }

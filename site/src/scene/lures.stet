@@ -3,7 +3,7 @@ import math { pi }
 import ../rules/afternoon { Still }
 import ../rules/compass { sweep_between }
 import ../rules/fall { Hit, hits }
-import ../rules/fjord { Lure, lure_near }
+import ../rules/fjord { Lure, lure_of }
 import ../solid/curves { arch, in_seconds, jitter, noise, progress }
 import ../solid/place { Place }
 import ../solid/sketch { Sketch }
@@ -11,14 +11,18 @@ import ./menagerie
 import ./survey { place_of, radians }
 import ./water { afloat, droplet }
 
+const excited_time = 3500
+
 fn waves_at(lure: Lure, still: Still) -> List<Hit> { hits(still.falls, lure.spot, still.time) }
 
 // This is 1 as a pebble or a wave arrives, and dies away to 0.
 fn excitement(lure: Lure, still: Still) -> F64 {
-  pebbles = still.pebbles.filter(it => it.landing() <= still.time and lure_near(it.target) == lure)
+  pebbles = still.pebbles.filter(
+    it => 0 <= still.time - it.landing() < excited_time and lure_of(it.target) == lure
+  )
   ages = pebbles.map(it => still.time - it.landing()) + waves_at(lure, still).map(hit => hit.age)
   latest = ages.min() else return 0
-  1 - progress(in_seconds(latest), 0, 3.5)
+  1 - progress(F64(latest), 0, F64(excited_time))
 }
 
 // The bearing on which a lure faces the boat.
