@@ -34,6 +34,13 @@ test "a careful glacier's film has a drenched seal, less and less ice, and no ap
   expect not captions.any(words => words.contains("applause"))
 }
 
+test "the audience only wonders at the first missing tower if they didn't see it fall" {
+  seen = scripted(:first, [(0, :tip(:needle))], 20000).afternoon
+  expect caption(seen, 9000) == "The glacier, with its six famous towers."
+  unseen = scripted(:first, [(0, :lure(:seal)), (4000, :tip(:needle))], 20000).afternoon
+  expect caption(unseen, 16000) == "The glacier again. Was it not larger?"
+}
+
 test "each tower that he caught gets its applause" {
   captions = captions_of(play([:organ, :olaf]).0.afternoon)
   expect captions.filter(words => words.contains("applause"))
