@@ -58,6 +58,11 @@ pub fn caption(film: Afternoon, time: Int) -> Text {
     result == "{it.fall.tower.full_title()}, missed by a whisker."
   }
 
+  // Nobody who has watched a tower fall is asked why the glacier is smaller.
+  claim if result == "The glacier again. Was it not larger?" {
+    every it in film.sightings { time < it.time }
+  }
+
   if applauded(film, time) is some(it) {
     return "{it.fall.tower.full_title()} falls! Wild applause!"
   }
