@@ -75,7 +75,7 @@ pub fn caption(film: Afternoon, time: Int) -> Text {
     some(:spin) => "The horizon goes by. No reason is given."
     some(:pan(_)) => "…"
     none => match subject_at(film, time) {
-      :glacier => glacier_caption(film.still(time))
+      :glacier => glacier_caption(film, time)
       :lure(lure) => lure_caption(lure, film.still(time))
       :ripple if film.still(time).shows_a_tower() => "Some water, and the glacier beyond."
       :ripple => "Some water."
@@ -83,11 +83,12 @@ pub fn caption(film: Afternoon, time: Int) -> Text {
   }
 }
 
-fn glacier_caption(still: Still) -> Text {
-  if still.falls.any(fall => still.time < fall.end() + 1500) { return "A splash. Only the splash." }
+fn glacier_caption(film: Afternoon, time: Int) -> Text {
+  still = film.still(time)
+  if still.falls.any(fall => time < fall.end() + 1500) { return "A splash. Only the splash." }
   match Tower.all.size - still.falls.size {
     7 => "The glacier. Any moment now."
-    6 => "The glacier again. Was it not larger?"
+    6 if not film.was_caught(still.falls[0].tower) => "The glacier again. Was it not larger?"
     1 => "The glacier, in the singular."
     0 => "A fine view of where the glacier was."
     left => "The glacier, with its {in_words(left)} famous towers."
