@@ -1,7 +1,6 @@
 // The state of the page, and everything that the player can do to it.
 import ./premiere/audience { Reaction, reaction }
 import ./premiere/commentary { applauded, sliver_lines }
-import ./premiere/glimpse { glimpse_of }
 import ./premiere/projector { Projector }
 import ./records
 import ./rules/bests { is_no_worse, score_of }
@@ -47,11 +46,7 @@ live held_fall = if @projector.is_holding() {
 pub live pointed_out = @held_fall?.tower
 
 // The lines that go by his stick. There are none unless that glimpse is a sliver.
-pub live stick_lines = if @held_fall is some(fall) and glimpse_of(@shoot.afternoon, fall)?.is_sliver == true {
-  sliver_lines(fall.tower)
-} else {
-  []
-}
+pub live stick_lines = @held_fall.map(fall => sliver_lines(@shoot.afternoon, fall)) else []
 
 // Whether time is passing, in the fjord or on the screen.
 pub live is_rolling =

@@ -1,10 +1,11 @@
 // What the audience makes of the film, as it runs and in the next day's paper.
 import ../rules/afternoon { Afternoon, Shave, Sighting, Still }
-import ../rules/fall { hits }
+import ../rules/fall { Fall, hits }
 import ../rules/fjord { Lure, Tower }
 import ../rules/intertitle { in_words }
 import ../rules/lookout { movement_at, subject_at }
 import ../scene/gags
+import ./glimpse { glimpse_of }
 
 pub const applause_after_fall = 3000
 pub const groan_time = 2000
@@ -109,8 +110,12 @@ fn lure_caption(lure: Lure, still: Still) -> Text {
   }
 }
 
-// These take two lines, to fit beside a tower on a phone.
-pub fn sliver_lines(tower: Tower) -> List<Text> { ["{tower.full_title()},", "at the very edge"] }
+// The words for a sliver, on two lines so that they fit beside it on a phone. Other falls have
+// none.
+pub fn sliver_lines(film: Afternoon, fall: Fall) -> List<Text> {
+  if glimpse_of(film, fall)?.is_sliver != true { return [] }
+  ["{fall.tower.full_title()},", "at the very edge"]
+}
 
 // The newspaper's headline, and its verdict.
 pub table review(towers_filmed: Int) -> (Str, Str) {
