@@ -73,7 +73,7 @@ fn expect_words_fit(
   expect reach.all(x => x < low.x) or reach.all(x => x > high.x)
 
   tip = lecturer.max_by(it => (it.x - lecturer[0].x).abs().to_int_clamped()) else panic("no stick")
-  expect [low.x, high.x].any(x => (pixel(x, high.y) - tip).length() < 2 * placard.letter_height)
+  expect (tip.max(low).min(high) - tip).length() < 2 * placard.letter_height
 }
 
 // `across` goes from -100 with the tower at one edge of the lens to 100 with it at the other.
@@ -207,4 +207,19 @@ test "the words for any sliver are by the stick's tip, clear of the tower and in
   thickest = 100 * reach / (reach + tower.half_width()) + 1
   across = (thickest + Int(outward) % (101 - thickest)) * if is_on_left { 1 } else { -1 }
   expect_pointed_out(tower, across, Int(fallen) * 100 / 255, halls[hall % 4], in_mirror: in_mirror)
+}
+
+// All that shows of these may be one chip, at the top of the screen.
+test "the words for the very thinnest slivers stay in the window, below its buttons" {
+  set_time_limit(120s)
+  (tower, hall) = (each(Tower.all), each(halls))
+  screen = screen_size(hall)
+  for inward in [-10, -1, 1, 10] {
+    heading = tower.bearing + inward - inward.sign() * (half_view + tower.half_width())
+    for time in 0..tower.fall_time by 200 {
+      still = Still { ..Afternoon().still(time), heading, falls: [Fall { tower, start: 0 }] }
+      placard = placard_for(patch_of(tower, still, screen), hall)
+      expect placard.center.y - placard.half_size.y > 47
+    }
+  }
 }

@@ -9,7 +9,7 @@ pub const rim_width = 6.0
 const margin = 16.0
 
 // This matches the room that style.css gives the buttons in the top right corner.
-const buttons_height = 48.0
+pub const buttons_height = 48.0
 
 // Points up both sides of each tower. Those that have fallen count, so only circling moves the
 // iris.
