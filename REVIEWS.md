@@ -1,5 +1,7 @@
 # Reviews
 
+The five bugs below have been mended, and the owner has answered all six questions. README.md gives the rules as they now stand.
+
 ## 2027-01-08, of ca2de36
 
 ### Bugs, worst first
