@@ -14,8 +14,6 @@ const proper_look = 500
 // `instant` shows it best. A sliver's tower never has its middle in the lens or a clear mirror.
 pub data Glimpse { instant: Int, is_sliver: Bool }
 
-pub fn best_instant(film: Afternoon, fall: Fall) -> Int? { glimpse_of(film, fall)?.instant }
-
 // This is none if the fall isn't one.
 pub fn glimpse_of(film: Afternoon, fall: Fall) -> Glimpse? {
   spec time_shown = time_on_film(film, fall, fall.end())

@@ -2,7 +2,7 @@ import ../rules/compass { degree }
 import ../rules/fjord { Summer }
 import ../rules/players { needle_tipped_in_mist, olaf_tipped_at, scripted }
 
-fn best_instant_of(film: Afternoon) -> Int? { best_instant(film, film.falls[0]) }
+fn best_instant_of(film: Afternoon) -> Int? { glimpse_of(film, film.falls[0])?.instant }
 
 test "a glimpse is a fall that's in the lens for 1 to 499 ms" {
   expect [8562, 8563, 8600, 9061, 9062].map(time => best_instant_of(olaf_tipped_at(time)))
@@ -84,7 +84,7 @@ test "an instant that just misses the mirror isn't held, though it's nearer a mi
 test "time in a misted mirror doesn't count, and the film never holds on it" {
   (tipped, best) = each((7392, none), (7393, some(9592)), (7891, some(9592)), (7892, none))
   film = needle_tipped_in_mist(tipped)
-  expect best_instant(film, film.falls[1]) == best
+  expect glimpse_of(film, film.falls[1])?.instant == best
 }
 
 // He gets to this bearing as the Cathedral is tipped, and stays there.

@@ -2,7 +2,7 @@
 // dull stretches, and slower for a falling tower. For a glimpse of one, he holds a frame.
 import ../rules/afternoon { Afternoon, Sighting }
 import ../rules/compass { Time }
-import ./glimpse { best_instant }
+import ./glimpse { glimpse_of }
 
 // Speeds are percentages of the afternoon's own pace.
 const usual_speed = 130
@@ -55,7 +55,7 @@ pub fn Projector.run(edit self, film: Afternoon, milliseconds: Size) {
   // However slow the screen is, it stops at a glimpse's best instant. A full hold starts there, and
   // nowhere else.
   claim every sighting in film.sightings {
-    if best_instant(film, sighting.fall) is some(best) {
+    if glimpse_of(film, sighting.fall)?.instant is some(best) {
       not (old @time < best < @time)
         and if old @is_just_wound and best == old @time { @time == best }
     }
@@ -63,7 +63,11 @@ pub fn Projector.run(edit self, film: Afternoon, milliseconds: Size) {
 
   claim if has_run_on {
     @hold_left
-      == if film.sightings.any(it => best_instant(film, it.fall) == @time) { 1500 } else { 0 }
+      == if film.sightings.any(it => glimpse_of(film, it.fall)?.instant == @time) {
+        1500
+      } else {
+        0
+      }
   }
 
   // It never runs off the end of the film.
@@ -97,7 +101,7 @@ pub fn Projector.run(edit self, film: Afternoon, milliseconds: Size) {
 fn first_glimpse(film: Afternoon, from: Int, to: Int) -> Int? {
   film.sightings
     .filter(it => it.fall.start <= to and from < it.fall.end())
-    .filter_map(it => best_instant(film, it.fall))
+    .filter_map(it => glimpse_of(film, it.fall)?.instant)
     .filter(best => from <= best <= to)
     .min()
 }

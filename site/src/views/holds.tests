@@ -1,7 +1,7 @@
 // What the screen shows of a tower while the projector holds on it.
 import random
 import test_tabs { BrowserTab, TestColor, becomes_true, css, wait }
-import ../premiere/glimpse { best_instant }
+import ../premiere/glimpse { glimpse_of }
 import ../premiere/inset { inset_of }
 import ../rules/afternoon { Still }
 import ../rules/fjord { Lure, Summer, Tower }
@@ -28,7 +28,7 @@ fn Plan.held_frame(self) -> Still? {
 
   shoot.advance(5000)
   film = shoot.afternoon
-  film.still(try best_instant(film, try film.falls.last()))
+  film.still(try glimpse_of(film, try film.falls.last())?.instant)
 }
 
 // Plays it on the page, and pauses the premiere in that hold.
