@@ -3,7 +3,7 @@ import ../rules/compass { Spot, sweep_between }
 import ../rules/lookout { what_he_is_doing }
 import ../rules/players {
   Move, about_to_feint, after_flick_at_seal, begun, dead_ahead, distract, make, olaf_tipped_at,
-  play, scripted,
+  play, run_to, scripted,
 }
 import ../scene/world
 import ../solid/camera { pixel }
@@ -91,11 +91,11 @@ test "of two close shaves, they groan for the later" {
   }
 
   for (time, tower) in [(2000, Tower.olaf), (4000, :needle)] {
-    while film.now < time { film.tick() }
+    run_to(edit film, time)
     expect film.tip(tower)
   }
 
-  while film.now < 6500 { film.tick() }
+  run_to(edit film, 6500)
   [olaf, needle] = film.shaves.map(it => it.time) else panic("not two close shaves")
   expect needle < olaf + 2000
   expect [needle - 1, needle].map(time => caption(film, time))

@@ -1,6 +1,6 @@
 import ../rules/compass { degree }
 import ../rules/fjord { Summer }
-import ../rules/players { needle_tipped_in_mist, olaf_tipped_at, scripted }
+import ../rules/players { needle_tipped_in_mist, olaf_tipped_at, run_to, scripted }
 
 fn best_instant_of(film: Afternoon) -> Int? { glimpse_of(film, film.falls[0])?.instant }
 
@@ -17,9 +17,9 @@ fn cathedral_filmed_from(shots: [(Int, Int)], summer: Summer = :first) -> Aftern
     aim = bearing
   }
 
-  while film.now < 1100 { film.tick() }
+  run_to(edit film, 1100)
   expect film.tip(:cathedral)
-  while film.now < 6000 { film.tick() }
+  run_to(edit film, 6000)
   film
 }
 
@@ -101,9 +101,9 @@ test "a long look is a sliver just when the tower's middle is outside, and an ed
   )
   var film = Afternoon(summer: summer)
   _ = film.pan(:ripple, bearing, 100, 1000)
-  while film.now < 1100 { film.tick() }
+  run_to(edit film, 1100)
   expect film.tip(:cathedral)
-  while film.now < 6000 { film.tick() }
+  run_to(edit film, 6000)
   expect film.was_caught(:cathedral)
   expect glimpse_of(film, film.falls[0])
     == if is_sliver { Glimpse { instant: 1100, is_sliver } } else { none }
@@ -126,8 +126,8 @@ test "a tower's middle doesn't count while the mirror is misted" {
   expect film.tip(:olaf)
   _ = film.pan(:ripple, 180 * degree, 100, 1000)
   _ = film.pan(:ripple, -35 * degree, 100, 9000)
-  while film.now < 8000 { film.tick() }
+  run_to(edit film, 8000)
   expect film.tip(:cathedral)
-  while film.now < 13000 { film.tick() }
+  run_to(edit film, 13000)
   expect glimpse_of(film, film.falls[1]) == Glimpse { instant: 9592, is_sliver: true }
 }

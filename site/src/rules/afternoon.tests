@@ -1,28 +1,25 @@
 import ./compass { degree }
-
-fn Afternoon.run_to(edit self, time: Int) {
-  while @now < time { @tick() }
-}
+import ./players { run_to }
 
 // He has his back to the glacier from 2,000 ms.
 fn looking_away() -> Afternoon {
   var afternoon = Afternoon()
   _ = afternoon.pan(:ripple, 180 * degree, 1000, 0)
-  afternoon.run_to(2000)
+  run_to(edit afternoon, 2000)
   afternoon
 }
 
 test "a tower that falls in front of him is caught at once, and only once" {
   var afternoon = Afternoon()
   expect afternoon.tip(:bishop)
-  afternoon.run_to(9000)
+  run_to(edit afternoon, 9000)
   expect afternoon.sightings == [Sighting { fall: Fall { tower: :bishop, start: 0 }, time: 0 }]
 }
 
 test "one that falls behind his back isn't" {
   var afternoon = looking_away()
   expect afternoon.tip(:cathedral)
-  afternoon.run_to(15000)
+  run_to(edit afternoon, 15000)
   expect not afternoon.was_caught(:cathedral) and not afternoon.is_standing(:cathedral)
 }
 
@@ -30,27 +27,27 @@ test "he catches it if he turns back before it's under" {
   var afternoon = looking_away()
   expect afternoon.tip(:cathedral)
   _ = afternoon.pan(:glacier, -180 * degree, 1000, 5000)
-  afternoon.run_to(5600)
+  run_to(edit afternoon, 5600)
   expect not afternoon.was_caught(:cathedral)
-  afternoon.run_to(5800)
+  run_to(edit afternoon, 5800)
   expect afternoon.was_caught(:cathedral)
 }
 
 test "one tower's wave can spin him round to catch the next" {
   var afternoon = looking_away()
   expect afternoon.tip(:olaf)
-  afternoon.run_to(4000)
+  run_to(edit afternoon, 4000)
   expect afternoon.tip(:cathedral)
-  afternoon.run_to(15000)
+  run_to(edit afternoon, 15000)
   expect afternoon.was_caught(:cathedral) and not afternoon.was_caught(:olaf)
 }
 
 test "a tower can't be tipped twice, or while another falls" {
   var afternoon = Afternoon()
   expect afternoon.tip(:olaf)
-  afternoon.run_to(1999)
+  run_to(edit afternoon, 1999)
   expect not afternoon.tip(:needle)
-  afternoon.run_to(2000)
+  run_to(edit afternoon, 2000)
   expect not afternoon.tip(:olaf)
   expect afternoon.tip(:needle)
 }
@@ -67,7 +64,7 @@ test "turns that overlap are each signaled, and each signal goes when its turn i
   expect afternoon.tip(:olaf)  // His wave spins the boat from 4,592 to 7,192 ms.
   _ = afternoon.pan(:ripple, 90 * degree, 1000, 5000)
   signaled = [3591, 3592, 3999, 4000, 5999, 6000, 7191, 7192].map(time => {
-    afternoon.run_to(time)
+    run_to(edit afternoon, time)
     afternoon.signals().map(turn => if turn.cause == :spin { "spin" } else { "pan" }).join(" ")
   })
 

@@ -2,7 +2,7 @@ import ./fjord { Lure }
 
 type Trial { afternoon: Afternoon = Afternoon(), man: Cameraman = Cameraman() }
 
-fn Trial.run_to(edit self, time: Int) {
+fn Trial.think_until(edit self, time: Int) {
   while @afternoon.now < time {
     @man.think(edit @afternoon)
     @afternoon.tick()
@@ -17,7 +17,7 @@ fn Trial.pan_starts(self) -> List<Int> { @afternoon.turns.map(turn => Int(turn.s
 test "he turns to the seal, gives it seven seconds, and turns back" {
   var trial = Trial {}
   trial.plop(:seal)
-  trial.run_to(20000)
+  trial.think_until(20000)
   expect trial.pan_starts() == [1000, 9125]
   expect trial.afternoon.still(5000).heading == Lure.seal.spot.bearing()
   expect trial.afternoon.still(10250).heading == glacier_bearing
@@ -25,23 +25,23 @@ test "he turns to the seal, gives it seven seconds, and turns back" {
 
 test "left alone, he never takes his lens off the glacier" {
   var trial = Trial {}
-  trial.run_to(30000)
+  trial.think_until(30000)
   expect trial.pan_starts() == []
 }
 
 test "another pebble at what he's filming holds him there, without a turn" {
   var trial = Trial {}
   trial.plop(:seal)
-  trial.run_to(6000)
+  trial.think_until(6000)
   trial.plop(:seal)
-  trial.run_to(20000)
+  trial.think_until(20000)
   expect trial.pan_starts() == [1000, 12000]
 }
 
 test "once he has signaled a turn, a pebble doesn't cancel it" {
   var trial = Trial {}
   trial.plop(:seal)
-  trial.run_to(8500)
+  trial.think_until(8500)
   trial.plop(:gull)
   expect trial.pan_starts() == [1000, 9125, 10950]
   expect trial.afternoon.still(10900).heading == glacier_bearing
@@ -62,7 +62,7 @@ test "at his third suspicion he feints, and then takes a proper look" {
   for _ in 0..3 { trial.man.grow_suspicious() }
   trial.plop(:seal)
   expect trial.man.is_feinting()
-  trial.run_to(20000)
+  trial.think_until(20000)
   expect trial.pan_starts() == [1000, 3225, 5350, 12425]
 }
 

@@ -6,6 +6,11 @@ import ./intertitle { Intertitle }
 import ./shoot { Shoot }
 import ./turn { Subject }
 
+// Exposes film until this time. There's no cameraman, so the only pans are those that a test adds.
+pub fn run_to(edit afternoon: Afternoon, time: Int) {
+  while afternoon.now < time { afternoon.tick() }
+}
+
 pub fn begun(summer: Summer = :first) -> Shoot {
   var shoot = Shoot(summer: summer)
   shoot.dismiss_card()

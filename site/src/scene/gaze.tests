@@ -1,5 +1,6 @@
 import math { pi }
 import ../rules/compass { degree }
+import ../rules/players { run_to }
 import ../solid/camera { Camera, pixel }
 import ../solid/place { at }
 
@@ -28,10 +29,10 @@ test "the beam covers just what the lens takes in, and an arrow leads where it's
 
   _ = afternoon.pan(:ripple, 120 * degree, 1000, 0)
   expect is_marked(afternoon, 91, 18) and not is_marked(afternoon, -91, 18)
-  for _ in 0..500 { afternoon.tick() }
+  run_to(edit afternoon, 500)
   expect glance(afternoon) > 1
 
-  for _ in 0..1500 { afternoon.tick() }
+  run_to(edit afternoon, 2000)
   expect [0, 83, 87, 153, 157].map(it => is_marked(afternoon, it, 60))
     == [false, false, true, true, false]
   expect not is_marked(afternoon, 60, 18)
@@ -47,7 +48,7 @@ test "the mirror has a dark beam straight behind, and its own dashes before a pa
   expect [240, 270, 300].map(it => tones_at(afternoon, it, 55.5)) == [[0, 1], [], [0, 1]]
   expect tones_at(afternoon, 240, 57) == [0]
 
-  for _ in 0..2000 { afternoon.tick() }
+  run_to(edit afternoon, 2000)
   expect [181, 238, 242, 298, 302].map(it => is_marked(afternoon, it, 60))
     == [false, false, true, true, false]
 }
@@ -56,7 +57,7 @@ test "the mirror's beam fades while it's misted, apart from its edges" {
   var afternoon = Afternoon(summer: :second)
   expect afternoon.tip(:olaf)  // His wave mists the mirror from 4,592 until 9,592 ms.
   darkness = [4591, 4592, 9591, 9592].map(time => {
-    while afternoon.now < time { afternoon.tick() }
+    run_to(edit afternoon, time)
     var sketch = Sketch(overhead)
     draw(edit sketch, afternoon)
     sketch.flats.filter(shape => shape.tone == 0).map(shape => shape.opacity)
@@ -69,7 +70,7 @@ test "while a wave spins him, the dashed lines still mark where his pan will end
   var afternoon = Afternoon()
   expect afternoon.tip(:olaf)  // His wave spins the boat from 4,592 to 7,192 ms.
   _ = afternoon.pan(:ripple, 120 * degree, 1000, 6400)
-  for _ in 0..5750 { afternoon.tick() }
+  run_to(edit afternoon, 5750)
   expect [85, 120, 155].map(it => is_marked(afternoon, it, 56)) == [true, false, true]
 
   // The head of an arrow, which is wider than its shaft, points there too.

@@ -1,7 +1,7 @@
 import ../rules/afternoon { Afternoon }
 import ../rules/compass { Spot, boat }
 import ../rules/fall { Fall }
-import ../rules/players { play }
+import ../rules/players { play, run_to }
 import ../rules/fjord { Lure }
 import ../solid/sketch { Shape }
 import ./orbit { Orbit }
@@ -51,7 +51,7 @@ fn tipped_in_turn(order: [Tower], pause: Int) -> List<Afternoon> {
   for tower in order {
     expect afternoon.tip(tower)
     stages.push(afternoon)
-    for _ in 0..tower.fall_time + pause { afternoon.tick() }
+    run_to(edit afternoon, afternoon.now + tower.fall_time + pause)
   }
 
   stages
