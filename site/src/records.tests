@@ -1,6 +1,9 @@
 import test_tabs { BrowserTab, becomes_true, css, open_tab, wait }
 import ./rules/fjord { Tower }
-import ./visitor { finish_with, open_with_saved, start_afternoon, start_summer }
+import ./visitor {
+  Dismissal, dismiss_card, finish_with, make_moves, open_with_saved, skip_to_review,
+  start_afternoon, start_summer, tip_in_a_row, wait_for_card,
+}
 
 with test_tabs
 
@@ -15,16 +18,11 @@ fn reload(tab: BrowserTab) {
   tab.set_frame_rate(4)
 }
 
-fn read_review(tab: BrowserTab) {
-  tab.click("Skip to the review")
-  wait(1s)  // A click would miss while the paper is still spinning in.
-}
-
 const all_caught: List<Text> = ["First summer Best: 7 caught, 0 close shaves", "Second summer"]
 
 test "a best is recorded as the premiere begins, and not before, and survives a reload" {
   set_time_limit(300s)
-  is_last_card_clicked = each(true, false)
+  last_card = each(Dismissal.go_on, :run_out)
   tab = start_afternoon()
   tab.resize(320, 640)
   tab.press("1")
@@ -34,13 +32,10 @@ test "a best is recorded as the premiere begins, and not before, and survives a 
 
   tab.click("Roll the picture")
   tab.click("Go on")
-  for tower in Tower.all {
-    tab.press("{Int(tower) + 1}")
-    wait(Duration.from_ms(tower.fall_time + 300))
-  }
-
-  expect becomes_true(20s, () => tab.is_visible("Go on")) and tab.stored(:local, "bests") is none
-  if is_last_card_clicked { tab.click("Go on") } else { wait(3500ms) }
+  tip_in_a_row(tab, Tower.all)
+  wait_for_card(tab)
+  expect tab.stored(:local, "bests") is none
+  dismiss_card(tab, last_card)
   expect tab.is_visible("That winter, the premiere. You attend, in disguise.")
   reload(tab)
   expect summers(tab) == all_caught and tab.is_focused(css("#first"))
@@ -83,7 +78,7 @@ test "if nothing can be saved, bests last until the page closes, and a tie is no
   tab.set_storage_full(true)
   for is_new in [true, false] {
     finish_with(tab, Tower.all)
-    read_review(tab)
+    skip_to_review(tab)
     expect summers(tab) == all_caught and tab.is_visible("A new best!") == is_new
     tab.click("Another afternoon")
     expect tab.is_visible("You are the ice.")
@@ -98,7 +93,7 @@ test "the second summer has its own best, and another afternoon repeats it" {
   set_time_limit(300s)
   tab = start_summer(:second)
   finish_with(tab, Tower.all)
-  read_review(tab)
+  skip_to_review(tab)
   expect tab.is_visible("A new best!")
     and summers(tab) == [
       "First summer Best: 1 caught, 3 close shaves",
@@ -115,7 +110,7 @@ test "a tab that missed a better result doesn't claim a new best, or spoil that 
   tab.resize(320, 640)
   tab.store(:local, "bests", `{"first":{"caught":0,"shaves":0}}`, is_heard: false)
   finish_with(tab, Tower.all)
-  read_review(tab)
+  skip_to_review(tab)
   expected: List<Text> = ["First summer Best: 0 caught, 0 close shaves", "Second summer"]
   expect summers(tab) == expected and not tab.is_visible("A new best!")
   reload(tab)
@@ -138,8 +133,8 @@ test "two tabs that finish together keep both results, and a best outlasts spoil
   second.press("g")
   wait(3500ms)
   for tower in Tower.all.reversed() {
-    for tab in [first, second] { tab.press("{Int(tower) + 1}") }
-    wait(Duration.from_ms(tower.fall_time + 300))
+    make_moves(first, [(0, :tip(tower))])
+    tip_in_a_row(second, [tower])
   }
 
   expect becomes_true(20s, () => [first, second].all(tab => tab.is_visible(css(".screen"))))
@@ -151,7 +146,7 @@ test "two tabs that finish together keep both results, and a best outlasts spoil
   expect summers(second) == expected
 
   first.store(:local, "bests", "nonsense")
-  read_review(first)
+  skip_to_review(first)
   expect summers(first) == expected
 }
 

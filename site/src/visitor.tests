@@ -1,11 +1,16 @@
 // Steps that the page's tests share.
 import test_tabs { BrowserTab, TestColor, becomes_true, css, open_blank_tab, open_tab, wait }
 import ./rules/fjord { Summer, Tower }
+import ./rules/players { Move }
+
+// The tests run at four frames a second, since every frame has to be painted.
+const frame_rate = 4
+const frame_time = 1000 / frame_rate
 
 // Opens the page, and goes past the title and the first card.
 pub fn start_afternoon(browser: Str = "tab") -> BrowserTab {
   tab = open_tab("/", browser: browser)
-  tab.set_frame_rate(4)
+  tab.set_frame_rate(frame_rate)
   tab.click("Roll the picture")
   tab.click("Go on")
   tab
@@ -17,7 +22,7 @@ pub fn open_with_saved(text: Str) -> BrowserTab {
   tab.store(:local, "bests", text)
   tab.resize(320, 640)
   tab.visit("/")
-  tab.set_frame_rate(4)
+  tab.set_frame_rate(frame_rate)
   tab
 }
 
@@ -29,14 +34,81 @@ pub fn start_summer(summer: Summer) -> BrowserTab {
   tab
 }
 
-// Tips these towers, each as soon as the last is under, and waits for the premiere.
-pub fn finish_with(tab: BrowserTab, towers: [Tower]) {
-  for tower in towers {
-    tab.press("{Int(tower) + 1}")
-    wait(Duration.from_ms(tower.fall_time + 300))
+fn press_key_for(tab: BrowserTab, move: Move) {
+  match move {
+    :tip(tower) => tab.press("{Int(tower) + 1}")
+    :lure(lure) => tab.press(lure.name.first_bytes(1))
+    else => panic("no key makes that move")
   }
+}
 
-  expect becomes_true(20s, () => tab.is_visible(css(".screen")))
+// Makes each move this many milliseconds from now, which has to be a multiple of 50. No card may
+// come between them.
+pub fn make_moves(tab: BrowserTab, moves: [(Int, Move)]) {
+  var now = 0
+  for (time, move) in moves {
+    // The afternoon only moves on at a frame, so they come faster as the move nears.
+    run_up = min(time - now, 2 * frame_time)
+    wait(Duration.from_ms(time - now - run_up))
+    tab.set_frame_rate(20)
+    wait(Duration.from_ms(run_up))
+    tab.set_frame_rate(frame_rate)
+    press_key_for(tab, move)
+    now = time
+  }
+}
+
+// Tips each tower at the first frame after the last is under, so that no card comes between them.
+pub fn tip_in_a_row(tab: BrowserTab, towers: [Tower]) {
+  for tower in towers {
+    press_key_for(tab, :tip(tower))
+    wait(Duration.from_ms((tower.fall_time / frame_time + 1) * frame_time))
+  }
+}
+
+// The ways in which a card can go.
+pub type Dismissal = go_on | click_card | run_out
+
+pub fn wait_for_card(tab: BrowserTab) { expect becomes_true(15s, () => tab.is_visible("Go on")) }
+
+pub fn dismiss_card(tab: BrowserTab, how: Dismissal) {
+  match how {
+    :go_on => tab.click("Go on")
+    :click_card => tab.click(css(".intertitle h2"))
+    :run_out => expect becomes_true(3500ms, () => not tab.is_visible("Go on"))
+  }
+}
+
+pub fn read_card(tab: BrowserTab, how: Dismissal = :go_on) {
+  wait_for_card(tab)
+  dismiss_card(tab, how)
+}
+
+// Tips these towers in front of him, and reads the card after each.
+pub fn pose_with(tab: BrowserTab, towers: [Tower], last_card: Dismissal = :go_on) {
+  for tower in towers {
+    press_key_for(tab, :tip(tower))
+    read_card(tab, how: if tower == towers.last() { last_card } else { :go_on })
+  }
+}
+
+// Tips the towers that are left in a row, and returns as the premiere begins.
+pub fn finish_with(tab: BrowserTab, towers: [Tower], last_card: Dismissal = :run_out) {
+  tip_in_a_row(tab, towers)
+  read_card(tab, how: last_card)
+  expect tab.is_visible(css(".screen"))
+}
+
+// Makes these moves, reads the card that they bring, and finishes with the other towers.
+pub fn reach_premiere(tab: BrowserTab, moves: [(Int, Move)]) {
+  make_moves(tab, moves)
+  read_card(tab)
+  finish_with(tab, Tower.all.filter(tower => moves.all(it => it.1 != :tip(tower))))
+}
+
+pub fn skip_to_review(tab: BrowserTab) {
+  tab.click("Skip to the review")
+  wait(1s)  // A click would miss while the paper is still spinning in.
 }
 
 pub fn tower_notes(tab: BrowserTab) -> List<Text> { tab.texts(css(".towers small")) }

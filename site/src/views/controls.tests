@@ -1,21 +1,18 @@
-import test_tabs { BoundingBox, BrowserTab, becomes_true, css, wait }
+import test_tabs { BoundingBox, BrowserTab, css, wait }
 import ../rules/lookout { what_he_is_doing }
 import ../rules/players {
   Move, about_to_feint, after_flick_at_seal, begun, dead_ahead, distract, make, pans_of,
   read_next_card,
 }
-import ../visitor { start_afternoon }
+import ../visitor { make_moves, read_card, start_afternoon }
 
 // Gets three towers past him, and reads "A cunning plan!".
 fn reach_feint() -> BrowserTab {
   tab = start_afternoon()
   tab.resize(360, 700)
-  for (lure, tower) in [("s", "4"), ("g", "3"), ("b", "5")] {
-    tab.press(lure)
-    wait(3500ms)
-    tab.press(tower)
-    expect becomes_true(15s, () => tab.is_visible("Go on"))
-    tab.click("Go on")
+  for (lure, tower) in [(Lure.seal, Tower.cathedral), (:gull, :organ), (:bell, :dowager)] {
+    make_moves(tab, [(0, :lure(lure)), (3500, :tip(tower))])
+    read_card(tab)
   }
 
   tab

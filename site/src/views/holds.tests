@@ -5,49 +5,32 @@ import ../premiere/glimpse { glimpse_of }
 import ../premiere/inset { inset_of }
 import ../rules/afternoon { Still }
 import ../rules/fjord { Lure, Summer, Tower }
-import ../rules/players { begun }
-import ../rules/shoot { Shoot }
+import ../rules/players { Move, scripted }
 import ../scene/world
 import ../solid/camera { Pixel, pixel }
-import ../visitor { finish_with, is_blue, start_summer }
+import ../visitor { is_blue, reach_premiere, start_summer }
 
 with test_tabs
 
-// A pebble at once, and then towers at these times, which are whole tenths of a second.
+// A pebble at once, and then towers at these times.
 data Plan { summer: Summer, lure: Lure, tips: List<(Int, Tower)> }
 
-// The frame that's held for the plan's last tower, if there is one.
-fn Plan.held_frame(self) -> Still? {
-  var shoot = begun(summer: @summer)
-  shoot.flick(@lure.spot)
-  for (time, tower) in @tips {
-    shoot.advance(time - shoot.afternoon.now)
-    if not shoot.can_tip(tower) { return none }
-    shoot.tip(tower)
-  }
+fn Plan.moves(self) -> List<(Int, Move)> {
+  [(0, Move.lure(@lure))] + @tips.map(((time, tower)) => (time, Move.tip(tower)))
+}
 
-  shoot.advance(5000)
-  film = shoot.afternoon
+// The frame that's held for the plan's last tower. There's none if the plan tips one twice.
+fn Plan.held_frame(self) -> Still? {
+  film = scripted(@summer, @moves(), (try @tips.last()).0 + 5000).afternoon
+  if film.falls.size < @tips.size { return none }
   film.still(try glimpse_of(film, try film.falls.last())?.instant)
 }
 
 // Plays it on the page, and pauses the premiere in that hold.
 fn Plan.paused_in_hold(self, last: Tower) -> BrowserTab {
   tab = start_summer(@summer)
-  tab.set_frame_rate(10)
   tab.set_reduced_motion(true)
-  tab.press(@lure.name.first_bytes(1))
-  var now = 0
-  for (time, tower) in @tips {
-    wait(Duration.from_ms(time - now))
-    now = time
-    tab.press("{Int(tower) + 1}")
-  }
-
-  tab.set_frame_rate(4)
-  expect becomes_true(30s, () => tab.is_visible("Go on"))
-  tab.click("Go on")
-  finish_with(tab, Tower.all.filter(tower => @tips.all(it => it.1 != tower)))
+  reach_premiere(tab, @moves())
   expect becomes_true(40s, () => tab.name_of(css(".hall")).contains(last.title))
   tab.click("Pause")
   tab

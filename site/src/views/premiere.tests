@@ -1,28 +1,16 @@
 import random
 import test_tabs { BrowserTab, TestColor, becomes_true, css, wait }
 import ../rules/fjord { Summer }
-import ../rules/players { daring_plan }
-import ../visitor { finish_with, is_blue, start_afternoon, start_summer, tower_notes }
+import ../rules/players { Move, daring_plan }
+import ../visitor {
+  Dismissal, finish_with, is_blue, make_moves, pose_with, reach_premiere, read_card, skip_to_review,
+  start_afternoon, start_summer,
+}
 
 with test_tabs
 
-// The Cathedral goes behind his back, and the rest in front of him, from west to east.
-fn reach_premiere() -> BrowserTab {
-  tab = start_afternoon()
-  tab.resize(390, 700)
-  tab.press("s")
-  wait(3500ms)
-  tab.press("4")
-  expect becomes_true(15s, () => tab.is_visible("Go on"))
-  tab.click("Go on")
-  for tower in Tower.all.filter(it => it != :cathedral) {
-    tab.press("{Int(tower) + 1}")
-    wait(Duration.from_ms(tower.fall_time + 300))
-  }
-
-  expect becomes_true(15s, () => tab.is_visible(css(".screen")))
-  tab
-}
+// The Cathedral goes behind his back.
+const cathedral_unseen: List<(Int, Move)> = [(0, :lure(:seal)), (3500, :tip(:cathedral))]
 
 // Whether the screen is blue just above the waterline, at the Needle and at the Cathedral.
 fn blue_on_screen(tab: BrowserTab) -> List<Bool> {
@@ -44,7 +32,8 @@ fn captions(tab: BrowserTab) -> List<Text> { tab.texts(css(".caption")) }
 
 test "the premiere shows the afternoon through his lens, and then the review" {
   set_time_limit(300s)
-  tab = reach_premiere()
+  tab = start_small()
+  reach_premiere(tab, cathedral_unseen)
   expect captions(tab) == ["That winter, the premiere. You attend, in disguise."]
   expect not tab.overflows_horizontally(css("html"))
   expect becomes_true(5s, () => captions(tab) == ["The glacier. Any moment now."])
@@ -75,32 +64,11 @@ test "the premiere shows the afternoon through his lens, and then the review" {
   expect tab.is_visible("You are the ice.") and tab.count(css(".in_shot")) == 7
 }
 
-// The ways in which an intertitle can go.
-type Dismissal = go_on | click_card | run_out
-
-fn dismiss(tab: BrowserTab, how: Dismissal) {
-  match how {
-    :go_on => tab.click("Go on")
-    :click_card => tab.click(css(".intertitle h2"))
-    :run_out => expect becomes_true(4s, () => not tab.is_visible("Go on"))
-  }
-}
-
 // A small window is quicker to paint.
 fn start_small(browser: Str = "tab") -> BrowserTab {
   tab = start_afternoon(browser: browser)
   tab.resize(390, 700)
   tab
-}
-
-// Tips the towers in front of him, from west to east, with an intertitle after each.
-fn pose_with_all(tab: BrowserTab, delay: Duration = 0s, last_card: Dismissal = :go_on) {
-  wait(delay)
-  for number in 1..=7 {
-    tab.press("{number}")
-    expect becomes_true(15s, () => tab.is_visible("Go on"))
-    dismiss(tab, if number == 7 { last_card } else { :go_on })
-  }
 }
 
 fn start_another(tab: BrowserTab) {
@@ -147,7 +115,7 @@ test "the second and third premieres open as the first does" {
   set_time_limit(300s)
   tab = start_small()
   for last_card in [Dismissal.go_on, :go_on, :click_card] {
-    pose_with_all(tab, last_card: last_card)
+    pose_with(tab, Tower.all, last_card: last_card)
     expect_proper_opening(tab)
     start_another(tab)
   }
@@ -156,9 +124,10 @@ test "the second and third premieres open as the first does" {
 test "a longer second afternoon is shown from its start, with every tower before the review" {
   set_time_limit(300s)
   tab = start_small()
-  pose_with_all(tab)
+  pose_with(tab, Tower.all)
   start_another(tab)
-  pose_with_all(tab, delay: 20s)
+  wait(20s)
+  pose_with(tab, Tower.all)
   expect_proper_opening(tab)
   expect captions(tab) == ["The glacier. Any moment now."]
   expect ovations_until_review(tab)
@@ -172,40 +141,31 @@ test "a longer second afternoon is shown from its start, with every tower before
 test "a shorter second afternoon gets its premiere" {
   set_time_limit(300s)
   tab = start_small()
-  pose_with_all(tab, delay: 20s)
+  wait(20s)
+  pose_with(tab, Tower.all)
   start_another(tab)
-  pose_with_all(tab)
+  pose_with(tab, Tower.all)
   expect_proper_opening(tab)
 }
 
 test "a pause at one premiere doesn't hold up the next" {
   set_time_limit(300s)
   tab = start_small()
-  pose_with_all(tab)
+  pose_with(tab, Tower.all)
   tab.click("Pause")
   start_another(tab)
-  pose_with_all(tab, delay: 20s)
+  wait(20s)
+  pose_with(tab, Tower.all)
   expect_proper_opening(tab)
 }
 
 test "a second premiere opens properly when its last intertitle runs out" {
   set_time_limit(300s)
   tab = start_small()
-  pose_with_all(tab)
+  pose_with(tab, Tower.all)
   start_another(tab)
-  pose_with_all(tab, last_card: :run_out)
+  pose_with(tab, Tower.all, last_card: :run_out)
   expect_proper_opening(tab)
-}
-
-// Each tower follows the last so closely that there's no intertitle until they're all gone.
-fn hurry_to_premiere(tab: BrowserTab, last_card: Dismissal) {
-  for tower in Tower.all {
-    tab.press("{Int(tower) + 1}")
-    wait(Duration.from_ms((tower.fall_time / 250 + 1) * 250))
-  }
-
-  expect becomes_true(30s, () => tab.is_visible("Go on"))
-  dismiss(tab, last_card)
 }
 
 // Works the projector at random, and ends at the review, with the film paused or not.
@@ -249,40 +209,24 @@ test "whatever came before, and however the last card goes, a premiere opens as 
   set_time_limit(300s)
   last_card = each(Dismissal.all)
   fresh = start_small(browser: "another")
-  hurry_to_premiere(fresh, :run_out)
+  finish_with(fresh, Tower.all)
   expect_title(fresh)
   expected = opening_of_premiere(fresh)
   fresh.close()
 
-  tab = reach_premiere()
+  tab = start_small()
+  reach_premiere(tab, cathedral_unseen)
   for round, ends_paused in [true, false] {
     meddle(tab, u64(2 * Int(last_card) + round), ends_paused)
     tab.click("Another afternoon")
     tab.click("Go on")
-    hurry_to_premiere(tab, last_card)
+    finish_with(tab, Tower.all, last_card: last_card)
     expect opening_of_premiere(tab) == expected
   }
 }
 
-// Little Olaf is tipped at 8,600 ms, and the rest go in plain view.
-fn reach_premiere_with_glimpse() -> BrowserTab {
-  tab = start_small()
-  tab.press("s")
-  wait(8s)
-  tab.set_frame_rate(20)
-  wait(600ms)
-  tab.press("7")
-  tab.set_frame_rate(4)
-  expect becomes_true(15s, () => tab.is_visible("Go on"))
-  tab.click("Go on")
-  for tower in Tower.all[..6] {
-    tab.press("{Int(tower) + 1}")
-    wait(Duration.from_ms(tower.fall_time + 300))
-  }
-
-  expect becomes_true(20s, () => tab.is_visible(css(".screen")))
-  tab
-}
+// Little Olaf is in the lens for the last 38 ms of his fall.
+const olaf_glimpsed: List<(Int, Move)> = [(0, :lure(:seal)), (8600, :tip(:olaf))]
 
 const pointing = "Mr. Pym points a long stick at the screen: Little Olaf"
 
@@ -325,7 +269,8 @@ fn olaf_and_stick(tab: BrowserTab) -> (Bool, Bool) {
 
 test "the film holds on a glimpse while Mr. Pym points it out, and then runs on" {
   set_time_limit(300s)
-  tab = reach_premiere_with_glimpse()
+  tab = start_small()
+  reach_premiere(tab, olaf_glimpsed)
   expect tab.name_of(css(".hall")) == "The audience"
   run_to_hold(tab)
   wait(250ms)  // A canvas may be painted one frame after the words change.
@@ -338,7 +283,8 @@ test "the film holds on a glimpse while Mr. Pym points it out, and then runs on"
 
 test "a pause stops a hold's clock, winding ends it, and running through it again holds again" {
   set_time_limit(300s)
-  tab = reach_premiere_with_glimpse()
+  tab = start_small()
+  reach_premiere(tab, olaf_glimpsed)
   run_to_hold(tab)
   held_at = tab.value("Wind the film").to_int() else panic("no number")
   wait(500ms)
@@ -363,12 +309,7 @@ test "a pause stops a hold's clock, winding ends it, and running through it agai
 test "the review counts a close shave, and plays from a second before it, to a groan" {
   set_time_limit(300s)
   tab = start_small()
-  tab.press("s")
-  wait(8s)
-  tab.press("7")
-  expect becomes_true(15s, () => tab.is_visible("Go on"))
-  tab.click("Go on")
-  finish_with(tab, Tower.all[..6])
+  reach_premiere(tab, [(0, :lure(:seal)), (8000, :tip(:olaf))])
   tab.resize(320, 640)
   expect_review_fits(tab)
   expect tab.texts(css(".shaves")) == ["1 close shave ▸ Little Olaf"]
@@ -387,27 +328,6 @@ test "the review counts a close shave, and plays from a second before it, to a g
   expect groans == List.filled(2, false) + List.filled(6, true) + List.filled(2, false)
 }
 
-// Flicks at the seal at once, makes these moves at their seconds, and tips the rest in plain view.
-fn reach_premiere_after_seal(
-  summer: Summer,
-  keys: [(Int, Text)],
-  rest: [Tower] = Tower.all[1..],
-) -> BrowserTab {
-  tab = start_summer(summer)
-  tab.press("s")
-  var now = 0
-  for (second, key) in keys {
-    wait(1s * (second - now))
-    now = second
-    tab.press(key)
-  }
-
-  expect becomes_true(20s, () => tab.is_visible("Go on"))
-  tab.click("Go on")
-  finish_with(tab, rest)
-  tab
-}
-
 // How many of the pixels are blue, in a line across the foot of the towers in the mirror.
 fn blue_in_mirror(tab: BrowserTab) -> Int {
   height = tab.bounding_box(css(".screen")).height
@@ -419,7 +339,8 @@ fn blue_in_mirror(tab: BrowserTab) -> Int {
 test "the second summer's film has the Needle falling in the mirror, and the first has no mirror" {
   set_time_limit(300s)
   summer = each(Summer.all)
-  tab = reach_premiere_after_seal(summer, [(4, "1")])
+  tab = start_summer(summer)
+  reach_premiere(tab, [(0, :lure(:seal)), (4000, :tip(:needle))])
   tab.click("Pause")
 
   // A notch of the winder is about a quarter of a second.
@@ -437,7 +358,8 @@ test "the second summer's film has the Needle falling in the mirror, and the fir
 
 test "the film holds on a glimpse in the mirror" {
   set_time_limit(300s)
-  tab = reach_premiere_after_seal(:second, [(4, "g"), (6, "1")])
+  tab = start_summer(:second)
+  reach_premiere(tab, [(0, :lure(:seal)), (4000, :lure(:gull)), (6000, :tip(:needle))])
   expect becomes_true(15s, () => tab.name_of(css(".hall")).ends_with("The Needle"))
   wait(250ms)  // A canvas may be painted one frame after the words change.
   expect blue_in_mirror(tab) >= 4 and blue_on_screen(tab) == [false, false]
@@ -452,7 +374,8 @@ fn white_above_stick(tab: BrowserTab) -> Int {
 
 test "the film holds on a sliver with the stick and the words, and runs on without either" {
   set_time_limit(300s)
-  tab = reach_premiere_after_seal(:second, [(4, "2")], rest: Tower.all.filter(it => it != :bishop))
+  tab = start_summer(:second)
+  reach_premiere(tab, [(0, :lure(:seal)), (4000, :tip(:bishop))])
   words = "Mr. Pym points a long stick at the screen: The Bishop, at the very edge"
   expect becomes_true(15s, () => tab.name_of(css(".hall")) == words)
   wait(250ms)  // A canvas may be painted one frame after the words change.
@@ -483,12 +406,7 @@ fn is_fogged(colors: [TestColor]) -> Bool {
 test "the film's mirror is misted however it's wound, and its drops stop for a pause" {
   set_time_limit(300s)
   tab = start_summer(:second)
-  tab.press("s")
-  wait(4s)
-  tab.press("7")
-  expect becomes_true(20s, () => tab.is_visible("Go on"))
-  tab.click("Go on")
-  finish_with(tab, Tower.all[..6])
+  reach_premiere(tab, [(0, :lure(:seal)), (4000, :tip(:olaf))])
   tab.click("Pause")
 
   // A notch of the winder is about a fifth of a second, so these are 12, 8.5, 15 and 12 seconds.
@@ -508,24 +426,19 @@ test "the film's mirror is misted however it's wound, and its drops stop for a p
   expect is_fogged(running) and running != wound[0]
 }
 
-// Follows the plan to the nearest frame, with each pebble flicked as soon as the last card has
-// come.
+// Follows the plan, but flicks each pebble as soon as the last card has been read.
 fn dare_on_page() -> BrowserTab {
   tab = start_summer(:second)
   for (second, lure, time, tower) in daring_plan {
-    tab.press(lure.name.first_bytes(1))
-    wait(250ms * ((time - 1000 * second + 125) / 250))
-    tab.press("{Int(tower) + 1}")
-    expect becomes_true(15s, () => tab.is_visible("Go on"))
-    tab.click("Go on")
+    make_moves(tab, [(0, :lure(lure)), (time - 1000 * second, :tip(tower))])
+    read_card(tab)
   }
 
   tab
 }
 
 fn expect_review_fits(tab: BrowserTab) {
-  tab.click("Skip to the review")
-  wait(1s)
+  skip_to_review(tab)
   (picture, paper) = (tab.bounding_box(css(".picture")), tab.bounding_box(css("article")))
   expect paper.y >= 0 and paper.y + paper.height <= picture.height
   expect paper.x >= 0 and paper.x + paper.width <= picture.width

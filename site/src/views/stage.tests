@@ -1,6 +1,7 @@
 import test_tabs { BrowserTab, TestColor, becomes_true, css, open_tab, wait }
+import ../rules/fjord { Tower }
 import ../solid/place { point }
-import ../visitor { is_blue, start_afternoon, tower_notes }
+import ../visitor { is_blue, pose_with, start_afternoon, tower_notes }
 
 with test_tabs
 
@@ -47,12 +48,7 @@ test "a click on the fat gull's head has him film the gull, for as long as its b
   set_time_limit(300s)
   tab = start_afternoon()
   tab.resize(390, 700)
-  for number in 1..=6 {
-    tab.press("{number}")
-    expect becomes_true(15s, () => tab.is_visible("Go on"))
-    tab.click("Go on")
-  }
-
+  pose_with(tab, Tower.all[..6])
   tab.resize(1280, 800)
   wait(1s)
   expect tab.texts(css("#gull small")) == ["buys 6.0 s"]
