@@ -1,7 +1,7 @@
 // Steps that the page's tests share.
 import test_tabs { BrowserTab, TestColor, becomes_true, css, open_blank_tab, open_tab, wait }
 import ./rules/fjord { Summer, Tower }
-import ./rules/players { Move }
+import ./rules/players { Move, daring_plan }
 
 // The tests run at four frames a second, since every frame has to be painted.
 const frame_rate = 4
@@ -13,6 +13,13 @@ pub fn start_afternoon(browser: Str = "tab") -> BrowserTab {
   tab.set_frame_rate(frame_rate)
   tab.click("Roll the picture")
   tab.click("Go on")
+  tab
+}
+
+// A small window is quicker to paint.
+pub fn start_small(browser: Str = "tab") -> BrowserTab {
+  tab = start_afternoon(browser: browser)
+  tab.resize(390, 700)
   tab
 }
 
@@ -104,6 +111,20 @@ pub fn reach_premiere(tab: BrowserTab, moves: [(Int, Move)]) {
   make_moves(tab, moves)
   read_card(tab)
   finish_with(tab, Tower.all.filter(tower => moves.all(it => it.1 != :tip(tower))))
+}
+
+// The Cathedral goes behind his back.
+pub const cathedral_unseen: List<(Int, Move)> = [(0, :lure(:seal)), (3500, :tip(:cathedral))]
+
+// Follows daring_plan, but flicks each pebble as soon as the last card has been read.
+pub fn dare_on_page() -> BrowserTab {
+  tab = start_summer(:second)
+  for (second, lure, time, tower) in daring_plan {
+    make_moves(tab, [(0, :lure(lure)), (time - 1000 * second, :tip(tower))])
+    read_card(tab)
+  }
+
+  tab
 }
 
 pub fn skip_to_review(tab: BrowserTab) {

@@ -1,4 +1,4 @@
-// What the screen shows of a tower while the projector holds on it.
+// How long the projector holds on a glimpse, and what the page shows meanwhile.
 import random
 import test_tabs { BrowserTab, TestColor, becomes_true, css, wait }
 import ../premiere/glimpse { glimpse_of }
@@ -8,9 +8,123 @@ import ../rules/fjord { Lure, Summer, Tower }
 import ../rules/players { Move, scripted }
 import ../scene/world
 import ../solid/camera { Pixel, pixel }
-import ../visitor { is_blue, reach_premiere, start_summer }
+import ../visitor { is_blue, reach_premiere, start_small, start_summer }
+import ./spectator { blue_in_mirror, blue_on_screen, captions, ovations_until_review }
 
 with test_tabs
+
+// Little Olaf is in the lens for the last 38 ms of his fall.
+const olaf_glimpsed: List<(Int, Move)> = [(0, :lure(:seal)), (8600, :tip(:olaf))]
+
+const pointing = "Mr. Pym points a long stick at the screen: Little Olaf"
+
+fn is_pointing(tab: BrowserTab) -> Bool { tab.name_of(css(".hall")) == pointing }
+
+// How many frames pass, at four a second, before he puts the stick away.
+fn frames_of_hold(tab: BrowserTab) -> Int {
+  winder = tab.value("Wind the film")
+  for frames in 0..20 {
+    if not is_pointing(tab) { return frames }
+    expect captions(tab) == ["Little Olaf falls! Wild applause!"]
+    expect tab.value("Wind the film") == winder
+    wait(250ms)
+  }
+
+  panic("the hold didn't end")
+}
+
+fn run_to_hold(tab: BrowserTab) {
+  for _ in 0..80 {
+    if is_pointing(tab) { return }
+    wait(250ms)
+  }
+
+  panic("the film didn't hold")
+}
+
+// Whether Little Olaf is at the screen's left edge, and whether the stick's white tip is beside
+// him.
+fn olaf_and_stick(tab: BrowserTab) -> (Bool, Bool) {
+  (screen, hall) = (tab.bounding_box(css(".screen")), tab.bounding_box(css(".hall")))
+  is_olaf_there = is_blue(tab.color_at(css(".screen"), screen.width * 0.036, screen.height * 0.66))
+  is_tip_there = [0.67, 0.68, 0.69, 0.7].any(down => {
+    color = tab.color_at(css(".hall"), hall.width * 0.18, screen.y + screen.height * down)
+    color.a == 255 and color.r > 200
+  })
+
+  (is_olaf_there, is_tip_there)
+}
+
+test "the film holds on a glimpse while Mr. Pym points it out, and then runs on" {
+  set_time_limit(300s)
+  tab = start_small()
+  reach_premiere(tab, olaf_glimpsed)
+  expect tab.name_of(css(".hall")) == "The audience"
+  run_to_hold(tab)
+  wait(250ms)  // A canvas may be painted one frame after the words change.
+  expect olaf_and_stick(tab) == (true, true) and tab.count(css(".ovation")) == 1
+  expect frames_of_hold(tab) == 5
+  wait(500ms)
+  expect not olaf_and_stick(tab).1 and tab.name_of(css(".hall")) == "The audience"
+  expect ovations_until_review(tab).size == 7
+}
+
+test "a pause stops a hold's clock, winding ends it, and running through it again holds again" {
+  set_time_limit(300s)
+  tab = start_small()
+  reach_premiere(tab, olaf_glimpsed)
+  run_to_hold(tab)
+  held_at = tab.value("Wind the film").to_int() else panic("no number")
+  wait(500ms)
+  tab.click("Pause")
+  wait(5s)
+  tab.click("Play")
+  expect frames_of_hold(tab) == 4
+
+  // A notch of the winder is about a quarter of a second.
+  tab.type("Wind the film", "{held_at - 6}")
+  run_to_hold(tab)
+  expect frames_of_hold(tab) == 6
+
+  tab.type("Wind the film", "{held_at - 6}")
+  run_to_hold(tab)
+  tab.type("Wind the film", "{held_at + 6}")
+  expect not is_pointing(tab)
+  wait(250ms)
+  expect tab.value("Wind the film").to_int() is some(notch) and notch > held_at + 6
+}
+
+test "the film holds on a glimpse in the mirror" {
+  set_time_limit(300s)
+  tab = start_summer(:second)
+  reach_premiere(tab, [(0, :lure(:seal)), (4000, :lure(:gull)), (6000, :tip(:needle))])
+  expect becomes_true(15s, () => tab.name_of(css(".hall")).ends_with("The Needle"))
+  wait(250ms)  // A canvas may be painted one frame after the words change.
+  expect blue_in_mirror(tab) >= 4 and blue_on_screen(tab) == [false, false]
+}
+
+// How many points are white on a line through "at the very edge", above the Bishop's stick.
+fn white_above_stick(tab: BrowserTab) -> Int {
+  List
+    .filled_by(110, step => tab.color_at(css(".hall"), 35 + F64(step), 253))
+    .count(color => color.a == 255 and color.r > 200)
+}
+
+test "the film holds on a sliver with the stick and the words, and runs on without either" {
+  set_time_limit(300s)
+  tab = start_summer(:second)
+  reach_premiere(tab, [(0, :lure(:seal)), (4000, :tip(:bishop))])
+  words = "Mr. Pym points a long stick at the screen: The Bishop, at the very edge"
+  expect becomes_true(15s, () => tab.name_of(css(".hall")) == words)
+  wait(250ms)  // A canvas may be painted one frame after the words change.
+  expect white_above_stick(tab) > 20 and captions(tab) == ["The Bishop falls! Wild applause!"]
+  wait(1s)
+  expect tab.name_of(css(".hall")) == words
+  wait(250ms)
+  expect tab.name_of(css(".hall")) == "The audience"
+  wait(250ms)
+  expect white_above_stick(tab) == 0 and captions(tab) == ["The Bishop falls! Wild applause!"]
+}
 
 // A pebble at once, and then towers at these times.
 data Plan { summer: Summer, lure: Lure, tips: List<(Int, Tower)> }
