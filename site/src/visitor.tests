@@ -7,11 +7,16 @@ import ./rules/players { Move, daring_plan }
 const frame_rate = 4
 const frame_time = 1000 / frame_rate
 
-// Opens the page, and goes past the title and the first card.
-pub fn start_afternoon(browser: Str = "tab") -> BrowserTab {
+pub fn open_on_first_card(browser: Str = "tab") -> BrowserTab {
   tab = open_tab("/", browser: browser)
   tab.set_frame_rate(frame_rate)
   tab.click("Roll the picture")
+  tab
+}
+
+// Opens the page, and goes past the title and the first card.
+pub fn start_afternoon(browser: Str = "tab") -> BrowserTab {
+  tab = open_on_first_card(browser: browser)
   tab.click("Go on")
   tab
 }

@@ -2,8 +2,8 @@ import extra/space/integer
 import ../rules/compass { Spot, sweep_between }
 import ../rules/lookout { what_he_is_doing }
 import ../rules/players {
-  Move, about_to_feint, after_flick_at_seal, begun, dead_ahead, distract, make, olaf_tipped_at,
-  play, run_to, scripted,
+  Move, about_to_feint, after_flick_at_seal, after_posing_with, begun, dead_ahead, distract, make,
+  olaf_tipped_at, play, run_to, scripted,
 }
 import ../scene/world
 import ../solid/camera { pixel }
@@ -32,6 +32,25 @@ test "a careful glacier's film has a drenched seal, less and less ice, and no ap
   expect captions.has("The seal, in what appears to be Mr. Pym’s hat.")
   expect captions.last() == "A fine view of where the glacier was."
   expect not captions.any(words => words.contains("applause"))
+}
+
+test "with six towers gone, the glacier is singular and the gull is past flying" {
+  var shoot = after_posing_with(Tower.all[..6]).0
+  shoot.advance(1000)
+  flicked_at = Int(shoot.afternoon.now)
+  shoot.flick(Lure.gull.spot)
+  shoot.advance(5000)
+  expect [0, 4000].map(later => caption(shoot.afternoon, flicked_at + later))
+    == ["The glacier, in the singular.", "The gull. It is no longer thought to fly."]
+}
+
+test "the gull and the bell each have a caption from before a wave, and one from after" {
+  (lure, before, after) = each(
+    (Lure.gull, "A thin gull.", "The gull, unaccountably stouter."),
+    (Lure.bell, "A bell. Somebody coughs.", "The bell. It has seen things."),
+  )
+  film = scripted(:first, [(0, :lure(lure)), (4000, :tip(:olaf))], 13000).afternoon
+  expect [2500, 4000, 12000].map(time => caption(film, time)) == ["…", before, after]
 }
 
 test "the audience only wonders at the first missing tower if they didn't see it fall" {

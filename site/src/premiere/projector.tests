@@ -2,7 +2,7 @@ import ../rules/fjord { Summer, Tower }
 import ../rules/players {
   Move, after_flick_at_seal, begun, olaf_tipped_at, play, read_next_card, scripted,
 }
-import ./commentary { applauded }
+import ./commentary { applauded, sliver_lines }
 
 // The instants that are shown, at four frames a second.
 fn frames_of(film: Afternoon) -> List<Int> {
@@ -108,4 +108,11 @@ test "the film holds once on a sliver, and not on a tower whose middle is in the
   film = scripted(summer, [(0, flick), (tipped, :tip(tower))], 16000).afternoon
   expect film.was_caught(tower)
   for frame_time in [16, 250, 9000] { expect holds_in(film, Projector(), frame_time) == holds }
+}
+
+test "the film holds on a sliver in the mirror, with the words for it" {
+  film = scripted(:second, [(0, :flick(-50, -30)), (3200, :tip(:olaf))], 12000).afternoon
+  expect film.sightings.map(it => it.time) == [3200] and holds_in(film, Projector(), 250) == [3200]
+  expect Tower.olaf.is_in_mirror(:second, film.still(3200).heading)
+  expect sliver_lines(film, film.falls[0]) == ["Little Olaf,", "at the very edge"]
 }

@@ -70,6 +70,17 @@ pub fn about_to_feint() -> Shoot {
   shoot
 }
 
+// Tips these towers in front of him, and reads the card after each.
+pub fn after_posing_with(towers: [Tower]) -> (Shoot, List<Intertitle>) {
+  var shoot = begun(), cards = List<Intertitle>()
+  for tower in towers {
+    shoot.tip(tower)
+    cards.push(read_next_card(edit shoot))
+  }
+
+  (shoot, cards)
+}
+
 // Drops every tower behind his back, largest first, except those that it poses with.
 pub fn play(posed: [Tower]) -> (Shoot, List<Intertitle>) {
   var shoot = begun(), cards = List<Intertitle>()

@@ -2,8 +2,8 @@ import random
 import ../premiere/commentary { review }
 import ./fjord { Lure }
 import ./players {
-  Move, about_to_feint, after_flick_at_seal, begun, dare, dead_ahead, distract, make, pans_of, play,
-  olaf_tipped_at, read_next_card, scripted,
+  Move, about_to_feint, after_flick_at_seal, after_posing_with, begun, dare, dead_ahead, distract,
+  make, pans_of, play, olaf_tipped_at, read_next_card, scripted,
 }
 
 test "a careful glacier gets all seven past him, and his suspicion grows with each" {
@@ -14,6 +14,23 @@ test "a careful glacier gets all seven past him, and his suspicion grows with ea
     :nothing_left,
   ]
   expect cards[0].lines().1 == "He could have sworn there were seven."
+}
+
+test "each of a careful glacier's cards has its own words" {
+  expect play([]).1.map(card => card.lines().0) == [
+    "Odd.",
+    "He counts them again.",
+    "A cunning plan!",
+    "He begins to suspect the seal.",
+    "“I know what you are doing,” he tells the ice.",
+    "One tower remains.",
+    "There had been a glacier here.",
+  ]
+}
+
+test "he gets used to catching towers" {
+  expect after_posing_with(Tower.all[..6]).1[1..4].map(card => card.lines().0)
+    == ["The Bishop, in the can.", "The Organ, in perfect focus.", "The Cathedral too."]
 }
 
 test "a tower that he catches delights him, and doesn't make him suspicious" {

@@ -1,6 +1,6 @@
 import ../rules/afternoon { Still }
 import ../rules/cameraman { Cameraman }
-import ../rules/players { begun, read_next_card }
+import ../rules/players { after_posing_with, begun }
 import ../rules/shoot { Shoot }
 import ../rules/turn { Turn }
 import ../solid/camera { pixel }
@@ -70,6 +70,24 @@ test "nothing can be pointed at through the close-up, in any window and from any
 // The picture is this size in a window of 1280 by 800.
 const desk = pixel(1280, 698)
 
+// The pointer's label, after this many presses of the left and down arrows.
+fn label_at(pointer: Pixel, lefts: Int, downs: Int, shoot: Shoot) -> Text? {
+  var orbit = Orbit()
+  orbit.follow(25 * F64(lefts), -20 * F64(downs), 1)
+  target_at(world.from_outside(shoot, orbit.camera(desk)), pointer)?.label()
+}
+
+test "the label names a tower or offers a pebble, and there's none on the sky" {
+  pointers = [pixel(910, 290), pixel(640, 620), pixel(560, 20)]
+  expect pointers.map(pointer => label_at(pointer, 0, 0, begun()))
+    == [some("The Wardrobe"), some("Flick a pebble"), none]
+}
+
+test "a near miss of both the gull and the bell goes to the gull" {
+  expect label_at(pixel(290, 476), 1, 1, begun()) == "Flick at the gull"
+  expect label_at(pixel(270, 506), 1, 1, begun()) == "Flick at the bell"
+}
+
 test "the label on the bell, the seal's floe and the fat gull's head names that lure" {
   (lefts, downs, towers_gone, pointer, label) = each(
     (1, 1, 0, pixel(322, 495), "Flick at the bell"),
@@ -77,14 +95,7 @@ test "the label on the bell, the seal's floe and the fat gull's head names that 
     (0, 0, 6, pixel(372, 352), "Flick at the gull"),
     (0, 0, 6, pixel(357, 348), "Flick at the gull"),
   )
-  var orbit = Orbit(), shoot = begun()
-  orbit.follow(25 * F64(lefts), -20 * F64(downs), 1)
-  for tower in Tower.all[..towers_gone] {
-    shoot.tip(tower)
-    _ = read_next_card(edit shoot)
-  }
-
-  expect target_at(world.from_outside(shoot, orbit.camera(desk)), pointer)?.label() == label
+  expect label_at(pointer, lefts, downs, after_posing_with(Tower.all[..towers_gone]).0) == label
 }
 
 // Each lure by itself, as the picture has it. A hat that has landed on the seal is part of it.

@@ -23,6 +23,15 @@ test "hints lead the player through the first tower, and then stop" {
   expect words_after(edit shoot, 1) == ["Caught on film!"]
 }
 
+test "a pebble's noise shows for 1.1 seconds from its landing" {
+  (move, noise) =
+    each((Move.lure(:gull), "Awk!"), (Move.lure(:bell), "Dong!"), (Move.flick(0, -70), "plip"))
+  var shoot = begun()
+  make(edit shoot, move)
+  expect [899, 900, 1999, 2000].map(time => words_after(edit shoot, time - shoot.afternoon.now))
+    == [[], [noise], [noise], []]
+}
+
 // Little Olaf is under at 9,563 ms, and his place comes into the lens at 10,562.
 test "Close shave! replaces Unseen!, and stays long enough to be read" {
   var shoot = after_flick_at_seal(7563)

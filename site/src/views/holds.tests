@@ -110,20 +110,40 @@ fn white_above_stick(tab: BrowserTab) -> Int {
     .count(color => color.a == 255 and color.r > 200)
 }
 
-test "the film holds on a sliver with the stick and the words, and runs on without either" {
-  set_time_limit(300s)
+// The seal leaves just the Bishop's edge in the mirror.
+fn at_hold_on_bishop() -> BrowserTab {
   tab = start_summer(:second)
   reach_premiere(tab, [(0, :lure(:seal)), (4000, :tip(:bishop))])
-  words = "Mr. Pym points a long stick at the screen: The Bishop, at the very edge"
-  expect becomes_true(15s, () => tab.name_of(css(".hall")) == words)
+  expect becomes_true(15s, () => tab.name_of(css(".hall")) == pointing_at_bishop)
+  tab
+}
+
+const pointing_at_bishop = "Mr. Pym points a long stick at the screen: The Bishop, at the very edge"
+
+test "the film holds on a sliver with the stick and the words, and runs on without either" {
+  set_time_limit(300s)
+  tab = at_hold_on_bishop()
   wait(250ms)  // A canvas may be painted one frame after the words change.
   expect white_above_stick(tab) > 20 and captions(tab) == ["The Bishop falls! Wild applause!"]
   wait(1s)
-  expect tab.name_of(css(".hall")) == words
+  expect tab.name_of(css(".hall")) == pointing_at_bishop
   wait(250ms)
   expect tab.name_of(css(".hall")) == "The audience"
   wait(250ms)
   expect white_above_stick(tab) == 0 and captions(tab) == ["The Bishop falls! Wild applause!"]
+}
+
+test "the help stops a hold's clock" {
+  set_time_limit(300s)
+  tab = at_hold_on_bishop()
+  winder = tab.value("Wind the film")
+  tab.click("How to play")
+  wait(10s)
+  tab.click("Carry on")
+  wait(500ms)
+  expect tab.value("Wind the film") == winder and tab.name_of(css(".hall")) == pointing_at_bishop
+  wait(1500ms)
+  expect tab.name_of(css(".hall")) == "The audience"
 }
 
 // A pebble at once, and then towers at these times.

@@ -1,6 +1,6 @@
 import test_tabs { css, open_tab, wait }
 import ../scene/orbit { Orbit }
-import ../visitor { is_blue, start_afternoon, tower_notes }
+import ../visitor { is_blue, open_on_first_card, start_afternoon, tower_notes }
 
 with test_tabs
 
@@ -12,6 +12,17 @@ test "the keys flick pebbles and tip towers" {
   expect tab.is_visible("He is filming the bell.")
   tab.press("1")
   expect tower_notes(tab)[..2] == ["falling…", "takes 2.8 s"]
+}
+
+test "behind the opening card a tower's key does nothing, and a lure's puts the card away" {
+  set_time_limit(120s)
+  tab = open_on_first_card()
+  tab.press("7")
+  expect tab.is_visible("You are the ice.") and tower_notes(tab)[6] == "in shot, takes 2.0 s"
+  tab.press("s")
+  expect not tab.is_visible("You are the ice.")
+  wait(4s)
+  expect tab.is_visible("He is filming the seal.")
 }
 
 test "W flicks at the open water, on whichever side of the boat the player has circled to" {

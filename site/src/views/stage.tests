@@ -1,7 +1,10 @@
-import test_tabs { BrowserTab, TestColor, becomes_true, css, open_tab, wait }
+import test_tabs { BrowserTab, TestColor, becomes_true, css, wait }
 import ../rules/fjord { Tower }
 import ../solid/place { point }
-import ../visitor { is_blue, pose_with, start_afternoon, tower_notes }
+import ../visitor {
+  Dismissal, dismiss_card, finish_with, is_blue, make_moves, open_on_first_card, pose_with,
+  skip_to_review, start_afternoon, start_small, tower_notes, wait_for_card,
+}
 
 with test_tabs
 
@@ -98,8 +101,11 @@ fn circle_behind_portrait() -> BrowserTab {
 const on_portrait = pixel(270, 188)
 const below_portrait = pixel(280, 320)
 
-// While a tower falls or a pebble flies, some of the buttons are unusable.
-fn is_move_under_way(tab: BrowserTab) -> Bool { tab.count(css("footer [aria-disabled=true]")) > 0 }
+// While a tower falls or a pebble flies, more buttons are unusable than those of the towers that
+// have gone.
+fn is_move_under_way(tab: BrowserTab, towers_gone: Int = 0) -> Bool {
+  tab.count(css("footer [aria-disabled=true]")) > towers_gone
+}
 
 test "a click on the close-up doesn't tip the tower that it hides" {
   set_time_limit(120s)
@@ -230,9 +236,7 @@ test "the picture flickers, except for someone who has asked for less motion" {
 
 test "a second click on a card doesn't go through and tip the tower behind it" {
   set_time_limit(120s)
-  tab = open_tab("/")
-  tab.set_frame_rate(4)
-  tab.click("Roll the picture")
+  tab = open_on_first_card()
   click_at(tab, wardrobe)
   click_at(tab, wardrobe)
   wait(1s)
@@ -241,9 +245,7 @@ test "a second click on a card doesn't go through and tip the tower behind it" {
 
 test "a double click on Go on doesn't flick a pebble into the water behind it" {
   set_time_limit(120s)
-  tab = open_tab("/")
-  tab.set_frame_rate(4)
-  tab.click("Roll the picture")
+  tab = open_on_first_card()
   tab.double_click("Go on")
   wait(1500ms)
   expect tab.texts(css(".lookout p")) == ["He is filming you.", "Only a pebble will move him."]
@@ -275,9 +277,7 @@ type Uncovering = carry_on | escape | click_outside_help | go_on | click_card | 
 
 // Returns as the picture comes back, with the afternoon running at 20 frames a second.
 fn uncovered_by(how: Uncovering) -> BrowserTab {
-  tab = open_tab("/")
-  tab.set_frame_rate(4)
-  tab.click("Roll the picture")
+  tab = open_on_first_card()
   if how is :carry_on | :escape | :click_outside_help {
     tab.click("Go on")
     wait(1s)
@@ -300,21 +300,51 @@ fn uncovered_by(how: Uncovering) -> BrowserTab {
   tab
 }
 
-test "however the picture is uncovered, a click on it makes no move for half a second" {
-  set_time_limit(120s)
-  tab = uncovered_by(each(Uncovering.all))
+// The picture has just come back, and the afternoon is running at 20 frames a second.
+fn expect_half_a_second_of_grace(tab: BrowserTab, towers_gone: Int = 0) {
   for pause in [0ms, 250ms, 150ms] {
     wait(pause)
     for at in [olaf, seal, water] { click_at(tab, at) }
     tab.finger_down(stage, olaf.x, olaf.y)
     tab.finger_up()
-    expect not is_move_under_way(tab)
+    expect not is_move_under_way(tab, towers_gone: towers_gone)
   }
 
   wait(350ms)
   click_at(tab, olaf)
   wait(50ms)
   expect tower_notes(tab)[6] == "filmed!"
+}
+
+test "however the picture is uncovered, a click on it makes no move for half a second" {
+  set_time_limit(120s)
+  expect_half_a_second_of_grace(uncovered_by(each(Uncovering.all)))
+}
+
+test "that's so after a card in the midst of the afternoon too" {
+  set_time_limit(120s)
+  how = each(Dismissal.go_on, :run_out)
+  tab = start_afternoon()
+  make_moves(tab, [(0, :tip(:needle))])
+  wait_for_card(tab)
+  wait(2750ms)
+  tab.set_frame_rate(20)
+  wait(250ms)
+  dismiss_card(tab, how)
+  expect_half_a_second_of_grace(tab, towers_gone: 1)
+}
+
+test "another afternoon has its own half second, whenever the last one's picture was covered" {
+  set_time_limit(300s)
+  tab = start_small()
+  finish_with(tab, Tower.all)
+  skip_to_review(tab)
+  tab.click("Another afternoon")
+  tab.resize(1280, 800)
+  tab.set_frame_rate(20)
+  wait(250ms)
+  tab.click("Go on")
+  expect_half_a_second_of_grace(tab)
 }
 
 test "a drag, a button and a key all work as soon as the help closes" {
