@@ -1,7 +1,10 @@
 // Paints the picture house, on a clear canvas that lies over the screen.
 import browser
-import ../premiere/audience { Reaction, placard_for, screen_size, sketch_house }
-import ../premiere/stick { Patch }
+import ../layout { screen_size }
+import ../pointing/patch { Patch }
+import ../pointing/placard { placard_for }
+import ../premiere/audience { Reaction }
+import ../premiere/house { sketch_house }
 import ../solid/camera { Pixel, pixel }
 import ../solid/curves { arch, noise }
 import ./picture { Pen, fill_polygon }

@@ -1,17 +1,14 @@
 // The audience, who nod off through the film unless a tower falls, or is only just missed.
 import math { pi }
 import ../rules/afternoon { Afternoon }
-import ../scene/boatman { Mood }
-import ../scene/iris { buttons_height }
 import ../scene/menagerie
 import ../scene/pym
-import ../solid/camera { Camera, Pixel, pixel }
 import ../solid/curves { arch, jitter, noise, progress }
 import ../solid/mesh { Mesh, ball, drum, joined, lathe, rod }
-import ../solid/place { Place, Point, at, point }
+import ../solid/place { Place, at, point }
 import ../solid/sketch { Sketch }
 import ./commentary { applauded, applause_after_fall, groan_time, lamented }
-import ./stick { Patch }
+import ./floor_plan { eye_height, screen_distance }
 
 // Each is from 0 to 1.
 pub data Reaction { applause: F64 = 0.0, groan: F64 = 0.0, boredom: F64 = 0.0 }
@@ -32,23 +29,12 @@ pub fn reaction(film: Afternoon, time: Int) -> Reaction {
   Reaction { groan, boredom: (1 - groan) * progress(F64(time - last_thrill), 8000, 60000) }
 }
 
-const screen_distance = 70.0
-const screen_width = 48.0
-const eye_height = 60.0
-
-// Mr. Pym stands this far from you, and usually this far to the left.
-const stage_distance = 66.0
-const wings = 30.0
-
-// His stick stops this far short of what it points at.
-const stick_gap = 0.7
-
 const shoulders =
   lathe([(-7, 3), (-2.8, 3), (-1.5, 0.8)], 6, 0.2).placed(Place {}.stretched(1, 1, 0.55))
 
 const head = ball(1.6, 0.42)
 
-const arm = joined([
+pub const arm = joined([
   rod(point(0, 0, 0), point(0, 5, 0), 0.45, 0.3),
   pym.mitten.placed(at(0, 5.3, 0).scaled(1.4)),
 ])
@@ -74,48 +60,17 @@ const hats: List<Mesh> = [top_hat, bonnet, pym.hat]
 
 const glacier = lathe([(-12, 7), (-2, 6.5), (5, 5.6), (10, 3.8), (13, 0)], 6, 0.9).roughened(0.9)
 
-// This matches where style.css puts the screen.
-pub fn screen_size(hall: Pixel) -> Pixel { pixel(1, 0.75) * min(hall.x * 0.92, hall.y * 0.98) }
+// How high the hats go, on each side of the house.
+pub data Tosses { left: F64, right: F64 }
 
-// It looks straight at the middle of the screen.
-fn house_camera(size: Pixel) -> Camera {
-  focal_length = screen_size(size).x * screen_distance / screen_width
-  Camera { place: at(0, eye_height, 0), size, center: size * pixel(0.5, 0.4), focal_length }
-}
-
-// `pointed` is the part of the screen that Mr. Pym is pointing out.
-pub fn sketch_house(
-  size: Pixel,
-  mood: Reaction,
-  seconds: F64,
-  pointed: Patch? = none,
-  has_mirror: Bool = false,
-) -> Sketch {
-  var sketch = Sketch(house_camera(size))
-
-  // They keep their hats out of the way of what he's pointing at, and of the mirror.
-  height = if pointed is none { 14.0 } else { 1.5 }
-  tosses = Tosses { left: if has_mirror { 0.3 } else { height }, right: height }
+// Draws the rows that are in the window.
+pub fn draw(edit sketch: Sketch, mood: Reaction, tosses: Tosses, seconds: F64) {
+  out_of_sight = sketch.camera.size.y + sketch.camera.focal_length / 30
   for row in 0..6 {
-    if sketch.camera.project(seat(row, 0).origin).y > size.y + sketch.camera.focal_length / 30 {
-      break
-    }
-
+    if sketch.camera.project(seat(row, 0).origin).y > out_of_sight { break }
     draw_row(edit sketch, row, mood, tosses, seconds)
   }
-
-  if pointed is some(patch) {
-    draw_pym_pointing(edit sketch, patch, mood)
-  } else {
-    draw_pym(edit sketch, -wings, mood, mood.applause * 0.5 * arch(seconds.floor_mod(1)))
-  }
-
-  sketch.finish()
-  sketch
 }
-
-// How high the hats go, on each side of the house.
-data Tosses { left: F64, right: F64 }
 
 fn draw_row(edit sketch: Sketch, row: Int, mood: Reaction, tosses: Tosses, seconds: F64) {
   // You take up three seats. On a narrow screen the aisle is out of sight, so you squeeze in.
@@ -203,66 +158,4 @@ fn draw_glacier(edit sketch: Sketch, chair: Place, mood: Reaction) {
   body = chair.moved(0, -6 * mood.applause, 0)
   sketch.add(glacier, body)
   sketch.add(top_hat, body.moved(-0.9, 12.4, -1.6).rolled(0.2), light: 1.6)
-}
-
-// He faces the audience, and a little toward the middle.
-fn on_stage(across: F64) -> Place {
-  at(across, eye_height - 21, stage_distance).turned(-2.4 * across.sign()).scaled(1.35)
-}
-
-// He stands by the screen, and either bows or wilts.
-fn draw_pym(edit sketch: Sketch, across: F64, mood: Reaction, bow: F64) {
-  (feet, outward) = (on_stage(across).tipped(bow), -across.sign())
-  face =
-    feet.moved(0, pym.neck_height, 0).tipped(0.45 * mood.boredom + 0.7 * mood.groan).scaled(1.25)
-  wave = outward * (2.8 - 2.2 * mood.applause)
-  sketch.add(pym.body, feet, light: 1.5)
-  sketch.add(arm, feet.moved(outward * 1.3, 7, 0).rolled(wave).scaled(0.7))
-  boatman.draw_face(edit sketch, face, Mood {})
-  sketch.add(pym.hat, face.moved(0, 1.4 + 4 * bow, -0.2).tipped(-0.18), light: 1.8)
-}
-
-// Where he stands to point, where his hand is, and the spot that he points at.
-data Stance { side: F64, across: F64, hand: Point, goal: Point }
-
-// He takes the side that's away from the tower, as far out as the window will show him.
-fn stance_for(patch: Patch, camera: Camera) -> Stance {
-  meters_a_pixel = stage_distance / camera.focal_length
-  side = if patch.foot.x < 0 { 1.0 } else { -1.0 }
-  across = side * min(wings, camera.size.x / 2 * meters_a_pixel - 6)
-  hand = point(across - side * 5.5, eye_height - 11, stage_distance)
-  spot = patch.nearest_to(camera.project(hand) - camera.center) * meters_a_pixel
-  Stance { side, across, hand, goal: point(spot.x, eye_height - spot.y, stage_distance) }
-}
-
-fn draw_pym_pointing(edit sketch: Sketch, patch: Patch, mood: Reaction) {
-  Stance { side, across, hand, goal } = stance_for(patch, sketch.camera)
-  draw_pym(edit sketch, across, mood, 0)
-  sketch.add(rod(on_stage(across).locate(point(side * 1.3, 7, 0)), hand, 0.45, 0.3), Place {})
-  sketch.add(pym.mitten, Place { origin: hand }.scaled(1.6))
-  draw_stick(edit sketch, goal + (hand - goal).normalize_or_zero() * stick_gap, hand)
-}
-
-// It's striped, so that it shows against both the screen and the dark.
-fn draw_stick(edit sketch: Sketch, tip: Point, grip: Point) {
-  for stripe in 0..9 {
-    (from, to) = (tip.mix(grip, F64(stripe) / 9), tip.mix(grip, F64(stripe + 1) / 9))
-    sketch.add(rod(from, to, 0.3, if stripe % 2 == 0 { 1.4 } else { 0.15 }), Place {})
-  }
-}
-
-// A box in the hall, with room for two lines of sixteen letters.
-pub data Placard { center: Pixel, half_size: Pixel, letter_height: F64 }
-
-// All of it is on his side of the tower. It's just above the tip of his stick, unless that would be
-// up among the buttons or out of the window.
-pub fn placard_for(patch: Patch, size: Pixel) -> Placard {
-  camera = house_camera(size)
-  Stance { side, goal, .. } = stance_for(patch, camera)
-  letter_height = max(screen_size(size).x / 30, 15.0)
-  half_size = pixel(4.3, 1.2) * letter_height
-  corner = pixel(camera.center.x + patch.edge(side), camera.project(goal).y)
-  above = corner + pixel(side, -1) * (half_size + 0.3 * letter_height)
-  center = pixel(above.x, max(above.y, buttons_height + half_size.y))
-  Placard { center, half_size, letter_height }
 }

@@ -1,4 +1,5 @@
 // The round frame of Mr. Pym's close-up, which hides a corner of the player's view.
+import ../layout { buttons_height }
 import ../rules/fjord { Tower }
 import ../solid/camera { Camera, Pixel, pixel }
 import ./towers
@@ -7,9 +8,6 @@ import ./towers
 pub const rim_width = 6.0
 
 const margin = 16.0
-
-// This matches the room that style.css gives the buttons in the top right corner.
-pub const buttons_height = 48.0
 
 // Points up both sides of each tower. Those that have fallen count, so only circling moves the
 // iris.

@@ -1,13 +1,13 @@
 // The premiere: the screen, the projector's controls, and the review.
 import browser
+import ../layout { screen_size }
 import ../paint/film
+import ../paint/hall
 import ../paint/picture { Pen, gray }
 import ../paint/screen
-import ../paint/hall
-import ../premiere/audience { screen_size }
+import ../pointing/patch { patch_of }
 import ../premiere/commentary { caption, review }
 import ../premiere/inset { Inset, inset_of }
-import ../premiere/stick { patch_of }
 import ../rules/afternoon { Afternoon }
 import ../rules/fjord { Tower }
 import ../scene/world

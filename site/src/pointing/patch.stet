@@ -1,4 +1,5 @@
-// Where Mr. Pym's stick has to reach, to point a tower out on the screen without covering it.
+// The part of the screen that a tower takes up, which the stick and the placard keep clear of.
+import ../premiere/inset { inset_of }
 import ../rules/afternoon { Still }
 import ../rules/fjord { Tower }
 import ../scene/towers
@@ -7,7 +8,6 @@ import ../solid/camera { Pixel, pixel }
 import ../solid/curves { progress }
 import ../solid/place { point }
 import ../solid/sketch { Sketch, clipped }
-import ./inset { inset_of }
 
 // A tower as it shows on a screen of this size. Its pixels are measured from the screen's middle.
 pub type Patch { pub readonly foot: Pixel, outlines: List<List<Pixel>> }
