@@ -1,6 +1,6 @@
 // The state of the page, and everything that the player can do to it.
+import ./pointing/hold { hold_at }
 import ./premiere/audience { Reaction, reaction }
-import ./premiere/commentary { applauded, sliver_lines }
 import ./premiere/projector { Projector }
 import ./records
 import ./rules/bests { is_no_worse, score_of }
@@ -36,17 +36,10 @@ pub live house = if @projector.is_on_title() {
   reaction(@shoot.afternoon, @projector.time)
 }
 
-live held_fall = if @projector.is_holding() {
-  applauded(@shoot.afternoon, @projector.time)?.fall
-} else {
-  none
-}
+// The projector changes with every frame of a hold and this doesn't, so each is worked out once.
+live held_instant = @projector.held_instant()
 
-// The tower that Mr. Pym is pointing out, while the projector holds on a glimpse of it.
-pub live pointed_out = @held_fall?.tower
-
-// The lines that go by his stick. There are none unless that glimpse is a sliver.
-pub live stick_lines = @held_fall.map(fall => sliver_lines(@shoot.afternoon, fall)) else []
+pub live hold = if @held_instant is some(time) { hold_at(@shoot.afternoon, time) } else { none }
 
 // Whether time is passing, in the fjord or on the screen.
 pub live is_rolling =

@@ -2,7 +2,7 @@
 import browser
 import ../layout { screen_size }
 import ../pointing/patch { Patch }
-import ../pointing/placard { placard_for }
+import ../pointing/placard { Placard }
 import ../premiere/audience { Reaction }
 import ../premiere/house { sketch_house }
 import ../solid/camera { Pixel, pixel }
@@ -37,9 +37,7 @@ pub fn paint(
   }
 }
 
-// Writes two short lines by the tip of Mr. Pym's stick.
-pub fn paint_placard(pen: Pen, size: Pixel, pointed: Patch, lines: [Text]) {
-  placard = placard_for(pointed, size)
+pub fn paint_placard(pen: Pen, placard: Placard, lines: [Text]) {
   for number, line in lines {
     center = placard.center + pixel(0, (F64(number) - 0.5) * placard.half_size.y)
     picture.letter(pen, line, center, placard.letter_height)

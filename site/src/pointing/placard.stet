@@ -2,8 +2,14 @@
 import ../layout { buttons_height, screen_size }
 import ../premiere/floor_plan { house_camera }
 import ../solid/camera { Pixel, pixel }
+import ./hold { Hold }
 import ./patch { Patch }
 import ./stick { Stance, stance_for }
+
+// There are two, so that they fit beside the tower on a phone. Only a sliver has any.
+pub fn placard_lines(hold: Hold) -> List<Text> {
+  if hold.is_sliver { ["{hold.tower.full_title()},", "at the very edge"] } else { [] }
+}
 
 // A box in the hall, with room for two lines of sixteen letters.
 pub data Placard { center: Pixel, half_size: Pixel, letter_height: F64 }

@@ -1,11 +1,10 @@
 // What the audience makes of the film, as it runs and in the next day's paper.
 import ../rules/afternoon { Afternoon, Shave, Sighting, Still }
-import ../rules/fall { Fall, hits }
+import ../rules/fall { hits }
 import ../rules/fjord { Lure, Tower }
 import ../rules/intertitle { in_words }
 import ../rules/lookout { movement_at, subject_at }
 import ../scene/gags
-import ./glimpse { glimpse_of }
 
 pub const applause_after_fall = 3000
 pub const groan_time = 2000
@@ -108,13 +107,6 @@ fn lure_caption(lure: Lure, still: Still) -> Text {
     :bell if waves > 0 => "The bell. It has seen things."
     :bell => "A bell. Somebody coughs."
   }
-}
-
-// The words for a sliver, on two lines so that they fit beside it on a phone. Other falls have
-// none.
-pub fn sliver_lines(film: Afternoon, fall: Fall) -> List<Text> {
-  if glimpse_of(film, fall)?.is_sliver != true { return [] }
-  ["{fall.tower.full_title()},", "at the very edge"]
 }
 
 // The newspaper's headline, and its verdict.

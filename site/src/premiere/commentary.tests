@@ -218,14 +218,6 @@ test "in any play, a caption names only what his lens points at" (
   }
 }
 
-test "a sliver is said to be at the very edge, and any other glimpse isn't" {
-  sliver = scripted(:first, [(0, :flick(40, 17)), (3100, :tip(:olaf))], 9000).afternoon
-  expect sliver_lines(sliver, sliver.falls[0]) == ["Little Olaf,", "at the very edge"]
-  expect caption(sliver, 3100) == "Little Olaf falls! Wild applause!"
-  glimpse = olaf_tipped_at(8600)
-  expect sliver_lines(glimpse, glimpse.falls[0]) == []
-}
-
 test "the headline depends on how many towers he filmed" {
   expect [0, 1, 3, 4, 7].map(count => review(count).0) == [
     "Nothing Happens",

@@ -26,6 +26,10 @@ pub fn Projector.is_on_title(self) -> Bool { @title_left > 0 }
 
 pub fn Projector.is_holding(self) -> Bool { @hold_left > 0 }
 
+pub fn Projector.held_instant(self) -> Int? {
+  if @is_holding() { Int(@time) } else { none }
+}
+
 pub fn Projector.has_finished(self, film: Afternoon) -> Bool { @time >= film.now }
 
 pub fn Projector.wind_to(edit self, film: Afternoon, time: Int) {

@@ -1,8 +1,10 @@
+import ../pointing/hold { hold_at }
+import ../pointing/placard { placard_lines }
 import ../rules/fjord { Summer, Tower }
 import ../rules/players {
   Move, after_flick_at_seal, begun, olaf_tipped_at, play, read_next_card, scripted,
 }
-import ./commentary { applauded, sliver_lines }
+import ./commentary { applauded }
 
 // The instants that are shown, at four frames a second.
 fn frames_of(film: Afternoon) -> List<Int> {
@@ -114,5 +116,5 @@ test "the film holds on a sliver in the mirror, with the words for it" {
   film = scripted(:second, [(0, :flick(-50, -30)), (3200, :tip(:olaf))], 12000).afternoon
   expect film.sightings.map(it => it.time) == [3200] and holds_in(film, Projector(), 250) == [3200]
   expect Tower.olaf.is_in_mirror(:second, film.still(3200).heading)
-  expect sliver_lines(film, film.falls[0]) == ["Little Olaf,", "at the very edge"]
+  expect hold_at(film, 3200).map(placard_lines) == ["Little Olaf,", "at the very edge"]
 }

@@ -5,7 +5,9 @@ import ../paint/film
 import ../paint/hall
 import ../paint/picture { Pen, gray }
 import ../paint/screen
+import ../pointing/hold { Hold }
 import ../pointing/patch { patch_of }
+import ../pointing/placard { placard_for, placard_lines }
 import ../premiere/commentary { caption, review }
 import ../premiere/inset { Inset, inset_of }
 import ../rules/afternoon { Afternoon }
@@ -33,10 +35,8 @@ pub view Premiere() {
     class="hall"
     role="img"
     aria-label={
-      if not show.stick_lines.is_empty() {
-        "Mr. Pym points a long stick at the screen: {show.stick_lines.join(" ")}"
-      } else if show.pointed_out is some(tower) {
-        "Mr. Pym points a long stick at the screen: {tower.full_title()}"
+      if show.hold is some(hold) {
+        "Mr. Pym points a long stick at the screen: {in_words(hold)}"
       } else if show.house.groan > 0 {
         "The audience groans"
       } else {
@@ -48,13 +48,19 @@ pub view Premiere() {
   if show.has_film_ended { <Review/> }
 }
 
+fn in_words(hold: Hold) -> Text {
+  if hold.is_sliver { placard_lines(hold).join(" ") } else { hold.tower.full_title() }
+}
+
 fn paint_hall(pen: Pen, size: Pixel, seconds: F64) {
-  pointed = show.pointed_out.map(tower => {
-    patch_of(tower, show.shoot.afternoon.still(show.projector.time), screen_size(size))
+  pointed = show.hold.map(hold => {
+    patch_of(hold.tower, show.shoot.afternoon.still(show.projector.time), screen_size(size))
   })
 
   hall.paint(pen, size, show.house, seconds, pointed, show.summer.has_mirror)
-  if pointed is some(patch) { hall.paint_placard(pen, size, patch, show.stick_lines) }
+  if show.hold is some(hold) and pointed is some(patch) {
+    hall.paint_placard(pen, placard_for(patch, size), placard_lines(hold))
+  }
 }
 
 fn project(pen: Pen, size: Pixel, seconds: F64) {
@@ -87,7 +93,7 @@ fn project(pen: Pen, size: Pixel, seconds: F64) {
 // While a frame is held, nothing in it can hide the tower that he's pointing out.
 fn paint_print(pen: Pen, sketch: Sketch) {
   picture.paint(pen, sketch)
-  if show.pointed_out is some(tower) { picture.tint_through(pen, sketch, Int(tower)) }
+  if show.hold is some(hold) { picture.tint_through(pen, sketch, Int(hold.tower)) }
 }
 
 fn paint_mirror(pen: Pen, mirror: Inset) {
