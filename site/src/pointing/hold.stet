@@ -14,6 +14,9 @@ pub fn hold_at(film: Afternoon, instant: Int) -> Hold? {
     }
   }
 
+  // He never points at a misted mirror, or at anything else that the film doesn't show.
+  claim if result is some(hold) { film.still(instant).framing(hold.tower).is_on_film }
+
   // No two towers fall at once, so there's only one fall to ask about.
   fall = try film.falls.first_where(it => it.is_under_way(instant))
   glimpse = try glimpse_of(film, fall)

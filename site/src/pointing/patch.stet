@@ -12,13 +12,17 @@ import ../solid/sketch { Sketch, clipped }
 // A tower as it shows on a screen of this size. Its pixels are measured from the screen's middle.
 pub type Patch { pub readonly foot: Pixel, outlines: List<List<Pixel>> }
 
-pub fn patch_of(tower: Tower, still: Still, screen: Pixel) -> Patch {
+// This is none if the film doesn't show the tower.
+pub fn patch_of(tower: Tower, still: Still, screen: Pixel) -> Patch? {
   lens = world.through_lens(still, screen)
-  if tower.is_in_mirror(still.summer, still.heading) and inset_of(still, lens) is some(mirror) {
-    return patch_in(mirror.picture, mirror.corner - screen / 2, tower)
+  match still.framing(tower) {
+    :in_shot => patch_in(lens, -screen / 2, tower)
+    :in_mirror => {
+      mirror = try inset_of(still, lens)
+      patch_in(mirror.picture, mirror.corner - screen / 2, tower)
+    }
+    :in_mist | :out_of_shot => none
   }
-
-  patch_in(lens, -screen / 2, tower)
 }
 
 fn patch_in(picture: Sketch, top_left: Pixel, tower: Tower) -> Patch {

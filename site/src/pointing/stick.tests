@@ -53,7 +53,8 @@ fn expect_pointed_out(
   }
 
   screen = screen_size(hall)
-  (patch, ovation) = (patch_of(tower, still, screen), Reaction { applause: 1 })
+  patch = patch_of(tower, still, screen) else panic("it isn't on the screen")
+  ovation = Reaction { applause: 1 }
   house = sketch_house(
     hall,
     ovation,
@@ -168,8 +169,17 @@ test "the words for the very thinnest slivers stay in the window, below its butt
     heading = tower.bearing + inward - inward.sign() * (half_view + tower.half_width())
     for time in 0..tower.fall_time by 200 {
       still = Still { ..Afternoon().still(time), heading, falls: [Fall { tower, start: 0 }] }
-      placard = placard_for(patch_of(tower, still, screen), hall)
+      patch = patch_of(tower, still, screen) else panic("it isn't on the screen")
+      placard = placard_for(patch, hall)
       expect placard.center.y - placard.half_size.y > 47
     }
   }
+}
+
+test "there's nothing to point at in a misted mirror, or out of shot" {
+  still = Still { ..Afternoon(summer: :second).still(0), heading: half_turn }
+  patches = [still, Still { ..still, mist_left: 1 }, Still { ..still, summer: :first }].map(
+    it => patch_of(:cathedral, it, screen_size(halls[0]))
+  )
+  expect patches.map(patch => patch is none) == [false, true, true]
 }

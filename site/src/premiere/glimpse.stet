@@ -1,7 +1,7 @@
 // A glimpse is a caught fall that's over too soon for the audience to see it, or is only a sliver
 // at the edge of the picture.
 import ../rules/afternoon { Afternoon, is_filmed }
-import ../rules/compass { full_turn, half_turn, sweep_between }
+import ../rules/compass { full_turn, half_turn }
 import ../rules/fall { Fall }
 import ../rules/fjord { half_view, mirror_half_view }
 import ../rules/mist { mist_left, mist_time, was_spun_within }
@@ -54,12 +54,10 @@ pub fn glimpse_of(film: Afternoon, fall: Fall) -> Glimpse? {
     prove facing == film.turns.sum(turn => turn.swept(time))
     is_misted = mist_left(film.summer, recent, time) > 0
     prove is_misted == (film.summer == :second and was_spun_within(film.turns, 5000, time))
-    if not fall.tower.is_on_film(film.summer, facing, is_misted) { continue }
-    off_lens = sweep_between(facing, fall.tower.bearing).abs()
-    (offset, edge) = if fall.tower.is_in_view(facing) {
-      (off_lens, half_view)
-    } else {
-      (half_turn - off_lens, mirror_half_view)
+    (offset, edge) = match fall.tower.framing(film.summer, facing, is_misted) {
+      :in_shot => (fall.tower.off_lens(facing), half_view)
+      :in_mirror => (fall.tower.off_mirror(facing), mirror_half_view)
+      :in_mist | :out_of_shot => continue
     }
 
     on_film += 1

@@ -2,7 +2,7 @@
 // its stills, so the two can't disagree about what happened.
 import ./compass { Spot, Sweep, Time, boat, full_turn }
 import ./fall { Fall }
-import ./fjord { Summer, Tower }
+import ./fjord { Framing, Summer, Tower }
 import ./mist { mist_left, rub_time, was_spun_within }
 import ./pebble { Pebble }
 import ./turn { Subject, Turn, TurnTime, faces, heading, is_still, latest_subject, notice }
@@ -27,11 +27,15 @@ pub fn Still.is_misted(self) -> Bool { @mist_left > 0 }
 
 pub fn Still.is_being_rubbed(self) -> Bool { 0 < @mist_left <= rub_time }
 
+pub fn Still.framing(self, tower: Tower) -> Framing {
+  tower.framing(@summer, @heading, @is_misted())
+}
+
 // Whether any tower is in the lens or a clear mirror, standing or falling.
 pub fn Still.shows_a_tower(self) -> Bool {
   Tower.all.any(tower => {
     is_under = @falls.any(fall => fall.tower == tower and fall.end() <= @time)
-    tower.is_on_film(@summer, @heading, @is_misted()) and not is_under
+    @framing(tower).is_on_film and not is_under
   })
 }
 
@@ -299,7 +303,7 @@ pub fn Afternoon.tick(edit self) {
 }
 
 fn is_filming(summer: Summer, turns: [Turn], tower: Tower, time: Int) -> Bool {
-  tower.is_on_film(summer, heading(turns, time), mist_left(summer, turns, time) > 0)
+  tower.framing(summer, heading(turns, time), mist_left(summer, turns, time) > 0).is_on_film
 }
 
 // Tips a tower, unless it has gone already or another is still falling.

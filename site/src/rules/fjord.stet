@@ -36,20 +36,33 @@ pub const tower_distance = 92
 // Standing or falling, a tower reaches this angle to each side of its bearing.
 pub fn Tower.half_width(self) -> Int { @width * 39 }
 
-// Whether any of the tower is in the lens, when the camera points this way.
+// The angle between the tower's middle and the lens's, when the camera points this way.
+pub fn Tower.off_lens(self, heading: Int) -> Int { sweep_between(heading, @bearing).abs() }
+
+// The mirror's middle is half a turn from the lens's.
+pub fn Tower.off_mirror(self, heading: Int) -> Int { half_turn - @off_lens(heading) }
+
+// Whether any of the tower is in the lens.
 pub fn Tower.is_in_view(self, heading: Int) -> Bool {
-  sweep_between(heading, @bearing).abs() <= half_view + @half_width()
+  @off_lens(heading) <= half_view + @half_width()
 }
 
 pub fn Tower.is_in_mirror(self, summer: Summer, heading: Int) -> Bool {
-  // The mirror's middle is half a turn from the lens's.
-  off_center = half_turn - sweep_between(heading, @bearing).abs()
-  summer.has_mirror and off_center <= mirror_half_view + @half_width()
+  summer.has_mirror and @off_mirror(heading) <= mirror_half_view + @half_width()
 }
 
-// Nothing shows through a misted mirror, so it films nothing.
-pub fn Tower.is_on_film(self, summer: Summer, heading: Int, is_misted: Bool) -> Bool {
-  @is_in_view(heading) or (@is_in_mirror(summer, heading) and not is_misted)
+// Where his camera has a tower. Nothing shows through a misted mirror, so that films nothing.
+pub table Framing | is_on_film: Bool {
+  in_shot         | true
+  in_mirror       | true
+  in_mist         | false
+  out_of_shot     | false
+}
+
+pub fn Tower.framing(self, summer: Summer, heading: Int, is_misted: Bool) -> Framing {
+  if @is_in_view(heading) { return :in_shot }
+  if not @is_in_mirror(summer, heading) { return :out_of_shot }
+  if is_misted { :in_mist } else { :in_mirror }
 }
 
 // Something that a pebble can draw his eye to. Its charm is how long he first looks at it.

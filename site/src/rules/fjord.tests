@@ -31,8 +31,15 @@ test "the mirror takes in 30 degrees on each side of straight behind, and any pa
 ) {
   for side in [-1, 1] {
     edge = tower.bearing + (180 + 360 * Int(spins) + 30 * side) * degree + side * tower.half_width()
-    expect tower.is_in_mirror(:second, edge) and not tower.is_on_film(:second, edge + side, false)
-    expect not tower.is_on_film(:first, edge, false)
-    expect tower.is_on_film(:second, edge, false) and not tower.is_on_film(:second, edge, true)
+    expect tower.framing(:second, edge, false) == :in_mirror
+    expect tower.framing(:second, edge, true) == :in_mist
+    expect tower.framing(:second, edge + side, false) == :out_of_shot
+    expect tower.framing(:first, edge, false) == :out_of_shot
   }
 }
+
+test "the lens takes no notice of the mist" (tower: Tower, summer: Summer, is_misted: Bool) {
+  expect tower.framing(summer, glacier_bearing, is_misted) == :in_shot
+}
+
+expect Framing.all.filter(it => it.is_on_film) == [:in_shot, :in_mirror]

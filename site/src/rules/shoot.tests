@@ -276,7 +276,7 @@ test "the mirror has two towers from the seal, three from the bell, and all from
   )
   facing = scripted(:second, [(0, move)], 4000).afternoon.still(4000).heading
   expect Tower.all.filter(tower => tower.is_in_mirror(:second, facing)) == towers
-  expect not Tower.all.any(tower => tower.is_on_film(:first, facing, false))
+  expect not Tower.all.any(tower => tower.framing(:first, facing, false).is_on_film)
 }
 
 test "a tower that falls in the mirror is caught like any other, and doesn't hold him" {

@@ -1,7 +1,7 @@
 // The glacier's moves, as buttons.
 import icons { Icon }
 import ../rules/afternoon { Afternoon }
-import ../rules/fjord { Lure, Tower }
+import ../rules/fjord { Framing, Lure, Tower }
 import ../rules/shoot { Shoot }
 import ../rules/turn { heading }
 import ../show
@@ -40,56 +40,56 @@ view LureButton(lure: Lure) {
   </button>
 }
 
-type Standing =
-  | in_shot
-  | in_mirror
-  | in_mist
-  | out_of_shot
-  | falling
-  | filmed
-  | close_shave
-  | unseen
+// What has become of a tower that was tipped.
+table Fate    | note: Str {
+  falling     | "falling…"
+  filmed      | "filmed!"
+  close_shave | "close shave"
+  unseen      | "unseen"
+}
 
-fn standing_of(tower: Tower, afternoon: Afternoon) -> Standing {
-  fall = afternoon.falls.first_where(it => it.tower == tower) else {
-    facing = heading(afternoon.turns, afternoon.now)
-    if tower.is_in_view(facing) { return :in_shot }
-    if not tower.is_in_mirror(afternoon.summer, facing) { return :out_of_shot }
-    return if afternoon.is_misted() { :in_mist } else { :in_mirror }
-  }
-
+// This is none while the tower stands.
+fn fate_of(tower: Tower, afternoon: Afternoon) -> Fate? {
+  fall = try afternoon.falls.first_where(it => it.tower == tower)
   if afternoon.was_caught(tower) { return :filmed }
   if afternoon.was_close_shave(tower) { return :close_shave }
   if fall.is_under_way(afternoon.now) { :falling } else { :unseen }
 }
 
+// The seven buttons share these.
+live facing = heading(show.shoot.afternoon.turns, show.shoot.afternoon.now)
+live is_misted = show.shoot.afternoon.is_misted()
+
 view TowerButton(tower: Tower) {
-  live standing = standing_of(tower, show.shoot.afternoon)
+  live fate = fate_of(tower, show.shoot.afternoon)
+  live framing = tower.framing(show.summer, @facing, @is_misted)
   live can_tip = show.shoot.can_tip(tower)
 
   <button
     id={tower.name}
-    class={@standing.name}
+    class={@fate?.name else @framing.name}
     aria-disabled={not @can_tip}
     on.click={show.tip(tower)}
   >
     <span>{tower.title}</span>
     <small>
-      if @standing == :in_shot {
-        <Icon name={icons.eye}/> <span class="sr-only">"in shot, "</span>
-      } else if @standing == :in_mirror {
-        <Icon name={icons.mirror_round}/> <span class="sr-only">"in the mirror, "</span>
-      } else if @standing == :in_mist {
-        <Icon name={icons.droplets}/> <span class="sr-only">"in the misted mirror, "</span>
-      }
-      match @standing {
-        :in_shot | :in_mirror | :in_mist
-          | :out_of_shot => "takes {in_seconds(tower.fall_time).to_fixed(1)} s"
-        :falling => "falling…"
-        :filmed => "filmed!"
-        :close_shave => "close shave"
-        :unseen => "unseen"
+      if @fate is some(fate) {
+        {fate.note}
+      } else {
+        <FramingSign framing={@framing}/>
+        "takes {in_seconds(tower.fall_time).to_fixed(1)} s"
       }
     </small>
   </button>
+}
+
+view FramingSign(framing: Framing) {
+  (icon, words) = match framing {
+    :in_shot => (icons.eye, "in shot")
+    :in_mirror => (icons.mirror_round, "in the mirror")
+    :in_mist => (icons.droplets, "in the misted mirror")
+    :out_of_shot => return
+  }
+
+  <Icon name={icon}/> <span class="sr-only">"{words}, "</span>
 }

@@ -276,14 +276,14 @@ test "a pebble due north doesn't use up the feint that he plans" {
 
 test "a tower's button says close shave from the instant that he films its place" {
   (tipped, before, after) = each(
-    (7562, Standing.unseen, Standing.unseen),
+    (7562, Fate.unseen, Fate.unseen),
     (7563, :unseen, :close_shave),
     (8562, :falling, :close_shave),
   )
   var shoot = after_flick_at_seal(tipped)
   shoot.tip(:olaf)
   shoot.advance(10561 - tipped)
-  expect standing_of(:olaf, shoot.afternoon) == before
+  expect fate_of(:olaf, shoot.afternoon) == before
   shoot.advance(1)
-  expect standing_of(:olaf, shoot.afternoon) == after
+  expect fate_of(:olaf, shoot.afternoon) == after
 }

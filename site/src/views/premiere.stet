@@ -53,9 +53,11 @@ fn in_words(hold: Hold) -> Text {
 }
 
 fn paint_hall(pen: Pen, size: Pixel, seconds: F64) {
-  pointed = show.hold.map(hold => {
+  pointed = if show.hold is some(hold) {
     patch_of(hold.tower, show.shoot.afternoon.still(show.projector.time), screen_size(size))
-  })
+  } else {
+    none
+  }
 
   hall.paint(pen, size, show.house, seconds, pointed, show.summer.has_mirror)
   if show.hold is some(hold) and pointed is some(patch) {
