@@ -1,11 +1,10 @@
 import ../rules/compass { degree }
-import ../rules/fjord { Summer }
 import ../rules/players { needle_tipped_in_mist, olaf_tipped_at, run_to, scripted }
 
-fn best_instant_of(film: Afternoon) -> Int? { glimpse_of(film, film.falls[0])?.instant }
+fn held_instant_of(film: Afternoon) -> Int? { glimpse_of(film, film.falls[0])?.instant }
 
-test "a glimpse is a fall that's in the lens for 1 to 499 ms" {
-  expect [8562, 8563, 8600, 9061, 9062].map(time => best_instant_of(olaf_tipped_at(time)))
+test "a fall that's on film for 1 to 499 ms is a glimpse, and a longer look at its middle isn't" {
+  expect [8562, 8563, 8600, 9061, 9062].map(time => held_instant_of(olaf_tipped_at(time)))
     == [none, some(10562), some(10599), some(10803), none]
 }
 
@@ -26,13 +25,13 @@ fn cathedral_filmed_from(shots: [(Int, Int)], summer: Summer = :first) -> Aftern
 test "the best instant is the one nearest the middle, or the earliest if there's a tie" {
   (second_look, best) = each((19, 3100), (20, 2100), (21, 2100))
   shots = [(1000, 90), (2000, 20), (2200, 90), (3000, second_look), (3200, 90)]
-  expect best_instant_of(cathedral_filmed_from(shots)) == best
+  expect held_instant_of(cathedral_filmed_from(shots)) == best
 }
 
 test "two short looks at a fall add up" {
   once: List<(Int, Int)> = [(1000, 90), (2000, 20), (2300, 90)]
-  expect best_instant_of(cathedral_filmed_from(once)) == 2100
-  expect best_instant_of(cathedral_filmed_from(once + [(3000, 10), (3300, 90)])) is none
+  expect held_instant_of(cathedral_filmed_from(once)) == 2100
+  expect held_instant_of(cathedral_filmed_from(once + [(3000, 10), (3300, 90)])) is none
 }
 
 // The instants of the first fall that have it in the lens, and those that have it in the mirror.
@@ -53,32 +52,32 @@ test "a fall that only crosses the mirror is a glimpse, and is best in the middl
   ).afternoon
   (in_lens, in_mirror) = instants_shown(film)
   expect in_lens == [] and in_mirror == List.filled_by(437, passed => 6000 + passed)
-  expect best_instant_of(film) == 6234
+  expect held_instant_of(film) == 6234
 }
 
 test "a fall that's in the mirror and then the lens is caught once, and is no glimpse" {
   film = scripted(:second, [(0, :lure(:seal)), (10100, :tip(:needle))], 20000).afternoon
   (in_lens, in_mirror) = instants_shown(film)
   expect (in_mirror.size, in_lens.size) == (80, 1336)
-  expect film.sightings.map(it => it.time) == [10100] and best_instant_of(film) is none
+  expect film.sightings.map(it => it.time) == [10100] and held_instant_of(film) is none
 }
 
 test "time in the lens and time in the mirror add up" {
   shots = [(1000, 90), (2000, 20), (2300, 90), (3000, 170), (3300, 90)]
-  expect best_instant_of(cathedral_filmed_from(shots)) == 2100
-  expect best_instant_of(cathedral_filmed_from(shots, summer: :second)) is none
+  expect held_instant_of(cathedral_filmed_from(shots)) == 2100
+  expect held_instant_of(cathedral_filmed_from(shots, summer: :second)) is none
 }
 
 test "the best instant is the fewest degrees from either middle, or the earliest in a tie" {
   (second_look, best) = each((161, 3100), (160, 2100), (159, 2100))
   shots = [(1000, 90), (2000, 20), (2200, 90), (3000, second_look), (3200, 90)]
-  expect best_instant_of(cathedral_filmed_from(shots, summer: :second)) == best
+  expect held_instant_of(cathedral_filmed_from(shots, summer: :second)) == best
 }
 
 // The Cathedral is in the lens up to 43 degrees from its middle, and in the mirror only up to 38.
 test "an instant that just misses the mirror isn't held, though it's nearer a middle" {
   shots = [(1000, 90), (2000, 42), (2200, 90), (3000, 140), (3200, 90)]
-  expect best_instant_of(cathedral_filmed_from(shots, summer: :second)) == 2100
+  expect held_instant_of(cathedral_filmed_from(shots, summer: :second)) == 2100
 }
 
 test "time in a misted mirror doesn't count, and the film never holds on it" {
