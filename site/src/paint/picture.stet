@@ -40,22 +40,19 @@ pub fn paint(pen: Pen, sketch: Sketch) {
 }
 
 pub fn paint_solid(pen: Pen, shape: Shape) {
-  ink: Str = if shape.tint is none { gray(shape.tone) } else { blues[level_of(shape.tone)] }
+  ink: Str = if shape.is_tinted() { blues[level_of(shape.tone)] } else { gray(shape.tone) }
   pen.fill_style = ink
   pen.begin_path()
   trace_solid(pen, shape)
   pen.fill()
 }
 
-// Brushes thin blue over the whole shape of one tinted thing, and so over whatever hides it. Its
-// facets make one path, so that none of it gets two coats.
-pub fn tint_through(pen: Pen, sketch: Sketch, tint: Int) {
+// Brushes thin blue over the whole shape of one tower, and so over whatever hides it. Its facets
+// make one path, so that none of it gets two coats.
+pub fn tint_through(pen: Pen, facets: [Shape]) {
   pen.fill_style = thin_blue
   pen.begin_path()
-  for shape in sketch.solids {
-    if shape.tint == tint { trace_solid(pen, shape) }
-  }
-
+  for shape in facets { trace_solid(pen, shape) }
   pen.fill()
 }
 

@@ -28,8 +28,7 @@ pub fn patch_of(tower: Tower, still: Still, screen: Pixel) -> Patch? {
 fn patch_in(picture: Sketch, top_left: Pixel, tower: Tower) -> Patch {
   (left, right) = (top_left.x, top_left.x + picture.camera.size.x)
   foot = picture.camera.project(towers.foot(tower).origin) + top_left
-  outlines = picture.solids
-    .filter(shape => shape.tint == Int(tower))
+  outlines = picture.shapes_of(tower)
     .map(shape => cut_to(left, right, shape.outline.map(corner => corner + top_left)))
   Patch { foot: pixel(foot.x.clamp(left, right), foot.y), outlines }
 }

@@ -72,8 +72,7 @@ fn expect_pointed_out(
   lens = world.through_lens(still, screen)
   mirror = inset_of(still, lens)
   top_left = house.camera.center - screen / 2 + (mirror?.corner else pixel(0, 0))
-  blue = (mirror?.picture else lens).solids
-    .filter(shape => shape.tint == Int(tower))
+  blue = (mirror?.picture else lens).shapes_of(tower)
     .map(shape => Shape { ..shape, outline: shape.outline.map(it => it + top_left) })
 
   // What lies beyond the mirror's side isn't painted.

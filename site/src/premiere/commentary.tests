@@ -184,7 +184,7 @@ test "whichever way a ripple lies, the words name the glacier just when there's 
   expect said.size >= 4 and film.falls.size == 4
   for (time, words) in said {
     screen = world.through_lens(film.still(time), pixel(800, 600))
-    expected = if screen.solids.any(shape => shape.tint is not none) {
+    expected = if screen.solids.any(shape => shape.is_tinted()) {
       ("He is filming a ripple, and you.", "Some water, and the glacier beyond.")
     } else {
       ("He is filming a ripple.", "Some water.")

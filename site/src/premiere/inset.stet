@@ -21,7 +21,7 @@ pub fn inset_of(still: Still, lens: Sketch) -> Inset? {
   // the lens and the mirror, so that never shrinks a tower.
   var scale = full_width
   for shape in lens.solids {
-    if shape.tint is none { continue }
+    if not shape.is_tinted() { continue }
     var left = screen.x, bottom = 0.0
     for corner in shape.outline {
       left = min(left, corner.x)

@@ -16,7 +16,7 @@ fn mirror_in(still: Still) -> Inset {
 }
 
 fn corners_of(tower: Tower, picture: Sketch) -> List<Pixel> {
-  picture.solids.filter(shape => shape.tint == Int(tower)).flat_map(shape => shape.outline)
+  picture.shapes_of(tower).flat_map(shape => shape.outline)
 }
 
 test "the first summer's film has no mirror" {
@@ -60,12 +60,12 @@ fn expect_clear_of_towers(still: Still) {
   glass = mirror.picture.camera.size
   top_right = mirror.corner + pixel(glass.x + mirror.margin, -mirror.margin)
   expect glass.x > 15 and mirror.corner.x > 0 and mirror.corner.y + glass.y < phone.y
-  for shape in lens.solids.filter(it => it.tint is not none) {
+  for shape in lens.solids.filter(it => it.is_tinted()) {
     expect shape.outline.all(it => it.x > top_right.x - 0.01)
       or shape.outline.all(it => it.y < top_right.y + 0.01)
   }
 
-  if mirror.picture.solids.any(shape => shape.tint is not none) { expect glass.x > 120 }
+  if mirror.picture.solids.any(shape => shape.is_tinted()) { expect glass.x > 120 }
 }
 
 // The wave before lifts the lens, which brings the end of a fall lower down the screen.

@@ -12,14 +12,19 @@ pub fn target_at(sketch: Sketch, pointer: Pixel) -> Target? {
   claim if Iris(sketch.camera).covers(pointer) { result is none }
 
   if Iris(sketch.camera).covers(pointer) { return none }
-  shown = sketch.solid_at(pointer)
-  if shown?.tint is some(number) { return Target.tower(Tower.all[number]) }
-  if shown?.owner is some(number) { return Target.water(Lure.all[number].spot) }
-  if Lure.all.first_where(lure => is_near(lure, sketch.camera, pointer)) is some(lure) {
+  match sketch.solid_at(pointer)?.owner {
+    some(:tower(tower)) => Target.tower(tower)
+    some(:lure(lure)) => Target.water(lure.spot)
+    none => water_at(sketch.camera, pointer)
+  }
+}
+
+fn water_at(camera: Camera, pointer: Pixel) -> Target? {
+  if Lure.all.first_where(lure => is_near(lure, camera, pointer)) is some(lure) {
     return Target.water(lure.spot)
   }
 
-  spot = spot_under(try sketch.camera.sea_at(pointer))
+  spot = spot_under(try camera.sea_at(pointer))
   if is_water(spot) { Target.water(spot) } else { none }
 }
 

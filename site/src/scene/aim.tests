@@ -130,7 +130,7 @@ fn expect_what_shows_is_hit(shoot: Shoot, camera: Camera) {
   parts = Lure.all.map(lure => outlines_of(lure, still, camera))
   shown = sketch.solids.map(shape => {
     lure = Lure.all.first_where(it => parts[Int(it)].has(shape.outline))
-    tower = shape.tint.map(number => Target.tower(Tower.all[number]))
+    tower = if shape.owner is some(:tower(it)) { some(Target.tower(it)) } else { none }
     (as_painted(shape), if lure is some(it) { some(Target.water(it.spot)) } else { tower })
   })
 

@@ -3,7 +3,6 @@ import math { tau }
 import ../rules/afternoon { Still }
 import ../rules/compass { boat }
 import ../rules/fall { Hit, hits }
-import ../rules/fjord { Lure }
 import ../solid/curves { arch, progress }
 import ../solid/place { Place, point }
 import ../solid/sketch { Sketch }
@@ -38,7 +37,7 @@ pub fn draw_hats(edit sketch: Sketch, still: Still) {
   var worn = copy crown
   if waves.get(hat_thief - 1) is some(hit) {
     if has_seal_got_hat(still) {
-      sketch.add_parts_of(Int(Lure.seal), it => it.add(pym.hat, hat_on_seal(still)))
+      sketch.add(pym.hat, hat_on_seal(still), owner: lures.seal)
     } else {
       sketch.add(pym.hat, thrown(crown, hat_on_seal(still), 16, hit.age, hat_flight))
     }

@@ -12,7 +12,7 @@ fn circled(presses: Int, size: Pixel) -> Camera {
 fn hides_a_tower(camera: Camera) -> Bool {
   iris = Iris(camera)
   world.from_outside(Shoot(), camera).solids
-    .any(shape => shape.tint is not none and shape.outline.any(corner => iris.covers(corner)))
+    .any(shape => shape.is_tinted() and shape.outline.any(corner => iris.covers(corner)))
 }
 
 // This is the picture in a window of 1280 by 800.

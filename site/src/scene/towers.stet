@@ -5,7 +5,7 @@ import ../rules/fjord { Tower, tower_distance }
 import ../solid/curves { in_seconds, noise, progress }
 import ../solid/mesh { Mesh, ball, joined, lathe }
 import ../solid/place { Place, at }
-import ../solid/sketch { Sketch }
+import ../solid/sketch { Owner, Sketch }
 import ./survey { radians }
 
 const final_lean = 1.62
@@ -33,7 +33,7 @@ pub fn draw(edit sketch: Sketch, still: Still, lit: Tower?) {
 }
 
 fn add(edit sketch: Sketch, mesh: Mesh, tower: Tower, light: F64) {
-  sketch.add(mesh, foot(tower), tint: Int(tower), light: light)
+  sketch.add(mesh, foot(tower), owner: Owner.tower(tower), light: light)
   sketch.add_reflection(mesh, foot(tower))
 }
 

@@ -1,7 +1,7 @@
 // The whole fjord at one instant. The player's view and the cameraman's both come from here.
 import math { pi }
 import ../rules/afternoon { Still }
-import ../rules/fjord { Lure, Tower, half_view, mirror_half_view }
+import ../rules/fjord { Tower, half_view, mirror_half_view }
 import ../rules/shoot { Shoot }
 import ../solid/camera { Camera, Pixel, pixel }
 import ../solid/place { at }
@@ -83,12 +83,9 @@ fn draw_fjord(edit sketch: Sketch, still: Still, lit: Tower?) {
   land.draw(edit sketch, in_seconds(still.time))
   towers.draw(edit sketch, still, lit)
   water.draw(edit sketch, still)
-  sketch.add_parts_of(Int(Lure.seal), it => lures.draw_seal(edit it, still))
-  sketch.add_parts_of(Int(Lure.bell), it => lures.draw_bell(edit it, still))
-  sketch.add_parts_of(
-    Int(Lure.gull),
-    it => lures.draw_gull(edit it, still, gags.courses_eaten(still)),
-  )
+  lures.draw_seal(edit sketch, still)
+  lures.draw_bell(edit sketch, still)
+  lures.draw_gull(edit sketch, still, gags.courses_eaten(still))
   gags.draw_hats(edit sketch, still)
   gags.draw_lunch(edit sketch, still)
 }

@@ -134,8 +134,8 @@ test "the gull gets its first course 1.9 seconds after the wave reaches the boat
 }
 
 fn towers_on_screen(still: Still) -> List<Tower> {
-  shapes = through_lens(still, pixel(800, 600)).solids
-  Tower.all.filter(tower => shapes.any(shape => shape.tint == Int(tower)))
+  screen = through_lens(still, pixel(800, 600))
+  Tower.all.filter(tower => screen.shapes_of(tower) != [])
 }
 
 test "a falling tower is on the screen when the rules say so, to a hundredth of a degree" {

@@ -1,19 +1,17 @@
 // Turns solids into the flat, shaded shapes that one camera sees, ready to be painted.
+import ../rules/fjord { Lure, Tower }
 import ./camera { Camera, Pixel }
 import ./curves { mix, progress }
 import ./mesh { Mesh, normal }
 import ./place { Place, Point, point }
 
-// `tint` is none for a gray shape. Otherwise it's the number of the hand-tinted thing that it's
-// from. `owner` is the number of a gray thing that can be pointed at.
-pub data Shape {
-  outline: List<Pixel>,
-  depth: F64,
-  tone: F64,
-  opacity: F64,
-  tint: Int?,
-  owner: Int? = none,
-}
+// Something that can be pointed at.
+pub type Owner = tower(Tower) | lure(Lure)
+
+pub data Shape { outline: List<Pixel>, depth: F64, tone: F64, opacity: F64, owner: Owner? }
+
+// The towers are tinted by hand, and all else is gray.
+pub fn Shape.is_tinted(self) -> Bool { @owner is some(:tower(_)) }
 
 pub type Sketch {
   pub readonly camera: Camera,
@@ -30,22 +28,15 @@ const ink_spread = 0.5
 pub fn Sketch.new(camera: Camera) -> Sketch { Sketch { camera } }
 
 // Adds the facets that face the camera, as far as they're above the water.
-pub fn Sketch.add(edit self, mesh: Mesh, place: Place, tint: Int? = none, light: F64 = 1.0) {
+pub fn Sketch.add(edit self, mesh: Mesh, place: Place, owner: Owner? = none, light: F64 = 1.0) {
   for facet in mesh.facets {
     corners = facet.corners.map(corner => place.locate(corner))
     facing = normal(corners)
     if facing.dot(@camera.place.origin - corners[0]) <= 0 { continue }
     tone = facet.tone * light * (0.7 + 0.34 * facing.dot(toward_light))
     dry = clipped(corners, corner => corner.y)
-    if @shape_of(dry, tone, 1, tint) is some(shape) { @solids.push(shape) }
+    if @shape_of(dry, tone, 1, owner) is some(shape) { @solids.push(shape) }
   }
-}
-
-// Marks all the solids that `draw` adds as parts of one thing.
-pub fn Sketch.add_parts_of(edit self, owner: Int, draw: fn(edit Sketch)) {
-  first = @solids.size
-  draw(edit self)
-  for edit shape in @solids[first..] { shape.owner = owner }
 }
 
 // Adds the mesh's faint, untinted image in the water.
@@ -79,6 +70,11 @@ fn Shape.reflect(edit self, width: F64) {
   for edit corner in @outline { corner.x = width - corner.x }
 }
 
+// All of a tower that's in the picture, even if it's hidden.
+pub fn Sketch.shapes_of(self, tower: Tower) -> List<Shape> {
+  @solids.filter(shape => shape.owner is some(:tower(it)) and it == tower)
+}
+
 // The solid that shows at a pixel, which is the last to be painted there.
 pub fn Sketch.solid_at(self, target: Pixel) -> Shape? {
   @solids.last_where(shape => shape.is_level_with(target.y) and shape.inked().covers(target))
@@ -104,7 +100,13 @@ fn Shape.is_level_with(self, y: F64) -> Bool {
 }
 
 // This is none if the shape is out of the picture.
-fn Sketch.shape_of(self, take corners: List<Point>, tone: F64, opacity: F64, tint: Int?) -> Shape? {
+fn Sketch.shape_of(
+  self,
+  take corners: List<Point>,
+  tone: F64,
+  opacity: F64,
+  owner: Owner?,
+) -> Shape? {
   in_front = clipped(corners, corner => @camera.depth(corner) - nearest_depth)
   outline = in_front.map(corner => @camera.project(corner))
   if outline.all(it => it.x < 0) or outline.all(it => it.x > @camera.size.x) { return none }
@@ -114,7 +116,7 @@ fn Sketch.shape_of(self, take corners: List<Point>, tone: F64, opacity: F64, tin
   for corner in in_front { total += corner }
   depth = (total / F64(in_front.size) - @camera.place.origin).length()
   haze = 0.85 * progress(depth, 130, 800)
-  Shape { outline, depth, tone: mix(tone, haze_tone, haze), opacity, tint }
+  Shape { outline, depth, tone: mix(tone, haze_tone, haze), opacity, owner }
 }
 
 // The part of a polygon where `clearance` isn't negative.

@@ -33,11 +33,23 @@ test "a half-sunk cube is cut off at the waterline" {
 
 test "the nearer of two solids covers the other" {
   var sketch = Sketch(facing_north)
-  sketch.add(cube, at(0, 0, 11), tint: 1)
-  sketch.add(cube, at(0, 0, 30).scaled(9), tint: 2)
+  sketch.add(cube, at(0, 0, 11), owner: Owner.tower(:olaf))
+  sketch.add(cube, at(0, 0, 30).scaled(9), owner: Owner.lure(:seal))
   sketch.finish()
-  expect [100.0, 120.0, 190.0].map(x => sketch.solid_at(pixel(x, 95))?.tint)
-    == [some(1), some(2), none]
+  expect [100.0, 120.0, 190.0].map(x => sketch.solid_at(pixel(x, 95))?.owner)
+    == [some(Owner.tower(:olaf)), some(Owner.lure(:seal)), none]
+}
+
+// The cubes to the left and right each show a side as well as a front.
+test "a tower's shapes are all of its own and no others, and only towers are tinted" {
+  var sketch = Sketch(facing_north)
+  sketch.add(cube, at(-4, 0, 11), owner: Owner.tower(:needle))
+  sketch.add(cube, at(0, 0, 11), owner: Owner.tower(:olaf))
+  sketch.add(cube, at(4, 0, 11), owner: Owner.lure(:gull))
+  sketch.add(cube, at(0, 0, 5))
+  expect sketch.shapes_of(:needle) == sketch.solids[..2]
+  expect sketch.shapes_of(:olaf) == sketch.solids[2..3] and sketch.shapes_of(:bishop) == []
+  expect sketch.solids.map(shape => shape.is_tinted()) == [true, true, true, false, false, false]
 }
 
 test "a pixel below the horizon leads back to the sea" {

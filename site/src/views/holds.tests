@@ -179,7 +179,7 @@ fn parts_around(tower: Tower, still: Still, screen: Pixel) -> List<(Pixel, Part)
   lens = world.through_lens(still, screen)
   mirror = if tower.is_in_view(still.heading) { none } else { inset_of(still, lens) }
   (picture, top_left) = (mirror?.picture else lens, mirror?.corner else pixel(0, 0))
-  own = picture.solids.filter(shape => shape.tint == Int(tower))
+  own = picture.shapes_of(tower)
   var low = screen, high = -screen
   for corner in own.flat_map(shape => shape.outline) {
     low = low.min(corner - 12)
@@ -192,7 +192,7 @@ fn parts_around(tower: Tower, still: Still, screen: Pixel) -> List<(Pixel, Part)
     parts = List.filled_by(9, it => {
       (spot, size) = (at - 2 + pixel(F64(it % 3), F64(it / 3)) * 2.5, picture.camera.size)
       is_inside = 0 < spot.x < size.x and 0 < spot.y < size.y
-      is_blue_on_top = picture.solid_at(spot)?.tint is not none
+      is_blue_on_top = picture.solid_at(spot)?.owner is some(:tower(_))
       match (is_inside and own.any(shape => shape.covers(spot)), is_inside and is_blue_on_top) {
         (true, true) => Part.tower
         (true, false) => :hidden

@@ -95,7 +95,7 @@ fn project(pen: Pen, size: Pixel, seconds: F64) {
 // While a frame is held, nothing in it can hide the tower that he's pointing out.
 fn paint_print(pen: Pen, sketch: Sketch) {
   picture.paint(pen, sketch)
-  if show.hold is some(hold) { picture.tint_through(pen, sketch, Int(hold.tower)) }
+  if show.hold is some(hold) { picture.tint_through(pen, sketch.shapes_of(hold.tower)) }
 }
 
 fn paint_mirror(pen: Pen, mirror: Inset) {
