@@ -1,4 +1,5 @@
 // The state of the page, and everything that the player can do to it.
+import ./grace
 import ./pointing/hold { hold_at }
 import ./premiere/audience { Reaction, reaction }
 import ./premiere/projector { Projector }
@@ -59,6 +60,11 @@ tested claim if @act != :premiere { @projector == Projector() and not @is_film_p
 // However the shoot ends, its result has been recorded by the time that the premiere shows.
 tested claim is_no_worse(records.bests.of(@summer), score_of(@shoot))
 
+// Whatever covers the picture, the whole half second of grace is still to come.
+tested claim if @shoot.card is not none or @is_help_open {
+  grace.covered_at == @shoot.afternoon.now
+}
+
 // A hidden tab gets no frames, so a longer gap than this many milliseconds counts as this one.
 const longest_frame = 250
 
@@ -74,6 +80,7 @@ pub fn begin(chosen: Summer) {
   @projector = Projector()
   @is_film_paused = false
   @has_begun = true
+  note_if_card_is_up()
 }
 
 pub fn tip(tower: Tower) { @shoot.tip(tower) }
@@ -103,7 +110,12 @@ pub fn play_or_pause() {
 
 pub fn set_help_open(is_open: Bool) {
   @is_help_open = is_open
-  @shoot.note_covered()
+  grace.note_covered(@shoot.afternoon)
+}
+
+// A card stays up for many frames, so looking after each one misses none.
+fn note_if_card_is_up() {
+  if @shoot.card is not none { grace.note_covered(@shoot.afternoon) }
 }
 
 task keep_time {
@@ -120,6 +132,7 @@ task keep_time {
 fn advance(milliseconds: Size) {
   if @act != :premiere {
     @shoot.advance(milliseconds)
+    note_if_card_is_up()
     record_if_over()
   } else {
     @projector.run(@shoot.afternoon, milliseconds)

@@ -18,8 +18,6 @@ pub type Shoot {
   // The afternoon stands still while a card is up, so that nothing happens out of sight behind it.
   pub readonly card: Intertitle?,
   card_age: Int = 0,
-  // When a card or the help was last over the picture.
-  covered_at: Int = 0,
   // How many falls he knows of, from seeing them or from counting the towers.
   falls_noticed: Int = 0,
 }
@@ -93,11 +91,6 @@ pub fn Shoot.dismiss_card(edit self) {
   @card = none
   @card_age = 0
 }
-
-// The afternoon stands still while the picture is covered, so this is also when it comes back.
-pub fn Shoot.note_covered(edit self) { @covered_at = @afternoon.now }
-
-pub fn Shoot.is_just_uncovered(self) -> Bool { @afternoon.now < @covered_at + 500 }
 
 pub fn Shoot.can_tip(self, tower: Tower) -> Bool {
   @card is none and @afternoon.is_standing(tower) and not @afternoon.is_ice_falling()
@@ -342,7 +335,6 @@ fn Shoot.take_stock(edit self) {
   news = @afternoon.falls[@falls_noticed..].map(fall => fall.tower)
   had = Tower.all.size - @falls_noticed
   @falls_noticed = @afternoon.falls.size
-  @note_covered()
   if news.last_where(tower => @afternoon.was_caught(tower)) is some(tower) {
     @card = Intertitle.caught(tower, @afternoon.sightings.size)
   } else if @falls_noticed == Tower.all.size {

@@ -1,6 +1,7 @@
 // The picture of the fjord, which the player circles and clicks on.
 import browser
 import extra/gestures
+import ../grace
 import ../paint/film
 import ../paint/picture { Pen }
 import ../paint/screen
@@ -74,10 +75,11 @@ pub view Stage() {
     claim if old @was_close_up_pressed { show.tip never called and show.flick never called }
 
     // A click that may have been meant for a card or the help makes no move either.
-    claim before show.tip(_) { last Shoot.is_just_uncovered returned false }
-    claim before show.flick(_) { last Shoot.is_just_uncovered returned false }
+    claim before show.tip(_) { last grace.is_just_uncovered returned false }
+    claim before show.flick(_) { last grace.is_just_uncovered returned false }
 
-    if show.act != :afternoon or @was_close_up_pressed or show.shoot.is_just_uncovered() { return }
+    if show.act != :afternoon or @was_close_up_pressed { return }
+    if grace.is_just_uncovered(show.shoot.afternoon) { return }
     sketch = world.from_outside(show.shoot, @orbit.camera(pixel(event.width, event.height)))
     match target_at(sketch, pixel(event.x, event.y)) {
       some(:tower(tower)) => show.tip(tower)
