@@ -1,7 +1,7 @@
 // The state of the page, and everything that the player can do to it.
 import ./grace
 import ./pointing/hold { hold_at }
-import ./premiere/audience { Reaction, reaction }
+import ./premiere/audience { Reaction, reaction_at }
 import ./premiere/projector { Projector }
 import ./records
 import ./rules/bests { is_no_worse, score_of }
@@ -34,7 +34,7 @@ pub live has_film_ended = @projector.has_finished(@shoot.afternoon)
 pub live house = if @projector.is_on_title() {
   Reaction {}
 } else {
-  reaction(@shoot.afternoon, @projector.time)
+  reaction_at(@shoot.afternoon, @projector.time)
 }
 
 // The projector changes with every frame of a hold and this doesn't, so each is worked out once.

@@ -15,23 +15,22 @@ const groans: List<Text> = ["Ohhh!", "Argh!", "Nooo!", "Drat!", "Ohhh!", "Alas!"
 pub fn paint(
   pen: Pen,
   size: Pixel,
-  mood: Reaction,
+  reaction: Reaction,
   seconds: F64,
   pointed: Patch?,
   has_mirror: Bool,
 ) {
   pen.clear_rect(0, 0, size.x, size.y)
   for side in [-1.0, 1.0] { paint_curtain(pen, size, side) }
-  for shape in sketch_house(size, mood, seconds, pointed: pointed, has_mirror: has_mirror).solids {
-    picture.paint_solid(pen, shape)
-  }
+  house = sketch_house(size, reaction, seconds, pointed: pointed, has_mirror: has_mirror)
+  for shape in house.solids { picture.paint_solid(pen, shape) }
 
   for number, cheer in cheers {
-    if mood.applause > 0 {
+    if reaction.applause > 0 {
       paint_remark(pen, size, cheer, F64(number), seconds * 0.8)
-    } else if mood.groan > 0 {
+    } else if reaction.groan > 0 {
       paint_remark(pen, size, groans[number], F64(number), seconds * 0.5)
-    } else if mood.boredom > 0.3 + 0.6 * noise(F64(number)) {
+    } else if reaction.boredom > 0.3 + 0.6 * noise(F64(number)) {
       paint_remark(pen, size, "z z z", F64(number), seconds * 0.25)
     }
   }

@@ -3,17 +3,17 @@ import browser
 import math { tau }
 import ../rules/afternoon { Afternoon }
 import ../rules/shoot { Shoot }
+import ../scene/close_up { CloseUp, rim_width }
 import ../scene/exclamations
 import ../scene/gaze
-import ../scene/iris { Iris, rim_width }
 import ../scene/world
 import ../solid/camera { Camera, pixel }
 import ../solid/place { point }
 import ./picture { Pen, gray, trace_circle }
 
-// An iris shot of him as the glacier sees him. If you can see his face, he can see you.
+// A close-up of him as the glacier sees him. If you can see his face, he can see you.
 pub fn paint_close_up(pen: Pen, shoot: Shoot, camera: Camera) {
-  Iris { center, radius } = Iris(camera)
+  CloseUp { center, radius } = CloseUp(camera)
   pen.save()
   pen.translate(center.x - radius, center.y - radius)
   trace_circle(pen, pixel(radius, radius), radius)

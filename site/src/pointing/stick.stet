@@ -25,9 +25,9 @@ pub fn stance_for(patch: Patch, camera: Camera) -> Stance {
   Stance { side, across, hand, goal: point(spot.x, eye_height - spot.y, stage_distance) }
 }
 
-pub fn draw_pym_pointing(edit sketch: Sketch, patch: Patch, mood: Reaction) {
+pub fn draw_pym_pointing(edit sketch: Sketch, patch: Patch, reaction: Reaction) {
   Stance { side, across, hand, goal } = stance_for(patch, sketch.camera)
-  host.draw(edit sketch, across, mood, 0)
+  host.draw(edit sketch, across, reaction, 0)
   sketch.add(rod(on_stage(across).locate(point(side * 1.3, 7, 0)), hand, 0.45, 0.3), Place {})
   sketch.add(pym.mitten, Place { origin: hand }.scaled(1.6))
   draw_stick(edit sketch, goal + (hand - goal).normalize_or_zero() * stick_gap, hand)

@@ -13,7 +13,7 @@ import ./floor_plan { eye_height, screen_distance }
 // Each is from 0 to 1.
 pub data Reaction { applause: F64 = 0.0, groan: F64 = 0.0, boredom: F64 = 0.0 }
 
-pub fn reaction(film: Afternoon, time: Int) -> Reaction {
+pub fn reaction_at(film: Afternoon, time: Int) -> Reaction {
   if applauded(film, time) is some(sighting) {
     time_left = sighting.fall.end() + applause_after_fall - time
     return Reaction { applause: progress(F64(time_left), 0, 700) }
@@ -64,20 +64,20 @@ const glacier = lathe([(-12, 7), (-2, 6.5), (5, 5.6), (10, 3.8), (13, 0)], 6, 0.
 pub data Tosses { left: F64, right: F64 }
 
 // Draws the rows that are in the window.
-pub fn draw(edit sketch: Sketch, mood: Reaction, tosses: Tosses, seconds: F64) {
+pub fn draw(edit sketch: Sketch, reaction: Reaction, tosses: Tosses, seconds: F64) {
   out_of_sight = sketch.camera.size.y + sketch.camera.focal_length / 30
   for row in 0..6 {
     if sketch.camera.project(seat(row, 0).origin).y > out_of_sight { break }
-    draw_row(edit sketch, row, mood, tosses, seconds)
+    draw_row(edit sketch, row, reaction, tosses, seconds)
   }
 }
 
-fn draw_row(edit sketch: Sketch, row: Int, mood: Reaction, tosses: Tosses, seconds: F64) {
+fn draw_row(edit sketch: Sketch, row: Int, reaction: Reaction, tosses: Tosses, seconds: F64) {
   // You take up three seats. On a narrow screen the aisle is out of sight, so you squeeze in.
   is_wide = sketch.camera.size.x > 1.3 * sketch.camera.size.y
   (your_row, your_seat, your_size) = if is_wide { (0, 5, 1.0) } else { (2, 2, 0.55) }
   if row == your_row {
-    draw_glacier(edit sketch, seat(row, your_seat).scaled(your_size), mood)
+    draw_glacier(edit sketch, seat(row, your_seat).scaled(your_size), reaction)
   }
 
   for number in -7..=7 {
@@ -89,7 +89,7 @@ fn draw_row(edit sketch: Sketch, row: Int, mood: Reaction, tosses: Tosses, secon
         edit sketch,
         seat(row, number),
         F64(row * 20 + number),
-        mood,
+        reaction,
         if number <= 0 { tosses.left } else { tosses.right },
         seconds,
       )
@@ -108,33 +108,33 @@ fn draw_patron(
   edit sketch: Sketch,
   chair: Place,
   seed: F64,
-  mood: Reaction,
+  reaction: Reaction,
   toss_height: F64,
   seconds: F64,
 ) {
   beat = seconds * (1.6 + noise(seed)) + seed
-  sleep = progress(mood.boredom, 0.9 * noise(seed + 0.3), 0.9 * noise(seed + 0.3) + 0.06)
-  body = chair.moved(0, mood.applause * 1.6 * arch(beat.floor_mod(1)) - 0.6 * sleep - 3, 0)
-    .rolled(0.3 * mood.groan * (beat * 2).sin())
+  sleep = progress(reaction.boredom, 0.9 * noise(seed + 0.3), 0.9 * noise(seed + 0.3) + 0.06)
+  body = chair.moved(0, reaction.applause * 1.6 * arch(beat.floor_mod(1)) - 0.6 * sleep - 3, 0)
+    .rolled(0.3 * reaction.groan * (beat * 2).sin())
     .moved(0, 3, 0)
   slump = sleep * jitter(seed + 0.6).sign() * (0.7 + 0.07 * beat.sin())
   neck = body.moved(0, -1.5, 0).rolled(slump).moved(0, 1.5, 0)
   toss = progress(beat.floor_mod(8), 0, 2.6)
-  hat = neck.moved(0, 1 + mood.applause * toss_height * arch(toss), 0)
-    .rolled(mood.applause * (toss * 2 * pi).sin())
+  hat = neck.moved(0, 1 + reaction.applause * toss_height * arch(toss), 0)
+    .rolled(reaction.applause * (toss * 2 * pi).sin())
 
-  light = 1 + 0.3 * (mood.applause + mood.groan)
+  light = 1 + 0.3 * (reaction.applause + reaction.groan)
   sketch.add(shoulders, body, light: light)
   sketch.add(head, neck, light: light)
   sketch.add(hats[(noise(seed + 0.9) * 3).to_int_clamped(0, 2)], hat, light: light)
-  if mood.groan > 0 {
-    sketch.add(clutching_arms, body.moved(0, 4 * (mood.groan - 1), 0))
+  if reaction.groan > 0 {
+    sketch.add(clutching_arms, body.moved(0, 4 * (reaction.groan - 1), 0))
   }
 
-  if mood.applause == 0 { return }
+  if reaction.applause == 0 { return }
   for side in [-1.0, 1.0] {
     clap = side * (0.3 * (beat * 9).sin() - 0.1)
-    sketch.add(arm, body.moved(side * 2.4, -2.6, 0.8).rolled(clap).scaled(mood.applause * 1.2))
+    sketch.add(arm, body.moved(side * 2.4, -2.6, 0.8).rolled(clap).scaled(reaction.applause * 1.2))
   }
 }
 
@@ -154,8 +154,8 @@ fn draw_gull(edit sketch: Sketch, chair: Place, seconds: F64) {
 }
 
 // You sink in your seat when they applaud.
-fn draw_glacier(edit sketch: Sketch, chair: Place, mood: Reaction) {
-  body = chair.moved(0, -6 * mood.applause, 0)
+fn draw_glacier(edit sketch: Sketch, chair: Place, reaction: Reaction) {
+  body = chair.moved(0, -6 * reaction.applause, 0)
   sketch.add(glacier, body)
   sketch.add(top_hat, body.moved(-0.9, 12.4, -1.6).rolled(0.2), light: 1.6)
 }

@@ -12,11 +12,12 @@ pub fn on_stage(across: F64) -> Place {
 }
 
 // He stands by the screen, and either bows or wilts.
-pub fn draw(edit sketch: Sketch, across: F64, mood: Reaction, bow: F64) {
+pub fn draw(edit sketch: Sketch, across: F64, reaction: Reaction, bow: F64) {
   (feet, outward) = (on_stage(across).tipped(bow), -across.sign())
-  face =
-    feet.moved(0, pym.neck_height, 0).tipped(0.45 * mood.boredom + 0.7 * mood.groan).scaled(1.25)
-  wave = outward * (2.8 - 2.2 * mood.applause)
+  face = feet.moved(0, pym.neck_height, 0)
+    .tipped(0.45 * reaction.boredom + 0.7 * reaction.groan)
+    .scaled(1.25)
+  wave = outward * (2.8 - 2.2 * reaction.applause)
   sketch.add(pym.body, feet, light: 1.5)
   sketch.add(arm, feet.moved(outward * 1.3, 7, 0).rolled(wave).scaled(0.7))
   boatman.draw_face(edit sketch, face, Mood {})

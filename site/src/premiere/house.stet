@@ -11,7 +11,7 @@ import ./host
 // `pointed` is the part of the screen that Mr. Pym is pointing out.
 pub fn sketch_house(
   size: Pixel,
-  mood: Reaction,
+  reaction: Reaction,
   seconds: F64,
   pointed: Patch? = none,
   has_mirror: Bool = false,
@@ -21,12 +21,12 @@ pub fn sketch_house(
   // They keep their hats out of the way of what he's pointing at, and of the mirror.
   height = if pointed is none { 14.0 } else { 1.5 }
   tosses = Tosses { left: if has_mirror { 0.3 } else { height }, right: height }
-  audience.draw(edit sketch, mood, tosses, seconds)
+  audience.draw(edit sketch, reaction, tosses, seconds)
 
   if pointed is some(patch) {
-    stick.draw_pym_pointing(edit sketch, patch, mood)
+    stick.draw_pym_pointing(edit sketch, patch, reaction)
   } else {
-    host.draw(edit sketch, -wings, mood, mood.applause * 0.5 * arch(seconds.floor_mod(1)))
+    host.draw(edit sketch, -wings, reaction, reaction.applause * 0.5 * arch(seconds.floor_mod(1)))
   }
 
   sketch.finish()

@@ -3,15 +3,15 @@ import ../rules/compass { Spot }
 import ../rules/fjord { Lure, Tower, is_water, lure_of }
 import ../solid/camera { Camera, Pixel }
 import ../solid/sketch { Sketch }
-import ./iris { Iris }
+import ./close_up { CloseUp }
 import ./survey { place_of, spot_under }
 
 pub type Target = tower(Tower) | water(Spot)
 
 pub fn target_at(sketch: Sketch, pointer: Pixel) -> Target? {
-  claim if Iris(sketch.camera).covers(pointer) { result is none }
+  claim if CloseUp(sketch.camera).covers(pointer) { result is none }
 
-  if Iris(sketch.camera).covers(pointer) { return none }
+  if CloseUp(sketch.camera).covers(pointer) { return none }
   match sketch.solid_at(pointer)?.owner {
     some(:tower(tower)) => Target.tower(tower)
     some(:lure(lure)) => Target.water(lure.spot)

@@ -58,7 +58,7 @@ test "nothing can be pointed at through the close-up, in any window and from any
   orbit.follow(5 * F64(drag.0), F64(drag.1), 1)
   size = pixel(200 + 10 * F64(window.0), 150 + 6 * F64(window.1))
   sketch = world.from_outside(Shoot(), orbit.camera(size))
-  Iris { center, radius } = Iris(sketch.camera)
+  CloseUp { center, radius } = CloseUp(sketch.camera)
 
   // These points spiral out from its middle to its edge.
   for step in 0..=30 {
@@ -125,7 +125,7 @@ fn as_painted(shape: Shape) -> Shape {
 // Points at the middle of each facet of each lure and tower, and at the very rim of its paint.
 // Wherever one of them is what shows, that has to be the target.
 fn expect_what_shows_is_hit(shoot: Shoot, camera: Camera) {
-  (sketch, iris) = (world.from_outside(shoot, camera), Iris(camera))
+  (sketch, close_up) = (world.from_outside(shoot, camera), CloseUp(camera))
   still = shoot.afternoon.still(shoot.afternoon.now)
   parts = Lure.all.map(lure => outlines_of(lure, still, camera))
   shown = sketch.solids.map(shape => {
@@ -141,7 +141,7 @@ fn expect_what_shows_is_hit(shoot: Shoot, camera: Camera) {
     rim = shape.outline[0].mix(shape.outline[1], 0.5)
     for pointer in [middle, rim + (middle - rim).normalize_or_zero() * 0.1] {
       on_top = shown.last_where(it => it.0.covers(pointer))?.1 else continue
-      if not iris.covers(pointer) { expect target_at(sketch, pointer) == on_top }
+      if not close_up.covers(pointer) { expect target_at(sketch, pointer) == on_top }
     }
   }
 }

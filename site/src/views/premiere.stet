@@ -1,10 +1,10 @@
 // The premiere: the screen, the projector's controls, and the review.
 import browser
 import ../layout { screen_size }
-import ../paint/film
+import ../paint/canvas
 import ../paint/hall
 import ../paint/picture { Pen, gray }
-import ../paint/screen
+import ../paint/wear
 import ../pointing/hold { Hold }
 import ../pointing/patch { patch_of }
 import ../pointing/placard { placard_for, placard_lines }
@@ -29,7 +29,7 @@ pub view Premiere() {
         "Mr. Pym’s film"
       }
     }
-    on.mount={await screen.animate(element, (pen, size, seconds) => project(pen, size, seconds))}
+    on.mount={await canvas.animate(element, (pen, size, seconds) => project(pen, size, seconds))}
   ></canvas>
   <canvas
     class="hall"
@@ -43,7 +43,7 @@ pub view Premiere() {
         "The audience"
       }
     }
-    on.mount={await screen.animate(element, (pen, size, seconds) => paint_hall(pen, size, seconds))}
+    on.mount={await canvas.animate(element, (pen, size, seconds) => paint_hall(pen, size, seconds))}
   ></canvas>
   if show.has_film_ended { <Review/> }
 }
@@ -79,14 +79,14 @@ fn project(pen: Pen, size: Pixel, seconds: F64) {
 
   if show.projector.is_on_title() {
     paint_title(pen, size)
-    film.age(pen, size, seconds)
+    wear.age(pen, size, seconds)
     return
   }
 
   still = show.shoot.afternoon.still(show.projector.time)
   lens = world.through_lens(still, size)
   paint_print(pen, lens)
-  film.age(pen, size, seconds)
+  wear.age(pen, size, seconds)
 
   // The print's corners are dark, so the mirror goes on afterward.
   if inset_of(still, lens) is some(mirror) { paint_mirror(pen, mirror) }

@@ -2,13 +2,13 @@
 import browser
 import extra/gestures
 import ../grace
-import ../paint/film
+import ../paint/canvas
 import ../paint/picture { Pen }
-import ../paint/screen
 import ../paint/signs
+import ../paint/wear
 import ../rules/shoot { Shoot }
 import ../scene/aim { Target, target_at }
-import ../scene/iris { Iris }
+import ../scene/close_up { CloseUp }
 import ../scene/orbit { Orbit }
 import ../scene/world
 import ../show
@@ -37,7 +37,7 @@ pub view Stage() {
     lit = if @hovered is some(:tower(tower)) { some(tower) } else { none }
     sketch = world.from_outside(show.shoot, camera, lit: lit)
     picture.paint(pen, sketch)
-    film.age(pen, size, seconds)
+    wear.age(pen, size, seconds)
     if show.act != :afternoon { return }
 
     signs.paint_close_up(pen, show.shoot, camera)
@@ -52,7 +52,7 @@ pub view Stage() {
   fn press(event: PointerEvent) {
     @pointers.press(event)
     camera = @orbit.camera(pixel(event.width, event.height))
-    @was_close_up_pressed = Iris(camera).covers(pixel(event.x, event.y))
+    @was_close_up_pressed = CloseUp(camera).covers(pixel(event.x, event.y))
   }
 
   fn move(event: PointerEvent) {
@@ -93,7 +93,7 @@ pub view Stage() {
     class.aimed={@hovered is not none}
     role="img"
     aria-label="The fjord"
-    on.mount={await screen.animate(element, (pen, size, seconds) => paint(pen, size, seconds))}
+    on.mount={await canvas.animate(element, (pen, size, seconds) => paint(pen, size, seconds))}
     on.pointerdown={if event.button == 0 { press(event) }}
     on.pointermove={move(event)}
     on.pointerup={if @pointers.lift(event) { click(event) }}

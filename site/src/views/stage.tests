@@ -89,17 +89,16 @@ test "a touch that's interrupted does nothing, and the next one works" {
   expect tower_notes(tab)[5] == "filmed!"
 }
 
-// From here the towers fill the picture, so Mr. Pym's portrait can't help hiding some of the
-// Needle.
-fn circle_behind_portrait() -> BrowserTab {
+// From here the towers fill the picture, so the close-up can't help hiding some of the Needle.
+fn circle_behind_close_up() -> BrowserTab {
   tab = start_afternoon()
   for key in ["left", "left", "+", "+", "+", "+", "+"] { tab.press(key) }
   wait(1s)
   tab
 }
 
-const on_portrait = pixel(270, 188)
-const below_portrait = pixel(280, 320)
+const on_close_up = pixel(270, 188)
+const below_close_up = pixel(280, 320)
 
 // While a tower falls or a pebble flies, more buttons are unusable than those of the towers that
 // have gone.
@@ -109,31 +108,31 @@ fn is_move_under_way(tab: BrowserTab, towers_gone: Int = 0) -> Bool {
 
 test "a click on the close-up doesn't tip the tower that it hides" {
   set_time_limit(120s)
-  tab = circle_behind_portrait()
-  click_at(tab, on_portrait)
+  tab = circle_behind_close_up()
+  click_at(tab, on_close_up)
   wait(500ms)
   expect tab.count(css(".in_shot")) == 7 and not is_move_under_way(tab)
-  click_at(tab, below_portrait)
+  click_at(tab, below_close_up)
   wait(500ms)
   expect tab.count(css(".in_shot")) == 6 and is_move_under_way(tab)
 }
 
 // A strip of the picture that crosses the place for the pointer's label, and the ice below it.
-fn colors_under_portrait(tab: BrowserTab) -> List<TestColor> {
+fn colors_under_close_up(tab: BrowserTab) -> List<TestColor> {
   wait(750ms)
   List.filled_by(20, step => tab.color_at(stage, 275, 218 + F64(step * step) / 3))
 }
 
 test "pointing at the close-up lights and names nothing" {
   set_time_limit(120s)
-  tab = circle_behind_portrait()
+  tab = circle_behind_close_up()
   tab.set_reduced_motion(true)
   tab.point_at(stage, 640, 5)
-  unlit = colors_under_portrait(tab)
-  tab.point_at(stage, on_portrait.x, on_portrait.y)
-  expect colors_under_portrait(tab) == unlit and tab.count(css(".aimed")) == 0
-  tab.point_at(stage, below_portrait.x, below_portrait.y)
-  expect colors_under_portrait(tab) != unlit and tab.count(css(".aimed")) == 1
+  unlit = colors_under_close_up(tab)
+  tab.point_at(stage, on_close_up.x, on_close_up.y)
+  expect colors_under_close_up(tab) == unlit and tab.count(css(".aimed")) == 0
+  tab.point_at(stage, below_close_up.x, below_close_up.y)
+  expect colors_under_close_up(tab) != unlit and tab.count(css(".aimed")) == 1
 }
 
 fn drag(tab: BrowserTab, from: Pixel, offset: Pixel) {
@@ -185,7 +184,7 @@ test "no click or tap on the close-up makes a move, on a desk or a phone" {
 
     // Circling may have sent it to the other side.
     circled.follow(across, 30, 1)
-    center = Iris(circled.camera(pixel(box.width, box.height))).center
+    center = CloseUp(circled.camera(pixel(box.width, box.height))).center
     click_at(tab, center)
 
     // Its black rim hides things too.

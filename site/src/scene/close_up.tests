@@ -10,9 +10,9 @@ fn circled(presses: Int, size: Pixel) -> Camera {
 }
 
 fn hides_a_tower(camera: Camera) -> Bool {
-  iris = Iris(camera)
+  close_up = CloseUp(camera)
   world.from_outside(Shoot(), camera).solids
-    .any(shape => shape.is_tinted() and shape.outline.any(corner => iris.covers(corner)))
+    .any(shape => shape.is_tinted() and shape.outline.any(corner => close_up.covers(corner)))
 }
 
 // This is the picture in a window of 1280 by 800.
@@ -30,8 +30,8 @@ test "on a desk, the close-up hides no tower however far round the arrows take t
 
 test "it starts on the left in any window, and ten presses of the left arrow send it right" {
   for size in [desk, pixel(320, 352), pixel(390, 450), pixel(568, 170), pixel(800, 900)] {
-    expect Iris(circled(0, size)).center.x < size.x / 2
+    expect CloseUp(circled(0, size)).center.x < size.x / 2
   }
 
-  expect Iris(circled(10, desk)).center.x > desk.x / 2
+  expect CloseUp(circled(10, desk)).center.x > desk.x / 2
 }
