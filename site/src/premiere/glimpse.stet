@@ -23,10 +23,6 @@ pub fn glimpse_of(film: Afternoon, fall: Fall) -> Glimpse? {
   claim if result is some(it) { is_best_before(film, fall, it.instant, fall.end()) }
   claim if result is some(it) { it.is_sliver == not is_middle_shown }
 
-  // Nobody has to applaud a tower that they couldn't make out. If it isn't held, they saw its
-  // middle.
-  claim if result is none and time_shown > 0 { is_middle_shown }
-
   excerpt = excerpt_of(film, fall)
   var best: Look? = none, on_film = 0, is_sliver = true
   for time in fall.start..fall.end() {

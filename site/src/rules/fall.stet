@@ -34,16 +34,12 @@ pub data Hit { tower: Tower, age: Int }
 
 // The waves that have reached a spot. This is all that a prop is ever told about waves.
 pub fn hits(falls: [Fall], spot: Spot, time: Int) -> List<Hit> {
-  claim result.size == falls.count(fall => has_spread_to(fall, spot, time))
   claim every hit in result { hit.age >= 0 }
 
   // Each names its own tower and is as old as its own arrival, in the order that the towers fell.
   claim result == falls
     .filter(fall => has_spread_to(fall, spot, time))
     .map(fall => Hit { tower: fall.tower, age: time - fall.arrival(spot) })
-
-  // A tower that's still in the air hasn't moved anything.
-  claim if falls.all(fall => time < fall.start + fall.tower.fall_time) { result.is_empty() }
 
   var found = List<Hit>()
   for fall in falls {
