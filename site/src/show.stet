@@ -37,7 +37,7 @@ pub live house = if @projector.is_on_title() {
   reaction_at(@shoot.afternoon, @projector.time)
 }
 
-// The projector changes with every frame of a hold and this doesn't, so each is worked out once.
+// The projector changes with every frame of a hold. This doesn't, so the hold is worked out once.
 live held_instant = @projector.held_instant()
 
 pub live hold = if @held_instant is some(time) { hold_at(@shoot.afternoon, time) } else { none }
